@@ -1,0 +1,3 @@
+# Racing yacht autopilot
+
+A simulated autopilot and boat, driven by checksummed text sentences over TCP.

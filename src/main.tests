@@ -1,0 +1,41 @@
+// These tests run the real main on a simulated network and clock.
+import server/scenarios { checkpoint, send_sigterm, write_bytes }
+import ./sentence { write }
+
+with scenarios
+
+fn with_server(scenario: fn()) {
+  scenarios.run(main, settings: ["--listen", "127.0.0.1:8090"], scenario)
+}
+
+// Sends text on the named connection, which stays open, and returns what arrives within a second.
+fn send(connection: Str, text: Str) -> Text {
+  write_bytes(connection, text, 1s).bytes().utf8_lossy()
+}
+
+test "a sentence may arrive in pieces, and is answered with a checksum" {
+  with_server(() => {
+    line = write("POLAR,10,45,6")
+    expect send("a", line[..9]) == ""
+    expect send("a", line[9..]) == "$PYAP,OK*30\r\n"
+  })
+}
+
+test "a damaged or overlong line is refused, and the connection carries on" {
+  with_server(() => {
+    expect send("a", "$PYAP,POLAR,10,45,6*00\r\n") == write("ERROR,BAD_CHECKSUM")
+    expect send("a", "noise\n") == write("ERROR,BAD_CHECKSUM")
+    expect send("a", write("POLAR,{"0".repeat(5000)}")) == write("ERROR,TOO_LONG")
+    expect send("a", write("POLAR,10,45,6")) == write("OK")
+  })
+}
+
+test "a shutdown doesn't wait for an idle client" {
+  with_server(() => {
+    expect send("a", write("POLAR,10,45,6")) == write("OK")
+    since = checkpoint()
+    send_sigterm()
+    expect since.exit_codes() == [0]
+    expect checkpoint().at - since.at < 1000
+  })
+}

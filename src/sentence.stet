@@ -1,0 +1,28 @@
+// The framing, which is NMEA 0183's: `$`, a body, `*`, and the XOR of the body's bytes as two
+// hexadecimal digits.
+
+// The first field of every sentence, in both directions. The P marks it as proprietary.
+pub const address = "PYAP"
+
+fn checksum(body: [u8]) -> u8 {
+  var total: u8 = 0
+  for byte in body { total = total ^ byte }
+  total
+}
+
+// Returns the body of a line, or none unless it's framed and its checksum is right.
+pub fn read(line: [u8]) -> [u8]? {
+  if line.size < 4 { return none }
+  star = line.size - 3
+  if line[0] != '$' or line[star] != '*' { return none }
+  high = try line[star + 1].to_digit(16)
+  low = try line[star + 2].to_digit(16)
+  body = line[1..star]
+  if Int(checksum(body)) == 16 * Int(high) + Int(low) { body } else { none }
+}
+
+// Returns a whole line, with its ending. `fields` is all that follows the address.
+pub fn write(fields: Str) -> Text {
+  body = "{address},{fields}"
+  "${body}*{Int(checksum(body)).hex(2).upper_ascii()}\r\n"
+}

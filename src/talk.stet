@@ -1,0 +1,39 @@
+// Handles one connection: it passes each line to that client's session, and sends the reply.
+import net
+import tasks
+import server/listener
+import ./sentence
+import ./session { Session }
+
+const max_line_size = 1024
+
+pub const options: listener.Options = listener.Options {
+  idle_timeout: 1h,  // The boat goes with its connection, so leave the analyst time to think.
+  read_timeout: 60s,
+  shutdown_timeout: 4s,
+  files_per_connection: 0,
+  memory_per_connection: 512 << 10,
+  limits: tasks.Limits { cpu: :per_slice(10s), memory: 4 << 20 },
+}
+
+// A damaged line doesn't end the connection, since that would lose the boat.
+pub fn handle_connection(edit connection: listener.Connection) {
+  var client = Session.new()
+  loop {
+    connection.mark_idle()
+    line = connection.read_line(max_line_size) catch :too_long {
+      connection.skip_line()
+      connection.send(sentence.write("ERROR,TOO_LONG"))
+      continue
+    }
+
+    connection.send(sentence.write(client.handle(line)))
+  }
+}
+
+pub fn send_goodbye(socket: net.Conn, reason: listener.EndReason) {
+  match reason {
+    :full => _ = Net.write(socket, sentence.write("ERROR,SERVER_FULL"))
+    :draining | :idle | :too_long | :stopped(_) | :closed | :aborted => {}
+  }
+}
