@@ -1,8 +1,11 @@
 // Turns the body of a sentence into a command. Every number's range is checked here.
 import ./polar { Point, Row }
 import ./sentence
+import ./weather { Change, Period, Shape, Wind }
 
-pub type Command = | polar(Row)
+type Tenths = Decimal(1)
+
+pub type Command = polar(Row) | wind(Wind) | wind_change(Change) | clear
 
 // Why a sentence wasn't acted on. A client is sent the case's name in capitals.
 pub type Refusal = bad_checksum | unknown_command | bad_field | table_full
@@ -17,13 +20,33 @@ pub fn parse(body: [u8]) -> Command fails Refusal {
 fn parse_fields(verb: Str, fields: [Str]) -> Command fails Refusal {
   match verb {
     "POLAR" => :polar(polar_row(fields))
+    "WIND" => :wind(base_wind(fields))
+    "GUST" => :wind_change(wind_change(:gust, fields))
+    "SHIFT" => :wind_change(wind_change(:shift, fields))
+    "CLEAR" => bare(:clear, fields)
     else => fail Refusal.unknown_command
   }
+}
+
+fn bare(take request: Command, fields: [Str]) -> Command fails Refusal {
+  if not fields.is_empty() { fail Refusal.bad_field }
+  request
 }
 
 fn number(field: Str, low: F64, high: F64) -> F64 fails Refusal {
   if field.to_float() is some(value) and low <= value <= high { return value }
   fail Refusal.bad_field
+}
+
+// Reads a whole number of tenths of a second.
+fn seconds(field: Str, low: Duration, high: Duration) -> Duration fails Refusal {
+  tenths = Tenths.read(field) else fail Refusal.bad_field
+  length = 100ms * tenths.units
+  if low <= length <= high { length } else { fail Refusal.bad_field }
+}
+
+fn period(start: Str, length: Str) -> Period fails Refusal {
+  Period { start: seconds(start, 0s, 1000h), length: seconds(length, 100ms, 1000h) }
 }
 
 fn polar_row(fields: [Str]) -> Row fails Refusal {
@@ -34,4 +57,19 @@ fn polar_row(fields: [Str]) -> Row fails Refusal {
   }
 
   Row.of(number(fields[0], 0.1, 100.0), points) else fail Refusal.bad_field
+}
+
+fn base_wind(fields: [Str]) -> Wind fails Refusal {
+  [from, speed] = fields else fail Refusal.bad_field
+  Wind { from: number(from, 0.0, 360.0), speed: number(speed, 0.0, 100.0) }
+}
+
+fn wind_change(shape: Shape, fields: [Str]) -> Change fails Refusal {
+  [start, length, extra_speed, veer] = fields else fail Refusal.bad_field
+  Change {
+    shape,
+    period: period(start, length),
+    extra_speed: number(extra_speed, -100.0, 100.0),
+    veer: number(veer, -180.0, 180.0),
+  }
 }

@@ -2,10 +2,11 @@
 import ./command { Command, Refusal }
 import ./polar { Polar }
 import ./sentence
+import ./weather { Weather }
 
-pub type Session { polar: Polar }
+pub type Session { polar: Polar, weather: Weather }
 
-pub fn Session.new() -> Session { Session { polar: Polar.new() } }
+pub fn Session.new() -> Session { Session { polar: Polar.new(), weather: Weather.new() } }
 
 // Acts on a line, and returns the fields of the reply.
 pub fn Session.handle(edit self, line: [u8]) -> Text {
@@ -18,6 +19,9 @@ fn refused(refusal: Refusal) -> Text { "ERROR,{refusal.name.upper_ascii()}" }
 fn Session.obey(edit self, take request: Command) -> Text fails Refusal {
   match take request {
     :polar(row) => if not @polar.put(row) { fail Refusal.table_full }
+    :wind(wind) => @weather.set_wind(wind)
+    :wind_change(change) => if not @weather.add_change(change) { fail Refusal.table_full }
+    :clear => @weather = Weather.new()
   }
 
   "OK"

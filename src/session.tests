@@ -26,3 +26,28 @@ test "a sentence that isn't one of the pilot's is refused" {
   expect client.say(each("", "polar,10,45,6", "REEF")) == "ERROR,UNKNOWN_COMMAND"
   expect client.handle(each("$*00", "$A*41")) == "ERROR,UNKNOWN_COMMAND"
 }
+
+test "weather is checked as it comes in" {
+  var client = Session.new()
+  fields = each(
+    "WIND,361,10",
+    "WIND,0,-1",
+    "WIND,0",
+    "GUST,0,0,5,0",
+    "GUST,-1,10,5,0",
+    "GUST,0.05,10,5,0",
+    "GUST,900000000000000000,10,5,0",
+    "SHIFT,0,10,5,181",
+    "CLEAR,1",
+  )
+  expect client.say(fields) == "ERROR,BAD_FIELD"
+  expect client == Session.new()
+}
+
+test "a full table of gusts can be cleared" {
+  var client = Session.new()
+  for start in 0..1000 { expect client.say("GUST,{start},10,5,0") == "OK" }
+  expect client.say("SHIFT,0,10,5,0") == "ERROR,TABLE_FULL"
+  expect client.say("CLEAR") == "OK"
+  expect client == Session.new()
+}

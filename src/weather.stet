@@ -1,0 +1,59 @@
+// The weather that a client has supplied. It depends only on the time and the place, and never on
+// what happened earlier, so every trial meets the same weather.
+import math { pi }
+
+const max_changes = 1000
+
+// `from` is a compass bearing in degrees, and `speed` is in knots.
+pub data Wind { from: F64, speed: F64 }
+
+pub data Period { start: Duration, length: Duration } where length > 0s
+
+// A gust builds and dies away over its period. A shift builds over its period, and stays.
+pub type Shape = gust | shift
+
+// `veer` is how many degrees clockwise the wind's bearing moves.
+pub data Change { shape: Shape, period: Period, extra_speed: F64, veer: F64 }
+
+pub type Weather { base: Wind, changes: List<Change> = [] }
+
+// Returns a flat calm.
+pub fn Weather.new() -> Weather { Weather { base: Wind { from: 0.0, speed: 0.0 } } }
+
+pub fn Weather.set_wind(edit self, wind: Wind) { @base = wind }
+
+// Returns false if the table is full.
+pub fn Weather.add_change(edit self, change: Change) -> Bool {
+  if @changes.size >= max_changes { return false }
+  @changes.push(change)
+  true
+}
+
+// Returns how much of the change is in effect, from 0 to 1.
+fn Change.strength(self, time: Duration) -> F64 {
+  elapsed = time - @period.start
+  if elapsed <= 0s { return 0.0 }
+  if elapsed >= @period.length {
+    return if @shape is :shift { 1.0 } else { 0.0 }
+  }
+
+  progress = elapsed.float_seconds() / @period.length.float_seconds()
+  arc = match @shape {
+    :gust => pi
+    :shift => pi / 2.0
+  }
+
+  (arc * progress).sin().powi(2)
+}
+
+pub fn Weather.wind(self, time: Duration) -> Wind {
+  var from = @base.from, speed = @base.speed
+  for change in @changes {
+    strength = change.strength(time)
+    from += strength * change.veer
+    speed += strength * change.extra_speed
+  }
+
+  // A lull can take away all of the wind, but no more.
+  Wind { from: from.floor_mod(360.0), speed: max(speed, 0.0) }
+}
