@@ -3,12 +3,24 @@ import ./polar { Point, Row }
 import ./sentence
 import ./weather { Change, Period, Shape, Wind }
 
+const max_run = 1h
+
 type Tenths = Decimal(1)
 
-pub type Command = polar(Row) | wind(Wind) | wind_change(Change) | clear
+// Lets `length` of simulated time pass, and reports the state after each `interval`.
+pub data Run { length: Duration, interval: Duration } where interval > 0s
+
+pub type Command =
+  | polar(Row)
+  | wind(Wind)
+  | wind_change(Change)
+  | clear
+  | start(heading: F64)
+  | status
+  | run(Run)
 
 // Why a sentence wasn't acted on. A client is sent the case's name in capitals.
-pub type Refusal = bad_checksum | unknown_command | bad_field | table_full
+pub type Refusal = bad_checksum | unknown_command | bad_field | table_full | no_polar | not_started
 
 pub fn parse(body: [u8]) -> Command fails Refusal {
   text = body.utf8() else fail Refusal.unknown_command
@@ -24,6 +36,9 @@ fn parse_fields(verb: Str, fields: [Str]) -> Command fails Refusal {
     "GUST" => :wind_change(wind_change(:gust, fields))
     "SHIFT" => :wind_change(wind_change(:shift, fields))
     "CLEAR" => bare(:clear, fields)
+    "START" => :start(number(only(fields), 0.0, 360.0).floor_mod(360.0))
+    "STATUS" => bare(:status, fields)
+    "RUN" => :run(run(fields))
     else => fail Refusal.unknown_command
   }
 }
@@ -31,6 +46,11 @@ fn parse_fields(verb: Str, fields: [Str]) -> Command fails Refusal {
 fn bare(take request: Command, fields: [Str]) -> Command fails Refusal {
   if not fields.is_empty() { fail Refusal.bad_field }
   request
+}
+
+fn only(fields: [Str]) -> Str fails Refusal {
+  [field] = fields else fail Refusal.bad_field
+  field
 }
 
 fn number(field: Str, low: F64, high: F64) -> F64 fails Refusal {
@@ -71,5 +91,16 @@ fn wind_change(shape: Shape, fields: [Str]) -> Change fails Refusal {
     period: period(start, length),
     extra_speed: number(extra_speed, -100.0, 100.0),
     veer: number(veer, -180.0, 180.0),
+  }
+}
+
+fn run(fields: [Str]) -> Run fails Refusal {
+  match fields {
+    [length] => Run { length: seconds(length, 100ms, max_run), interval: max_run }
+    [length, interval] => Run {
+      length: seconds(length, 100ms, max_run),
+      interval: seconds(interval, 100ms, max_run),
+    }
+    else => fail Refusal.bad_field
   }
 }

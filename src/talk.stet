@@ -27,7 +27,13 @@ pub fn handle_connection(edit connection: listener.Connection) {
       continue
     }
 
-    connection.send(sentence.write(client.handle(line)))
+    var answer = client.handle(line)
+    loop {
+      connection.send(answer.sentences.map(fields => sentence.write(fields)).join(""))
+      progress = answer.rest else break
+      if not tasks.yield_now() { return }
+      answer = client.resume(progress)
+    }
   }
 }
 

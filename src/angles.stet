@@ -1,0 +1,23 @@
+// Angles are in degrees, and clockwise is positive. So a positive turn or rudder is to starboard,
+// and a positive wind angle has the wind on the starboard side.
+import vectors { Vec2, vec2 }
+
+// The side that the wind fills the sail from. The boom is on the other side.
+pub table Tack | sign: Int {
+  port         | -1
+  starboard    | 1
+}
+
+// Returns the same direction as an angle from -180 to 180.
+pub fn signed(angle: F64) -> F64 { (angle + 180.0).floor_mod(360.0) - 180.0 }
+
+// A vector's x points north, or ahead on the boat, and its y points east, or to starboard.
+pub fn toward(angle: F64, length: F64 = 1.0) -> Vec2<F64> {
+  vec2(angle.to_radians().cos(), angle.to_radians().sin()).scale(length)
+}
+
+pub fn direction(vector: Vec2<F64>) -> F64 { vector.y.atan2(vector.x).to_degrees() }
+
+expect signed(350.0) == -10.0
+expect signed(-190.0) == 170.0
+expect direction(toward(-120.0, 7.0)).is_near(-120.0, 1e-9)

@@ -1,0 +1,32 @@
+// The fields of the sentences that the server sends.
+import ./command { Refusal }
+import ./trial { Trial }
+import ./weather { Wind }
+
+pub fn refused(refusal: Refusal) -> Text { "ERROR,{refusal.name.upper_ascii()}" }
+
+pub fn state(outing: Trial, wind: Wind) -> Text {
+  yacht = outing.boat
+  fields: List<Text> = [
+    "STATE",
+    "time={seconds(outing.time)}",
+    "heading={bearing(yacht.heading)}",
+    "speed={fixed(yacht.speed, 2)}",
+    "rudder={fixed(yacht.rudder, 1)}",
+    "tack={yacht.tack.name.upper_ascii()}",
+    "wind_angle={fixed(yacht.wind_angle(wind), 1)}",
+    "wind_from={bearing(wind.from)}",
+    "wind_speed={fixed(wind.speed, 1)}",
+  ]
+  fields.join(",")
+}
+
+fn seconds(time: Duration) -> Text { fixed(time.float_seconds(), 1) }
+
+// Adding zero turns -0 into 0.
+fn fixed(value: F64, places: Int) -> Text { (value.round_to(places) + 0.0).to_fixed(places) }
+
+fn bearing(angle: F64) -> Text { fixed(angle.round_to(1).floor_mod(360.0), 1) }
+
+expect fixed(-0.04, 1) == "0.0"
+expect bearing(359.96) == "0.0"
