@@ -2,8 +2,11 @@
 import vectors { Vec2, vec2 }
 import ./angles { Tack }
 import ./polar { Polar }
+import ./sea { Rocking, Wave }
 import ./tick
 import ./weather { Wind }
+
+pub const knot = 1852.0 / 3600.0  // metres a second
 
 const speed_lag = 8.0      // seconds
 const turn_lag = 1.5       // seconds
@@ -11,23 +14,27 @@ const rudder_power = 0.08  // degrees a second of turn, for each degree of rudde
 const rudder_drag = 5e-5   // the share of speed lost each second, for each square degree
 const rudder_speed = 10.0  // degrees a second
 const weather_helm = 0.2   // the degrees of rudder that balance a degree of heel
+const rocking_lag = 0.2    // seconds
 const max_heel = 35.0
 const gybe_angle = 175.0  // The boom swings once the wind is this far round its own side.
 
 pub type Boat {
-  pub readonly heading: F64,
+  course: F64,  // the heading, without the twist that the waves give it
   pub readonly speed: F64,
   pub readonly tack: Tack,
   pub readonly rudder: F64 = 0.0,
   turn_rate: F64 = 0.0,
   heel: F64 = 0.0,  // positive when the mast leans to starboard
   heel_rate: F64 = 0.0,
+  position: Vec2<F64> = Vec2.zero(),  // metres from the start
+  rocking: Rocking = Rocking {},
+  rocking_rate: Rocking = Rocking {},
 }
 
 // Returns a boat that is already up to speed on that heading.
 pub fn Boat.new(heading: F64, speeds: Polar, wind: Wind) -> Boat {
   angle = angles.signed(wind.from - heading)
-  var boat = Boat { heading, speed: speeds.speed(wind.speed, angle), tack: tack_for(angle) }
+  var boat = Boat { course: heading, speed: speeds.speed(wind.speed, angle), tack: tack_for(angle) }
   boat.heel = boat.steady_heel(wind)
   boat
 }
@@ -36,7 +43,9 @@ fn tack_for(wind_angle: F64) -> Tack {
   if wind_angle < 0.0 { :port } else { :starboard }
 }
 
-pub fn Boat.wind_angle(self, wind: Wind) -> F64 { angles.signed(wind.from - @heading) }
+pub fn Boat.heading(self) -> F64 { (@course + @rocking.yaw).floor_mod(360.0) }
+
+pub fn Boat.wind_angle(self, wind: Wind) -> F64 { angles.signed(wind.from - @heading()) }
 
 // Points to where the wind on deck comes from.
 fn Boat.apparent_wind(self, wind: Wind) -> Vec2<F64> {
@@ -52,10 +61,13 @@ fn Boat.steady_heel(self, wind: Wind) -> F64 {
   -max_heel * (filled * pressure / 500.0).tanh()
 }
 
-// Moves on by one step. `drive` is the angle that the pilot wants, or none if the rudder is free.
-pub fn Boat.step(edit self, drive: F64?, speeds: Polar, wind: Wind) {
+// Moves on by one step, to `time`. `drive` is the rudder angle that the pilot wants, or none if the
+// rudder is free.
+pub fn Boat.step(edit self, drive: F64?, speeds: Polar, wind: Wind, waves: [Wave], time: Duration) {
   @move_rudder(drive)
   @turn(wind)
+  @position += angles.toward(@course, @speed * knot * tick.seconds)
+  @rock(sea.rocking(waves, time, @position, @course))
 
   tick.follow(edit @speed, speeds.speed(wind.speed, @wind_angle(wind)), speed_lag)
   @speed -= @speed * rudder_drag * @rudder.powi(2) * tick.seconds
@@ -82,5 +94,17 @@ fn Boat.turn(edit self, wind: Wind) {
   blown = -F64(@tack.sign) * 3.0 * ahead * (wind.speed / 10.0).tanh() * (-@speed).exp()
 
   tick.follow(edit @turn_rate, steered + blown, turn_lag)
-  @heading = (@heading + @turn_rate * tick.seconds).floor_mod(360.0)
+  @course = (@course + @turn_rate * tick.seconds).floor_mod(360.0)
+}
+
+fn Boat.rock(edit self, forced: Rocking) {
+  before = @rocking
+  tick.follow(edit @rocking.roll, forced.roll, rocking_lag)
+  tick.follow(edit @rocking.pitch, forced.pitch, rocking_lag)
+  tick.follow(edit @rocking.yaw, forced.yaw, rocking_lag)
+  @rocking_rate = Rocking {
+    roll: (@rocking.roll - before.roll) / tick.seconds,
+    pitch: (@rocking.pitch - before.pitch) / tick.seconds,
+    yaw: (@rocking.yaw - before.yaw) / tick.seconds,
+  }
 }

@@ -1,5 +1,6 @@
 // Turns the body of a sentence into a command. Every number's range is checked here.
 import ./polar { Point, Row }
+import ./sea { Wave }
 import ./sentence
 import ./weather { Change, Period, Shape, Wind }
 
@@ -14,6 +15,7 @@ pub type Command =
   | polar(Row)
   | wind(Wind)
   | wind_change(Change)
+  | wave(Wave)
   | clear
   | start(heading: F64)
   | status
@@ -35,6 +37,7 @@ fn parse_fields(verb: Str, fields: [Str]) -> Command fails Refusal {
     "WIND" => :wind(base_wind(fields))
     "GUST" => :wind_change(wind_change(:gust, fields))
     "SHIFT" => :wind_change(wind_change(:shift, fields))
+    "WAVE" => :wave(wave(fields))
     "CLEAR" => bare(:clear, fields)
     "START" => :start(number(only(fields), 0.0, 360.0).floor_mod(360.0))
     "STATUS" => bare(:status, fields)
@@ -92,6 +95,18 @@ fn wind_change(shape: Shape, fields: [Str]) -> Change fails Refusal {
     extra_speed: number(extra_speed, -100.0, 100.0),
     veer: number(veer, -180.0, 180.0),
   }
+}
+
+fn wave(fields: [Str]) -> Wave fails Refusal {
+  [height, wave_period, from] = fields else fail Refusal.bad_field
+  train = Wave {
+    height: number(height, 0.0, 30.0),
+    period: number(wave_period, 2.0, 30.0),
+    from: number(from, 0.0, 360.0),
+  }
+
+  if train.would_break() { fail Refusal.bad_field }
+  train
 }
 
 fn run(fields: [Str]) -> Run fails Refusal {

@@ -10,7 +10,7 @@ pub fn state(outing: Trial, wind: Wind) -> Text {
   fields: List<Text> = [
     "STATE",
     "time={seconds(outing.time)}",
-    "heading={bearing(yacht.heading)}",
+    "heading={bearing(yacht.heading())}",
     "speed={fixed(yacht.speed, 2)}",
     "rudder={fixed(yacht.rudder, 1)}",
     "tack={yacht.tack.name.upper_ascii()}",

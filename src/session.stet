@@ -31,6 +31,7 @@ fn Session.obey(edit self, take request: Command) -> Answer fails Refusal {
     :polar(row) => if not @polar.put(row) { fail Refusal.table_full }
     :wind(wind) => @weather.set_wind(wind)
     :wind_change(change) => if not @weather.add_change(change) { fail Refusal.table_full }
+    :wave(wave) => if not @weather.add_wave(wave) { fail Refusal.table_full }
     :clear => @weather = Weather.new()
     :start(heading) => {
       if @polar.is_empty() { fail Refusal.no_polar }

@@ -36,6 +36,8 @@ test "weather is checked as it comes in" {
     "GUST,0.05,10,5,0",
     "GUST,900000000000000000,10,5,0",
     "SHIFT,0,10,5,181",
+    "WAVE,1,1,0",
+    "WAVE,5,3,0",
     "CLEAR,1",
   )
   expect say(edit client, fields) == "ERROR,BAD_FIELD"

@@ -12,5 +12,5 @@ pub fn Trial.new(heading: F64, speeds: Polar, sky: Weather) -> Trial {
 
 pub fn Trial.step(edit self, speeds: Polar, sky: Weather) {
   @time += tick.length
-  @boat.step(none, speeds, sky.wind(@time))
+  @boat.step(none, speeds, sky.wind(@time), sky.waves, @time)
 }

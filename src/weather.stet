@@ -1,8 +1,10 @@
 // The weather that a client has supplied. It depends only on the time and the place, and never on
 // what happened earlier, so every trial meets the same weather.
 import math { pi }
+import ./sea { Wave }
 
 const max_changes = 1000
+const max_waves = 32
 
 // `from` is a compass bearing in degrees, and `speed` is in knots.
 pub data Wind { from: F64, speed: F64 }
@@ -15,7 +17,7 @@ pub type Shape = gust | shift
 // `veer` is how many degrees clockwise the wind's bearing moves.
 pub data Change { shape: Shape, period: Period, extra_speed: F64, veer: F64 }
 
-pub type Weather { base: Wind, changes: List<Change> = [] }
+pub type Weather { base: Wind, changes: List<Change> = [], pub readonly waves: List<Wave> = [] }
 
 // Returns a flat calm.
 pub fn Weather.new() -> Weather { Weather { base: Wind { from: 0.0, speed: 0.0 } } }
@@ -26,6 +28,13 @@ pub fn Weather.set_wind(edit self, wind: Wind) { @base = wind }
 pub fn Weather.add_change(edit self, change: Change) -> Bool {
   if @changes.size >= max_changes { return false }
   @changes.push(change)
+  true
+}
+
+// Returns false if the table is full.
+pub fn Weather.add_wave(edit self, wave: Wave) -> Bool {
+  if @waves.size >= max_waves { return false }
+  @waves.push(wave)
   true
 }
 
