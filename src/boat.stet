@@ -1,6 +1,7 @@
 // The simulated yacht, a keelboat of about 12 metres. Speeds are in knots and angles in degrees.
 import vectors { Vec2, vec2 }
 import ./angles { Tack }
+import ./instruments { Readings }
 import ./polar { Polar }
 import ./sea { Rocking, Wave }
 import ./tick
@@ -15,6 +16,7 @@ const rudder_drag = 5e-5   // the share of speed lost each second, for each squa
 const rudder_speed = 10.0  // degrees a second
 const weather_helm = 0.2   // the degrees of rudder that balance a degree of heel
 const rocking_lag = 0.2    // seconds
+const mast_height = 18.0   // metres
 const max_heel = 35.0
 const gybe_angle = 175.0  // The boom swings once the wind is this far round its own side.
 
@@ -50,6 +52,25 @@ pub fn Boat.wind_angle(self, wind: Wind) -> F64 { angles.signed(wind.from - @hea
 // Points to where the wind on deck comes from.
 fn Boat.apparent_wind(self, wind: Wind) -> Vec2<F64> {
   angles.toward(@wind_angle(wind), wind.speed) + vec2(@speed, 0.0)
+}
+
+pub fn Boat.readings(self, wind: Wind, has_wind_sensor: Bool) -> Readings {
+  roll = @heel + @rocking.roll
+  roll_rate = @heel_rate + @rocking_rate.roll
+  swing = vec2(-@rocking_rate.pitch.to_radians(), roll_rate.to_radians()).scale(mast_height / knot)
+  aloft = @apparent_wind(wind) + swing
+  Readings {
+    heading: @heading(),
+    turn_rate: @turn_rate + @rocking_rate.yaw,
+    speed: @speed,
+    roll,
+    roll_rate,
+    pitch: @rocking.pitch,
+    pitch_rate: @rocking_rate.pitch,
+    rudder: @rudder,
+    tack: @tack,
+    masthead: if has_wind_sensor { vec2(aloft.x, aloft.y * roll.to_radians().cos()) } else { none },
+  }
 }
 
 // The sails press hardest when close-hauled, and not at all head to wind or on a dead run.

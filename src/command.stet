@@ -16,6 +16,7 @@ pub type Command =
   | wind(Wind)
   | wind_change(Change)
   | wave(Wave)
+  | dropout(Period)
   | clear
   | start(heading: F64)
   | status
@@ -38,6 +39,10 @@ fn parse_fields(verb: Str, fields: [Str]) -> Command fails Refusal {
     "GUST" => :wind_change(wind_change(:gust, fields))
     "SHIFT" => :wind_change(wind_change(:shift, fields))
     "WAVE" => :wave(wave(fields))
+    "DROPOUT" => {
+      [start, length] = fields else fail Refusal.bad_field
+      :dropout(period(start, length))
+    }
     "CLEAR" => bare(:clear, fields)
     "START" => :start(number(only(fields), 0.0, 360.0).floor_mod(360.0))
     "STATUS" => bare(:status, fields)

@@ -5,8 +5,10 @@ import ./weather { Wind }
 
 pub fn refused(refusal: Refusal) -> Text { "ERROR,{refusal.name.upper_ascii()}" }
 
+// As in NMEA 0183, a value that isn't known is left empty.
 pub fn state(outing: Trial, wind: Wind) -> Text {
   yacht = outing.boat
+  estimate = outing.wind.estimate()?.steady
   fields: List<Text> = [
     "STATE",
     "time={seconds(outing.time)}",
@@ -17,6 +19,9 @@ pub fn state(outing: Trial, wind: Wind) -> Text {
     "wind_angle={fixed(yacht.wind_angle(wind), 1)}",
     "wind_from={bearing(wind.from)}",
     "wind_speed={fixed(wind.speed, 1)}",
+    "pilot_wind_from={estimate.map(known => bearing(known.from)) else ""}",
+    "pilot_wind_speed={estimate.map(known => fixed(known.speed, 1)) else ""}",
+    "mast_height={fixed(outing.wind.mast_height, 1)}",
   ]
   fields.join(",")
 }

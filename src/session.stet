@@ -32,6 +32,7 @@ fn Session.obey(edit self, take request: Command) -> Answer fails Refusal {
     :wind(wind) => @weather.set_wind(wind)
     :wind_change(change) => if not @weather.add_change(change) { fail Refusal.table_full }
     :wave(wave) => if not @weather.add_wave(wave) { fail Refusal.table_full }
+    :dropout(period) => if not @weather.add_dropout(period) { fail Refusal.table_full }
     :clear => @weather = Weather.new()
     :start(heading) => {
       if @polar.is_empty() { fail Refusal.no_polar }

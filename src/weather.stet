@@ -5,6 +5,7 @@ import ./sea { Wave }
 
 const max_changes = 1000
 const max_waves = 32
+const max_dropouts = 1000
 
 // `from` is a compass bearing in degrees, and `speed` is in knots.
 pub data Wind { from: F64, speed: F64 }
@@ -17,7 +18,12 @@ pub type Shape = gust | shift
 // `veer` is how many degrees clockwise the wind's bearing moves.
 pub data Change { shape: Shape, period: Period, extra_speed: F64, veer: F64 }
 
-pub type Weather { base: Wind, changes: List<Change> = [], pub readonly waves: List<Wave> = [] }
+pub type Weather {
+  base: Wind,
+  changes: List<Change> = [],
+  pub readonly waves: List<Wave> = [],
+  dropouts: List<Period> = [],
+}
 
 // Returns a flat calm.
 pub fn Weather.new() -> Weather { Weather { base: Wind { from: 0.0, speed: 0.0 } } }
@@ -36,6 +42,17 @@ pub fn Weather.add_wave(edit self, wave: Wave) -> Bool {
   if @waves.size >= max_waves { return false }
   @waves.push(wave)
   true
+}
+
+// Adds a period in which the wind sensor sends nothing. Returns false if the table is full.
+pub fn Weather.add_dropout(edit self, period: Period) -> Bool {
+  if @dropouts.size >= max_dropouts { return false }
+  @dropouts.push(period)
+  true
+}
+
+pub fn Weather.has_dropout(self, time: Duration) -> Bool {
+  @dropouts.any(period => period.start <= time < period.start + period.length)
 }
 
 // Returns how much of the change is in effect, from 0 to 1.

@@ -1,0 +1,96 @@
+// Works out the true wind from a sensor that moves with the boat, leans with her, and is swung
+// through the air at the top of her mast.
+import vectors { Vec2, vec2 }
+import ./angles
+import ./boat { knot }
+import ./instruments { Readings }
+import ./tick
+import ./weather { Wind }
+
+const max_age = 2s         // The sensor is stale once its last reading is older than this.
+const min_speed = 1.0      // In fewer knots than this, the wind has no direction to steer by.
+const quick_lag = 0.7      // seconds
+const learning_lag = 10.0  // seconds
+const tallest_mast = 35.0  // metres
+
+// A swing that changes by much less than the root of this in a step is too small to learn from.
+const least_swing_power = 1e-5
+
+// `quick` is for noticing danger, and `steady` is for steering by.
+pub data Estimate { quick: Wind, steady: Wind }
+
+// One reading, by the compass. `wind` still includes the masthead's swing, and `swing` is the wind
+// that each metre of mast would add.
+data Sample { wind: Vec2<F64>, swing: Vec2<F64> }
+
+data Averages { quick: Vec2<F64>, steady: Vec2<F64>, count: F64, age: Duration }
+
+pub type TrueWind {
+  pub readonly mast_height: F64 = 0.0,  // It's learned from how the wind moves with the waves.
+  swing_power: F64 = 0.0,
+  previous: Sample? = none,
+  averages: Averages? = none,  // none while the sensor is stale
+}
+
+pub fn TrueWind.new() -> TrueWind { TrueWind {} }
+
+fn sample(readings: Readings) -> Sample? {
+  masthead = try readings.masthead
+
+  // A sensor that leans feels less of the wind from the side.
+  level = vec2(masthead.x, masthead.y / readings.roll.to_radians().cos())
+  swing = vec2(-readings.pitch_rate.to_radians(), readings.roll_rate.to_radians()).scale(1.0 / knot)
+  bow = angles.toward(readings.heading)
+  Sample { wind: (level - vec2(readings.speed, 0.0)).rotate(bow), swing: swing.rotate(bow) }
+}
+
+// Takes in one step's readings. `damping` is the steady wind's lag in seconds.
+pub fn TrueWind.observe(edit self, readings: Readings, damping: F64) {
+  latest = sample(readings)
+  before = replace(edit @previous, latest)
+  now = latest else return @miss_reading()
+  if before is some(earlier) { @learn(earlier, now) }
+
+  wind = now.wind - now.swing.scale(@mast_height)
+  was = @averages else Averages { quick: wind, steady: wind, count: 0.0, age: 0s }
+
+  // A plain mean of the first readings settles sooner than a lag that starts from just one.
+  count = was.count + 1.0
+  @averages = Averages {
+    quick: was.quick.mix(wind, max(tick.share(quick_lag), 1.0 / count)),
+    steady: was.steady.mix(wind, max(tick.share(damping), 1.0 / count)),
+    count,
+    age: 0s,
+  }
+}
+
+fn TrueWind.miss_reading(edit self) {
+  edit averages = @averages else return
+  averages.age += tick.length
+  if averages.age > max_age { @averages = none }
+}
+
+// The real wind doesn't change in step with the masthead's swing. So whatever change does is the
+// waves' doing, and shows how far off `mast_height` is. This is a normalized least-mean-squares
+// fit.
+fn TrueWind.learn(edit self, before: Sample, now: Sample) {
+  swing = now.swing - before.swing
+  unexplained = now.wind - before.wind - swing.scale(@mast_height)
+  tick.follow(edit @swing_power, swing.length_squared(), 3.0)
+  error = unexplained.dot(swing) / (@swing_power + least_swing_power)
+
+  // A sudden gust heels the boat too, so no single step is allowed to count for much.
+  nudge = error.clamp(-tallest_mast, tallest_mast) * tick.share(learning_lag)
+  @mast_height = (@mast_height + nudge).clamp(0.0, tallest_mast)
+}
+
+// Returns none if the sensor is stale, or there's too little wind.
+pub fn TrueWind.estimate(self) -> Estimate? {
+  averages = try @averages
+  if averages.quick.length() < min_speed { return none }
+  Estimate { quick: as_wind(averages.quick), steady: as_wind(averages.steady) }
+}
+
+fn as_wind(vector: Vec2<F64>) -> Wind {
+  Wind { from: angles.direction(vector).floor_mod(360.0), speed: vector.length() }
+}

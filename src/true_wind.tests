@@ -1,0 +1,51 @@
+import ./analyst { field, number, play, sailing, status }
+
+fn level_readings(heading: F64, speed: F64, masthead: Vec2<F64>?) -> Readings {
+  Readings {
+    heading,
+    turn_rate: 0.0,
+    speed,
+    roll: 0.0,
+    roll_rate: 0.0,
+    pitch: 0.0,
+    pitch_rate: 0.0,
+    rudder: 0.0,
+    tack: :starboard,
+    masthead,
+  }
+}
+
+test "the boat's own speed and heel are taken out of the wind" {
+  // Heading east at 6 knots, 8 knots from the south feels like 6 from ahead and 8 from starboard.
+  (roll, across) = each((0.0, 8.0), (-60.0, 4.0))
+  var tracker = TrueWind.new()
+  tracker.observe(Readings { ..level_readings(90.0, 6.0, vec2(6.0, across)), roll }, 10.0)
+  wind = tracker.estimate()?.steady else panic("no wind")
+  expect wind.from.is_near(180.0, 1e-9) and wind.speed.is_near(8.0, 1e-9)
+}
+
+test "the wind is stale after two seconds, and isn't remembered when the sensor returns" {
+  var tracker = TrueWind.new()
+  tracker.observe(level_readings(0.0, 0.0, vec2(10.0, 0.0)), 10.0)
+  for _ in 0..20 { tracker.observe(level_readings(0.0, 0.0, none), 10.0) }
+  expect tracker.estimate() is not none
+  tracker.observe(level_readings(0.0, 0.0, none), 10.0)
+  expect tracker.estimate() is none
+
+  tracker.observe(level_readings(0.0, 0.0, vec2(0.0, 10.0)), 10.0)
+  expect tracker.estimate()?.steady.from == 90.0
+}
+
+test "the pilot has no wind in a calm or a dropout" {
+  var client = sailing("{each("WIND,0,0.5", "DROPOUT,0,10")} START,90 RUN,5")
+  expect field(status(edit client), "pilot_wind_from") == ""
+}
+
+test "a drifting boat in a seaway learns her mast's height, and finds the true wind" {
+  var client = sailing("WIND,200,12 WAVE,1.5,6,200 WAVE,0.5,3.5,170 START,{each(0..4) * 90} RUN,90")
+  for state in play(edit client, "RUN,60,0.7") {
+    expect number(state, "mast_height").is_near(18.0, 0.2)
+    expect number(state, "pilot_wind_from").is_near(200.0, 0.2)
+    expect number(state, "pilot_wind_speed").is_near(12.0, 0.15)
+  }
+}
