@@ -1,4 +1,5 @@
 // Turns the body of a sentence into a command. Every number's range is checked here.
+import ./helm { Order }
 import ./polar { Point, Row }
 import ./sea { Wave }
 import ./sentence
@@ -21,6 +22,8 @@ pub type Command =
   | start(heading: F64)
   | status
   | run(Run)
+  | standby
+  | steer(Order)
 
 // Why a sentence wasn't acted on. A client is sent the case's name in capitals.
 pub type Refusal = bad_checksum | unknown_command | bad_field | table_full | no_polar | not_started
@@ -47,6 +50,8 @@ fn parse_fields(verb: Str, fields: [Str]) -> Command fails Refusal {
     "START" => :start(number(only(fields), 0.0, 360.0).floor_mod(360.0))
     "STATUS" => bare(:status, fields)
     "RUN" => :run(run(fields))
+    "STANDBY" => :standby  // Its fields are ignored, so that it can't be refused.
+    "AUTO" => bare(:steer(:hold_heading), fields)
     else => fail Refusal.unknown_command
   }
 }

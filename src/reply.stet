@@ -8,10 +8,14 @@ pub fn refused(refusal: Refusal) -> Text { "ERROR,{refusal.name.upper_ascii()}" 
 // As in NMEA 0183, a value that isn't known is left empty.
 pub fn state(outing: Trial, wind: Wind) -> Text {
   yacht = outing.boat
-  estimate = outing.wind.estimate()?.steady
+  course = outing.pilot.helm.course
+  estimate = outing.pilot.wind.estimate()?.steady
   fields: List<Text> = [
     "STATE",
     "time={seconds(outing.time)}",
+    "mode={if course is none { "STANDBY" } else { "COMPASS" }}",
+    "target={course.map(known => bearing(F64(known.heading))) else ""}",
+    "alarm={alarm_name(outing)}",
     "heading={bearing(yacht.heading())}",
     "speed={fixed(yacht.speed, 2)}",
     "rudder={fixed(yacht.rudder, 1)}",
@@ -21,9 +25,17 @@ pub fn state(outing: Trial, wind: Wind) -> Text {
     "wind_speed={fixed(wind.speed, 1)}",
     "pilot_wind_from={estimate.map(known => bearing(known.from)) else ""}",
     "pilot_wind_speed={estimate.map(known => fixed(known.speed, 1)) else ""}",
-    "mast_height={fixed(outing.wind.mast_height, 1)}",
+    "mast_height={fixed(outing.pilot.wind.mast_height, 1)}",
   ]
   fields.join(",")
+}
+
+pub fn alarm(outing: Trial) -> Text {
+  "ALARM,time={seconds(outing.time)},alarm={alarm_name(outing)}"
+}
+
+fn alarm_name(outing: Trial) -> Text {
+  outing.pilot.helm.alarm().map(raised => raised.name.upper_ascii()) else "NONE"
 }
 
 fn seconds(time: Duration) -> Text { fixed(time.float_seconds(), 1) }

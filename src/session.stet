@@ -1,15 +1,22 @@
 // All that one client has told the server, and what each of its sentences does.
 import ./command { Command, Refusal, Run }
+import ./helm { Alarm }
 import ./polar { Polar }
 import ./reply
 import ./sentence
 import ./tick
 import ./trial { Trial }
+import ./tuning { Tuning }
 import ./weather { Weather }
 
 const steps_per_batch = 100
 
-pub type Session { polar: Polar, weather: Weather, trial: Trial? = none }
+pub type Session {
+  polar: Polar,
+  weather: Weather,
+  tuning: Tuning = Tuning {},
+  trial: Trial? = none,
+}
 
 // `sentences` has the fields of each sentence to send. If `rest` is set, the answer isn't complete,
 // and the caller passes that to `resume` before it handles another line.
@@ -36,7 +43,10 @@ fn Session.obey(edit self, take request: Command) -> Answer fails Refusal {
     :clear => @weather = Weather.new()
     :start(heading) => {
       if @polar.is_empty() { fail Refusal.no_polar }
-      @trial = Trial.new(heading, @polar, @weather)
+      outing = Trial.new(heading, @polar, @weather, @tuning)
+      sentences = news(none, outing) + ["OK"]
+      @trial = outing
+      return Answer { sentences }
     }
     :status => {
       outing = @trial else fail Refusal.not_started
@@ -46,9 +56,19 @@ fn Session.obey(edit self, take request: Command) -> Answer fails Refusal {
       if @trial is none { fail Refusal.not_started }
       return Answer { sentences: [], rest: Progress { run, elapsed: 0s } }
     }
+    :standby => if edit @trial is some(outing) { outing.pilot.helm.standby() }
+    :steer(order) => {
+      edit outing = @trial else fail Refusal.not_started
+      outing.pilot.helm.order(order)
+    }
   }
 
   Answer { sentences: ["OK"] }
+}
+
+// Returns a sentence about the alarm, if it has changed.
+fn news(alarm_before: Alarm?, outing: Trial) -> List<Text> {
+  if outing.pilot.helm.alarm() == alarm_before { [] } else { [reply.alarm(outing)] }
 }
 
 // Simulates the next part of a run. A run is done in batches, so that other clients needn't wait.
@@ -56,7 +76,9 @@ pub fn Session.resume(edit self, progress: Progress) -> Answer {
   edit outing = @trial else panic("a run begins only after a trial has")
   var sentences = List<Text>(), elapsed = progress.elapsed
   for _ in 0..steps_per_batch {
-    outing.step(@polar, @weather)
+    alarm = outing.pilot.helm.alarm()
+    outing.step(@polar, @weather, @tuning)
+    sentences.append(news(alarm, outing))
     elapsed += tick.length
     is_last = elapsed >= progress.run.length
     if is_last or elapsed % progress.run.interval == 0s {

@@ -1,0 +1,43 @@
+// These tests sail the whole simulation, and look at what a client would see.
+import ./analyst { field, number, play, sailing, say, status }
+
+fn is_heading(state: Str, heading: F64, tolerance: F64) -> Bool {
+  angles.signed(number(state, "heading") - heading).abs() <= tolerance
+}
+
+test "the pilot holds a compass heading through a gust, and trims out the weather helm" {
+  heading = each(0, 45, 90, 160, 250)
+  var client = sailing("WIND,300,12 GUST,60,20,8,0 START,{heading} AUTO")
+  for state in play(edit client, "RUN,180,1") { expect is_heading(state, F64(heading), 4.0) }
+  expect is_heading(status(edit client), F64(heading), 0.5)
+}
+
+test "standby releases the rudder in the very next step" {
+  var client = sailing("START,315 AUTO RUN,60")
+  rudder = number(status(edit client), "rudder")
+  expect rudder < -2.0
+
+  states = play(edit client, "STANDBY STATUS RUN,5,0.1")
+  expect states.all(state => field(state, "mode") == "STANDBY")
+  expect number(states[1], "rudder") > rudder + 0.3
+  expect number(status(edit client), "rudder") == 0.0
+}
+
+test "standby is never refused" {
+  var client = sailing(each("", "START,0", "DROPOUT,0,10 START,90 AUTO"))
+  expect say(edit client, each("STANDBY", "STANDBY,", "STANDBY,NOW")) == "OK"
+}
+
+test "the alarm is raised when the wind goes stale, and cleared when it returns" {
+  var client = sailing("DROPOUT,10,20 START,90 AUTO")
+  replies = play(edit client, "RUN,20 RUN,20")
+  expect replies.size == 4
+  expect replies[0] == "ALARM,time=12.0,alarm=NO_WIND"
+  expect field(replies[1], "alarm") == "NO_WIND"
+  expect replies[2] == "ALARM,time=30.0,alarm=NONE"
+}
+
+test "a trial that starts without wind raises the alarm at once" {
+  var client = sailing("DROPOUT,0,10")
+  expect play(edit client, "START,90") == ["ALARM,time=0.0,alarm=NO_WIND"]
+}
