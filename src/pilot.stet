@@ -1,10 +1,13 @@
 // The autopilot. It sees only its instruments, and moves only the rudder.
-import ./angles
+import ./angles { Degrees }
 import ./helm { Helm, View, WindAngles }
 import ./instruments { Readings }
 import ./tiller { Motion, Tiller }
 import ./true_wind { TrueWind }
 import ./tuning { Tuning }
+
+// A turn carries on for about this many seconds after the pilot sets out to stop it.
+const stopping_time = 2.5
 
 pub type Pilot { pub helm: Helm, pub readonly wind: TrueWind, readings: Readings, tiller: Tiller }
 
@@ -34,7 +37,7 @@ pub fn Pilot.observe(edit self, readings: Readings, settings: Tuning) {
 }
 
 // Returns the rudder angle for the next step, or none to leave the rudder free.
-pub fn Pilot.drive(edit self, settings: Tuning) -> F64? {
+pub fn Pilot.drive(edit self, settings: Tuning) -> Degrees? {
   turn = @helm.turn() else {
     @tiller = Tiller.new()
     return none
@@ -47,5 +50,6 @@ pub fn Pilot.drive(edit self, settings: Tuning) -> F64? {
     tack: @readings.tack,
   }
 
-  @tiller.steer(motion, settings)
+  wanted = @tiller.steer(motion, settings)
+  @helm.safe_rudder(angles.exact(motion.turn_rate * stopping_time), angles.exact(wanted))
 }

@@ -41,3 +41,26 @@ test "a trial that starts without wind raises the alarm at once" {
   var client = sailing("DROPOUT,0,10")
   expect play(edit client, "START,90") == ["ALARM,time=0.0,alarm=NO_WIND"]
 }
+
+fn stays_on(tack: Str, replies: [Text]) -> Bool {
+  replies.all(state => state.starts_with("ALARM") or field(state, "tack") == tack)
+}
+
+test "when the wind shifts toward the stern, the pilot leaves its heading rather than gybe" {
+  var client = sailing("SHIFT,20,30,0,50 SHIFT,200,30,0,-50 START,200 AUTO")
+  replies = play(edit client, "RUN,180,0.5")
+  expect stays_on("STARBOARD", replies)
+  expect replies.count(line => line.starts_with("ALARM")) == 1
+  expect field(status(edit client), "alarm") == "GYBE_RISK"
+  expect number(status(edit client), "wind_angle").is_near(170.0, 0.5)
+
+  _ = play(edit client, "RUN,180")
+  expect field(status(edit client), "alarm") == "NONE"
+  expect is_heading(status(edit client), 200.0, 0.5)
+}
+
+test "losing the wind doesn't send the pilot back to a heading that would gybe" {
+  var client = sailing("SHIFT,20,30,0,50 DROPOUT,150,1000 START,200 AUTO")
+  expect stays_on("STARBOARD", play(edit client, "RUN,300,0.5"))
+  expect is_heading(status(edit client), 50.0 + 190.0, 0.5)
+}

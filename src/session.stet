@@ -56,7 +56,11 @@ fn Session.obey(edit self, take request: Command) -> Answer fails Refusal {
       if @trial is none { fail Refusal.not_started }
       return Answer { sentences: [], rest: Progress { run, elapsed: 0s } }
     }
-    :standby => if edit @trial is some(outing) { outing.pilot.helm.standby() }
+    :standby => if edit @trial is some(outing) {
+      alarm = outing.pilot.helm.alarm()
+      outing.pilot.helm.standby()
+      return Answer { sentences: news(alarm, outing) + ["OK"] }
+    }
     :steer(order) => {
       edit outing = @trial else fail Refusal.not_started
       outing.pilot.helm.order(order)

@@ -18,6 +18,6 @@ pub fn Trial.step(edit self, speeds: Polar, sky: Weather, settings: Tuning) {
   drive = @pilot.drive(settings)
   @time += tick.length
   wind = sky.wind(@time)
-  @boat.step(drive, speeds, wind, sky.waves, @time)
+  @boat.step(drive.map(angle => F64(angle)), speeds, wind, sky.waves, @time)
   @pilot.observe(@boat.readings(wind, not sky.has_dropout(@time)), settings)
 }

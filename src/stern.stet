@@ -1,0 +1,35 @@
+// The rules that keep the stern from passing through the wind.
+import ./angles { Angle, Degrees, Tack }
+
+// The pilot aims no closer than this to dead downwind, which leaves room for the waves.
+pub const margin: Degrees = 10
+const deepest: Degrees = 180 - margin
+
+// The rudder is overruled when the boat is, or is about to be, deeper than this.
+const brink: Degrees = 175
+const max_rescue_rudder: Degrees = 30
+
+// A wind angle that goes on past 180 when the wind has crept round the stern but the boom hasn't
+// swung, which sailors call sailing by the lee. A turn of `t` takes it to `angle - t`.
+pub type SailAngle = Degrees where -270 <= it <= 270
+
+pub fn sail_angle(wind: Angle, tack: Tack) -> SailAngle {
+  match tack {
+    :starboard => if wind < -90 { wind + 360 } else { wind }
+    :port => if wind > 90 { wind - 360 } else { wind }
+  }
+}
+
+// Returns the turn nearest to `wanted` that ends clear of dead downwind.
+pub fn safe_turn(angle: SailAngle, wanted: Degrees) -> Degrees {
+  angle - (angle - wanted).clamp(-deepest, deepest)
+}
+
+// Overrules a rudder angle that would let the boat run on into a gybe, as badly chosen settings
+// can. `swing` is how much further she's expected to turn.
+pub fn safe_rudder(angle: SailAngle, tack: Tack, swing: Degrees, wanted: Degrees) -> Degrees {
+  depth = max(angle * tack.sign, (angle - swing) * tack.sign)
+  if depth <= brink { return wanted }
+  least = min((depth - brink) * 3, max_rescue_rudder)
+  max(wanted * tack.sign, least) * tack.sign
+}
