@@ -1,4 +1,5 @@
 // Turns the body of a sentence into a command. Every number's range is checked here.
+import ./angles { Degrees }
 import ./helm { Order }
 import ./polar { Point, Row }
 import ./sea { Wave }
@@ -24,9 +25,17 @@ pub type Command =
   | run(Run)
   | standby
   | steer(Order)
+  | confirm(number: Int)
 
 // Why a sentence wasn't acted on. A client is sent the case's name in capitals.
-pub type Refusal = bad_checksum | unknown_command | bad_field | table_full | no_polar | not_started
+pub type Refusal =
+  | bad_checksum
+  | unknown_command
+  | bad_field
+  | table_full
+  | no_polar
+  | not_started
+  | nothing_to_confirm
 
 pub fn parse(body: [u8]) -> Command fails Refusal {
   text = body.utf8() else fail Refusal.unknown_command
@@ -52,6 +61,9 @@ fn parse_fields(verb: Str, fields: [Str]) -> Command fails Refusal {
     "RUN" => :run(run(fields))
     "STANDBY" => :standby  // Its fields are ignored, so that it can't be refused.
     "AUTO" => bare(:steer(:hold_heading), fields)
+    "HEADING" => :steer(:heading(angles.bearing(degrees(only(fields), 0.0, 360.0))))
+    "TURN" => :steer(:turn(degrees(only(fields), -180.0, 180.0)))
+    "CONFIRM" => :confirm(only(fields).parse_digits(10) else fail Refusal.bad_field)
     else => fail Refusal.unknown_command
   }
 }
@@ -69,6 +81,10 @@ fn only(fields: [Str]) -> Str fails Refusal {
 fn number(field: Str, low: F64, high: F64) -> F64 fails Refusal {
   if field.to_float() is some(value) and low <= value <= high { return value }
   fail Refusal.bad_field
+}
+
+fn degrees(field: Str, low: F64, high: F64) -> Degrees fails Refusal {
+  angles.exact(number(field, low, high))
 }
 
 // Reads a whole number of tenths of a second.

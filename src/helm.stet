@@ -1,63 +1,112 @@
-// Decides where the boat should go. Its angles are exact, so its rules have no rounding in them.
+// Decides where the boat should go, and which turns have to be confirmed. Its angles are exact, so
+// its rules have no rounding in them.
 import ./angles { Angle, Bearing, Degrees, Tack }
-import ./stern { SailAngle }
+import ./course { Course, View }
+import ./stern
+import ./tick
+
+const time_to_confirm = 30s
 
 // The alarm waits until the course is cut short by this much, so that it doesn't flicker.
 const alarm_threshold: Degrees = 2
 
-// The true wind's angles off the bow, from the two estimates in true_wind.
-pub data WindAngles { quick: Angle, steady: Angle }
+pub type Turn = Degrees where -180 <= it <= 180
 
-// What the pilot believes at this moment.
-pub data View { heading: Bearing, tack: Tack, wind: WindAngles? }
+pub type Order = hold_heading | heading(Bearing) | turn(Turn)
 
-pub type Order = hold_heading
+// Why a turn has to be confirmed. Without the wind, any turn might be a gybe.
+pub type Danger = gybe | no_wind
+
+// An order that's waiting to be confirmed by its number.
+pub data Held { number: Int, order: Order, danger: Danger, time_left: Duration }
+
+pub type Outcome = obeyed | held(Held) | nothing_to_confirm
 
 // `gybe_risk` means that the pilot is staying above its course, to keep the stern off the wind.
 pub type Alarm = no_wind | gybe_risk
 
-pub data Course { heading: Bearing }
-
 pub type Helm {
   pub readonly view: View,
   pub readonly course: Course? = none,  // none in standby
+  pub readonly held: Held? = none,
+  pub readonly may_gybe: Bool = false,  // Only `confirm` sets this, and it lasts for one turn.
+  last_number: Int = 0,
   is_cut_short: Bool = false,
-}
-
-fn View.sail_angle(self) -> SailAngle? { stern.sail_angle((try @wind).quick, @tack) }
-
-fn Course.wanted_turn(self, view: View) -> Degrees { angles.shortest(@heading - view.heading) }
-
-// With no wind to judge by, the pilot just keeps to its heading.
-fn Course.safe_turn(self, view: View) -> Degrees {
-  wanted = @wanted_turn(view)
-  stern.safe_turn(view.sail_angle() else return wanted, wanted)
 }
 
 pub fn Helm.new(view: View) -> Helm { Helm { view } }
 
-pub fn Helm.standby(edit self) {
-  @course = none
-  @is_cut_short = false
+pub fn Helm.standby(edit self) { self = Helm { view: @view, last_number: @last_number } }
+
+// Returns how far the pilot means to turn from the present heading, or none in standby.
+pub fn Helm.turn(self) -> Degrees? { (try @course).safe_turn(@view, @may_gybe) }
+
+fn Helm.plan(self, order: Order) -> Course {
+  match order {
+    :hold_heading => Course.after(0, @view)
+    :heading(bearing) => Course.after(angles.shortest(bearing - @view.heading), @view)
+
+    // It adds to any turn that's under way, so three turns of 10 make 30.
+    :turn(by) => Course.after((@turn() else 0) + by, @view)
+  }
 }
 
-pub fn Helm.order(edit self, order: Order) {
-  match order {
-    :hold_heading => @course = Course { heading: @view.heading }
+fn danger(planned: Course, view: View) -> Danger? {
+  turn = planned.wanted_turn(view)
+  if turn == 0 { return none }
+  angle = view.sail_angle() else return :no_wind
+  if stern.is_gybe(angle, turn) { :gybe } else { none }
+}
+
+// Obeys an order, or holds it and carries on as before. Either way, an earlier held one is dropped.
+pub fn Helm.order(edit self, order: Order) -> Outcome {
+  planned = @plan(order)
+  if danger(planned, @view) is some(reason) {
+    @last_number += 1
+    request = Held { number: @last_number, order, danger: reason, time_left: time_to_confirm }
+    @held = request
+    return :held(request)
   }
+
+  @course = planned
+  @held = none
+  @may_gybe = false
+  :obeyed
+}
+
+pub fn Helm.confirm(edit self, number: Int) -> Outcome {
+  request = @held else return :nothing_to_confirm
+  if request.number != number { return :nothing_to_confirm }
+  planned = @plan(request.order)
+  @course = planned
+  @held = none
+  @may_gybe = planned.may_cross_wind(@view)
+  :obeyed
 }
 
 // Moves on by one step.
 pub fn Helm.observe(edit self, view: View) {
   before = replace(edit @view, view)
-  edit course = @course else return
+  has_boom_swung = view.tack != before.tack
+
+  // An order that was given in other circumstances would mean something else now.
+  if edit @held is some(request) {
+    request.time_left -= tick.length
+    has_wind_changed = (view.wind is none) != (before.wind is none)
+    if request.time_left <= 0s or has_boom_swung or has_wind_changed { @held = none }
+  }
+
+  edit current = @course else return
 
   // Keep to the last heading that was known to be safe, which may not be the one that was ordered.
   if view.wind is none and before.wind is not none {
-    course.heading = angles.bearing(before.heading + course.safe_turn(before))
+    current = Course.after(current.safe_turn(before, @may_gybe), before)
   }
 
-  shortfall = (course.wanted_turn(view) - course.safe_turn(view)).abs()
+  current.follow(view)
+  @may_gybe = @may_gybe and not has_boom_swung and current.may_cross_wind(view)
+
+  shortfall = (current.wanted_turn(view) - current.safe_turn(view, @may_gybe)).abs()
   @is_cut_short = shortfall > if @is_cut_short { 0 } else { alarm_threshold }
 }
 
@@ -65,10 +114,8 @@ pub fn Helm.alarm(self) -> Alarm? {
   if @view.wind is none { :no_wind } else if @is_cut_short { :gybe_risk } else { none }
 }
 
-// Returns how far the pilot means to turn from the present heading, or none in standby.
-pub fn Helm.turn(self) -> Degrees? { (try @course).safe_turn(@view) }
-
 // Has the last word on the rudder. `swing` is how much further the boat is expected to turn.
 pub fn Helm.safe_rudder(self, swing: Degrees, wanted: Degrees) -> Degrees {
+  if @may_gybe { return wanted }
   stern.safe_rudder(@view.sail_angle() else return wanted, @view.tack, swing, wanted)
 }

@@ -1,6 +1,7 @@
 // The autopilot. It sees only its instruments, and moves only the rudder.
 import ./angles { Degrees }
-import ./helm { Helm, View, WindAngles }
+import ./course { View, WindAngles }
+import ./helm { Helm }
 import ./instruments { Readings }
 import ./tiller { Motion, Tiller }
 import ./true_wind { TrueWind }

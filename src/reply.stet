@@ -1,9 +1,12 @@
 // The fields of the sentences that the server sends.
 import ./command { Refusal }
+import ./helm { Held }
 import ./trial { Trial }
 import ./weather { Wind }
 
 pub fn refused(refusal: Refusal) -> Text { "ERROR,{refusal.name.upper_ascii()}" }
+
+pub fn held(request: Held) -> Text { "HELD,{request.number},{request.danger.name.upper_ascii()}" }
 
 // As in NMEA 0183, a value that isn't known is left empty.
 pub fn state(outing: Trial, wind: Wind) -> Text {

@@ -1,6 +1,6 @@
 // All that one client has told the server, and what each of its sentences does.
 import ./command { Command, Refusal, Run }
-import ./helm { Alarm }
+import ./helm { Alarm, Outcome }
 import ./polar { Polar }
 import ./reply
 import ./sentence
@@ -63,11 +63,23 @@ fn Session.obey(edit self, take request: Command) -> Answer fails Refusal {
     }
     :steer(order) => {
       edit outing = @trial else fail Refusal.not_started
-      outing.pilot.helm.order(order)
+      return answer_for(outing.pilot.helm.order(order))
+    }
+    :confirm(number) => {
+      edit outing = @trial else fail Refusal.not_started
+      return answer_for(outing.pilot.helm.confirm(number))
     }
   }
 
   Answer { sentences: ["OK"] }
+}
+
+fn answer_for(outcome: Outcome) -> Answer {
+  match outcome {
+    :obeyed => Answer { sentences: ["OK"] }
+    :held(request) => Answer { sentences: [reply.held(request)] }
+    :nothing_to_confirm => refuse(:nothing_to_confirm)
+  }
 }
 
 // Returns a sentence about the alarm, if it has changed.

@@ -20,9 +20,15 @@ pub fn sail_angle(wind: Angle, tack: Tack) -> SailAngle {
   }
 }
 
-// Returns the turn nearest to `wanted` that ends clear of dead downwind.
-pub fn safe_turn(angle: SailAngle, wanted: Degrees) -> Degrees {
-  angle - (angle - wanted).clamp(-deepest, deepest)
+pub fn is_gybe(angle: SailAngle, turn: Degrees) -> Bool { (angle - turn).abs() >= 180 }
+
+// Returns the turn nearest to `wanted` that ends clear of dead downwind. That's on the far side
+// only if the boat may gybe.
+pub fn safe_turn(angle: SailAngle, wanted: Degrees, may_gybe: Bool) -> Degrees {
+  end = angle - wanted
+  if may_gybe and end >= 180 { return angle - max(end, 180 + margin) }
+  if may_gybe and end <= -180 { return angle - min(end, -180 - margin) }
+  angle - end.clamp(-deepest, deepest)
 }
 
 // Overrules a rudder angle that would let the boat run on into a gybe, as badly chosen settings

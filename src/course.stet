@@ -1,0 +1,53 @@
+// Where the pilot has been told to steer, and how far it has to turn to get there.
+import ./angles { Angle, Bearing, Degrees, Tack }
+import ./stern { SailAngle }
+
+// A turn keeps to its side until less than this is left. From there the shortest way is the same
+// way, even if a wave knocks the boat back.
+const long_turn: Degrees = 120
+
+// The true wind's angles off the bow, from the two estimates in true_wind.
+pub data WindAngles { quick: Angle, steady: Angle }
+
+// What the pilot believes at this moment.
+pub data View { heading: Bearing, tack: Tack, wind: WindAngles? }
+
+pub fn View.sail_angle(self) -> SailAngle? { stern.sail_angle((try @wind).quick, @tack) }
+
+pub type Way = shortest | to_port | to_starboard
+
+pub data Course { heading: Bearing, way: Way }
+
+fn way_of(turn: Degrees) -> Way {
+  if turn > long_turn { :to_starboard } else if turn < -long_turn { :to_port } else { :shortest }
+}
+
+// Returns the course that lies at the end of a turn.
+pub fn Course.after(turn: Degrees, view: View) -> Course {
+  Course { heading: angles.bearing(view.heading + turn), way: way_of(turn) }
+}
+
+pub fn Course.wanted_turn(self, view: View) -> Degrees {
+  match @way {
+    :shortest => angles.shortest(@heading - view.heading)
+    :to_starboard => angles.bearing(@heading - view.heading)
+    :to_port => -angles.bearing(view.heading - @heading)
+  }
+}
+
+// With no wind to judge by, the pilot just keeps to its heading.
+pub fn Course.safe_turn(self, view: View, may_gybe: Bool) -> Degrees {
+  wanted = @wanted_turn(view)
+  stern.safe_turn(view.sail_angle() else return wanted, wanted, may_gybe)
+}
+
+// Returns whether the rest of the turn is a gybe, or might be for all that the pilot can tell.
+pub fn Course.may_cross_wind(self, view: View) -> Bool {
+  turn = @wanted_turn(view)
+  stern.is_gybe(view.sail_angle() else return turn.abs() > stern.margin, turn)
+}
+
+// Keeps the course up to date as the boat turns.
+pub fn Course.follow(edit self, view: View) {
+  if @wanted_turn(view).abs() <= long_turn { @way = :shortest }
+}

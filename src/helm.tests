@@ -1,0 +1,86 @@
+// These tests sail the whole simulation in a northerly, and look at what a client would see.
+import ./analyst { field, number, play, sailing, say, status }
+import ./session { Session }
+
+// Sails for two minutes, and returns where the boat ends up and how the boom swung on the way.
+fn outcome(edit client: Session) -> Text {
+  var tack = field(status(edit client), "tack"), swings = ""
+  for state in play(edit client, "RUN,120,0.1") {
+    if state.starts_with("ALARM") or field(state, "tack") == tack { continue }
+    tack = field(state, "tack")
+    swings.add(if number(state, "wind_angle").abs() < 90.0 { "tack " } else { "gybe " })
+  }
+
+  "{swings}{number(status(edit client), "heading").round()}"
+}
+
+test "a turn that keeps the stern off the wind needs no confirmation" {
+  (script, expected) = each(
+    ("START,315 HEADING,200", "200"),
+    ("START,315 HEADING,45", "tack 45"),
+    ("START,90 AUTO TURN,10 TURN,10 TURN,10", "120"),
+    ("START,90 TURN,-180", "tack 270"),
+    ("START,150 TURN,-150 TURN,-150", "tack 210"),
+    ("START,150 HEADING,179", "170"),
+  )
+  var client = sailing(script)
+  expect outcome(edit client) == expected
+}
+
+test "a gybe is held until it's confirmed" {
+  (order, expected) =
+    each(("HEADING,220", "gybe 220"), ("TURN,180", "gybe 320"), ("HEADING,181", "gybe 190"))
+  var client = sailing("START,140 AUTO RUN,10")
+  expect say(edit client, order) == "HELD,1,GYBE"
+
+  var unconfirmed = copy client
+  expect outcome(edit unconfirmed) == "140"
+
+  _ = play(edit client, "RUN,29.9 CONFIRM,1")
+  expect outcome(edit client) == expected
+}
+
+test "a held order doesn't engage a pilot in standby" {
+  var client = sailing("START,140")
+  expect say(edit client, "HEADING,220") == "HELD,1,GYBE"
+  expect field(status(edit client), "mode") == "STANDBY"
+}
+
+test "a confirmation is refused once the order is no longer the one in hand" {
+  var client = sailing("START,140 AUTO")
+  expect say(edit client, "HEADING,220") == "HELD,1,GYBE"
+  between = each("RUN,30", "STANDBY", "AUTO", "TURN,170", "CONFIRM,1", "DROPOUT,0,9 RUN,3")
+  for fields in between.words() { _ = say(edit client, fields) }
+
+  before = copy client
+  expect say(edit client, "CONFIRM,1") == "ERROR,NOTHING_TO_CONFIRM"
+  expect client == before
+}
+
+test "a confirmation covers one gybe, and not one that a later shift would bring" {
+  var client = sailing("SHIFT,130,40,0,60 START,140 AUTO")
+  expect say(edit client, "HEADING,220") == "HELD,1,GYBE"
+  _ = play(edit client, "CONFIRM,1")
+  expect outcome(edit client) == "gybe 220"
+  expect outcome(edit client) == "250"
+}
+
+test "a turn that a shift makes into a gybe stops short" {
+  var client = sailing("SHIFT,0,5,0,-40 START,60 HEADING,165")
+  expect outcome(edit client) == "130"
+  expect field(status(edit client), "alarm") == "GYBE_RISK"
+}
+
+test "without the wind, any turn has to be confirmed" {
+  var client = sailing("DROPOUT,0,1000 START,90 AUTO")
+  expect say(edit client, "TURN,-5") == "HELD,1,NO_WIND"
+  _ = play(edit client, "CONFIRM,1")
+  expect outcome(edit client) == "85"
+}
+
+test "a confirmed gybe is finished through a dropout" {
+  var client = sailing("DROPOUT,0.1,{each(3, 1000)} START,140 AUTO")
+  expect say(edit client, "HEADING,220") == "HELD,1,GYBE"
+  _ = play(edit client, "CONFIRM,1")
+  expect outcome(edit client) == "gybe 220"
+}
