@@ -35,6 +35,7 @@ pub type Refusal =
   | table_full
   | no_polar
   | not_started
+  | no_wind
   | nothing_to_confirm
 
 pub fn parse(body: [u8]) -> Command fails Refusal {
@@ -62,6 +63,10 @@ fn parse_fields(verb: Str, fields: [Str]) -> Command fails Refusal {
     "STANDBY" => :standby  // Its fields are ignored, so that it can't be refused.
     "AUTO" => bare(:steer(:hold_heading), fields)
     "HEADING" => :steer(:heading(angles.bearing(degrees(only(fields), 0.0, 360.0))))
+    "VANE" => bare(:steer(:hold_angle), fields)
+    "ANGLE" => :steer(:angle(angles.shortest(degrees(only(fields), -180.0, 180.0))))
+    "TACK" => bare(:steer(:tack), fields)
+    "GYBE" => bare(:steer(:gybe), fields)
     "TURN" => :steer(:turn(degrees(only(fields), -180.0, 180.0)))
     "CONFIRM" => :confirm(only(fields).parse_digits(10) else fail Refusal.bad_field)
     else => fail Refusal.unknown_command

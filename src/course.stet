@@ -16,15 +16,22 @@ pub fn View.sail_angle(self) -> SailAngle? { stern.sail_angle((try @wind).quick,
 
 pub type Way = shortest | to_port | to_starboard
 
-pub data Course { heading: Bearing, way: Way }
+// If there's a `wind_angle`, the pilot steers by the wind, and `heading` moves to keep that angle.
+pub data Course { heading: Bearing, way: Way, wind_angle: Angle? = none }
 
 fn way_of(turn: Degrees) -> Way {
   if turn > long_turn { :to_starboard } else if turn < -long_turn { :to_port } else { :shortest }
 }
 
-// Returns the course that lies at the end of a turn.
+// Returns the compass course that lies at the end of a turn.
 pub fn Course.after(turn: Degrees, view: View) -> Course {
   Course { heading: angles.bearing(view.heading + turn), way: way_of(turn) }
+}
+
+// Returns the same course as a wind angle, or none if there's no wind to steer by.
+pub fn Course.by_wind(turn: Degrees, view: View) -> Course? {
+  wind = try view.wind
+  Course { ..Course.after(turn, view), wind_angle: angles.shortest(wind.steady - turn) }
 }
 
 pub fn Course.wanted_turn(self, view: View) -> Degrees {
@@ -47,7 +54,11 @@ pub fn Course.may_cross_wind(self, view: View) -> Bool {
   stern.is_gybe(view.sail_angle() else return turn.abs() > stern.margin, turn)
 }
 
-// Keeps the course up to date as the boat turns.
+// Keeps the course up to date as the boat turns and the wind shifts.
 pub fn Course.follow(edit self, view: View) {
+  if @wind_angle is some(angle) and view.wind is some(wind) {
+    @heading = angles.bearing(view.heading + wind.steady - angle)
+  }
+
   if @wanted_turn(view).abs() <= long_turn { @way = :shortest }
 }

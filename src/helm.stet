@@ -12,7 +12,14 @@ const alarm_threshold: Degrees = 2
 
 pub type Turn = Degrees where -180 <= it <= 180
 
-pub type Order = hold_heading | heading(Bearing) | turn(Turn)
+pub type Order =
+  | hold_heading
+  | heading(Bearing)
+  | hold_angle
+  | angle(Angle)
+  | turn(Turn)
+  | tack
+  | gybe
 
 // Why a turn has to be confirmed. Without the wind, any turn might be a gybe.
 pub type Danger = gybe | no_wind
@@ -20,7 +27,7 @@ pub type Danger = gybe | no_wind
 // An order that's waiting to be confirmed by its number.
 pub data Held { number: Int, order: Order, danger: Danger, time_left: Duration }
 
-pub type Outcome = obeyed | held(Held) | nothing_to_confirm
+pub type Outcome = obeyed | held(Held) | needs_wind | nothing_to_confirm
 
 // `gybe_risk` means that the pilot is staying above its course, to keep the stern off the wind.
 pub type Alarm = no_wind | gybe_risk
@@ -41,14 +48,27 @@ pub fn Helm.standby(edit self) { self = Helm { view: @view, last_number: @last_n
 // Returns how far the pilot means to turn from the present heading, or none in standby.
 pub fn Helm.turn(self) -> Degrees? { (try @course).safe_turn(@view, @may_gybe) }
 
-fn Helm.plan(self, order: Order) -> Course {
+// Returns none if the order needs the wind, and there isn't any.
+fn Helm.plan(self, order: Order) -> Course? {
+  // Turns add to any that's under way, so three turns of 10 make 30.
+  under_way = @turn() else 0
   match order {
     :hold_heading => Course.after(0, @view)
     :heading(bearing) => Course.after(angles.shortest(bearing - @view.heading), @view)
-
-    // It adds to any turn that's under way, so three turns of 10 make 30.
-    :turn(by) => Course.after((@turn() else 0) + by, @view)
+    :hold_angle => Course.by_wind(0, @view)
+    :angle(angle) => Course.by_wind(angles.shortest((try @view.wind).steady - angle), @view)
+    :turn(by) => @in_same_mode(under_way + by)
+    :tack | :gybe => {
+      now = stern.sail_angle((try @view.wind).steady, @view.tack)
+      off_wind = angles.shortest(now - under_way).abs()
+      end = if order is :tack { -off_wind } else { 360 - off_wind }
+      @in_same_mode(now - end * @view.tack.sign)
+    }
   }
+}
+
+fn Helm.in_same_mode(self, turn: Degrees) -> Course? {
+  if @course?.wind_angle is none { Course.after(turn, @view) } else { Course.by_wind(turn, @view) }
 }
 
 fn danger(planned: Course, view: View) -> Danger? {
@@ -60,7 +80,7 @@ fn danger(planned: Course, view: View) -> Danger? {
 
 // Obeys an order, or holds it and carries on as before. Either way, an earlier held one is dropped.
 pub fn Helm.order(edit self, order: Order) -> Outcome {
-  planned = @plan(order)
+  planned = @plan(order) else return :needs_wind
   if danger(planned, @view) is some(reason) {
     @last_number += 1
     request = Held { number: @last_number, order, danger: reason, time_left: time_to_confirm }
@@ -77,7 +97,7 @@ pub fn Helm.order(edit self, order: Order) -> Outcome {
 pub fn Helm.confirm(edit self, number: Int) -> Outcome {
   request = @held else return :nothing_to_confirm
   if request.number != number { return :nothing_to_confirm }
-  planned = @plan(request.order)
+  planned = @plan(request.order) else return :needs_wind
   @course = planned
   @held = none
   @may_gybe = planned.may_cross_wind(@view)
@@ -98,7 +118,8 @@ pub fn Helm.observe(edit self, view: View) {
 
   edit current = @course else return
 
-  // Keep to the last heading that was known to be safe, which may not be the one that was ordered.
+  // Steer by compass, for the last heading that was known to be safe. That finishes a turn that's
+  // under way, so the boat isn't left head to wind or dead downwind.
   if view.wind is none and before.wind is not none {
     current = Course.after(current.safe_turn(before, @may_gybe), before)
   }

@@ -22,14 +22,23 @@ test "a turn that keeps the stern off the wind needs no confirmation" {
     ("START,90 TURN,-180", "tack 270"),
     ("START,150 TURN,-150 TURN,-150", "tack 210"),
     ("START,150 HEADING,179", "170"),
+    ("START,315 ANGLE,120", "240"),
+    ("START,315 VANE TACK", "tack 45"),
+    ("START,315 AUTO TURN,-15 TACK TACK", "tack 60"),
+    ("START,140 VANE TACK", "tack 220"),
   )
   var client = sailing(script)
   expect outcome(edit client) == expected
 }
 
 test "a gybe is held until it's confirmed" {
-  (order, expected) =
-    each(("HEADING,220", "gybe 220"), ("TURN,180", "gybe 320"), ("HEADING,181", "gybe 190"))
+  (order, expected) = each(
+    ("HEADING,220", "gybe 220"),
+    ("TURN,180", "gybe 320"),
+    ("GYBE", "gybe 220"),
+    ("ANGLE,150", "gybe 210"),
+    ("HEADING,181", "gybe 190"),
+  )
   var client = sailing("START,140 AUTO RUN,10")
   expect say(edit client, order) == "HELD,1,GYBE"
 
@@ -83,4 +92,36 @@ test "a confirmed gybe is finished through a dropout" {
   expect say(edit client, "HEADING,220") == "HELD,1,GYBE"
   _ = play(edit client, "CONFIRM,1")
   expect outcome(edit client) == "gybe 220"
+}
+
+test "a gybe from close-hauled goes the long way round" {
+  var client = sailing("START,315 VANE")
+  expect say(edit client, "GYBE") == "HELD,1,GYBE"
+  _ = play(edit client, "CONFIRM,1")
+  expect outcome(edit client) == "gybe 45"
+  expect field(status(edit client), "target") == "-45.0"
+}
+
+test "steering by the wind follows a shift, and steering by compass doesn't" {
+  (order, expected) = each(("VANE", "330"), ("AUTO", "310"))
+  var client = sailing("SHIFT,0,20,0,20 START,310 {order}")
+  expect outcome(edit client) == expected
+}
+
+test "stale wind leaves the pilot on its heading, even after the sensor returns" {
+  var client = sailing("DROPOUT,10,120 SHIFT,20,20,0,20 START,310 VANE")
+  expect outcome(edit client) == "310"
+  state = status(edit client)
+  expect field(state, "mode") == "COMPASS" and field(state, "alarm") == "NO_WIND"
+  expect say(edit client, each("VANE", "ANGLE,50", "TACK", "GYBE")) == "ERROR,NO_WIND"
+
+  expect outcome(edit client) == "310"
+  expect field(status(edit client), "alarm") == "NONE"
+}
+
+test "a tack is finished by compass if the wind goes stale in it" {
+  var client = sailing("DROPOUT,3,1000 START,{each(315, 240)} VANE")
+  expected = "tack {360.0 - number(status(edit client), "heading")}"
+  _ = play(edit client, "TACK")
+  expect outcome(edit client) == expected
 }

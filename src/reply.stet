@@ -1,5 +1,6 @@
 // The fields of the sentences that the server sends.
 import ./command { Refusal }
+import ./course { Course }
 import ./helm { Held }
 import ./trial { Trial }
 import ./weather { Wind }
@@ -11,13 +12,13 @@ pub fn held(request: Held) -> Text { "HELD,{request.number},{request.danger.name
 // As in NMEA 0183, a value that isn't known is left empty.
 pub fn state(outing: Trial, wind: Wind) -> Text {
   yacht = outing.boat
-  course = outing.pilot.helm.course
+  (mode, target) = steering(outing.pilot.helm.course)
   estimate = outing.pilot.wind.estimate()?.steady
   fields: List<Text> = [
     "STATE",
     "time={seconds(outing.time)}",
-    "mode={if course is none { "STANDBY" } else { "COMPASS" }}",
-    "target={course.map(known => bearing(F64(known.heading))) else ""}",
+    "mode={mode}",
+    "target={target}",
     "alarm={alarm_name(outing)}",
     "heading={bearing(yacht.heading())}",
     "speed={fixed(yacht.speed, 2)}",
@@ -31,6 +32,12 @@ pub fn state(outing: Trial, wind: Wind) -> Text {
     "mast_height={fixed(outing.pilot.wind.mast_height, 1)}",
   ]
   fields.join(",")
+}
+
+fn steering(ordered: Course?) -> (Text, Text) {
+  current = ordered else return ("STANDBY", "")
+  angle = current.wind_angle else return ("COMPASS", bearing(F64(current.heading)))
+  ("WIND", fixed(F64(angle), 1))
 }
 
 pub fn alarm(outing: Trial) -> Text {

@@ -78,6 +78,7 @@ fn answer_for(outcome: Outcome) -> Answer {
   match outcome {
     :obeyed => Answer { sentences: ["OK"] }
     :held(request) => Answer { sentences: [reply.held(request)] }
+    :needs_wind => refuse(:no_wind)
     :nothing_to_confirm => refuse(:nothing_to_confirm)
   }
 }
