@@ -22,6 +22,8 @@ pub type Command =
   | clear
   | start(heading: F64)
   | status
+  | report
+  | mark
   | run(Run)
   | standby
   | steer(Order)
@@ -59,6 +61,8 @@ fn parse_fields(verb: Str, fields: [Str]) -> Command fails Refusal {
     "CLEAR" => bare(:clear, fields)
     "START" => :start(number(only(fields), 0.0, 360.0).floor_mod(360.0))
     "STATUS" => bare(:status, fields)
+    "REPORT" => bare(:report, fields)
+    "MARK" => bare(:mark, fields)
     "RUN" => :run(run(fields))
     "STANDBY" => :standby  // Its fields are ignored, so that it can't be refused.
     "AUTO" => bare(:steer(:hold_heading), fields)

@@ -2,6 +2,7 @@
 import ./command { Refusal }
 import ./course { Course }
 import ./helm { Held }
+import ./totals { Totals }
 import ./trial { Trial }
 import ./weather { Wind }
 
@@ -9,7 +10,6 @@ pub fn refused(refusal: Refusal) -> Text { "ERROR,{refusal.name.upper_ascii()}" 
 
 pub fn held(request: Held) -> Text { "HELD,{request.number},{request.danger.name.upper_ascii()}" }
 
-// As in NMEA 0183, a value that isn't known is left empty.
 pub fn state(outing: Trial, wind: Wind) -> Text {
   yacht = outing.boat
   (mode, target) = steering(outing.pilot.helm.course)
@@ -28,7 +28,7 @@ pub fn state(outing: Trial, wind: Wind) -> Text {
     "wind_from={bearing(wind.from)}",
     "wind_speed={fixed(wind.speed, 1)}",
     "pilot_wind_from={estimate.map(known => bearing(known.from)) else ""}",
-    "pilot_wind_speed={estimate.map(known => fixed(known.speed, 1)) else ""}",
+    "pilot_wind_speed={if_known(estimate?.speed, 1)}",
     "mast_height={fixed(outing.pilot.wind.mast_height, 1)}",
   ]
   fields.join(",")
@@ -38,6 +38,24 @@ fn steering(ordered: Course?) -> (Text, Text) {
   current = ordered else return ("STANDBY", "")
   angle = current.wind_angle else return ("COMPASS", bearing(F64(current.heading)))
   ("WIND", fixed(F64(angle), 1))
+}
+
+pub fn report(sum: Totals) -> Text {
+  fields: List<Text> = [
+    "REPORT",
+    "seconds={seconds(sum.time)}",
+    "distance={fixed(sum.distance, 1)}",
+    "to_windward={fixed(sum.to_windward, 1)}",
+    "vmg={if_known(sum.vmg(), 3)}",
+    "course_error={if_known(sum.error_rms(), 2)}",
+    "rudder_travel={fixed(sum.rudder_travel, 1)}",
+    "rudder_rms={if_known(sum.rudder_rms(), 2)}",
+    "battery_wh={fixed(sum.watt_hours(), 3)}",
+    "tacks={sum.tacks}",
+    "gybes={sum.gybes}",
+    "accidental_gybes={sum.accidental_gybes}",
+  ]
+  fields.join(",")
 }
 
 pub fn alarm(outing: Trial) -> Text {
@@ -52,6 +70,9 @@ fn seconds(time: Duration) -> Text { fixed(time.float_seconds(), 1) }
 
 // Adding zero turns -0 into 0.
 fn fixed(value: F64, places: Int) -> Text { (value.round_to(places) + 0.0).to_fixed(places) }
+
+// As in NMEA 0183, a value that isn't known is left empty.
+fn if_known(value: F64?, places: Int) -> Text { fixed(value else return "", places) }
 
 fn bearing(angle: F64) -> Text { fixed(angle.round_to(1).floor_mod(360.0), 1) }
 

@@ -52,6 +52,14 @@ fn Session.obey(edit self, take request: Command) -> Answer fails Refusal {
       outing = @trial else fail Refusal.not_started
       return Answer { sentences: [reply.state(outing, @weather.wind(outing.time)), "OK"] }
     }
+    :report => {
+      outing = @trial else fail Refusal.not_started
+      return Answer { sentences: [reply.report(outing.totals), "OK"] }
+    }
+    :mark => {
+      edit outing = @trial else fail Refusal.not_started
+      outing.reset_totals()
+    }
     :run(run) => {
       if @trial is none { fail Refusal.not_started }
       return Answer { sentences: [], rest: Progress { run, elapsed: 0s } }

@@ -3,10 +3,16 @@ import ./boat { Boat }
 import ./pilot { Pilot }
 import ./polar { Polar }
 import ./tick
+import ./totals { Steering, Totals }
 import ./tuning { Tuning }
 import ./weather { Weather }
 
-pub type Trial { pub readonly time: Duration = 0s, pub readonly boat: Boat, pub pilot: Pilot }
+pub type Trial {
+  pub readonly time: Duration = 0s,
+  pub readonly boat: Boat,
+  pub pilot: Pilot,
+  pub readonly totals: Totals = Totals {},
+}
 
 pub fn Trial.new(heading: F64, speeds: Polar, sky: Weather, settings: Tuning) -> Trial {
   wind = sky.wind(0s)
@@ -16,8 +22,15 @@ pub fn Trial.new(heading: F64, speeds: Polar, sky: Weather, settings: Tuning) ->
 
 pub fn Trial.step(edit self, speeds: Polar, sky: Weather, settings: Tuning) {
   drive = @pilot.drive(settings)
+  may_gybe = @pilot.helm.may_gybe
+  steering = @pilot.helm.turn().map(turn => Steering { error: F64(turn), may_gybe })
+  before = @boat
+
   @time += tick.length
   wind = sky.wind(@time)
   @boat.step(drive.map(angle => F64(angle)), speeds, wind, sky.waves, @time)
   @pilot.observe(@boat.readings(wind, not sky.has_dropout(@time)), settings)
+  @totals.add(before, @boat, wind, steering)
 }
+
+pub fn Trial.reset_totals(edit self) { @totals = Totals {} }

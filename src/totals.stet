@@ -1,0 +1,71 @@
+// What a stretch of sailing gained and cost. It's measured from the boat, not from her instruments.
+import ./boat { Boat, knot }
+import ./tick
+import ./weather { Wind }
+
+const electronics_watts = 2.0
+const clutch_watts = 6.0
+const friction_joules = 3.0  // for each degree that the motor moves the rudder
+const load_joules = 0.015    // the same, for each degree of rudder angle and square knot
+
+pub data Totals {
+  time: Duration = 0s,
+  distance: F64 = 0.0,     // metres
+  to_windward: F64 = 0.0,  // metres, which are negative away from the wind
+  joules: F64 = 0.0,
+  tacks: Int = 0,
+  gybes: Int = 0,
+  accidental_gybes: Int = 0,
+
+  // These count only while the pilot is steering.
+  steered_time: Duration = 0s,
+  rudder_travel: F64 = 0.0,  // degrees
+  rudder_squares: F64 = 0.0,
+  error_squares: F64 = 0.0,
+}
+
+// What the pilot was doing during a step. `error` is how many degrees it was off its course.
+pub data Steering { error: F64, may_gybe: Bool }
+
+// Counts one step. `steering` is none in standby.
+pub fn Totals.add(edit self, before: Boat, after: Boat, wind: Wind, steering: Steering?) {
+  angle = after.wind_angle(wind)
+  metres = after.speed * knot * tick.seconds
+  @time += tick.length
+  @distance += metres
+  @to_windward += metres * angle.to_radians().cos()
+  @joules += electronics_watts * tick.seconds
+
+  if after.tack != before.tack {
+    if angle.abs() < 90.0 {
+      @tacks += 1
+    } else {
+      @gybes += 1
+      if steering?.may_gybe != true { @accidental_gybes += 1 }
+    }
+  }
+
+  engaged = steering else return
+  travel = (after.rudder - before.rudder).abs()
+  load = load_joules * after.rudder.abs() * after.speed.powi(2)
+  @joules += clutch_watts * tick.seconds + travel * (friction_joules + load)
+  @steered_time += tick.length
+  @rudder_travel += travel
+  @rudder_squares += after.rudder.powi(2)
+  @error_squares += engaged.error.powi(2)
+}
+
+pub fn Totals.watt_hours(self) -> F64 { @joules / 3600.0 }
+
+// Returns the mean speed toward the wind in knots, or none if no time has passed.
+pub fn Totals.vmg(self) -> F64? {
+  if @time == 0s { none } else { @to_windward / @time.float_seconds() / knot }
+}
+
+pub fn Totals.rudder_rms(self) -> F64? { @root_mean(@rudder_squares) }
+
+pub fn Totals.error_rms(self) -> F64? { @root_mean(@error_squares) }
+
+fn Totals.root_mean(self, squares: F64) -> F64? {
+  if @steered_time == 0s { none } else { (squares / F64(@steered_time / tick.length)).sqrt() }
+}

@@ -1,0 +1,43 @@
+import ./analyst { field, number, play, sailing, say }
+
+fn report(script: Str) -> Text {
+  var client = sailing(script)
+  play(edit client, "REPORT")[0]
+}
+
+test "progress is positive toward the wind, and negative away from it" {
+  // The table gives 7.6 knots at 60 degrees and 8.3 at 120, and the rudder takes a little of that.
+  (heading, vmg) = each((300, 3.8), (120, -4.15))
+  totals = report("START,{heading} AUTO RUN,60 MARK RUN,100")
+  expect field(totals, "seconds") == "100.0"
+  expect number(totals, "vmg").is_near(vmg, 0.04)
+  expect number(totals, "to_windward").is_near(vmg * 1852.0 / 36.0, 2.0)
+  expect number(totals, "distance").is_near(vmg.abs() * 2.0 * 1852.0 / 36.0, 4.0)
+  expect number(totals, "course_error") < 0.3
+}
+
+test "in standby only the electronics use the battery" {
+  totals = report("START,315 AUTO RUN,30 STANDBY MARK RUN,90")
+  expect field(totals, "battery_wh") == "0.050"
+  expect field(totals, "rudder_travel") == "0.0"
+  expect field(totals, "rudder_rms") == ""
+}
+
+test "a tack costs rudder movement and battery" {
+  straight = report("START,315 VANE RUN,60")
+  tacked = report("START,315 VANE TACK RUN,60")
+  expect field(straight, "tacks") == "0" and field(tacked, "tacks") == "1"
+  expect number(tacked, "rudder_travel") > number(straight, "rudder_travel") + 30.0
+  expect number(tacked, "battery_wh") > number(straight, "battery_wh") + 0.03
+}
+
+test "a gybe is counted as an accident unless it was confirmed" {
+  var client = sailing("START,140 VANE")
+  expect say(edit client, "GYBE") == "HELD,1,GYBE"
+  expect play(edit client, "CONFIRM,1 RUN,60 REPORT")[1].ends_with("gybes=1,accidental_gybes=0")
+
+  unseen_shift = report("DROPOUT,0,100 SHIFT,0,10,0,-60 START,140 AUTO RUN,60")
+  expect unseen_shift.ends_with("gybes=1,accidental_gybes=1")
+}
+
+expect field(report("START,90"), "vmg") == ""
