@@ -4,6 +4,7 @@ import ./helm { Order }
 import ./polar { Point, Row }
 import ./sea { Wave }
 import ./sentence
+import ./tuning { Setting }
 import ./weather { Change, Period, Shape, Wind }
 
 const max_run = 1h
@@ -20,6 +21,7 @@ pub type Command =
   | wave(Wave)
   | dropout(Period)
   | clear
+  | set(Setting, F64)
   | start(heading: F64)
   | status
   | report
@@ -59,6 +61,11 @@ fn parse_fields(verb: Str, fields: [Str]) -> Command fails Refusal {
       :dropout(period(start, length))
     }
     "CLEAR" => bare(:clear, fields)
+    "SET" => {
+      [name, value] = fields else fail Refusal.bad_field
+      setting = Setting.from_name(name.lower_ascii()) else fail Refusal.bad_field
+      :set(setting, number(value, setting.low, setting.high))
+    }
     "START" => :start(number(only(fields), 0.0, 360.0).floor_mod(360.0))
     "STATUS" => bare(:status, fields)
     "REPORT" => bare(:report, fields)

@@ -1,4 +1,4 @@
-// The steering settings.
+// The steering settings, which are what an analyst compares.
 
 pub data Tuning {
   gain: F64 = 1.0,            // degrees of rudder for each degree off course
@@ -8,4 +8,28 @@ pub data Tuning {
   rudder_limit: F64 = 25.0,   // degrees
   turn_rate: F64 = 8.0,       // degrees a second
   wind_damping: F64 = 8.0,    // seconds
+}
+
+pub table Setting | low: F64 | high: F64 {
+  gain            | 0.1      | 10.0
+  counter_rudder  | 0.0      | 10.0
+  trim_time       | 2.0      | 600.0
+  deadband        | 0.0      | 10.0
+  rudder_limit    | 5.0      | 30.0
+  turn_rate       | 1.0      | 20.0
+  wind_damping    | 0.0      | 600.0
+}
+
+pub fn Tuning.set(edit self, setting: Setting, value: F64) {
+  require setting.low <= value <= setting.high
+
+  match setting {
+    :gain => @gain = value
+    :counter_rudder => @counter_rudder = value
+    :trim_time => @trim_time = value
+    :deadband => @deadband = value
+    :rudder_limit => @rudder_limit = value
+    :turn_rate => @turn_rate = value
+    :wind_damping => @wind_damping = value
+  }
 }

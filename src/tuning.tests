@@ -1,0 +1,65 @@
+import ./analyst { number, play, sailing, say, status }
+
+const rough = "GUST,20,20,6,10 SHIFT,50,20,0,-10 WAVE,1.5,6,0"
+
+fn measure(name: Str, script: Str) -> F64 {
+  var client = sailing(script)
+  number(play(edit client, "REPORT")[0], name)
+}
+
+test "a setting is checked against its range" {
+  setting = each(Setting.all)
+  var client = sailing("")
+  name = setting.name.upper_ascii()
+  expect say(edit client, "SET,{name},{each(setting.low, setting.high)}") == "OK"
+  expect say(edit client, "SET,{name},{each(setting.low - 0.01, setting.high + 0.01)}")
+    == "ERROR,BAD_FIELD"
+  expect say(edit client, "SET,SPEED,1") == "ERROR,BAD_FIELD"
+}
+
+test "a setting changes the rudder's work the way that a sailor would expect" {
+  (busy, calm) = each(
+    ("GAIN,4", "GAIN,0.5"),
+    ("COUNTER_RUDDER,5", "COUNTER_RUDDER,0.5"),
+    ("DEADBAND,0", "DEADBAND,5"),
+    ("RUDDER_LIMIT,30", "RUDDER_LIMIT,5"),
+  )
+  trial = "{rough} START,315 VANE RUN,120"
+  expect measure("rudder_travel", "SET,{busy} {trial}")
+    > measure("rudder_travel", "SET,{calm} {trial}")
+}
+
+test "a shorter trim time takes out weather helm sooner" {
+  trial = "START,315 AUTO RUN,30 MARK RUN,30"
+  expect measure("course_error", "SET,TRIM_TIME,10 {trial}") < 0.5
+  expect measure("course_error", "SET,TRIM_TIME,600 {trial}") > 2.0
+}
+
+// This is in flat water, since a pilot that lags a shift sails slower, and so uses more rudder in
+// waves.
+test "more wind damping chases a gust less" {
+  trial = "GUST,20,20,6,10 START,315 VANE RUN,120"
+  chasing = measure("rudder_travel", "SET,WIND_DAMPING,0 {trial}")
+  expect measure("rudder_travel", "SET,WIND_DAMPING,60 {trial}") < chasing / 1.5
+}
+
+test "a turn goes at about the chosen rate" {
+  rate = each(2.0, 5.0, 8.0)
+  var client = sailing("SET,TURN_RATE,{rate} START,160 AUTO TURN,-120 RUN,5")
+  before = number(status(edit client), "heading")
+  after = number(play(edit client, "RUN,5")[0], "heading")
+  expect ((before - after) / 5.0).is_near(rate, rate / 4.0)
+}
+
+test "trials with different settings meet the same wind" {
+  var client = sailing(rough)
+  first = play(edit client, "START,315 VANE RUN,100,1")
+  second = play(edit client, "SET,GAIN,3 START,315 VANE TACK RUN,100,1")
+  name = each("wind_from", "wind_speed")
+  expect first.map(state => number(state, name)) == second.map(state => number(state, name))
+}
+
+test "a new trial keeps nothing from the last" {
+  var used = sailing("{rough} START,200 VANE TACK RUN,100 START,315 VANE RUN,20")
+  expect used == sailing("{rough} START,315 VANE RUN,20")
+}
