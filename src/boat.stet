@@ -9,14 +9,14 @@ import ./weather { Wind }
 
 pub const knot = 1852.0 / 3600.0  // metres a second
 
-const speed_lag = 8.0      // seconds
-const turn_lag = 1.5       // seconds
-const rudder_power = 0.08  // degrees a second of turn, for each degree of rudder and knot
-const rudder_drag = 5e-5   // the share of speed lost each second, for each square degree
-const rudder_speed = 10.0  // degrees a second
-const weather_helm = 0.2   // the degrees of rudder that balance a degree of heel
-const rocking_lag = 0.2    // seconds
-const mast_height = 18.0   // metres
+const speed_lag = 8.0          // seconds
+const turn_lag = 1.5           // seconds
+const rudder_power = 0.08      // degrees a second of turn, for each degree of rudder and knot
+const rudder_drag = 5e-5       // the share of speed lost each second, for each square degree
+pub const rudder_speed = 10.0  // degrees a second
+const weather_helm = 0.2       // the degrees of rudder that balance a degree of heel
+const rocking_lag = 0.2        // seconds
+const mast_height = 18.0       // metres
 const max_heel = 35.0
 const gybe_angle = 175.0  // The boom swings once the wind is this far round its own side.
 

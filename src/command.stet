@@ -22,6 +22,7 @@ pub type Command =
   | dropout(Period)
   | clear
   | set(Setting, F64)
+  | ignore_waves(Bool)
   | start(heading: F64)
   | status
   | report
@@ -61,11 +62,7 @@ fn parse_fields(verb: Str, fields: [Str]) -> Command fails Refusal {
       :dropout(period(start, length))
     }
     "CLEAR" => bare(:clear, fields)
-    "SET" => {
-      [name, value] = fields else fail Refusal.bad_field
-      setting = Setting.from_name(name.lower_ascii()) else fail Refusal.bad_field
-      :set(setting, number(value, setting.low, setting.high))
-    }
+    "SET" => change_of_setting(fields)
     "START" => :start(number(only(fields), 0.0, 360.0).floor_mod(360.0))
     "STATUS" => bare(:status, fields)
     "REPORT" => bare(:report, fields)
@@ -149,6 +146,18 @@ fn wave(fields: [Str]) -> Wave fails Refusal {
 
   if train.would_break() { fail Refusal.bad_field }
   train
+}
+
+fn change_of_setting(fields: [Str]) -> Command fails Refusal {
+  match fields {
+    ["WAVE_FILTER", "ON"] => :ignore_waves(true)
+    ["WAVE_FILTER", "OFF"] => :ignore_waves(false)
+    [name, value] => {
+      setting = Setting.from_name(name.lower_ascii()) else fail Refusal.bad_field
+      :set(setting, number(value, setting.low, setting.high))
+    }
+    else => fail Refusal.bad_field
+  }
 }
 
 fn run(fields: [Str]) -> Run fails Refusal {

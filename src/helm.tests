@@ -120,7 +120,7 @@ test "stale wind leaves the pilot on its heading, even after the sensor returns"
 }
 
 test "a tack is finished by compass if the wind goes stale in it" {
-  var client = sailing("DROPOUT,3,1000 START,{each(315, 240)} VANE")
+  var client = sailing("SET,DEADBAND,0 DROPOUT,3,1000 START,{each(315, 240)} VANE")
   expected = "tack {360.0 - number(status(edit client), "heading")}"
   _ = play(edit client, "TACK")
   expect outcome(edit client) == expected

@@ -1,22 +1,36 @@
 // The autopilot. It sees only its instruments, and moves only the rudder.
 import ./angles { Degrees }
+import ./boat { rudder_speed }
 import ./course { View, WindAngles }
 import ./helm { Helm }
 import ./instruments { Readings }
 import ./tiller { Motion, Tiller }
 import ./true_wind { TrueWind }
 import ./tuning { Tuning }
+import ./wave_filter { WaveFilter, rudder_power }
 
 // A turn carries on for about this many seconds after the pilot sets out to stop it.
 const stopping_time = 2.5
 
-pub type Pilot { pub helm: Helm, pub readonly wind: TrueWind, readings: Readings, tiller: Tiller }
+pub type Pilot {
+  pub helm: Helm,
+  pub readonly wind: TrueWind,
+  pub readonly waves: WaveFilter,
+  readings: Readings,
+  tiller: Tiller,
+}
 
 // Returns a pilot in standby.
 pub fn Pilot.new(readings: Readings, settings: Tuning) -> Pilot {
   var wind = TrueWind.new()
-  wind.observe(readings, settings.wind_damping)
-  Pilot { helm: Helm.new(view(readings, wind)), wind, readings, tiller: Tiller.new() }
+  wind.observe(readings, settings)
+  Pilot {
+    helm: Helm.new(view(readings, wind)),
+    wind,
+    waves: WaveFilter.new(),
+    readings,
+    tiller: Tiller.new(),
+  }
 }
 
 fn view(readings: Readings, wind: TrueWind) -> View {
@@ -33,7 +47,8 @@ fn view(readings: Readings, wind: TrueWind) -> View {
 // Takes in one step's readings. It goes on learning in standby.
 pub fn Pilot.observe(edit self, readings: Readings, settings: Tuning) {
   @readings = readings
-  @wind.observe(readings, settings.wind_damping)
+  @wind.observe(readings, settings)
+  @waves.observe(readings)
   @helm.observe(view(readings, @wind))
 }
 
@@ -44,13 +59,22 @@ pub fn Pilot.drive(edit self, settings: Tuning) -> Degrees? {
     return none
   }
 
+  (yaw, yaw_rate) = if settings.ignores_waves { (@waves.yaw, @waves.yaw_rate) } else { (0.0, 0.0) }
   motion = Motion {
-    error: F64(turn),
-    turn_rate: @readings.turn_rate,
+    error: F64(turn) + yaw,
+    turn_rate: @readings.turn_rate - yaw_rate,
     speed: @readings.speed,
     tack: @readings.tack,
   }
 
   wanted = @tiller.steer(motion, settings)
-  @helm.safe_rudder(angles.exact(motion.turn_rate * stopping_time), angles.exact(wanted))
+  @helm.safe_rudder(angles.exact(@swing()), angles.exact(wanted))
+}
+
+// Returns how much further the boat would turn if the pilot began to center the rudder now.
+fn Pilot.swing(self) -> F64 {
+  rudder = @readings.rudder
+  time_to_center = rudder.abs() / rudder_speed
+  from_rudder = rudder_power * @readings.speed * rudder * time_to_center / 2.0
+  (@readings.turn_rate - @waves.yaw_rate) * stopping_time + from_rudder
 }

@@ -64,3 +64,9 @@ test "losing the wind doesn't send the pilot back to a heading that would gybe" 
   expect stays_on("STARBOARD", play(edit client, "RUN,300,0.5"))
   expect is_heading(status(edit client), 50.0 + 190.0, 0.5)
 }
+
+test "settings that make the boat weave don't overshoot into a gybe" {
+  var client = sailing("WIND,0,20 SET,GAIN,10 SET,COUNTER_RUDDER,0 SET,TRIM_TIME,2")
+  _ = play(edit client, "SET,RUDDER_LIMIT,30 SET,TURN_RATE,20 START,{each(100, 120, 150)}")
+  expect stays_on("PORT", play(edit client, "HEADING,171 RUN,120,0.5"))
+}

@@ -30,6 +30,7 @@ pub fn state(outing: Trial, wind: Wind) -> Text {
     "pilot_wind_from={estimate.map(known => bearing(known.from)) else ""}",
     "pilot_wind_speed={if_known(estimate?.speed, 1)}",
     "mast_height={fixed(outing.pilot.wind.mast_height, 1)}",
+    "wave_period={if_known(outing.pilot.waves.period(), 1)}",
   ]
   fields.join(",")
 }

@@ -42,6 +42,7 @@ fn Session.obey(edit self, take request: Command) -> Answer fails Refusal {
     :dropout(period) => if not @weather.add_dropout(period) { fail Refusal.table_full }
     :clear => @weather = Weather.new()
     :set(setting, value) => @tuning.set(setting, value)
+    :ignore_waves(is_on) => @tuning.ignores_waves = is_on
     :start(heading) => {
       if @polar.is_empty() { fail Refusal.no_polar }
       outing = Trial.new(heading, @polar, @weather, @tuning)

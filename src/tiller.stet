@@ -2,13 +2,11 @@
 import ./angles { Tack }
 import ./tick
 import ./tuning { Tuning }
+import ./wave_filter { rudder_power }
 
 // The settings are for this many knots. A faster boat needs less rudder, and a slower one more.
 const usual_speed = 6.0
 const least_speed = 3.0
-
-// Degrees a second of turn for each degree of rudder and knot, as a sea trial would have found it.
-const rudder_power = 0.075
 
 // The error that counts toward the trim is limited, so that a long turn doesn't wind it up.
 const max_trim_error = 3.0
@@ -37,7 +35,8 @@ pub fn Tiller.steer(edit self, motion: Motion, settings: Tuning) -> F64 {
   push = (settings.gain * motion.error).clamp(-most, most)
   wanted = scale * (push - settings.counter_rudder * motion.turn_rate) + to_leeward * @trim
 
-  if (wanted - @rudder).abs() >= settings.deadband { @rudder = wanted }
-  @rudder = @rudder.clamp(-limit, limit)
+  // The rudder moves only to the edge of the deadband, since jumping across it makes the boat hunt.
+  @rudder =
+    @rudder.clamp(wanted - settings.deadband, wanted + settings.deadband).clamp(-limit, limit)
   @rudder
 }

@@ -5,6 +5,7 @@ import ./angles
 import ./boat { knot }
 import ./instruments { Readings }
 import ./tick
+import ./tuning { Tuning }
 import ./weather { Wind }
 
 const max_age = 2s         // The sensor is stale once its last reading is older than this.
@@ -44,21 +45,22 @@ fn sample(readings: Readings) -> Sample? {
   Sample { wind: (level - vec2(readings.speed, 0.0)).rotate(bow), swing: swing.rotate(bow) }
 }
 
-// Takes in one step's readings. `damping` is the steady wind's lag in seconds.
-pub fn TrueWind.observe(edit self, readings: Readings, damping: F64) {
+// Takes in one step's readings. The settings affect only the steady wind.
+pub fn TrueWind.observe(edit self, readings: Readings, settings: Tuning) {
   latest = sample(readings)
   before = replace(edit @previous, latest)
   now = latest else return @miss_reading()
   if before is some(earlier) { @learn(earlier, now) }
 
   wind = now.wind - now.swing.scale(@mast_height)
-  was = @averages else Averages { quick: wind, steady: wind, count: 0.0, age: 0s }
+  to_steer_by = if settings.ignores_waves { wind } else { now.wind }
+  was = @averages else Averages { quick: wind, steady: to_steer_by, count: 0.0, age: 0s }
 
   // A plain mean of the first readings settles sooner than a lag that starts from just one.
   count = was.count + 1.0
   @averages = Averages {
     quick: was.quick.mix(wind, max(tick.share(quick_lag), 1.0 / count)),
-    steady: was.steady.mix(wind, max(tick.share(damping), 1.0 / count)),
+    steady: was.steady.mix(to_steer_by, max(tick.share(settings.wind_damping), 1.0 / count)),
     count,
     age: 0s,
   }

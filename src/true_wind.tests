@@ -19,20 +19,20 @@ test "the boat's own speed and heel are taken out of the wind" {
   // Heading east at 6 knots, 8 knots from the south feels like 6 from ahead and 8 from starboard.
   (roll, across) = each((0.0, 8.0), (-60.0, 4.0))
   var tracker = TrueWind.new()
-  tracker.observe(Readings { ..level_readings(90.0, 6.0, vec2(6.0, across)), roll }, 10.0)
+  tracker.observe(Readings { ..level_readings(90.0, 6.0, vec2(6.0, across)), roll }, Tuning {})
   wind = tracker.estimate()?.steady else panic("no wind")
   expect wind.from.is_near(180.0, 1e-9) and wind.speed.is_near(8.0, 1e-9)
 }
 
 test "the wind is stale after two seconds, and isn't remembered when the sensor returns" {
   var tracker = TrueWind.new()
-  tracker.observe(level_readings(0.0, 0.0, vec2(10.0, 0.0)), 10.0)
-  for _ in 0..20 { tracker.observe(level_readings(0.0, 0.0, none), 10.0) }
+  tracker.observe(level_readings(0.0, 0.0, vec2(10.0, 0.0)), Tuning {})
+  for _ in 0..20 { tracker.observe(level_readings(0.0, 0.0, none), Tuning {}) }
   expect tracker.estimate() is not none
-  tracker.observe(level_readings(0.0, 0.0, none), 10.0)
+  tracker.observe(level_readings(0.0, 0.0, none), Tuning {})
   expect tracker.estimate() is none
 
-  tracker.observe(level_readings(0.0, 0.0, vec2(0.0, 10.0)), 10.0)
+  tracker.observe(level_readings(0.0, 0.0, vec2(0.0, 10.0)), Tuning {})
   expect tracker.estimate()?.steady.from == 90.0
 }
 

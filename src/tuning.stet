@@ -4,10 +4,11 @@ pub data Tuning {
   gain: F64 = 1.0,            // degrees of rudder for each degree off course
   counter_rudder: F64 = 1.5,  // degrees of rudder against each degree a second of turn
   trim_time: F64 = 20.0,      // the seconds in which a lasting error doubles its rudder
-  deadband: F64 = 0.5,        // the smallest move of the rudder that's worth making, in degrees
+  deadband: F64 = 0.2,        // how many degrees the rudder may be out before it's moved
   rudder_limit: F64 = 25.0,   // degrees
   turn_rate: F64 = 8.0,       // degrees a second
   wind_damping: F64 = 8.0,    // seconds
+  ignores_waves: Bool = true,
 }
 
 pub table Setting | low: F64 | high: F64 {
