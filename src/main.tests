@@ -1,4 +1,5 @@
 // These tests run the real main on a simulated network and clock.
+import tasks
 import server/scenarios { checkpoint, send_sigterm, write_bytes }
 import ./sentence { write }
 
@@ -37,5 +38,31 @@ test "a shutdown doesn't wait for an idle client" {
     send_sigterm()
     expect since.exit_codes() == [0]
     expect checkpoint().at - since.at < 1000
+  })
+}
+
+fn script(words: Str) -> Text { words.words().map(fields => write(fields)).join("") }
+
+fn trial(gain: Int) -> Text {
+  script("POLAR,12,45,6,150,8 WIND,0,12 WAVE,1,5,0 SET,GAIN,{gain} START,300 VANE RUN,35,10 REPORT")
+}
+
+test "clients that sail at once each get what they would alone" {
+  with_server(() => {
+    alone = List.filled_by(3, i => send("alone-{i}", trial(i + 1)))
+    together = simulate(only: [], () => tasks.map_index(3, i => send("client-{i}", trial(i + 1))))
+    expect together == alone
+    expect alone[0].contains("REPORT,seconds=35.0") and alone[0] != alone[1]
+  })
+}
+
+test "one client can't confirm another's gybe" {
+  with_server(() => {
+    setup = script("POLAR,12,45,6,150,8 WIND,0,12 START,140 VANE")
+    _ = send("a", setup)
+    _ = send("b", setup)
+    expect send("a", write("GYBE")) == write("HELD,1,GYBE")
+    expect send("b", write("CONFIRM,1")) == write("ERROR,NOTHING_TO_CONFIRM")
+    expect send("a", write("CONFIRM,1")) == write("OK")
   })
 }

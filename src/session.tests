@@ -1,4 +1,5 @@
-import ./analyst { field, number, play, sailing, say, send_line, status }
+import ./analyst { field, framed, number, play, sailing, say, send, send_line, status }
+import ./tuning { Setting }
 
 test "a row of boat speeds is checked as it comes in" {
   var client = Session.new()
@@ -76,4 +77,109 @@ test "how a run is divided makes no difference" {
   var whole = sailing("GUST,5,20,6,10 START,90 RUN,60")
   var pieces = sailing("GUST,5,20,6,10 START,90 RUN,0.1 RUN,30,1 STATUS RUN,29.9")
   expect whole == pieces
+}
+
+type Bearing = Int where 0 <= it < 360
+type Percent = Int where 0 <= it <= 100
+
+// Something that an analyst might send in the middle of a trial.
+type Act =
+  | heading(Bearing)
+  | angle(Bearing)
+  | turn(Bearing)
+  | auto
+  | vane
+  | tack
+  | gybe
+  | run(Percent)
+  | set(Setting, Percent)
+
+fn Act.fields(self) -> Text {
+  match self {
+    :heading(bearing) => "HEADING,{bearing}"
+    :angle(bearing) => "ANGLE,{bearing - 180}"
+    :turn(bearing) => "TURN,{bearing - 180}"
+    :auto => "AUTO"
+    :vane => "VANE"
+    :tack => "TACK"
+    :gybe => "GYBE"
+    :run(length) => "RUN,{length / 2}.{length % 2 * 4 + 1}"
+    :set(setting, share) => {
+      value = setting.low + (setting.high - setting.low) * F64(share) / 100.0
+      "SET,{setting.name.upper_ascii()},{value.to_fixed(2)}"
+    }
+  }
+}
+
+// This judges by the simulated boom, and not by what the pilot believes.
+test "no orders or settings gybe the boat without a confirmation" (
+  start: Bearing,
+  wind: Percent,
+  has_waves: Bool,
+  acts: List<Act>,
+) {
+  var client = sailing("WIND,0,{3 + wind / 3} GUST,20,30,2,10 GUST,90,30,2,-10")
+  if has_waves { _ = play(edit client, "WAVE,1.5,7,0 WAVE,0.6,5,15") }
+  _ = play(edit client, "START,{start} AUTO RUN,0.1")
+
+  // A boat that starts within a wave's swing of dead downwind can gybe before the rudder bites.
+  if 170 < start < 190 { _ = play(edit client, "RUN,15 MARK") }
+  for act in acts {
+    expect say(edit client, act.fields()) != "ERROR,BAD_FIELD"
+    _ = play(edit client, "RUN,2")
+  }
+
+  expect field(play(edit client, "RUN,30 REPORT").last() else "", "gybes") == "0"
+}
+
+test "the same sentences get the same answers" (acts: List<Act>) {
+  var first = sailing("WAVE,1.5,7,0 GUST,5,30,5,10 START,140"), second = copy first
+  for act in acts {
+    expect send(edit first, act.fields()) == send(edit second, act.fields())
+  }
+}
+
+test "a damaged sentence changes nothing, not even an order that's held" (
+  act: Act,
+  at: Size,
+  flip: u8,
+) {
+  var client = sailing("START,140 VANE RUN,1")
+  expect say(edit client, "GYBE") == "HELD,1,GYBE"
+  before = copy client
+  for fields in [act.fields(), "STANDBY", "CONFIRM,1", "START,0", "CLEAR"] {
+    var line = copy framed(fields).bytes
+    damaged = 1 + at % (line.size - 4)
+    line[damaged] = line[damaged] ^ max(flip, 1)
+    expect send_line(edit client, line) == ["ERROR,BAD_CHECKSUM"]
+    expect client == before
+  }
+}
+
+test "any fields get an answer" (verb: Percent, fields: List<Text>) {
+  verbs = "POLAR WIND GUST SHIFT WAVE DROPOUT SET START HEADING ANGLE TURN CONFIRM".words().list()
+  var client = sailing("START,90")
+  reply = say(edit client, "{verbs[verb % verbs.size]},{fields.join(",")}")
+  expect reply == "OK" or reply.starts_with("ERROR,") or reply.starts_with("HELD,")
+  _ = play(edit client, "RUN,1")
+}
+
+test "the wildest weather, boat and settings still give numbers" {
+  var client = sailing("POLAR,0.1,0,60 POLAR,100,0,60,180,{each(0, 60)} WIND,0,100")
+  is_high = each(false, true)
+  for setting in Setting.all {
+    value = if is_high { setting.high } else { setting.low }
+    _ = play(edit client, "SET,{setting.name.upper_ascii()},{value}")
+  }
+
+  for count in 0..16 {
+    _ = play(edit client, "WAVE,30,12,{count * 20} WAVE,0.89,2,30 GUST,{count * 5},0.2,100,180")
+  }
+
+  for state in play(edit client, "START,45 VANE RUN,600,10") {
+    if state.starts_with("ALARM") { continue }
+    expect 0.0 <= number(state, "heading") < 360.0
+    expect 0.0 <= number(state, "speed") <= 60.0
+    expect number(state, "rudder").abs() <= 30.0
+  }
 }
