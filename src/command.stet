@@ -44,6 +44,11 @@ pub type Refusal =
   | nothing_to_confirm
 
 pub fn parse(body: [u8]) -> Command fails Refusal {
+  claim if body == "PYAP,STANDBY" { succeeds and result is :standby }
+
+  // This comes first and ignores any fields, so that nothing can get it refused.
+  if body == "PYAP,STANDBY" or body.starts_with("PYAP,STANDBY,") { return :standby }
+
   text = body.utf8() else fail Refusal.unknown_command
   fields = text.split(',').list()
   if fields.size < 2 or fields[0] != sentence.address { fail Refusal.unknown_command }
@@ -68,7 +73,6 @@ fn parse_fields(verb: Str, fields: [Str]) -> Command fails Refusal {
     "REPORT" => bare(:report, fields)
     "MARK" => bare(:mark, fields)
     "RUN" => :run(run(fields))
-    "STANDBY" => :standby  // Its fields are ignored, so that it can't be refused.
     "AUTO" => bare(:steer(:hold_heading), fields)
     "HEADING" => :steer(:heading(angles.bearing(degrees(only(fields), 0.0, 360.0))))
     "VANE" => bare(:steer(:hold_angle), fields)

@@ -46,6 +46,8 @@ fn view(readings: Readings, wind: TrueWind) -> View {
 
 // Takes in one step's readings. It goes on learning in standby.
 pub fn Pilot.observe(edit self, readings: Readings, settings: Tuning) {
+  claim (@helm.course is none) == (old @helm.course is none)
+
   @readings = readings
   @wind.observe(readings, settings)
   @waves.observe(readings)
@@ -54,6 +56,9 @@ pub fn Pilot.observe(edit self, readings: Readings, settings: Tuning) {
 
 // Returns the rudder angle for the next step, or none to leave the rudder free.
 pub fn Pilot.drive(edit self, settings: Tuning) -> Degrees? {
+  claim (result is none) == (@helm.course is none)
+  claim identical(@helm, old @helm)
+
   turn = @helm.turn() else {
     @tiller = Tiller.new()
     return none

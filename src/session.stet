@@ -26,7 +26,16 @@ pub type Progress { run: Run, elapsed: Duration }
 
 pub fn Session.new() -> Session { Session { polar: Polar.new(), weather: Weather.new() } }
 
+spec fn Session.is_steering(self) -> Bool {
+  @trial is some(outing) and outing.pilot.helm.course is not none
+}
+
 pub fn Session.handle(edit self, line: [u8]) -> Answer {
+  claim if not sentence.is_intact(line) { identical(self, old self) and result.rest is none }
+  claim if sentence.is_intact(line) and line[1..line.size - 3] == "PYAP,STANDBY" {
+    not @is_steering()
+  }
+
   body = sentence.read(line) else return refuse(:bad_checksum)
   @obey(command.parse(body)) catch refusal { refuse(refusal) }
 }
@@ -34,6 +43,9 @@ pub fn Session.handle(edit self, line: [u8]) -> Answer {
 fn refuse(refusal: Refusal) -> Answer { Answer { sentences: [reply.refused(refusal)] } }
 
 fn Session.obey(edit self, take request: Command) -> Answer fails Refusal {
+  claim if request is :standby { succeeds and not @is_steering() }
+  claim if @is_steering() and not (old self).is_steering() { request is :steer(_) | :confirm(_) }
+
   match take request {
     :polar(row) => if not @polar.put(row) { fail Refusal.table_full }
     :wind(wind) => @weather.set_wind(wind)
@@ -100,6 +112,8 @@ fn news(alarm_before: Alarm?, outing: Trial) -> List<Text> {
 
 // Simulates the next part of a run. A run is done in batches, so that other clients needn't wait.
 pub fn Session.resume(edit self, progress: Progress) -> Answer {
+  claim @is_steering() == (old self).is_steering()
+
   edit outing = @trial else panic("a run begins only after a trial has")
   var sentences = List<Text>(), elapsed = progress.elapsed
   for _ in 0..steps_per_batch {

@@ -21,6 +21,9 @@ pub fn Trial.new(heading: F64, speeds: Polar, sky: Weather, settings: Tuning) ->
 }
 
 pub fn Trial.step(edit self, speeds: Polar, sky: Weather, settings: Tuning) {
+  claim (@pilot.helm.course is none) == (old @pilot.helm.course is none)
+  claim before Boat.step(drive: given) { (given is none) == (old @pilot.helm.course is none) }
+
   drive = @pilot.drive(settings)
   may_gybe = @pilot.helm.may_gybe
   steering = @pilot.helm.turn().map(turn => Steering { error: F64(turn), may_gybe })
