@@ -40,13 +40,59 @@ pub type Helm {
   last_number: Int = 0,
   is_cut_short: Bool = false,
 }
+  claim if @view.wind is none { @course?.wind_angle is none }
+  claim if @may_gybe { @course is not none }
+  claim every method except [confirm] {
+    if @may_gybe { old @may_gybe }
+  }
+
+spec fn is_by_the_lee(wind: Angle, tack: Tack) -> Bool {
+  if tack is :starboard { wind < -90 } else { wind > 90 }
+}
+
+// How far off the wind a turn would leave the boat. It's over 180 if the wind has passed the stern,
+// and negative if it has passed the bow.
+spec fn off_wind(wind: Angle, tack: Tack, turn: Degrees) -> Degrees {
+  now = if tack is :starboard { wind - turn } else { turn - wind }
+  if is_by_the_lee(wind, tack) { now + 360 } else { now }
+}
+
+spec fn Helm.is_too_deep(self, current: Course) -> Bool {
+  @view.wind is some(wind)
+    and off_wind(wind.quick, @view.tack, current.wanted_turn(@view)).abs() > 170
+}
 
 pub fn Helm.new(view: View) -> Helm { Helm { view } }
 
-pub fn Helm.standby(edit self) { self = Helm { view: @view, last_number: @last_number } }
+pub fn Helm.standby(edit self) {
+  claim @course is none and @held is none
+
+  self = Helm { view: @view, last_number: @last_number }
+}
 
 // Returns how far the pilot means to turn from the present heading, or none in standby.
-pub fn Helm.turn(self) -> Degrees? { (try @course).safe_turn(@view, @may_gybe) }
+pub fn Helm.turn(self) -> Degrees? {
+  claim if result is some(turn) and @view.wind is some(wind) and not @may_gybe {
+    off_wind(wind.quick, @view.tack, turn).abs() <= 170
+  }
+
+  claim if result is some(turn) and @course is some(current) and not @is_too_deep(current) {
+    (@view.heading + turn - current.heading) % 360 == 0
+  }
+
+  // The harm, without the boom or the margin: no part of the turn puts the wind dead astern.
+  claim if result is some(turn) and @view.wind is some(wind) and not @may_gybe {
+    if not is_by_the_lee(wind.quick, @view.tack) {
+      every part: Degrees {
+        if 0 < part <= turn or turn <= part < 0 {
+          (wind.quick - part) % 360 != 180 and (wind.quick - part) % 360 != -180
+        }
+      }
+    }
+  }
+
+  (try @course).safe_turn(@view, @may_gybe)
+}
 
 // Returns none if the order needs the wind, and there isn't any.
 fn Helm.plan(self, order: Order) -> Course? {
@@ -60,8 +106,8 @@ fn Helm.plan(self, order: Order) -> Course? {
     :turn(by) => @in_same_mode(under_way + by)
     :tack | :gybe => {
       now = stern.sail_angle((try @view.wind).steady, @view.tack)
-      off_wind = angles.shortest(now - under_way).abs()
-      end = if order is :tack { -off_wind } else { 360 - off_wind }
+      depth = angles.shortest(now - under_way).abs()
+      end = if order is :tack { -depth } else { 360 - depth }
       @in_same_mode(now - end * @view.tack.sign)
     }
   }
@@ -80,6 +126,20 @@ fn danger(planned: Course, view: View) -> Danger? {
 
 // Obeys an order, or holds it and carries on as before. Either way, an earlier held one is dropped.
 pub fn Helm.order(edit self, order: Order) -> Outcome {
+  claim if result is :obeyed { not @may_gybe } else { @course == old @course }
+
+  // An order that would gybe is never obeyed, and a safe change of heading always is.
+  claim if result is :obeyed and @course is some(current) and current.heading != @view.heading {
+    @view.wind is some(wind)
+      and off_wind(wind.quick, @view.tack, current.wanted_turn(@view)).abs() < 180
+  }
+
+  claim if order is :heading(bearing) and @view.wind is some(wind) {
+    if off_wind(wind.quick, @view.tack, angles.shortest(bearing - @view.heading)).abs() < 180 {
+      result is :obeyed and @course?.heading == bearing
+    }
+  }
+
   planned = @plan(order) else return :needs_wind
   if danger(planned, @view) is some(reason) {
     @last_number += 1
@@ -95,6 +155,12 @@ pub fn Helm.order(edit self, order: Order) -> Outcome {
 }
 
 pub fn Helm.confirm(edit self, number: Int) -> Outcome {
+  claim if result is :obeyed {
+    (old @held)?.number == number and @held is none
+  } else {
+    identical(self, old self)
+  }
+
   request = @held else return :nothing_to_confirm
   if request.number != number { return :nothing_to_confirm }
   planned = @plan(request.order) else return :needs_wind
@@ -106,6 +172,18 @@ pub fn Helm.confirm(edit self, number: Int) -> Outcome {
 
 // Moves on by one step.
 pub fn Helm.observe(edit self, view: View) {
+  claim @view == view
+  claim if view.tack != old @view.tack { not @may_gybe }
+
+  // Once the wind is lost, the pilot keeps to the heading that it was steering for.
+  claim if view.wind is none and old @view.wind is not none and (old self).turn() is some(turn) {
+    @course?.heading == angles.bearing(old @view.heading + turn)
+  }
+
+  claim if view.wind is none and old @view.wind is none {
+    @course?.heading == (old @course)?.heading
+  }
+
   before = replace(edit @view, view)
   has_boom_swung = view.tack != before.tack
 
@@ -132,11 +210,20 @@ pub fn Helm.observe(edit self, view: View) {
 }
 
 pub fn Helm.alarm(self) -> Alarm? {
+  claim (result == :no_wind) == (@view.wind is none)
+
   if @view.wind is none { :no_wind } else if @is_cut_short { :gybe_risk } else { none }
 }
 
 // Has the last word on the rudder. `swing` is how much further the boat is expected to turn.
 pub fn Helm.safe_rudder(self, swing: Degrees, wanted: Degrees) -> Degrees {
+  // On the brink of a gybe that wasn't confirmed, the rudder always turns the boat away from it.
+  claim if @view.wind is some(wind)
+      and not @may_gybe
+      and off_wind(wind.quick, @view.tack, 0) > 175 {
+    if @view.tack is :starboard { result > 0 } else { result < 0 }
+  }
+
   if @may_gybe { return wanted }
   stern.safe_rudder(@view.sail_angle() else return wanted, @view.tack, swing, wanted)
 }

@@ -47,6 +47,8 @@ fn view(readings: Readings, wind: TrueWind) -> View {
 // Takes in one step's readings. It goes on learning in standby.
 pub fn Pilot.observe(edit self, readings: Readings, settings: Tuning) {
   claim (@helm.course is none) == (old @helm.course is none)
+  claim if @helm.may_gybe { old @helm.may_gybe }
+  claim if @wind.estimate() is none { @helm.view.wind is none }
 
   @readings = readings
   @wind.observe(readings, settings)

@@ -30,6 +30,8 @@ spec fn Session.is_steering(self) -> Bool {
   @trial is some(outing) and outing.pilot.helm.course is not none
 }
 
+spec fn Session.may_gybe(self) -> Bool { @trial is some(outing) and outing.pilot.helm.may_gybe }
+
 pub fn Session.handle(edit self, line: [u8]) -> Answer {
   claim if not sentence.is_intact(line) { identical(self, old self) and result.rest is none }
   claim if sentence.is_intact(line) and line[1..line.size - 3] == "PYAP,STANDBY" {
@@ -45,6 +47,7 @@ fn refuse(refusal: Refusal) -> Answer { Answer { sentences: [reply.refused(refus
 fn Session.obey(edit self, take request: Command) -> Answer fails Refusal {
   claim if request is :standby { succeeds and not @is_steering() }
   claim if @is_steering() and not (old self).is_steering() { request is :steer(_) | :confirm(_) }
+  claim if @may_gybe() and not (old self).may_gybe() { request is :confirm(_) }
 
   match take request {
     :polar(row) => if not @polar.put(row) { fail Refusal.table_full }
@@ -113,6 +116,7 @@ fn news(alarm_before: Alarm?, outing: Trial) -> List<Text> {
 // Simulates the next part of a run. A run is done in batches, so that other clients needn't wait.
 pub fn Session.resume(edit self, progress: Progress) -> Answer {
   claim @is_steering() == (old self).is_steering()
+  claim if @may_gybe() { (old self).may_gybe() }
 
   edit outing = @trial else panic("a run begins only after a trial has")
   var sentences = List<Text>(), elapsed = progress.elapsed

@@ -22,6 +22,7 @@ pub fn Trial.new(heading: F64, speeds: Polar, sky: Weather, settings: Tuning) ->
 
 pub fn Trial.step(edit self, speeds: Polar, sky: Weather, settings: Tuning) {
   claim (@pilot.helm.course is none) == (old @pilot.helm.course is none)
+  claim if @pilot.helm.may_gybe { old @pilot.helm.may_gybe }
   claim before Boat.step(drive: given) { (given is none) == (old @pilot.helm.course is none) }
 
   drive = @pilot.drive(settings)

@@ -47,6 +47,10 @@ fn sample(readings: Readings) -> Sample? {
 
 // Takes in one step's readings. The settings affect only the steady wind.
 pub fn TrueWind.observe(edit self, readings: Readings, settings: Tuning) {
+  claim if readings.masthead is none and @averages is some(now) {
+    old @averages is some(was) and now.age == was.age + 100ms and now.age <= 2s
+  }
+
   latest = sample(readings)
   before = replace(edit @previous, latest)
   now = latest else return @miss_reading()
