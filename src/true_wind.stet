@@ -14,8 +14,8 @@ const quick_lag = 0.7      // seconds
 const learning_lag = 10.0  // seconds
 const tallest_mast = 35.0  // metres
 
-// A swing that changes by much less than the root of this in a step is too small to learn from.
-const least_swing_power = 1e-5
+// Until there is about this much evidence, the boat is too still to learn from.
+const least_evidence = 1e-3
 
 // `quick` is for noticing danger, and `steady` is for steering by.
 pub data Estimate { quick: Wind, steady: Wind }
@@ -28,7 +28,7 @@ data Averages { quick: Vec2<F64>, steady: Vec2<F64>, count: F64, age: Duration }
 
 pub type TrueWind {
   pub readonly mast_height: F64 = 0.0,  // It's learned from how the wind moves with the waves.
-  swing_power: F64 = 0.0,
+  evidence: F64 = 0.0,                  // the sum of the squares of the swing's recent changes
   previous: Sample? = none,
   averages: Averages? = none,  // none while the sensor is stale
 }
@@ -77,17 +77,17 @@ fn TrueWind.miss_reading(edit self) {
 }
 
 // The real wind doesn't change in step with the masthead's swing. So whatever change does is the
-// waves' doing, and shows how far off `mast_height` is. This is a normalized least-mean-squares
-// fit.
+// waves' doing, and shows how far off `mast_height` is. This is a least-squares fit that slowly
+// forgets, so the first waves teach it quickly.
 fn TrueWind.learn(edit self, before: Sample, now: Sample) {
   swing = now.swing - before.swing
   unexplained = now.wind - before.wind - swing.scale(@mast_height)
-  tick.follow(edit @swing_power, swing.length_squared(), 3.0)
-  error = unexplained.dot(swing) / (@swing_power + least_swing_power)
+  weight = swing.length_squared()
+  @evidence += weight - @evidence * tick.share(learning_lag)
 
-  // A sudden gust heels the boat too, so no single step is allowed to count for much.
-  nudge = error.clamp(-tallest_mast, tallest_mast) * tick.share(learning_lag)
-  @mast_height = (@mast_height + nudge).clamp(0.0, tallest_mast)
+  // A sudden gust heels the boat too, so no step may call for more than a whole mast's correction.
+  error = unexplained.dot(swing).clamp(-tallest_mast * weight, tallest_mast * weight)
+  @mast_height = (@mast_height + error / (@evidence + least_evidence)).clamp(0.0, tallest_mast)
 }
 
 // Returns none if the sensor is stale, or there's too little wind.

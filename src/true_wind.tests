@@ -49,3 +49,10 @@ test "a drifting boat in a seaway learns her mast's height, and finds the true w
     expect number(state, "pilot_wind_speed").is_near(12.0, 0.15)
   }
 }
+
+test "the first second of waves is enough to stop them bending the wind" {
+  var client = sailing("WIND,20,12 WAVE,1.5,6,0 WAVE,0.5,3.5,30 SET,WIND_DAMPING,0 START,290 AUTO")
+  for state in play(edit client, "RUN,10,1") {
+    expect number(state, "pilot_wind_from").is_near(20.0, 0.5)
+  }
+}
