@@ -5,15 +5,15 @@ import server/listener
 import ./sentence
 import ./session { Session }
 
-const max_line_size = 1024
+const max_line_size = 4096  // A row of boat speeds for every degree fits.
 
 pub const options: listener.Options = listener.Options {
   idle_timeout: 1h,  // The boat goes with its connection, so leave the analyst time to think.
   read_timeout: 60s,
   shutdown_timeout: 4s,
   files_per_connection: 0,
-  memory_per_connection: 512 << 10,
-  limits: tasks.Limits { cpu: :per_slice(10s), memory: 4 << 20 },
+  memory_per_connection: 2 << 20,
+  limits: tasks.Limits { cpu: :per_slice(10s), memory: 8 << 20 },
 }
 
 // A damaged line doesn't end the connection, since that would lose the boat.

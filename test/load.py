@@ -1,0 +1,91 @@
+#!/usr/bin/env python3
+"""Runs the built server with every table full, the longest run, and many clients at once."""
+import functools
+import operator
+import os
+import socket
+import subprocess
+import time
+from concurrent.futures import ThreadPoolExecutor
+
+PORT = int(os.environ["PORT"])
+
+
+def checksum(body):
+    return f"{functools.reduce(operator.xor, body.encode()):02X}"
+
+
+class Client:
+    def __init__(self):
+        self.socket = socket.create_connection(("127.0.0.1", PORT), timeout=50)
+        self.lines = self.socket.makefile()
+
+    def send(self, fields):
+        body = f"PYAP,{fields}"
+        self.socket.sendall(f"${body}*{checksum(body)}\r\n".encode())
+
+    def answer(self):
+        replies = []
+        while not replies or replies[-1].split(",")[0] not in ("OK", "ERROR", "HELD"):
+            body, digits = self.lines.readline().strip().removeprefix("$").split("*")
+            assert digits == checksum(body), body
+            replies.append(body.removeprefix("PYAP,"))
+        return replies
+
+    def play(self, script):
+        replies = []
+        for fields in script:
+            self.send(fields)
+            *data, last = self.answer()
+            assert last == "OK", (fields, last)
+            replies += data
+        return replies
+
+
+def largest_trial():
+    client = Client()
+    row = ",".join(f"{step / 3:.1f},7" for step in range(1, 531))
+    client.play(f"POLAR,{wind},{row}" for wind in range(1, 101))
+    client.play(f"GUST,{start / 10},3600,0.01,0.01" for start in range(1000))
+    client.play(f"WAVE,0.1,{3 + count / 4},{count}" for count in range(32))
+    client.play(f"DROPOUT,{start * 3},1" for start in range(1000))
+    for fields in ("POLAR,0.5,45,1", "GUST,0,1,1,1", "WAVE,1,6,0", "DROPOUT,0,1"):
+        client.send(fields)
+        assert client.answer() == ["ERROR,TABLE_FULL"], fields
+
+    client.play(["WIND,0,12", "START,200", "AUTO"])
+    started = time.monotonic()
+    states = [line for line in client.play(["RUN,3600,0.1"]) if line.startswith("STATE")]
+    assert len(states) == 36_000 and states[-1].startswith("STATE,time=3600.0,")
+    print(f"the largest run took {time.monotonic() - started:.2f} s")
+
+    # Another client's standby is answered while this one's runs are still going.
+    other = Client()
+    for _ in range(3):
+        client.send("RUN,3600")
+    started = time.monotonic()
+    other.play(["STANDBY"])
+    waited = time.monotonic() - started
+    for _ in range(3):
+        assert client.answer()[-1] == "OK"
+    assert waited < (time.monotonic() - started) / 3, waited
+
+
+def ordinary_trial(_):
+    script = "POLAR,12,45,6,150,8 WIND,0,12 WAVE,1.5,6,0 START,315 VANE TACK RUN,600 REPORT"
+    return Client().play(script.split())[-1]
+
+
+command = [os.environ["PROGRAM"], "--listen", f"127.0.0.1:{PORT}"]
+server = subprocess.Popen(command, stdout=subprocess.PIPE)
+try:
+    assert server.stdout.readline().startswith(b"listening on")
+    largest_trial()
+    with ThreadPoolExecutor(100) as pool:
+        [report] = set(pool.map(ordinary_trial, range(100)))
+    assert report.endswith("tacks=1,gybes=0,accidental_gybes=0"), report
+
+    server.terminate()
+    assert server.wait(10) == 0
+finally:
+    server.kill()
