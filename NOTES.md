@@ -2,7 +2,9 @@
 
 ## Open questions
 - **Does each client get its own boat?** The spec speaks of clients and of one boat. Each connection has its own here, since a comparison can't be fair while someone else steers.
-- **Does the simulation follow the wall clock?** Here it doesn't. Time passes only when the client asks, so that a trial can be repeated exactly. "At once" therefore means before any more simulated time passes.
+- **Does the simulation follow the wall clock?** Here it doesn't. Time passes only when the client asks, so that a trial can be repeated exactly. "At once" therefore means before any more simulated time passes, and a `STANDBY` that's sent behind a `RUN` takes effect when that run ends.
+- **Is steering back from by the lee a turn through the wind?** When the wind has crept round the stern but the boom hasn't swung, the pilot steers back without asking, since that's what keeps the sail where it is.
+- **Which heading is held when the wind goes stale in a turn?** The one at the end of the turn, as last checked against the wind. Stopping halfway could leave the boat head to wind or dead downwind. From then on it's held even if the boom swings.
 
 ## Rules that must always hold
 1. The pilot never turns my stern through the wind unless I've confirmed that turn in a separate sentence.
@@ -11,3 +13,16 @@
 4. Standby always releases the rudder at once, and it stays released until I give a steering order.
 5. The weather is the same in every trial, whatever the settings and whoever else is connected, and the same sentences always get the same answers.
 6. The pilot follows a real wind shift, and doesn't chase the waves.
+
+## Other rules
+- A steering order engages a pilot in standby. `TURN`, `TACK` and `GYBE` keep the mode, and from standby they steer by compass.
+- A held order is dropped by another steering order that isn't refused, by the boom swinging, and by the wind being lost or found. Its numbers start from 1 in each trial.
+- A course within 10 degrees of dead downwind is accepted, and sailed at 170. The pilot goes back to it when the wind allows.
+- After an accidental gybe, a pilot that has the wind stays on the new side, and raises `GYBE_RISK` if its course is on the old one.
+- To stop a gybe, the pilot may use up to 30 degrees of rudder, whatever the settings.
+- Without the wind, `VANE`, `ANGLE`, `TACK` and `GYBE` are refused. When the wind returns, the alarm clears but the pilot stays on the compass.
+- Boat speeds are interpolated. They fall to zero at half of a row's first angle, and in a calm. The last angle and the strongest wind hold beyond the table.
+- Waves rock the boat but don't slow her, and there's no current or leeway. The same sea meets a boat differently where she sails differently.
+- The mast's height is learned from the waves. In flat water it stays near zero, so the pilot's wind can be a few degrees out while a gust heels the boat.
+- A change to the tables or the settings takes effect at once, even in the middle of a trial. Gusts, shifts and dropouts may start, and last, up to 1,000 hours.
+- A connection that's silent for an hour is closed.

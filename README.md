@@ -1,3 +1,81 @@
 # Racing yacht autopilot
 
-A simulated autopilot and boat, driven by checksummed text sentences over TCP.
+A TCP server that simulates a yacht and her autopilot, for comparing steering settings under identical weather. The pilot steers by compass or by the true wind, learns to ignore the waves, and won't gybe without a separate confirmation.
+
+Each connection has its own boat, which lasts until it closes. Time passes only when you send `RUN`, so the same sentences always get the same answers. There's no sign-in, and nothing is saved.
+
+## Running it
+
+    stet build
+    tmp/main --listen 127.0.0.1:10110
+
+Then, in another terminal, compare the wave filter on and off, and see a gybe confirmed:
+
+    demo/send.py 127.0.0.1:10110 < demo/compare.txt
+
+demo/send.py adds the checksums for you, and you can also type commands at it.
+
+## The protocol
+
+A sentence is a line framed as in NMEA 0183: `$PYAP,`, the command and its fields, `*`, and two hexadecimal digits that are the XOR of the bytes between `$` and `*`. So `$PYAP,STANDBY*63` is answered with `$PYAP,OK*30`. A line may have up to 4,096 bytes.
+
+Speeds are in knots, distances in metres, and times in seconds, to a tenth, from the start of the trial. Bearings run from 0 to 360 degrees. Wind angles, turns and the rudder are positive to starboard.
+
+| To set up | |
+|-|-|
+| `POLAR,wind,angle,speed,…` | Adds or replaces the row of boat speeds (up to 60) for one wind speed. The angles rise, from 0 to 180. Up to 100 rows. |
+| `WIND,from,speed` | Sets the base wind, of up to 100 knots. |
+| `GUST,start,length,extra_speed,veer` | Adds a gust, which peaks halfway through. A negative speed makes a lull, and a positive veer is clockwise. |
+| `SHIFT,start,length,extra_speed,veer` | Adds a change that builds and then stays. Up to 1,000 gusts and shifts together. |
+| `WAVE,height,period,from` | Adds a train of waves, up to 30 high and of 2 to 30 seconds, that isn't steep enough to break. Up to 32. |
+| `DROPOUT,start,length` | Adds a period in which the wind sensor sends nothing. Up to 1,000. |
+| `CLEAR` | Removes the wind, gusts, shifts, waves and dropouts. |
+| `SET,name,value` | Changes one of the settings below. |
+
+| To sail | |
+|-|-|
+| `START,heading` | Begins a trial at time 0, with the boat up to speed and a new pilot in standby. The tables and settings are kept. |
+| `RUN,seconds[,interval]` | Lets up to an hour pass, and sends a `STATE` after each interval and at the end. |
+| `STATUS`, `REPORT` | Send a `STATE`, or a `REPORT`. |
+| `MARK` | Sets the report's totals to zero. |
+| `AUTO`, `HEADING,bearing` | Steer by compass: the present heading, or another by the shorter way. |
+| `VANE`, `ANGLE,angle` | Steer by the true wind: the present angle, or another by the shorter way. |
+| `TURN,degrees` | Turns by up to 180 either way, on top of any turn that's under way. |
+| `TACK`, `GYBE` | Go to the same wind angle on the other side, by the bow or by the stern. |
+| `CONFIRM,number` | Carries out the order that's held under that number. |
+| `STANDBY` | Releases the rudder, and drops any held order. It's never refused. |
+
+| Setting | Default | Range | Meaning |
+|-|-|-|-|
+| `GAIN` | 1 | 0.1 to 10 | Degrees of rudder for each degree off course, at 6 knots |
+| `COUNTER_RUDDER` | 1.5 | 0 to 10 | Degrees of rudder against each degree a second of turn, at 6 knots |
+| `TRIM_TIME` | 20 | 2 to 600 | Seconds in which a small, lasting error doubles its rudder |
+| `DEADBAND` | 0.2 | 0 to 10 | Degrees that the rudder may be out before it's moved |
+| `RUDDER_LIMIT` | 25 | 5 to 30 | Degrees |
+| `TURN_RATE` | 8 | 1 to 20 | Degrees a second, roughly |
+| `WIND_DAMPING` | 8 | 0 to 600 | Seconds by which the wind that's steered by lags the real one |
+| `WAVE_FILTER` | `ON` | `ON`, `OFF` | Whether the pilot steers with what it has learned of the waves |
+
+Every answer ends with one of these:
+- `OK`.
+- `HELD,number,GYBE` or `HELD,number,NO_WIND`. The order would turn the stern through the wind, or the pilot has no wind to tell by. It carries on as before, unless you send `CONFIRM` within 30 simulated seconds.
+- `ERROR,reason`, and nothing has changed. The reason is `BAD_CHECKSUM`, `TOO_LONG`, `UNKNOWN_COMMAND`, `BAD_FIELD`, `TABLE_FULL`, `NO_POLAR`, `NOT_STARTED`, `NO_WIND`, `NOTHING_TO_CONFIRM` or `SERVER_FULL`.
+
+Before that may come these, whose fields are `name=value`. A value that isn't known is empty.
+- `STATE` has the `time`, the pilot's `mode` (`STANDBY`, `COMPASS` or `WIND`), `target` and `alarm`, and the real `heading`, `speed`, `rudder`, `tack`, `wind_angle`, `wind_from` and `wind_speed`. Then comes what the pilot has worked out: `pilot_wind_from`, `pilot_wind_speed`, the `mast_height` that explains its sensor's swing, and the `wave_period` as the boat meets it.
+- `REPORT` has totals since `START` or `MARK`: `seconds`, `distance`, `to_windward` and its mean speed `vmg` (both negative away from the wind), `course_error` and `rudder_rms` (root mean squares), `rudder_travel` in degrees, `battery_wh`, `tacks`, `gybes` and `accidental_gybes`. The error and the rudder's figures leave out time in standby.
+- `ALARM` has the `time` and the `alarm`, whenever that changes. `NO_WIND` means that the sensor has been silent for over 2 seconds, or the wind is under a knot, and an engaged pilot is on a compass heading. `GYBE_RISK` means that the pilot is staying above its course, at 170 degrees off the wind. `NONE` clears either.
+
+## What's proved, and what's tested
+
+Proved, for every input:
+- **Checksums.** A line whose framing or checksum is wrong changes nothing in the session.
+- **Standby.** An intact `STANDBY` with no fields always disengages the pilot. A disengaged pilot doesn't drive the rudder in any step, and only a steering order or a confirmation engages it again.
+- **Gybes.** These go by the wind as the pilot has estimated it, while it has one. An order that would gybe is never obeyed by itself, and a safe `HEADING` always is. Only a confirmation with the held order's number permits a gybe, and the permission ends when the boom swings. Without it, the pilot never aims more than 170 degrees off the wind, and beyond 175 it always calls for rudder that turns the boat away.
+- **Lost wind.** Once the pilot has no wind, the alarm is raised and it doesn't steer by a wind angle. It keeps to the heading that it was steering for, and only a confirmed order makes it turn to another, though `AUTO` can stop it where it is.
+
+Only tested:
+- That the boat really goes where the pilot aims, and doesn't gybe under generated orders and settings. Waves, or a shift that's sudden or comes in a dropout, can still gybe her by accident, and the report counts that.
+- Noticing that the sensor is stale, sending the alarms, working out the true wind, and learning the waves.
+- That every trial meets the same weather and gives the same answers, and that clients don't affect each other.
+- The physics, the report's figures, the parsing of other commands, and the connections. The boat is a plausible 12-metre keelboat, and hasn't been checked against a real one.
