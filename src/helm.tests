@@ -125,3 +125,14 @@ test "a tack is finished by compass if the wind goes stale in it" {
   _ = play(edit client, "TACK")
   expect outcome(edit client) == expected
 }
+
+test "a sudden shift that leaves the boat by the lee is steered out of, without a gybe" {
+  var client = sailing("START,195 AUTO RUN,10 WIND,18,12")
+  expect outcome(edit client) == "208"
+}
+
+test "after an accidental gybe, the pilot doesn't gybe back" {
+  var client = sailing("START,195 VANE RUN,10 WIND,45,12")
+  expect outcome(edit client) == "gybe 215"
+  expect field(status(edit client), "alarm") == "GYBE_RISK"
+}

@@ -60,6 +60,7 @@ pub fn Pilot.observe(edit self, readings: Readings, settings: Tuning) {
 pub fn Pilot.drive(edit self, settings: Tuning) -> Degrees? {
   claim (result is none) == (@helm.course is none)
   claim identical(@helm, old @helm)
+  claim if result is some(rudder) { Helm.safe_rudder returned rudder }
 
   turn = @helm.turn() else {
     @tiller = Tiller.new()
