@@ -30,11 +30,7 @@ fn checksum(body: [u8]) -> u8 {
   claim result == xor_of(body)
 
   var total: u8 = 0
-  for at, byte in body {
-    invariant total == xor_of(body[..at])
-
-    total = total ^ byte
-  }
+  for byte in body { total = total ^ byte }
 
   total
 }
