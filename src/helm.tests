@@ -136,3 +136,62 @@ test "after an accidental gybe, the pilot doesn't gybe back" {
   expect outcome(edit client) == "gybe 215"
   expect field(status(edit client), "alarm") == "GYBE_RISK"
 }
+
+// At this rate of turn, the tack that begins at 100 seconds stalls on starboard.
+const slow_tack = "SET,TURN_RATE,2 START,318 ANGLE,42 RUN,100 TACK"
+
+// Plays the script, and returns the time and the name of each alarm that comes.
+fn alarms(edit client: Session, script: Str) -> List<Text> {
+  play(edit client, script)
+    .filter(reply => reply.starts_with("ALARM"))
+    .map(reply => "{field(reply, "time")} {field(reply, "alarm")}")
+}
+
+fn shows(state: Str, fields: Str) -> Bool {
+  fields.words().all(wanted => state.split(',').has(wanted))
+}
+
+test "a tack that stalls for a minute is given up, and can be ordered again" {
+  var client = sailing(slow_tack)
+  expect alarms(edit client, "RUN,240") == ["160.0 MISSED_TACK"]
+  state = status(edit client)
+  expect shows(state, "mode=WIND target=60.0 alarm=MISSED_TACK tack=STARBOARD")
+  expect number(state, "wind_angle").is_near(60.0, 1.0) and number(state, "speed") > 7.4
+  expect shows(play(edit client, "REPORT")[0], "tacks=0 gybes=0")
+
+  expect alarms(edit client, "SET,TURN_RATE,8 TACK RUN,90") == ["340.0 NONE"]
+  expect shows(status(edit client), "tack=PORT")
+  expect number(status(edit client), "wind_angle").is_near(-60.0, 1.0)
+  expect shows(play(edit client, "REPORT")[0], "tacks=1")
+}
+
+test "a tack that's missed by compass is given up by compass" {
+  var client = sailing("WIND,0,3 START,42 AUTO RUN,100 TACK")
+  expect alarms(edit client, "RUN,240") == ["160.0 MISSED_TACK"]
+  state = status(edit client)
+  expect shows(state, "mode=COMPASS tack=PORT")
+  expect number(state, "target").is_near(60.0, 2.0) and number(state, "heading").is_near(60.0, 2.0)
+}
+
+test "a slow tack that gets through in time isn't given up" {
+  var client = sailing("WIND,0,4 START,318 ANGLE,42 RUN,100 TACK")
+  expect alarms(edit client, "RUN,120").is_empty()
+  expect shows(status(edit client), "heading=42.0 speed=2.94 tack=PORT")
+}
+
+test "a stalled tack's minute starts afresh when the wind returns" {
+  var client = sailing("DROPOUT,110,200 {slow_tack}")
+  expect alarms(edit client, "RUN,400") == ["112.0 NO_WIND", "310.0 NONE", "370.0 MISSED_TACK"]
+  state = status(edit client)
+  expect shows(state, "mode=COMPASS tack=STARBOARD") and number(state, "target").is_near(300.0, 2.0)
+}
+
+test "a heading across the wind can be a missed tack, and standby clears the alarm" {
+  var client = sailing("START,5 HEADING,270")
+  expect alarms(edit client, "RUN,300") == ["60.0 MISSED_TACK"]
+  state = status(edit client)
+  expect shows(state, "mode=COMPASS tack=PORT") and number(state, "target").is_near(60.0, 2.0)
+
+  expect alarms(edit client, "STANDBY") == ["300.0 NONE"]
+  expect shows(status(edit client), "alarm=NONE")
+}
