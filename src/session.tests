@@ -1,5 +1,6 @@
 import ./analyst { field, framed, number, play, sailing, say, send, send_line, status }
 import ./tuning { Setting }
+import ./angles
 
 test "a row of boat speeds is checked as it comes in" {
   var client = Session.new()
@@ -181,5 +182,57 @@ test "the wildest weather, boat and settings still give numbers" {
     expect 0.0 <= number(state, "heading") < 360.0
     expect 0.0 <= number(state, "speed") <= 60.0
     expect number(state, "rudder").abs() <= 30.0
+  }
+}
+
+// An act, or a shift in the wind that begins at that moment and takes 10 seconds.
+type Event = act(Act) | shift(veer: Bearing)
+type Events = List<Event> where it.size <= 6
+
+// Plays the event and lets a step pass, and returns the replies with a `STATE` for every step.
+fn watch(edit client: Session, event: Event) -> List<Text> {
+  now = field(status(edit client), "time")
+  fields = match event {
+    :act(:run(length)) => "RUN,{length}.1,0.1"
+    :act(act) => act.fields()
+    :shift(veer) => "SHIFT,{now},10,0,{veer - 180}"
+  }
+
+  send(edit client, fields) + send(edit client, "RUN,0.1")
+}
+
+// This judges by the real wind, and leaves 5 degrees for the error in the pilot's estimate.
+fn is_stalled_in_silence(state: Str) -> Bool {
+  if field(state, "alarm") != "NONE" or number(state, "wind_angle").abs() > 40.0 { return false }
+  course = match field(state, "mode") {
+    "COMPASS" => number(state, "target")
+    "WIND" => number(state, "pilot_wind_from") - number(state, "target")
+    else => return false
+  }
+
+  end = angles.signed(number(state, "wind_from") - course)
+  if field(state, "tack") == "STARBOARD" { end < -5.0 } else { end > 5.0 }
+}
+
+// She sets out close to the wind with a weak helm, so that many of these tacks stall. The minute
+// has 2 seconds added, in which the pilot's estimate catches up with a shift.
+test "whatever stalls a tack, the analyst is told within a minute" (
+  start: Percent,
+  wind: Percent,
+  events: Events,
+) {
+  weakness = each("TURN_RATE,2", "RUDDER_LIMIT,10")
+  var client = sailing("WIND,0,{3 + wind / 10} SET,{weakness} START,{(310 + start) % 360}")
+  _ = play(edit client, "{each("AUTO", "VANE")} TACK")
+
+  var silent_steps = 0, announced = "NONE"
+  for event in events + [:act(:run(70))] {
+    for reply in watch(edit client, event) {
+      if reply.starts_with("ALARM") { announced = field(reply, "alarm") }
+      if not reply.starts_with("STATE") { continue }
+      expect field(reply, "alarm") == announced
+      silent_steps = if is_stalled_in_silence(reply) { silent_steps + 1 } else { 0 }
+      expect silent_steps <= 620
+    }
   }
 }
