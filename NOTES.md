@@ -5,6 +5,7 @@
 - **Does the simulation follow the wall clock?** Here it doesn't. Time passes only when the client asks, so that a trial can be repeated exactly. "At once" therefore means before any more simulated time passes, and a `STANDBY` that's sent behind a `RUN` takes effect when that run ends.
 - **Is steering back from by the lee a turn through the wind?** When the wind has crept round the stern but the boom hasn't swung, the pilot steers back without asking, since that's what keeps the sail where it is.
 - **Which heading is held when the wind goes stale in a turn?** The one at the end of the turn, as last checked against the wind. Stopping halfway could leave the boat head to wind or dead downwind. From then on it's held even if the boom swings.
+- **Which of the pilot's winds does a missed tack go by?** It's noticed by the quick estimate that also guards against gybes, so that `WIND_DAMPING` can't hide it. The new course is 60 degrees off the damped one, `pilot_wind_from`, in either mode. So if that lags a shift by about 40 degrees or more, the new course can be too close to the wind to sail, or even across it.
 
 ## Rules that must always hold
 1. The pilot never turns my stern through the wind unless I've confirmed that turn in a separate sentence.
@@ -13,12 +14,17 @@
 4. Standby always releases the rudder at once, and it stays released until I give a steering order.
 5. The weather is the same in every trial, whatever the settings and whoever else is connected, and the same sentences always get the same answers.
 6. The pilot follows a real wind shift, and doesn't chase the waves.
+7. A pilot that has the wind never goes on with a stalled tack for more than a minute without telling me.
+8. Giving up a tack never turns my stern through the wind.
 
 ## Other rules
 - A steering order engages a pilot in standby. `TURN`, `TACK` and `GYBE` keep the mode, and from standby they steer by compass.
 - A held order is dropped by another steering order that isn't refused, by the boom swinging, and by the wind being lost or found. Its numbers start from 1 in each trial.
 - A course within 10 degrees of dead downwind is accepted, and sailed at 170. The pilot goes back to it when the wind allows.
 - After an accidental gybe, a pilot that has the wind stays on the new side, and raises `GYBE_RISK` if its course is on the old one.
+- A tack's 60 seconds run on through any order that leaves the course across the wind. They start afresh after `STANDBY`, when the wind returns, and whenever the boom swings, even if only a wave swung it.
+- A course that's too close to the wind to sail, but on the side that she's on, isn't a missed tack and raises no alarm.
+- `START` sends no `ALARM` to clear the last trial's.
 - To stop a gybe, the pilot may use up to 30 degrees of rudder, whatever the settings.
 - Without the wind, `VANE`, `ANGLE`, `TACK` and `GYBE` are refused. When the wind returns, the alarm clears but the pilot stays on the compass.
 - Boat speeds are interpolated. They fall to zero at half of a row's first angle, and in a calm. The last angle and the strongest wind hold beyond the table.

@@ -64,7 +64,20 @@ Every answer ends with one of these:
 Before that may come these, whose fields are `name=value`. A value that isn't known is empty.
 - `STATE` has the `time`, the pilot's `mode` (`STANDBY`, `COMPASS` or `WIND`), `target` and `alarm`, and the real `heading`, `speed`, `rudder`, `tack`, `wind_angle`, `wind_from` and `wind_speed`. Then comes what the pilot has worked out: `pilot_wind_from`, `pilot_wind_speed`, the `mast_height` that explains its sensor's swing, and the `wave_period` as the boat meets it.
 - `REPORT` has totals since `START` or `MARK`: `seconds`, `distance`, `to_windward` and its mean speed `vmg` (both negative away from the wind), `course_error` and `rudder_rms` (root mean squares), `rudder_travel` in degrees, `battery_wh`, `tacks`, `gybes` and `accidental_gybes`. The error and the rudder's figures leave out time in standby.
-- `ALARM` has the `time` and the `alarm`, whenever that changes. `NO_WIND` means that the sensor has been silent for over 2 seconds, or the wind is under a knot, and an engaged pilot is on a compass heading. `GYBE_RISK` means that the pilot is staying above its course, at 170 degrees off the wind. `NONE` clears either.
+- `ALARM` has the `time` and the `alarm`, whenever that changes. `NO_WIND` means that the sensor has been silent for over 2 seconds, or the wind is under a knot, and an engaged pilot is on a compass heading. `GYBE_RISK` means that the pilot is staying above its course, at 170 degrees off the wind. `MISSED_TACK` means that the pilot has given up a tack. `NONE` clears any of them.
+
+## Missed tacks
+
+A tack is missed once all of this has been true for 60 seconds on end, whichever order or shift brought it about:
+- The pilot is engaged, and has the wind.
+- By its estimate, the boat is within 45 degrees of the wind.
+- Reaching its course would take the bow through the wind, from the side that she's on.
+
+The pilot then gives up that course, and bears away to 60 degrees off the wind on that side. It keeps its mode, so the target becomes 60 or -60, or the heading that's then 60 degrees off `pilot_wind_from`. It drops any held order and any permission to gybe, and doesn't try again by itself.
+
+`MISSED_TACK` lasts until a steering order is obeyed or confirmed, or until `STANDBY` or `START`. `NO_WIND` and `GYBE_RISK` are shown in its place while they last.
+
+The pilot bears away with the settings that it has, and some are too weak for that. Then you only get the alarm. With the demo's boat in 20 knots, `RUDDER_LIMIT` 5, or `GAIN` 0.1 with `TRIM_TIME` 600, leaves her about 30 degrees off the wind. After a large shift, a long `WIND_DAMPING` can leave her in irons too, since the 60 degrees are measured from a wind that lags the real one.
 
 ## What's proved, and what's tested
 

@@ -6,6 +6,9 @@ import ./stern { SailAngle }
 // way, even if a wave knocks the boat back.
 const long_turn: Degrees = 120
 
+// A boat that's on her way through the wind is in the tack once she's this close to it.
+const close_hauled: Degrees = 45
+
 // The true wind's angles off the bow, from the two estimates in true_wind.
 pub data WindAngles { quick: Angle, steady: Angle }
 
@@ -52,6 +55,13 @@ pub fn Course.safe_turn(self, view: View, may_gybe: Bool) -> Degrees {
 pub fn Course.may_cross_wind(self, view: View) -> Bool {
   turn = @wanted_turn(view)
   stern.is_gybe(view.sail_angle() else return turn.abs() > stern.margin, turn)
+}
+
+// Returns whether the boat is close to the wind, and her bow has yet to pass through it. This goes
+// by the quick wind, so that no amount of damping can hide a stalled tack.
+pub fn Course.is_tacking(self, view: View) -> Bool {
+  angle = view.sail_angle() else return false
+  angle.abs() <= close_hauled and (angle - @wanted_turn(view)) * view.tack.sign < 0
 }
 
 // Keeps the course up to date as the boat turns and the wind shifts.

@@ -6,6 +6,10 @@ import ./stern
 import ./tick
 
 const time_to_confirm = 30s
+const time_to_tack = 60s
+
+// After a missed tack, the pilot bears away to this far off the wind.
+const recovery_angle: Degrees = 60
 
 // The alarm waits until the course is cut short by this much, so that it doesn't flicker.
 const alarm_threshold: Degrees = 2
@@ -30,7 +34,8 @@ pub data Held { number: Int, order: Order, danger: Danger, time_left: Duration }
 pub type Outcome = obeyed | held(Held) | needs_wind | nothing_to_confirm
 
 // `gybe_risk` means that the pilot is staying above its course, to keep the stern off the wind.
-pub type Alarm = no_wind | gybe_risk
+// `missed_tack` means that it gave up a tack, and has taken no order since.
+pub type Alarm = no_wind | gybe_risk | missed_tack
 
 pub type Helm {
   pub readonly view: View,
@@ -39,6 +44,8 @@ pub type Helm {
   pub readonly may_gybe: Bool = false,  // Only `confirm` sets this, and it lasts for one turn.
   last_number: Int = 0,
   is_cut_short: Bool = false,
+  time_in_tack: Duration = 0s,  // It runs on through any order that leaves her in the tack.
+  has_missed_tack: Bool = false,
 }
   claim if @view.wind is none { @course?.wind_angle is none }
   claim if @may_gybe { @course is not none }
@@ -151,6 +158,7 @@ pub fn Helm.order(edit self, order: Order) -> Outcome {
   @course = planned
   @held = none
   @may_gybe = false
+  @has_missed_tack = false
   :obeyed
 }
 
@@ -167,6 +175,7 @@ pub fn Helm.confirm(edit self, number: Int) -> Outcome {
   @course = planned
   @held = none
   @may_gybe = planned.may_cross_wind(@view)
+  @has_missed_tack = false
   :obeyed
 }
 
@@ -195,6 +204,7 @@ pub fn Helm.observe(edit self, view: View) {
   }
 
   edit current = @course else return
+  was_tacking = current.is_tacking(before)
 
   // Steer by compass, for the last heading that was known to be safe. That finishes a turn that's
   // under way, so the boat isn't left head to wind or dead downwind.
@@ -207,12 +217,26 @@ pub fn Helm.observe(edit self, view: View) {
 
   shortfall = (current.wanted_turn(view) - current.safe_turn(view, @may_gybe)).abs()
   @is_cut_short = shortfall > if @is_cut_short { 0 } else { alarm_threshold }
+
+  // A step counts only if she was in the tack at both of its ends.
+  is_in_tack = was_tacking and current.is_tacking(view)
+  @time_in_tack = if is_in_tack { @time_in_tack + tick.length } else { 0s }
+  if @time_in_tack >= time_to_tack { @give_up_tack() }
+}
+
+// Bears away on the side that she's on. Nothing is kept of the old course, nor of a held order.
+fn Helm.give_up_tack(edit self) {
+  wind = @view.wind else panic("a tack is timed only while there's wind")
+  recovery = @in_same_mode(wind.steady - recovery_angle * @view.tack.sign)
+  self = Helm { view: @view, course: recovery, last_number: @last_number, has_missed_tack: true }
 }
 
 pub fn Helm.alarm(self) -> Alarm? {
   claim (result == :no_wind) == (@view.wind is none)
 
-  if @view.wind is none { :no_wind } else if @is_cut_short { :gybe_risk } else { none }
+  if @view.wind is none { return :no_wind }
+  if @is_cut_short { return :gybe_risk }
+  if @has_missed_tack { :missed_tack } else { none }
 }
 
 // Has the last word on the rudder. `swing` is how much further the boat is expected to turn.

@@ -1,5 +1,5 @@
 // These tests sail the whole simulation in a northerly, and look at what a client would see.
-import ./analyst { field, number, play, sailing, say, status }
+import ./analyst { field, number, play, sailing, say, send, status }
 import ./session { Session }
 
 // Sails for two minutes, and returns where the boat ends up and how the boom swung on the way.
@@ -194,4 +194,70 @@ test "a heading across the wind can be a missed tack, and standby clears the ala
 
   expect alarms(edit client, "STANDBY") == ["300.0 NONE"]
   expect shows(status(edit client), "alarm=NONE")
+}
+
+test "an order that leaves her in the tack doesn't restart its minute" {
+  var client = sailing("{slow_tack} RUN,40 {each("ANGLE,-50", "HEADING,45", "AUTO TURN,60")}")
+  expect alarms(edit client, "RUN,100") == ["160.0 MISSED_TACK"]
+}
+
+test "a stalled tack's minute starts afresh after standby" {
+  var client = sailing("{slow_tack} RUN,40 STANDBY ANGLE,-42")
+  expect alarms(edit client, "RUN,100") == ["200.0 MISSED_TACK"]
+}
+
+test "a shift can bring about a missed tack, however much the wind is damped" {
+  var client = sailing("WIND,0,3 SET,WIND_DAMPING,{each(0, 600)} START,318 AUTO RUN,600")
+  _ = play(edit client, "SHIFT,600,10,0,-35 SHIFT,700,10,0,-12")
+  expect alarms(edit client, "RUN,160").is_empty()
+  expect field(play(edit client, "RUN,10").last() else "", "alarm") == "MISSED_TACK"
+}
+
+test "lying close to the wind isn't a missed tack unless the course is across it" {
+  var client = sailing("WIND,0,3 START,318 {each("HEADING,355", "ANGLE,5", "ANGLE,0")}")
+  expect alarms(edit client, "RUN,300").is_empty()
+  expect number(status(edit client), "wind_angle").abs() < 45.0
+}
+
+test "giving up a tack drops a held order" {
+  var client = sailing("{slow_tack} RUN,50")
+  expect say(edit client, "TURN,180") == "HELD,1,GYBE"
+  expect alarms(edit client, "RUN,10") == ["160.0 MISSED_TACK"]
+  expect say(edit client, "CONFIRM,1") == "ERROR,NOTHING_TO_CONFIRM"
+  expect say(edit client, "GYBE") == "HELD,2,GYBE"
+}
+
+test "giving up a tack ends the permission for a gybe that was to follow it" {
+  var client = sailing("SHIFT,300,200,0,150 SET,TURN_RATE,2 START,318 AUTO RUN,100 TACK")
+  expect say(edit client, "TURN,180") == "HELD,1,GYBE"
+  expect alarms(edit client, "CONFIRM,1 RUN,100") == ["160.0 MISSED_TACK"]
+  expect outcome(edit client) == "300"
+
+  _ = play(edit client, "RUN,200")
+  expect shows(play(edit client, "REPORT")[0], "tacks=0 gybes=0")
+}
+
+test "the alarm for a missed tack outlasts a held order, but not its confirmation" {
+  var client = sailing("{slow_tack} RUN,100")
+  expect send(edit client, "GYBE") == ["HELD,1,GYBE"]
+  expect send(edit client, "CONFIRM,2") == ["ERROR,NOTHING_TO_CONFIRM"]
+  expect shows(status(edit client), "alarm=MISSED_TACK")
+  expect alarms(edit client, "CONFIRM,1 RUN,200") == ["200.0 NONE"]
+}
+
+test "a new trial starts without the alarm for a missed tack" {
+  var client = sailing("{slow_tack} RUN,100 START,318")
+  expect shows(status(edit client), "alarm=NONE")
+}
+
+test "the other alarms are shown in place of a missed tack while they last" {
+  var client = sailing("DROPOUT,250,10 SHIFT,300,60,0,120 SHIFT,400,60,0,-120 {slow_tack}")
+  expect alarms(edit client, "RUN,400").map(alarm => alarm.words().last() else "")
+    == ["MISSED_TACK", "NO_WIND", "MISSED_TACK", "GYBE_RISK", "MISSED_TACK"]
+}
+
+test "a helm that's too weak to bear away still raises the alarm" {
+  var client = sailing("WIND,0,20 SET,RUDDER_LIMIT,5 {slow_tack}")
+  expect alarms(edit client, "RUN,600") == ["160.0 MISSED_TACK"]
+  expect number(status(edit client), "wind_angle").is_near(28.0, 1.0)
 }

@@ -88,23 +88,27 @@ fn Session.obey(edit self, take request: Command) -> Answer fails Refusal {
     }
     :steer(order) => {
       edit outing = @trial else fail Refusal.not_started
-      return answer_for(outing.pilot.helm.order(order))
+      alarm = outing.pilot.helm.alarm()
+      outcome = outing.pilot.helm.order(order)
+      return Answer { sentences: news(alarm, outing) + [reply_to(outcome)] }
     }
     :confirm(number) => {
       edit outing = @trial else fail Refusal.not_started
-      return answer_for(outing.pilot.helm.confirm(number))
+      alarm = outing.pilot.helm.alarm()
+      outcome = outing.pilot.helm.confirm(number)
+      return Answer { sentences: news(alarm, outing) + [reply_to(outcome)] }
     }
   }
 
   Answer { sentences: ["OK"] }
 }
 
-fn answer_for(outcome: Outcome) -> Answer {
+fn reply_to(outcome: Outcome) -> Text {
   match outcome {
-    :obeyed => Answer { sentences: ["OK"] }
-    :held(request) => Answer { sentences: [reply.held(request)] }
-    :needs_wind => refuse(:no_wind)
-    :nothing_to_confirm => refuse(:nothing_to_confirm)
+    :obeyed => "OK"
+    :held(request) => reply.held(request)
+    :needs_wind => reply.refused(:no_wind)
+    :nothing_to_confirm => reply.refused(:nothing_to_confirm)
   }
 }
 
