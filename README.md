@@ -86,9 +86,11 @@ Proved, for every input:
 - **Standby.** An intact `STANDBY` with no fields always disengages the pilot. A disengaged pilot doesn't drive the rudder in any step, and only a steering order or a confirmation engages it again.
 - **Gybes.** These go by the wind as the pilot has estimated it, while it has one. An order that would gybe is never obeyed by itself, and a safe `HEADING` always is. Only a confirmation with the held order's number permits a gybe, and the permission ends when the boom swings. Without it, the pilot never aims more than 170 degrees off the wind, and beyond 175 it always calls for rudder that turns the boat away.
 - **Lost wind.** Once the pilot has no wind, the alarm is raised and it doesn't steer by a wind angle. It keeps to the heading that it was steering for, and only a confirmed order makes it turn to another, though `AUTO` can stop it where it is.
+- **Missed tacks.** These go by the pilot's estimates too, and by its own reckoning of the turn that's left. It gives up a tack in the step that completes 60 seconds in it, and in no other, and no steering order or confirmation resets that count by itself. The new course is 60 degrees off its wind, in the same mode and on the same side, with no held order and no permission to gybe, so the rules about gybes cover it. `MISSED_TACK` is raised in that step.
 
 Only tested:
 - That the boat really goes where the pilot aims, and doesn't gybe under generated orders and settings. Waves, or a shift that's sudden or comes in a dropout, can still gybe her by accident, and the report counts that.
+- That she gets sailing again after a missed tack, and that a tack which is stalled by the real wind is reported.
 - Noticing that the sensor is stale, sending the alarms, working out the true wind, and learning the waves.
 - That every trial meets the same weather and gives the same answers, and that clients don't affect each other.
 - The physics, the report's figures, the parsing of other commands, and the connections. The boat is a plausible 12-metre keelboat, and hasn't been checked against a real one.

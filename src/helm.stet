@@ -53,6 +53,9 @@ pub type Helm {
     if @may_gybe { old @may_gybe }
   }
 
+  // No order can put off the end of a stalled tack.
+  claim every method except [observe, standby, give_up_tack] { @time_in_tack == old @time_in_tack }
+
 spec fn is_by_the_lee(wind: Angle, tack: Tack) -> Bool {
   if tack is :starboard { wind < -90 } else { wind > 90 }
 }
@@ -69,10 +72,40 @@ spec fn Helm.is_too_deep(self, current: Course) -> Bool {
     and off_wind(wind.quick, @view.tack, current.wanted_turn(@view)).abs() > 170
 }
 
+spec fn is_in_tack(view: View, ordered: Course?) -> Bool {
+  ordered is some(current)
+    and view.wind is some(wind)
+    and -45 <= wind.quick <= 45
+    and off_wind(wind.quick, view.tack, current.wanted_turn(view)) < 0
+}
+
+// Whether a step that ends with `view` is spent in a tack from beginning to end.
+spec fn Helm.stays_in_tack(self, view: View) -> Bool {
+  is_in_tack(@view, @course) and is_in_tack(view, @course.map(current => followed(current, view)))
+}
+
+spec fn followed(before: Course, view: View) -> Course {
+  var current = before
+  current.follow(view)
+  current
+}
+
+// Whether the course is 60 degrees off the wind on the boat's own side, with no gybe in prospect.
+spec fn Helm.is_bearing_away(self, by_wind: Bool) -> Bool {
+  angle: Degrees = if @view.tack is :starboard { 60 } else { -60 }
+  @course is some(current)
+    and @view.wind is some(wind)
+    and (@view.heading + wind.steady - angle - current.heading) % 360 == 0
+    and current.wind_angle == (if by_wind { some(angle) } else { none })
+    and @held is none
+    and not @may_gybe
+}
+
 pub fn Helm.new(view: View) -> Helm { Helm { view } }
 
 pub fn Helm.standby(edit self) {
   claim @course is none and @held is none
+  claim @time_in_tack == 0s and not @has_missed_tack
 
   self = Helm { view: @view, last_number: @last_number }
 }
@@ -134,6 +167,7 @@ fn danger(planned: Course, view: View) -> Danger? {
 // Obeys an order, or holds it and carries on as before. Either way, an earlier held one is dropped.
 pub fn Helm.order(edit self, order: Order) -> Outcome {
   claim if result is :obeyed { not @may_gybe } else { @course == old @course }
+  claim @has_missed_tack == (old @has_missed_tack and result is not :obeyed)
 
   // An order that would gybe is never obeyed, and a safe change of heading always is.
   claim if result is :obeyed and @course is some(current) and current.heading != @view.heading {
@@ -164,7 +198,7 @@ pub fn Helm.order(edit self, order: Order) -> Outcome {
 
 pub fn Helm.confirm(edit self, number: Int) -> Outcome {
   claim if result is :obeyed {
-    (old @held)?.number == number and @held is none
+    (old @held)?.number == number and @held is none and not @has_missed_tack
   } else {
     identical(self, old self)
   }
@@ -193,6 +227,20 @@ pub fn Helm.observe(edit self, view: View) {
     @course?.heading == (old @course)?.heading
   }
 
+  // A tack is given up in the step that completes its minute, and in no other.
+  spec is_stalled = (old self).stays_in_tack(view)
+  spec is_missed = is_stalled and old @time_in_tack + 100ms >= 60s
+  claim @has_missed_tack == (is_missed or old @has_missed_tack)
+  claim if is_missed { @is_bearing_away((old @course)?.wind_angle is not none) }
+  claim if is_missed { @alarm() == :missed_tack }
+  claim if @course is not none {
+    @time_in_tack == if is_stalled and not is_missed { old @time_in_tack + 100ms } else { 0s }
+  }
+
+  claim if view.wind is not none and not is_missed {
+    @course == (old @course).map(current => followed(current, view))
+  }
+
   before = replace(edit @view, view)
   has_boom_swung = view.tack != before.tack
 
@@ -219,8 +267,8 @@ pub fn Helm.observe(edit self, view: View) {
   @is_cut_short = shortfall > if @is_cut_short { 0 } else { alarm_threshold }
 
   // A step counts only if she was in the tack at both of its ends.
-  is_in_tack = was_tacking and current.is_tacking(view)
-  @time_in_tack = if is_in_tack { @time_in_tack + tick.length } else { 0s }
+  is_still_tacking = was_tacking and current.is_tacking(view)
+  @time_in_tack = if is_still_tacking { @time_in_tack + tick.length } else { 0s }
   if @time_in_tack >= time_to_tack { @give_up_tack() }
 }
 
@@ -233,6 +281,7 @@ fn Helm.give_up_tack(edit self) {
 
 pub fn Helm.alarm(self) -> Alarm? {
   claim (result == :no_wind) == (@view.wind is none)
+  claim if @has_missed_tack { result is not none } else { result != :missed_tack }
 
   if @view.wind is none { return :no_wind }
   if @is_cut_short { return :gybe_risk }
