@@ -41,3 +41,16 @@ test "a gybe is counted as an accident unless it was confirmed" {
 }
 
 expect field(report("START,90"), "vmg") == ""
+
+test "the course error shows how far a damped pilot is from its wind angle" {
+  totals = report("SET,WIND_DAMPING,600 SHIFT,600,10,0,20 START,300 ANGLE,60 RUN,610 MARK RUN,60")
+  expect number(totals, "course_error").is_near(19.07, 0.1)
+  expect field(totals, "distance") == "244.9"
+  expect field(totals, "vmg") == "1.508"
+  expect field(totals, "battery_wh") == "0.134"
+}
+
+test "the course error counts what the pilot gives up to avoid a gybe" {
+  totals = report("START,200 HEADING,185 RUN,100 MARK RUN,60")
+  expect number(totals, "course_error").is_near(5.06, 0.1)
+}
