@@ -185,8 +185,8 @@ test "the wildest weather, boat and settings still give numbers" {
   }
 }
 
-// An act, or a shift in the wind that begins at that moment and takes 10 seconds.
-type Event = act(Act) | shift(veer: Bearing)
+// A shift or a dropout begins at that moment, and takes 10 seconds.
+type Event = act(Act) | standby | shift(veer: Bearing) | dropout
 type Events = List<Event> where it.size <= 6
 
 // Plays the event and lets a step pass, and returns the replies with a `STATE` for every step.
@@ -195,7 +195,9 @@ fn watch(edit client: Session, event: Event) -> List<Text> {
   fields = match event {
     :act(:run(length)) => "RUN,{length}.1,0.1"
     :act(act) => act.fields()
+    :standby => "STANDBY"
     :shift(veer) => "SHIFT,{now},10,0,{veer - 180}"
+    :dropout => "DROPOUT,{now},10"
   }
 
   send(edit client, fields) + send(edit client, "RUN,0.1")
@@ -234,5 +236,46 @@ test "whatever stalls a tack, the analyst is told within a minute" (
       silent_steps = if is_stalled_in_silence(reply) { silent_steps + 1 } else { 0 }
       expect silent_steps <= 620
     }
+  }
+}
+
+// Returns how far a `STATE` shows the boat to be from her target, or none in standby.
+fn shown_gap(state: Str) -> F64? {
+  real = match field(state, "mode") {
+    "COMPASS" => number(state, "heading")
+    "WIND" => number(state, "wind_angle")
+    else => return none
+  }
+
+  gap = (real - number(state, "target")).abs()
+  min(gap, 360.0 - gap)
+}
+
+test "the course error is what an analyst would work out from every step's state" (
+  start: Bearing,
+  wind: Percent,
+  damping: Percent,
+  has_waves: Bool,
+  events: Events,
+) {
+  var client = sailing("WIND,0,{3 + wind / 5} GUST,5,30,2,15 SET,WIND_DAMPING,{damping * 6}")
+  if has_waves { _ = play(edit client, "WAVE,1.5,7,0") }
+  _ = play(edit client, "START,{start} {each("AUTO", "VANE")}")
+
+  var gaps = List<F64>()
+  for event in events + [:act(:run(10))] {
+    for reply in watch(edit client, event) {
+      if reply.starts_with("STATE") and shown_gap(reply) is some(gap) { gaps.push(gap) }
+      if reply.split(',').list() is ["HELD", held, _] { _ = say(edit client, "CONFIRM,{held}") }
+    }
+  }
+
+  report = play(edit client, "REPORT")[0]
+  if gaps.is_empty() {
+    expect field(report, "course_error") == ""
+  } else {
+    // The report rounds to hundredths.
+    expected = (gaps.sum(gap => gap * gap) / F64(gaps.size)).sqrt()
+    expect number(report, "course_error").is_near(expected, 0.00501)
   }
 }
