@@ -16,6 +16,7 @@
 6. The pilot follows a real wind shift, and doesn't chase the waves.
 7. A pilot that has the wind never goes on with a stalled tack for more than a minute without telling me.
 8. Giving up a tack never turns my stern through the wind.
+9. The report's `course_error` is what I'd work out from the `STATE` of every step.
 
 ## Other rules
 - A steering order engages a pilot in standby. `TURN`, `TACK` and `GYBE` keep the mode, and from standby they steer by compass.

@@ -1,5 +1,7 @@
 // What a stretch of sailing gained and cost. It's measured from the boat, not from her instruments.
+import ./angles
 import ./boat { Boat, knot }
+import ./course { Course }
 import ./tick
 import ./weather { Wind }
 
@@ -24,8 +26,8 @@ pub data Totals {
   error_squares: F64 = 0.0,
 }
 
-// What the pilot was doing during a step. `error` is how many degrees it was off its course.
-pub data Steering { error: F64, may_gybe: Bool }
+// The pilot's course at the end of a step, and whether it was allowed to gybe during it.
+pub data Steering { course: Course, may_gybe: Bool }
 
 // Counts one step. `steering` is none in standby.
 pub fn Totals.add(edit self, before: Boat, after: Boat, wind: Wind, steering: Steering?) {
@@ -52,7 +54,15 @@ pub fn Totals.add(edit self, before: Boat, after: Boat, wind: Wind, steering: St
   @steered_time += tick.length
   @rudder_travel += travel
   @rudder_squares += after.rudder.powi(2)
-  @error_squares += engaged.error.powi(2)
+  @error_squares += course_error(engaged.course, after, wind).powi(2)
+}
+
+// Returns how many degrees the boat really is off her target. Both are rounded as in a `STATE`, so
+// that a client can work out the same figure.
+fn course_error(ordered: Course, yacht: Boat, wind: Wind) -> F64 {
+  target = F64(ordered.wind_angle else ordered.heading)
+  real = if ordered.wind_angle is none { yacht.heading() } else { yacht.wind_angle(wind) }
+  angles.signed(real.round_to(1) - target.round_to(1))
 }
 
 pub fn Totals.watt_hours(self) -> F64 { @joules / 3600.0 }

@@ -27,13 +27,13 @@ pub fn Trial.step(edit self, speeds: Polar, sky: Weather, settings: Tuning) {
 
   drive = @pilot.drive(settings)
   may_gybe = @pilot.helm.may_gybe
-  steering = @pilot.helm.turn().map(turn => Steering { error: F64(turn), may_gybe })
   before = @boat
 
   @time += tick.length
   wind = sky.wind(@time)
   @boat.step(drive.map(angle => F64(angle)), speeds, wind, sky.waves, @time)
   @pilot.observe(@boat.readings(wind, not sky.has_dropout(@time)), settings)
+  steering = @pilot.helm.course.map(ordered => Steering { course: ordered, may_gybe })
   @totals.add(before, @boat, wind, steering)
 }
 
