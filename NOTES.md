@@ -20,14 +20,14 @@
 
 ## Other rules
 - A steering order engages a pilot in standby. `TURN`, `TACK` and `GYBE` keep the mode, and from standby they steer by compass.
-- A held order is dropped by another steering order that isn't refused, by the boom swinging, and by the wind being lost or found. Its numbers start from 1 in each trial.
+- A held order is dropped by another steering order that isn't refused, by the boom swinging, by a missed tack, and by the wind being lost or found. Its numbers start from 1 in each trial.
 - A course within 10 degrees of dead downwind is accepted, and sailed at 170. The pilot goes back to it when the wind allows.
 - After an accidental gybe, a pilot that has the wind stays on the new side, and raises `GYBE_RISK` if its course is on the old one.
 - A tack's 60 seconds run on through any order that leaves the course across the wind. They start afresh after `STANDBY`, when the wind returns, and whenever the boom swings, even if only a wave swung it.
 - A course that's too close to the wind to sail, but on the side that she's on, isn't a missed tack and raises no alarm.
 - `START` sends no `ALARM` to clear the last trial's.
 - To stop a gybe, the pilot may use up to 30 degrees of rudder, whatever the settings.
-- Without the wind, `VANE`, `ANGLE`, `TACK` and `GYBE` are refused. When the wind returns, the alarm clears but the pilot stays on the compass.
+- Without the wind, `VANE`, `ANGLE`, `TACK` and `GYBE` are refused. When the wind returns, `NO_WIND` clears but the pilot stays on the compass.
 - Boat speeds are interpolated. They fall to zero at half of a row's first angle, and in a calm. The last angle and the strongest wind hold beyond the table.
 - Waves rock the boat but don't slow her, and there's no current or leeway. The same sea meets a boat differently where she sails differently.
 - The mast's height is learned from the waves. In flat water it stays near zero, so the pilot's wind can be a few degrees out while a gust heels the boat.

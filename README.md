@@ -90,7 +90,7 @@ Proved, for every input:
 
 Only tested:
 - That the boat really goes where the pilot aims, and doesn't gybe under generated orders and settings. Waves, or a shift that's sudden or comes in a dropout, can still gybe her by accident, and the report counts that.
-- That she gets sailing again after a missed tack, and that a tack which is stalled by the real wind is reported.
+- That she gets sailing again after a missed tack without gybing, and that a tack which is stalled by the real wind is reported.
 - Noticing that the sensor is stale, sending the alarms, working out the true wind, and learning the waves.
 - That every trial meets the same weather and gives the same answers, and that clients don't affect each other.
 - The physics, the report's figures, the parsing of other commands, and the connections. The boat is a plausible 12-metre keelboat, and hasn't been checked against a real one.

@@ -239,6 +239,21 @@ test "whatever stalls a tack, the analyst is told within a minute" (
   }
 }
 
+// This judges by the simulated boom. The settings change just as the pilot starts to bear away.
+test "no settings gybe the boat after a missed tack" (
+  wind: Percent,
+  has_waves: Bool,
+  settings: List<(Setting, Percent)>,
+) {
+  var client = sailing("SET,TURN_RATE,1 START,{each(318, 42)} {each("AUTO", "VANE")} TACK RUN,60")
+  expect field(status(edit client), "alarm") == "MISSED_TACK"
+
+  _ = play(edit client, "SHIFT,60,20,{wind / 4 - 9},0")
+  if has_waves { _ = play(edit client, "WAVE,1.5,7,0") }
+  for (setting, share) in settings { _ = play(edit client, Act.set(setting, share).fields()) }
+  expect field(play(edit client, "RUN,200 REPORT").last() else "", "gybes") == "0"
+}
+
 // Returns how far a `STATE` shows the boat to be from her target, or none in standby.
 fn shown_gap(state: Str) -> F64? {
   real = match field(state, "mode") {
