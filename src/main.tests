@@ -66,3 +66,21 @@ test "one client can't confirm another's gybe" {
     expect send("a", write("CONFIRM,1")) == write("OK")
   })
 }
+
+test "a line that's broken in two, or hidden in an overlong one, doesn't confirm a gybe" {
+  with_server(() => {
+    _ = send("a", script("POLAR,12,45,6,150,8 WIND,0,12 START,140 VANE"))
+    expect send("a", write("GYBE")) == write("HELD,1,GYBE")
+
+    line = write("CONFIRM,1")
+    for at in 0..line.size - 2 {
+      expect send("a", "{line[..at]}\n{line[at + 1..]}") == write("ERROR,BAD_CHECKSUM").repeat(2)
+    }
+
+    for padding in [4096, 4097, 4098, 8192] {
+      expect send("a", "0".repeat(padding) + line) == write("ERROR,TOO_LONG")
+    }
+
+    expect send("a", line) == write("OK")
+  })
+}
