@@ -20,8 +20,18 @@ pub type Pilot {
   tiller: Tiller,
 }
 
+// After over 2 seconds of silence from the sensor, the alarm is raised and any course is by
+// compass.
+pub spec fn Pilot.heeds_stale_wind(self) -> Bool {
+  if @wind.silence > 2s {
+    @helm.alarm() == :no_wind and @helm.course?.wind_angle is none
+  }
+}
+
 // Returns a pilot in standby.
 pub fn Pilot.new(readings: Readings, settings: Tuning) -> Pilot {
+  claim if readings.masthead is none { result.helm.alarm() == :no_wind }
+
   var wind = TrueWind.new()
   wind.observe(readings, settings)
   Pilot {
@@ -48,7 +58,9 @@ fn view(readings: Readings, wind: TrueWind) -> View {
 pub fn Pilot.observe(edit self, readings: Readings, settings: Tuning) {
   claim (@helm.course is none) == (old @helm.course is none)
   claim if @helm.may_gybe { old @helm.may_gybe }
-  claim if @wind.estimate() is none { @helm.view.wind is none }
+  claim (@wind.estimate() is none) == (@helm.view.wind is none)
+  claim @wind.silence == if readings.masthead is none { old @wind.silence + 100ms } else { 0s }
+  claim @heeds_stale_wind()
 
   @readings = readings
   @wind.observe(readings, settings)

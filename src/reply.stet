@@ -59,7 +59,13 @@ pub fn report(sum: Totals) -> Text {
   fields.join(",")
 }
 
+pub spec fn is_no_wind_alarm(fields: Str) -> Bool {
+  fields.starts_with("ALARM,") and fields.ends_with(",alarm=NO_WIND")
+}
+
 pub fn alarm(outing: Trial) -> Text {
+  claim if outing.pilot.helm.alarm() == :no_wind { is_no_wind_alarm(result) }
+
   "ALARM,time={seconds(outing.time)},alarm={alarm_name(outing)}"
 }
 

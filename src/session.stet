@@ -17,6 +17,7 @@ pub type Session {
   tuning: Tuning = Tuning {},
   trial: Trial? = none,
 }
+  claim if @trial is some(outing) { outing.pilot.heeds_stale_wind() }
 
 // `sentences` has the fields of each sentence to send. If `rest` is set, the answer isn't complete,
 // and the caller passes that to `resume` before it handles another line.
@@ -31,6 +32,10 @@ spec fn Session.is_steering(self) -> Bool {
 }
 
 spec fn Session.may_gybe(self) -> Bool { @trial is some(outing) and outing.pilot.helm.may_gybe }
+
+spec fn Session.shows_no_wind(self) -> Bool {
+  @trial is some(outing) and outing.pilot.helm.alarm() == :no_wind
+}
 
 pub fn Session.handle(edit self, line: [u8]) -> Answer {
   claim if not sentence.is_intact(line) { identical(self, old self) and result.rest is none }
@@ -121,6 +126,11 @@ fn news(alarm_before: Alarm?, outing: Trial) -> List<Text> {
 pub fn Session.resume(edit self, progress: Progress) -> Answer {
   claim @is_steering() == (old self).is_steering()
   claim if @may_gybe() { (old self).may_gybe() }
+
+  // The client is told when the wind is lost.
+  claim if @shows_no_wind() and not (old self).shows_no_wind() {
+    any fields in result.sentences { reply.is_no_wind_alarm(fields) }
+  }
 
   edit outing = @trial else panic("a run begins only after a trial has")
   var sentences = List<Text>(), elapsed = progress.elapsed

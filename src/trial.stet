@@ -15,6 +15,8 @@ pub type Trial {
 }
 
 pub fn Trial.new(heading: F64, speeds: Polar, sky: Weather, settings: Tuning) -> Trial {
+  claim if sky.is_silent(0s) { result.pilot.helm.alarm() == :no_wind }
+
   wind = sky.wind(0s)
   yacht = Boat.new(heading, speeds, wind)
   Trial { boat: yacht, pilot: Pilot.new(yacht.readings(wind, not sky.has_dropout(0s)), settings) }
@@ -24,6 +26,12 @@ pub fn Trial.step(edit self, speeds: Polar, sky: Weather, settings: Tuning) {
   claim (@pilot.helm.course is none) == (old @pilot.helm.course is none)
   claim if @pilot.helm.may_gybe { old @pilot.helm.may_gybe }
   claim before Boat.step(drive: given) { (given is none) == (old @pilot.helm.course is none) }
+
+  // The pilot's count of the silence is the real one, and the pilot acts on it.
+  claim @time == old @time + 100ms
+  claim @pilot.wind.silence
+    == if sky.is_silent(@time) { old @pilot.wind.silence + 100ms } else { 0s }
+  claim @pilot.heeds_stale_wind()
 
   drive = @pilot.drive(settings)
   may_gybe = @pilot.helm.may_gybe

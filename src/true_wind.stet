@@ -24,14 +24,16 @@ pub data Estimate { quick: Wind, steady: Wind }
 // that each metre of mast would add.
 data Sample { wind: Vec2<F64>, swing: Vec2<F64> }
 
-data Averages { quick: Vec2<F64>, steady: Vec2<F64>, count: F64, age: Duration }
+data Averages { quick: Vec2<F64>, steady: Vec2<F64>, count: F64 }
 
 pub type TrueWind {
   pub readonly mast_height: F64 = 0.0,  // It's learned from how the wind moves with the waves.
   evidence: F64 = 0.0,                  // the sum of the squares of the swing's recent changes
+  pub readonly silence: Duration = 0s,  // how long the sensor has sent nothing
   previous: Sample? = none,
   averages: Averages? = none,  // none while the sensor is stale
 }
+  claim if @silence > 2s { @averages is none }
 
 pub fn TrueWind.new() -> TrueWind { TrueWind {} }
 
@@ -47,18 +49,21 @@ fn sample(readings: Readings) -> Sample? {
 
 // Takes in one step's readings. The settings affect only the steady wind.
 pub fn TrueWind.observe(edit self, readings: Readings, settings: Tuning) {
-  claim if readings.masthead is none and @averages is some(now) {
-    old @averages is some(was) and now.age == was.age + 100ms and now.age <= 2s
-  }
+  claim @silence == if readings.masthead is none { old @silence + 100ms } else { 0s }
+
+  // A short silence changes nothing that the pilot steers by, and one reading ends a long one.
+  claim if readings.masthead is none and @silence <= 2s { identical(@averages, old @averages) }
+  claim if readings.masthead is not none { @averages is not none }
 
   latest = sample(readings)
   before = replace(edit @previous, latest)
   now = latest else return @miss_reading()
+  @silence = 0s
   if before is some(earlier) { @learn(earlier, now) }
 
   wind = now.wind - now.swing.scale(@mast_height)
   to_steer_by = if settings.ignores_waves { wind } else { now.wind }
-  was = @averages else Averages { quick: wind, steady: to_steer_by, count: 0.0, age: 0s }
+  was = @averages else Averages { quick: wind, steady: to_steer_by, count: 0.0 }
 
   // A plain mean of the first readings settles sooner than a lag that starts from just one.
   count = was.count + 1.0
@@ -66,14 +71,12 @@ pub fn TrueWind.observe(edit self, readings: Readings, settings: Tuning) {
     quick: was.quick.mix(wind, max(tick.share(quick_lag), 1.0 / count)),
     steady: was.steady.mix(to_steer_by, max(tick.share(settings.wind_damping), 1.0 / count)),
     count,
-    age: 0s,
   }
 }
 
 fn TrueWind.miss_reading(edit self) {
-  edit averages = @averages else return
-  averages.age += tick.length
-  if averages.age > max_age { @averages = none }
+  @silence += tick.length
+  if @silence > max_age { @averages = none }
 }
 
 // The real wind doesn't change in step with the masthead's swing. So whatever change does is the

@@ -44,8 +44,15 @@ pub fn Weather.add_wave(edit self, wave: Wave) -> Bool {
   true
 }
 
+pub spec fn Weather.is_silent(self, time: Duration) -> Bool {
+  any period in @dropouts { period.start <= time and time < period.start + period.length }
+}
+
 // Adds a period in which the wind sensor sends nothing. Returns false if the table is full.
 pub fn Weather.add_dropout(edit self, period: Period) -> Bool {
+  claim result == (old @dropouts.size < 1000)
+  claim @dropouts == if result { old @dropouts + [period] } else { old @dropouts }
+
   if @dropouts.size >= max_dropouts { return false }
   @dropouts.push(period)
   true
