@@ -1,6 +1,7 @@
 import ./analyst { field, framed, number, play, sailing, say, send, send_line, status }
 import ./tuning { Setting }
 import ./angles
+import ./voyage { Act, Bearing, Events, Percent, watch }
 
 test "a row of boat speeds is checked as it comes in" {
   var client = Session.new()
@@ -78,38 +79,6 @@ test "how a run is divided makes no difference" {
   var whole = sailing("GUST,5,20,6,10 START,90 RUN,60")
   var pieces = sailing("GUST,5,20,6,10 START,90 RUN,0.1 RUN,30,1 STATUS RUN,29.9")
   expect whole == pieces
-}
-
-type Bearing = Int where 0 <= it < 360
-type Percent = Int where 0 <= it <= 100
-
-// Something that an analyst might send in the middle of a trial.
-type Act =
-  | heading(Bearing)
-  | angle(Bearing)
-  | turn(Bearing)
-  | auto
-  | vane
-  | tack
-  | gybe
-  | run(Percent)
-  | set(Setting, Percent)
-
-fn Act.fields(self) -> Text {
-  match self {
-    :heading(bearing) => "HEADING,{bearing}"
-    :angle(bearing) => "ANGLE,{bearing - 180}"
-    :turn(bearing) => "TURN,{bearing - 180}"
-    :auto => "AUTO"
-    :vane => "VANE"
-    :tack => "TACK"
-    :gybe => "GYBE"
-    :run(length) => "RUN,{length / 2}.{length % 2 * 4 + 1}"
-    :set(setting, share) => {
-      value = setting.low + (setting.high - setting.low) * F64(share) / 100.0
-      "SET,{setting.name.upper_ascii()},{value.to_fixed(2)}"
-    }
-  }
 }
 
 // This judges by the simulated boom, and not by what the pilot believes.
@@ -226,24 +195,6 @@ test "the wildest weather, boat and settings still give numbers" {
     expect 0.0 <= number(state, "speed") <= 60.0
     expect number(state, "rudder").abs() <= 30.0
   }
-}
-
-// A shift or a dropout begins at that moment, and takes 10 seconds.
-type Event = act(Act) | standby | shift(veer: Bearing) | dropout
-type Events = List<Event> where it.size <= 6
-
-// Plays the event and lets a step pass, and returns the replies with a `STATE` for every step.
-fn watch(edit client: Session, event: Event) -> List<Text> {
-  now = field(status(edit client), "time")
-  fields = match event {
-    :act(:run(length)) => "RUN,{length}.1,0.1"
-    :act(act) => act.fields()
-    :standby => "STANDBY"
-    :shift(veer) => "SHIFT,{now},10,0,{veer - 180}"
-    :dropout => "DROPOUT,{now},10"
-  }
-
-  send(edit client, fields) + send(edit client, "RUN,0.1")
 }
 
 // This judges by the real wind, and leaves 5 degrees for the error in the pilot's estimate.

@@ -1,0 +1,54 @@
+// What the drawn tests make their voyages from.
+import ./analyst { field, send, status }
+import ./session { Session }
+import ./tuning { Setting }
+
+pub type Bearing = Int where 0 <= it < 360
+pub type Percent = Int where 0 <= it <= 100
+
+// Something that an analyst might send in the middle of a trial.
+pub type Act =
+  | heading(Bearing)
+  | angle(Bearing)
+  | turn(Bearing)
+  | auto
+  | vane
+  | tack
+  | gybe
+  | run(Percent)
+  | set(Setting, Percent)
+
+pub fn Act.fields(self) -> Text {
+  match self {
+    :heading(bearing) => "HEADING,{bearing}"
+    :angle(bearing) => "ANGLE,{bearing - 180}"
+    :turn(bearing) => "TURN,{bearing - 180}"
+    :auto => "AUTO"
+    :vane => "VANE"
+    :tack => "TACK"
+    :gybe => "GYBE"
+    :run(length) => "RUN,{length / 2}.{length % 2 * 4 + 1}"
+    :set(setting, share) => {
+      value = setting.low + (setting.high - setting.low) * F64(share) / 100.0
+      "SET,{setting.name.upper_ascii()},{value.to_fixed(2)}"
+    }
+  }
+}
+
+// A shift or a dropout begins at that moment, and takes 10 seconds.
+pub type Event = act(Act) | standby | shift(veer: Bearing) | dropout
+pub type Events = List<Event> where it.size <= 6
+
+// Plays the event and lets a step pass, and returns the replies with a `STATE` for every step.
+pub fn watch(edit client: Session, event: Event) -> List<Text> {
+  now = field(status(edit client), "time")
+  fields = match event {
+    :act(:run(length)) => "RUN,{length}.1,0.1"
+    :act(act) => act.fields()
+    :standby => "STANDBY"
+    :shift(veer) => "SHIFT,{now},10,0,{veer - 180}"
+    :dropout => "DROPOUT,{now},10"
+  }
+
+  send(edit client, fields) + send(edit client, "RUN,0.1")
+}
