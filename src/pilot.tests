@@ -1,5 +1,6 @@
 // These tests sail the whole simulation, and look at what a client would see.
-import ./analyst { field, number, play, sailing, say, status }
+import ./analyst { field, number, play, sailing, say, send, status }
+import ./voyage { Act, Bearing, Percent, Sea, waves }
 
 fn is_heading(state: Str, heading: F64, tolerance: F64) -> Bool {
   angles.signed(number(state, "heading") - heading).abs() <= tolerance
@@ -40,6 +41,64 @@ test "the alarm is raised when the wind goes stale, and cleared when it returns"
 test "a trial that starts without wind raises the alarm at once" {
   var client = sailing("DROPOUT,0,10")
   expect play(edit client, "START,90") == ["ALARM,time=0.0,alarm=NO_WIND"]
+}
+
+// These are in steps of 0.1 seconds, so that many are within a step or two of the limit.
+data Gap { start: u8, length: Percent }
+type Gaps = List<Gap> where it.size <= 5
+type Orders = List<Act> where it.size <= 7
+
+fn tenths(steps: Int) -> Text { "{steps / 10}.{steps % 10}" }
+
+// A pilot that has yet to hear from the sensor has no wind either.
+fn is_stale(gaps: Gaps, step: Int) -> Bool {
+  for earlier in max(step - 20, 0)..=step {
+    if not gaps.any(gap => Int(gap.start) <= earlier <= Int(gap.start) + gap.length) {
+      return false
+    }
+  }
+
+  true
+}
+
+test "the alarm lasts just as long as the wind is stale, and the pilot keeps one heading" (
+  start: Bearing,
+  wind: Percent,
+  swells: Sea,
+  gaps: Gaps,
+  orders: Orders,
+) {
+  var client = sailing("WIND,0,{10 + wind / 5} SHIFT,0,30,0,15 {waves(swells)}")
+  for gap in gaps {
+    _ = play(edit client, "DROPOUT,{tenths(gap.start)},{tenths(gap.length + 1)}")
+  }
+
+  var replies = play(edit client, "START,{start} AUTO") + send(edit client, "VANE")
+  for at in 0..8 {
+    replies.append(play(edit client, "RUN,5,0.1"))
+    if orders.get(at) is some(order) and order is not :run(_) {
+      replies.append(send(edit client, order.fields()))
+    }
+  }
+
+  var step = 0, announced = "NONE", kept: Text? = none
+  for reply in replies {
+    if reply.starts_with("ALARM") { announced = field(reply, "alarm") }
+    if reply == "OK" { kept = none }  // `AUTO` may stop her where she is.
+    if not reply.starts_with("STATE") { continue }
+
+    step += 1
+    expect field(reply, "alarm") == announced
+    expect (announced == "NO_WIND") == is_stale(gaps, step)
+    if announced == "NO_WIND" {
+      expect field(reply, "mode") == "COMPASS"
+      expect kept is none or kept == field(reply, "target")
+    }
+
+    kept = if announced == "NO_WIND" { field(reply, "target") } else { none }
+  }
+
+  expect step == 400
 }
 
 fn stays_on(tack: Str, replies: [Text]) -> Bool {

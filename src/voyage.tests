@@ -52,3 +52,20 @@ pub fn watch(edit client: Session, event: Event) -> List<Text> {
 
   send(edit client, fields) + send(edit client, "RUN,0.1")
 }
+
+// A train of waves from within 60 degrees of the wind.
+pub data Swell { period: Percent, steepness: Percent, slant: Percent }
+pub type Sea = List<Swell> where it.size <= 3
+
+// The periods are from 4 to 12 seconds, and the heights add up to 3 metres at most.
+pub fn waves(swells: Sea, wind_from: Int = 0) -> Text {
+  swells
+    .map(swell => {
+      period = 4.0 + F64(swell.period) * 0.08
+      length = 1.56 * period * period
+      height = min(length / (60.0 - F64(swell.steepness) * 0.4), 3.0) / F64(swells.size)
+      from = (wind_from + 300 + swell.slant * 6 / 5) % 360
+      "WAVE,{height.to_fixed(2)},{period.to_fixed(2)},{from}"
+    })
+    .join(" ")
+}
