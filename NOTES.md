@@ -26,7 +26,7 @@
 - A tack's 60 seconds run on through any order that leaves the course across the wind. They start afresh after `STANDBY`, when the wind returns, and whenever the boom swings, even if only a wave swung it.
 - A course that's too close to the wind to sail, but on the side that she's on, isn't a missed tack and raises no alarm.
 - `START` sends no `ALARM` to clear the last trial's.
-- To stop a gybe, the pilot may use up to 30 degrees of rudder, whatever the settings.
+- To stop a gybe, the pilot may use up to 30 degrees of rudder, whatever the settings. Without the wind, it does so by the wind that it last had, unless its heading lies within 5 degrees of dead downwind by that wind, or beyond.
 - Without the wind, `VANE`, `ANGLE`, `TACK` and `GYBE` are refused. When the wind returns, `NO_WIND` clears but the pilot stays on the compass.
 - Boat speeds are interpolated. They fall to zero at half of a row's first angle, and in a calm. The last angle and the strongest wind hold beyond the table.
 - Waves rock the boat but don't slow her, and there's no current or leeway. The same sea meets a boat differently where she sails differently.

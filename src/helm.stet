@@ -2,7 +2,7 @@
 // its rules have no rounding in them.
 import ./angles { Angle, Bearing, Degrees, Tack }
 import ./course { Course, View }
-import ./stern
+import ./stern { SailAngle }
 import ./tick
 
 const time_to_confirm = 30s
@@ -42,6 +42,7 @@ pub type Helm {
   pub readonly course: Course? = none,  // none in standby
   pub readonly held: Held? = none,
   pub readonly may_gybe: Bool = false,  // Only `confirm` sets this, and it lasts for one turn.
+  lost_wind_from: Bearing? = none,      // where the quick wind was when it was last lost
   last_number: Int = 0,
   is_cut_short: Bool = false,
   time_in_tack: Duration = 0s,  // It runs on through any order that leaves her in the tack.
@@ -52,6 +53,9 @@ pub type Helm {
   claim every method except [confirm] {
     if @may_gybe { old @may_gybe }
   }
+
+  // Not even standby makes the pilot forget the wind that it lost.
+  claim every method except [observe, give_up_tack] { @lost_wind_from == old @lost_wind_from }
 
   // No order can put off the end of a stalled tack.
   claim every method except [observe, standby, give_up_tack] { @time_in_tack == old @time_in_tack }
@@ -107,7 +111,7 @@ pub fn Helm.standby(edit self) {
   claim @course is none and @held is none
   claim @time_in_tack == 0s and not @has_missed_tack
 
-  self = Helm { view: @view, last_number: @last_number }
+  self = Helm { view: @view, lost_wind_from: @lost_wind_from, last_number: @last_number }
 }
 
 // Returns how far the pilot means to turn from the present heading, or none in standby.
@@ -227,6 +231,15 @@ pub fn Helm.observe(edit self, view: View) {
     @course?.heading == (old @course)?.heading
   }
 
+  claim if view.wind is none {
+    @lost_wind_from
+      == if old @view.wind is some(last) {
+        some(angles.bearing(old @view.heading + last.quick))
+      } else {
+        old @lost_wind_from
+      }
+  }
+
   // A tack is given up in the step that completes its minute, and in no other.
   spec is_stalled = (old self).stays_in_tack(view)
   spec is_missed = is_stalled and old @time_in_tack + 100ms >= 60s
@@ -243,6 +256,9 @@ pub fn Helm.observe(edit self, view: View) {
 
   before = replace(edit @view, view)
   has_boom_swung = view.tack != before.tack
+  if view.wind is none and before.wind is some(last) {
+    @lost_wind_from = angles.bearing(before.heading + last.quick)
+  }
 
   // An order that was given in other circumstances would mean something else now.
   if edit @held is some(request) {
@@ -297,6 +313,28 @@ pub fn Helm.safe_rudder(self, swing: Degrees, wanted: Degrees) -> Degrees {
     if @view.tack is :starboard { result > 0 } else { result < 0 }
   }
 
+  // Without the wind, it does the same by the wind that was lost, unless the course is that deep.
+  claim if @view.wind is none
+      and not @may_gybe
+      and @lost_wind_from is some(from)
+      and @course is some(current) {
+    wind = angles.shortest(from - @view.heading)
+    if off_wind(wind, @view.tack, current.wanted_turn(@view)).abs() > 175 {
+      result == wanted
+    } else if off_wind(wind, @view.tack, 0) > 175 {
+      if @view.tack is :starboard { result > 0 } else { result < 0 }
+    }
+  }
+
   if @may_gybe { return wanted }
-  stern.safe_rudder(@view.sail_angle() else return wanted, @view.tack, swing, wanted)
+  angle = @view.sail_angle() else @remembered_sail_angle() else return wanted
+  stern.safe_rudder(angle, @view.tack, swing, wanted)
+}
+
+// A pilot with no wind can still overshoot its heading into a gybe, so it goes by the wind that it
+// lost. Returns none if that would keep the boat from the heading itself.
+fn Helm.remembered_sail_angle(self) -> SailAngle? {
+  angle = stern.sail_angle(angles.shortest((try @lost_wind_from) - @view.heading), @view.tack)
+  end = angle - (try @course).wanted_turn(@view)
+  if end.abs() <= stern.brink { angle } else { none }
 }

@@ -129,3 +129,23 @@ test "settings that make the boat weave don't overshoot into a gybe" {
   _ = play(edit client, "SET,RUDDER_LIMIT,30 SET,TURN_RATE,20 START,{each(100, 120, 150)}")
   expect stays_on("PORT", play(edit client, "HEADING,171 RUN,120,0.5"))
 }
+
+test "settings that make the boat weave don't overshoot into a gybe in a dropout" {
+  (script, tack) = each(
+    ("WIND,0,9 SET,GAIN,10 SET,RUDDER_LIMIT,30 DROPOUT,2,99 START,163 TACK", "STARBOARD"),
+    ("WIND,0,32 SET,TRIM_TIME,2 DROPOUT,2,99 START,317 HEADING,183", "STARBOARD"),
+    ("WIND,0,20 SET,GAIN,10 SET,COUNTER_RUDDER,0 DROPOUT,1,99 START,120 HEADING,171", "PORT"),
+  )
+  var client = sailing("{script} RUN,90")
+  expect field(status(edit client), "alarm") == "NO_WIND"
+    and field(status(edit client), "tack") == tack
+  expect field(play(edit client, "REPORT")[0], "gybes") == "0"
+}
+
+test "the wind that was lost doesn't keep the pilot from a heading that's confirmed" {
+  heading = each(174, 179, 183, 220)
+  var client = sailing("DROPOUT,5,1000 START,150 AUTO RUN,10")
+  expect say(edit client, "HEADING,{heading}") == "HELD,1,NO_WIND"
+  _ = play(edit client, "CONFIRM,1 RUN,120")
+  expect is_heading(status(edit client), F64(heading), 0.5)
+}

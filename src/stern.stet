@@ -6,7 +6,7 @@ pub const margin: Degrees = 10
 const deepest: Degrees = 180 - margin
 
 // The rudder is overruled when the boat is, or is about to be, deeper than this.
-const brink: Degrees = 175
+pub const brink: Degrees = 175
 const max_rescue_rudder: Degrees = 30
 
 // A wind angle that goes on past 180 when the wind has crept round the stern but the boom hasn't
