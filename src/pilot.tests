@@ -149,3 +149,9 @@ test "the wind that was lost doesn't keep the pilot from a heading that's confir
   _ = play(edit client, "CONFIRM,1 RUN,120")
   expect is_heading(status(edit client), F64(heading), 0.5)
 }
+
+test "a trim that's wound up doesn't push a slow boat into a gybe as the wind shifts" {
+  var client = sailing("WIND,0,3 WAVE,1.5,7,0 WAVE,0.6,5,15 SHIFT,19,101,0,-50")
+  _ = play(edit client, "SET,GAIN,0.1 SET,TRIM_TIME,2 SET,WIND_DAMPING,600 START,6 ANGLE,-178")
+  expect field(play(edit client, "RUN,150 REPORT").last() else "", "gybes") == "0"
+}

@@ -5,7 +5,7 @@ import ./angles { Angle, Degrees, Tack }
 pub const margin: Degrees = 10
 const deepest: Degrees = 180 - margin
 
-// The rudder is overruled when the boat is, or is about to be, deeper than this.
+// The rudder has to turn the boat back when she is, or is about to be, deeper than this.
 pub const brink: Degrees = 175
 const max_rescue_rudder: Degrees = 30
 
@@ -35,7 +35,10 @@ pub fn safe_turn(angle: SailAngle, wanted: Degrees, may_gybe: Bool) -> Degrees {
 // can. `swing` is how much further she's expected to turn.
 pub fn safe_rudder(angle: SailAngle, tack: Tack, swing: Degrees, wanted: Degrees) -> Degrees {
   depth = max(angle * tack.sign, (angle - swing) * tack.sign)
-  if depth <= brink { return wanted }
+  if depth <= deepest { return wanted }
+
+  // Short of the brink this only limits the rudder toward a gybe, since a rudder that's hard over
+  // takes seconds to come back.
   least = min((depth - brink) * 3, max_rescue_rudder)
   max(wanted * tack.sign, least) * tack.sign
 }

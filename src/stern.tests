@@ -19,6 +19,7 @@ test "a gybe goes far enough to swing the boom" {
 
 test "the rudder is overruled only near a gybe" {
   expect safe_rudder(160, :starboard, -10, -20) == -20
+  expect safe_rudder(173, :starboard, 0, -20) == -6
   expect safe_rudder(160, :starboard, -20, -20) == 15
   expect safe_rudder(-178, :port, -20, 5) == -9
   expect safe_rudder(-178, :port, 0, -25) == -25
