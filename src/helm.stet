@@ -314,10 +314,7 @@ pub fn Helm.safe_rudder(self, swing: Degrees, wanted: Degrees) -> Degrees {
   }
 
   // Without the wind, it does the same by the wind that was lost, unless the course is that deep.
-  claim if @view.wind is none
-      and not @may_gybe
-      and @lost_wind_from is some(from)
-      and @course is some(current) {
+  claim if @view.wind is none and @lost_wind_from is some(from) and @course is some(current) {
     wind = angles.shortest(from - @view.heading)
     if off_wind(wind, @view.tack, current.wanted_turn(@view)).abs() > 175 {
       result == wanted
@@ -326,7 +323,8 @@ pub fn Helm.safe_rudder(self, swing: Degrees, wanted: Degrees) -> Degrees {
     }
   }
 
-  if @may_gybe { return wanted }
+  // Any turn that's confirmed without the wind may gybe, but only if its course calls for that.
+  if @may_gybe and @view.wind is not none { return wanted }
   angle = @view.sail_angle() else @remembered_sail_angle() else return wanted
   stern.safe_rudder(angle, @view.tack, swing, wanted)
 }

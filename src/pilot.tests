@@ -155,3 +155,10 @@ test "a trim that's wound up doesn't push a slow boat into a gybe as the wind sh
   _ = play(edit client, "SET,GAIN,0.1 SET,TRIM_TIME,2 SET,WIND_DAMPING,600 START,6 ANGLE,-178")
   expect field(play(edit client, "RUN,150 REPORT").last() else "", "gybes") == "0"
 }
+
+test "a turn that's confirmed in a dropout doesn't overshoot into a gybe either" {
+  var client = sailing("WIND,0,16 SET,GAIN,10 SET,COUNTER_RUDDER,0 SET,RUDDER_LIMIT,29")
+  _ = play(edit client, "DROPOUT,2,99 START,38 AUTO RUN,8")
+  expect say(edit client, "TURN,120") == "HELD,1,NO_WIND"
+  expect field(play(edit client, "CONFIRM,1 RUN,60 REPORT").last() else "", "gybes") == "0"
+}
