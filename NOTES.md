@@ -4,7 +4,7 @@
 - **Does each client get its own boat?** The spec speaks of clients and of one boat. Each connection has its own here, since a comparison can't be fair while someone else steers.
 - **Does the simulation follow the wall clock?** Here it doesn't. Time passes only when the client asks, so that a trial can be repeated exactly. "At once" therefore means before any more simulated time passes, and a `STANDBY` that's sent behind a `RUN` takes effect when that run ends.
 - **Is steering back from by the lee a turn through the wind?** When the wind has crept round the stern but the boom hasn't swung, the pilot steers back without asking, since that's what keeps the sail where it is.
-- **Which heading is held when the wind goes stale in a turn?** The one at the end of the turn, as last checked against the wind. Stopping halfway could leave the boat head to wind or dead downwind. From then on it's held even if the boom swings.
+- **Which heading is held when the wind goes stale in a turn?** The one at the end of the turn, as last checked against the wind. Stopping halfway could leave the boat head to wind or dead downwind. From then on it's held even if the boom swings. So rule 2 wins over rule 1 there: if the boom swings in a dropout and leaves that heading across the wind, the pilot gybes back to it without asking.
 - **Which of the pilot's winds does a missed tack go by?** It's noticed by the quick estimate that also guards against gybes, so that `WIND_DAMPING` can't hide it. The new course is 60 degrees off the damped one, `pilot_wind_from`, in either mode. So if that lags a shift by about 40 degrees or more, the new course can be too close to the wind to sail, or even across it.
 
 ## Rules that must always hold

@@ -1,3 +1,8 @@
+import ./analyst { field, number, play, sailing, say, status }
+import ./session { Session }
+import ./tuning { Setting }
+import ./voyage { Act, Bearing, Percent }
+
 expect sail_angle(-177, :starboard) == 183
 expect sail_angle(-177, :port) == -177
 expect sail_angle(-3, :starboard) == -3
@@ -23,4 +28,124 @@ test "the rudder is overruled only near a gybe" {
   expect safe_rudder(160, :starboard, -20, -20) == 15
   expect safe_rudder(-178, :port, -20, 5) == -9
   expect safe_rudder(-178, :port, 0, -25) == -25
+}
+
+// A shift is of up to 50 degrees, which build at half a degree a second on average.
+type Move = act(Act) | bear_away | confirm | standby | shift(Percent) | dropout(seconds: Percent)
+type Moves = List<Move> where it.size <= 12
+
+// A boat that's already swinging toward a gybe may take this many seconds to stop.
+const time_to_stop = 8.0
+
+// Judges each gybe by the simulated boom and by what the client has sent and seen.
+type Lookout {
+  state: Text,
+  seen_wind_from: F64 = 0.0,  // the real wind when the pilot last had one
+  held: Text = "1",
+  is_confirmed: Bool = false,
+  is_running_blind: Bool = false,
+  excused_until: F64 = 0.0,
+  shifting_until: F64 = 0.0,
+}
+
+fn Lookout.excuse_for(edit self, seconds: F64) {
+  @excused_until = max(@excused_until, number(@state, "time") + seconds)
+}
+
+// A pilot with no wind keeps its heading even after the boom swings, and so may gybe back to it.
+fn is_blind_heading_across(state: Str) -> Bool {
+  if field(state, "alarm") != "NO_WIND" or field(state, "mode") != "COMPASS" { return false }
+  end = angles.signed(number(state, "wind_from") - number(state, "target"))
+  (end < 0.0) != (field(state, "tack") == "PORT")
+}
+
+fn Lookout.sail(edit self, edit client: Session, seconds: Int) {
+  for state in play(edit client, "RUN,{seconds},0.5") {
+    if state.starts_with("ALARM") { continue }
+    before = replace(edit @state, state)
+
+    // The pilot can't allow for a shift that came in a dropout.
+    wind_from = number(state, "wind_from")
+    has_shifted = angles.signed(wind_from - @seen_wind_from).abs() > 3.0
+    if has_shifted or @is_running_blind { @excuse_for(time_to_stop) }
+    if field(state, "alarm") != "NO_WIND" {
+      @seen_wind_from = wind_from
+      @is_running_blind = false
+    }
+
+    has_swung = field(state, "tack") != field(before, "tack")
+    has_gybed = has_swung and number(state, "wind_angle").abs() > 90.0
+    is_excused = field(state, "mode") == "STANDBY" or number(state, "time") <= @excused_until
+    expect not has_gybed or @is_confirmed or is_excused
+    if has_gybed {
+      @is_confirmed = false
+      @is_running_blind = @is_running_blind or is_blind_heading_across(state)
+    }
+  }
+}
+
+fn Lookout.order(edit self, edit client: Session, fields: Str) {
+  answer = say(edit client, fields)
+  if answer.split(',').list() is ["HELD", held, _] { @held = held }
+  if answer != "OK" { return }
+
+  // An order may come too late to stop a gybe that she was free to make.
+  was_free = @is_confirmed or @is_running_blind or field(@state, "mode") == "STANDBY"
+  if was_free and number(@state, "wind_angle").abs() > 135.0 { @excuse_for(time_to_stop) }
+  @is_confirmed = fields.starts_with("CONFIRM")
+
+  // Without the wind, the pilot holds even a heading that's dead downwind, if it's told to.
+  state = status(edit client)
+  @is_running_blind = field(state, "alarm") == "NO_WIND"
+    and field(state, "mode") == "COMPASS"
+    and angles.signed(number(state, "target") - @seen_wind_from).abs() > 172.0
+}
+
+fn Lookout.make(edit self, edit client: Session, move: Move) {
+  now = field(@state, "time")
+  match move {
+    :act(:run(seconds)) => @sail(edit client, 1 + seconds / 2)
+    :act(:set(setting, share)) => _ = play(edit client, Act.set(setting, share).fields())
+    :act(act) => @order(edit client, act.fields())
+    :bear_away =>
+      @order(edit client, "ANGLE,{if field(@state, "tack") == "PORT" { -178 } else { 178 }}")
+    :confirm => @order(edit client, "CONFIRM,{@held}")
+    :standby => @order(edit client, "STANDBY")
+    :dropout(seconds) => _ = play(edit client, "DROPOUT,{now},{seconds + 1}")
+    :shift(size) => if number(@state, "time") >= @shifting_until {
+      seconds = 2 * (size - 50).abs() + 1
+      _ = play(edit client, "SHIFT,{now},{seconds},0,{size - 50}")
+      @shifting_until = number(@state, "time") + F64(seconds)
+    }
+  }
+
+  @sail(edit client, 2)
+}
+
+// Drawn moves seldom bring her near a gybe by themselves, so most voyages open with some that do.
+test "each gybe has its own confirmation, through dropouts, shifts and standby" (
+  start: Bearing,
+  wind: Percent,
+  has_waves: Bool,
+  settings: List<(Setting, Percent)>,
+  moves: Moves,
+) {
+  var client = sailing("WIND,0,{3 + wind / 3}")
+  if has_waves { _ = play(edit client, "WAVE,1.5,7,0 WAVE,0.6,5,15") }
+  _ = play(edit client, each("", "SET,GAIN,10 SET,COUNTER_RUDDER,0"))
+  for (setting, share) in settings { _ = play(edit client, Act.set(setting, share).fields()) }
+  _ = play(edit client, "START,{start}")
+
+  var lookout = Lookout { state: status(edit client) }
+  opening: List<Move> = each(
+    [],
+    [:bear_away, :dropout(60)],
+    [:bear_away, :act(:run(40)), :shift(each(0, 100))],
+    [:act(:gybe), :confirm],
+    [:act(:gybe), :confirm, :bear_away, :shift(each(0, 100))],
+    [:dropout(60), :act(:run(2)), :act(:turn(each(60, 300)))],
+  )
+  lookout.make(edit client, :act(:auto))
+  for move in opening + moves { lookout.make(edit client, move) }
+  lookout.sail(edit client, 40)
 }
