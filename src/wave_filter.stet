@@ -16,6 +16,10 @@ const slowest = tau / 40.0  // radians a second
 const fastest = tau / 1.2
 const least_pitch_power = 0.01  // With a mean square pitch below this, the sea is flat.
 
+// A boat that keeps pace with the waves meets them at a rhythm that her own turning sets. A pilot
+// that ignored a swing this slow would weave ever further off course.
+const slowest_ignored = tau / 25.0
+
 // These are shares of the waves' frequency.
 const bandwidth = 2.0
 const drift_speed = 0.2
@@ -47,7 +51,8 @@ pub fn WaveFilter.observe(edit self, readings: Readings) {
   tick.follow(edit @steered_rate, rudder_power * readings.speed * readings.rudder, turn_lag)
   unexplained = readings.turn_rate - @steered_rate
 
-  frequency = @frequency() else {
+  frequency = @frequency() else 0.0
+  if frequency < slowest_ignored {
     @drift_rate = unexplained
     tick.follow(edit @yaw, 0.0, 1.0)
     tick.follow(edit @yaw_rate, 0.0, 1.0)

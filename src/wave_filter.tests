@@ -37,3 +37,13 @@ test "a real shift is followed in a seaway" {
   headings = play(edit client, "RUN,30,0.1").map(state => number(state, "heading"))
   expect (headings.sum() / F64(headings.size)).is_near(310.0 + shift, 1.0)
 }
+
+test "a boat that keeps pace with the waves doesn't start to weave" {
+  (weather, angle) = each(
+    ("WIND,63,25 WAVE,0.49,4,122 SHIFT,120,12,0,-7 START,297", 126),
+    ("WIND,0,29 WAVE,0.61,3.5,55 START,236", 124),
+    ("WIND,0,27 WAVE,0.4,3.5,48 START,234", 126),
+  )
+  var client = sailing("{weather} ANGLE,{angle} RUN,180 MARK RUN,300")
+  expect number(play(edit client, "REPORT")[0], "course_error") < 2.5
+}
