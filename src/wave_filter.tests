@@ -1,4 +1,6 @@
 import ./analyst { field, number, play, sailing, status }
+import ./voyage { Bearing, Percent, Sea, Swell, waves }
+import ./angles
 
 const regular_sea = "WAVE,1.5,6,0"
 const confused_sea = "WAVE,1.5,7,0 WAVE,0.8,5,15 WAVE,0.4,3.5,340"
@@ -46,4 +48,59 @@ test "a boat that keeps pace with the waves doesn't start to weave" {
   )
   var client = sailing("{weather} ANGLE,{angle} RUN,180 MARK RUN,300")
   expect number(play(edit client, "REPORT")[0], "course_error") < 2.5
+}
+
+// Any wind of 6 to 26 knots, and any course from close-hauled to a broad reach.
+data Leg { wind_from: Bearing, strength: Percent, depth: Percent, is_on_port: Bool }
+
+fn Leg.angle(self) -> Int {
+  (45 + @depth * 105 / 100) * if @is_on_port { -1 } else { 1 }
+}
+
+fn Leg.script(self, swells: Sea) -> Text {
+  weather = "WIND,{@wind_from},{6 + @strength / 5} {waves(swells, @wind_from)}"
+  "{weather} START,{(@wind_from - @angle()).floor_mod(360)} ANGLE,{@angle()}"
+}
+
+// The shift is of up to 40 degrees either way, and builds over 10 to 60 seconds. With no damping,
+// only what the pilot has learned can keep the waves out of its wind, and a gentle swell takes
+// minutes to teach it.
+test "a shift is followed on any course and in any sea, and the waves aren't taken for one" (
+  leg: Leg,
+  swells: Sea,
+  size: Percent,
+  pace: Percent,
+) {
+  length = 10 + pace / 2
+  veer = size * 4 / 5 - 40
+  shift = "SHIFT,300,{length},0,{veer}"
+  var client =
+    sailing("SET,WIND_DAMPING,{each(0, 8)} {shift} {leg.script(swells)} RUN,{345 + length}")
+  states = play(edit client, "RUN,90,0.5")
+  for state in states {
+    expect angles.signed(number(state, "pilot_wind_from") - number(state, "wind_from")).abs() <= 1.0
+  }
+
+  // A quick shift that goes right round her stern can gybe her, and the pilot doesn't gybe back.
+  is_gybed =
+    (leg.angle() + veer).abs() > 180 and (field(states[0], "tack") == "PORT") != leg.is_on_port
+  expected = if is_gybed { -170 * leg.angle().sign() } else { leg.angle() }
+  mean = states.sum(state => number(state, "wind_angle")) / F64(states.size)
+  expect mean.is_near(F64(expected), 2.0)
+}
+
+test "the rudder doesn't chase any one train of waves, on any course" (leg: Leg, swell: Swell) {
+  trial = "{leg.script([swell])} RUN,120 MARK RUN,60"
+  var on = sailing(trial), off = sailing("SET,WAVE_FILTER,OFF {trial}")
+  calm = play(edit on, "REPORT")[0]
+  busy = play(edit off, "REPORT")[0]
+
+  // A sea on the beam doesn't pitch her, so it has no rhythm to learn, but it hardly turns her
+  // either.
+  expect number(calm, "rudder_travel") < number(busy, "rudder_travel") / 8.0 + 25.0
+
+  // Ignoring the waves costs more when she nearly keeps pace with them, as README.md says.
+  is_slow = (field(status(edit on), "wave_period").to_float() else 0.0) >= 15.0
+  expect number(calm, "course_error")
+    < number(busy, "course_error") + if is_slow { 5.0 } else { 1.5 }
 }
