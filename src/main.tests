@@ -1,6 +1,9 @@
 // These tests run the real main on a simulated network and clock.
 import tasks
-import server/scenarios { checkpoint, send_sigterm, write_bytes }
+import server/scenarios { checkpoint, kill, move_clock, send_sigterm, start, wait, write_bytes }
+import ./analyst
+import ./session { Session }
+import ./voyage { Act }
 import ./sentence { write }
 
 with scenarios
@@ -53,6 +56,37 @@ test "clients that sail at once each get what they would alone" {
     together = simulate(only: [], () => tasks.map_index(3, i => send("client-{i}", trial(i + 1))))
     expect together == alone
     expect alone[0].contains("REPORT,seconds=35.0") and alone[0] != alone[1]
+  })
+}
+
+type Acts = List<Act> where it.size <= 6
+
+test "the answers don't depend on the date, on pauses, on other clients or on a restart" (
+  acts: Acts,
+) {
+  setup = "POLAR,12,45,6,150,8 WIND,0,12 WAVE,1,5,0 GUST,5,30,5,10 DROPOUT,12,4 START,140 VANE GYBE"
+  words = "{setup} {acts.map(act => act.fields()).join(" ")} CONFIRM,1 RUN,25,5 REPORT"
+
+  var offline = Session.new(), expected = ""
+  for fields in words.words() {
+    for reply in analyst.send(edit offline, fields) { expected.add(write(reply)) }
+  }
+
+  with_server(() => {
+    expect send("at-once", script(words)) == expected
+
+    kill()
+    start([])
+    move_clock(1000h)
+    var answers = ""
+    for fields in words.words() {
+      line = write(fields)
+      answers.add(send("slowly", line[..7]) + send("slowly", line[7..]))
+      _ = send("other", script("POLAR,12,45,3 WIND,90,20 SET,GAIN,5 START,0 AUTO RUN,1"))
+      wait(31s)  // This is longer than a held order lasts in the simulation.
+    }
+
+    expect answers == expected
   })
 }
 

@@ -37,7 +37,8 @@ spec fn Session.shows_no_wind(self) -> Bool {
   @trial is some(outing) and outing.pilot.helm.alarm() == :no_wind
 }
 
-pub fn Session.handle(edit self, line: [u8]) -> Answer {
+// This and `resume` use no port, so no answer can depend on the clock, chance or another client.
+pub fn Session.handle(edit self, line: [u8]) -> Answer uses nothing {
   claim if not sentence.is_intact(line) { identical(self, old self) and result.rest is none }
   claim if sentence.is_intact(line) and line[1..line.size - 3] == "PYAP,STANDBY" {
     not @is_steering()
@@ -53,6 +54,16 @@ fn Session.obey(edit self, take request: Command) -> Answer fails Refusal {
   claim if request is :standby { succeeds and not @is_steering() }
   claim if @is_steering() and not (old self).is_steering() { request is :steer(_) | :confirm(_) }
   claim if @may_gybe() and not (old self).may_gybe() { request is :confirm(_) }
+
+  // Only a sentence about the weather changes it, and a trial keeps nothing from the last.
+  claim request is :wind(_) | :wind_change(_) | :wave(_) | :dropout(_) | :clear
+    or identical(@weather, old @weather)
+  claim if request is :start(heading) and succeeds {
+    @trial is some(outing)
+      and identical(outing, Trial.new(heading, old @polar, old @weather, old @tuning))
+  }
+
+  claim if fails or request is :status | :report { identical(self, old self) }
 
   match take request {
     :polar(row) => if not @polar.put(row) { fail Refusal.table_full }
@@ -123,7 +134,8 @@ fn news(alarm_before: Alarm?, outing: Trial) -> List<Text> {
 }
 
 // Simulates the next part of a run. A run is done in batches, so that other clients needn't wait.
-pub fn Session.resume(edit self, progress: Progress) -> Answer {
+pub fn Session.resume(edit self, progress: Progress) -> Answer uses nothing {
+  claim identical(self, Session { ..old self, trial: @trial })
   claim @is_steering() == (old self).is_steering()
   claim if @may_gybe() { (old self).may_gybe() }
 

@@ -102,10 +102,43 @@ test "no orders or settings gybe the boat without a confirmation" (
   expect field(play(edit client, "RUN,30 REPORT").last() else "", "gybes") == "0"
 }
 
-test "the same sentences get the same answers" (acts: List<Act>) {
-  var first = sailing("WAVE,1.5,7,0 GUST,5,30,5,10 START,140"), second = copy first
+const changeable = "WAVE,1.5,7,0 GUST,5,30,5,10 SHIFT,20,20,0,-15 DROPOUT,12,4"
+
+// Returns a session that has sailed a trial in other weather, with the same settings.
+fn after_another_trial(acts: [Act]) -> Session {
+  var client = sailing("WIND,90,20 WAVE,2,9,100 DROPOUT,30,900 START,200 VANE")
   for act in acts {
-    expect send(edit first, act.fields()) == send(edit second, act.fields())
+    if act is not :set(_, _) { _ = say(edit client, act.fields()) }
+  }
+
+  _ = play(edit client, "CLEAR WIND,0,12")
+  client
+}
+
+test "the same sentences get the same answers, whatever came before or was refused between" (
+  earlier: List<Act>,
+  acts: List<Act>,
+) {
+  var fresh = sailing(changeable), used = after_another_trial(earlier)
+  _ = play(edit used, changeable)
+  for fields in ["START,140"] + acts.map(act => act.fields()) + ["RUN,20,1", "REPORT"] {
+    expect send(edit fresh, fields) == send(edit used, fields)
+    for aside in ["STATUS", "REPORT", "CONFIRM,0", "SET,GAIN,11", "WAVE,5,3,0"] {
+      _ = send(edit used, aside)
+    }
+  }
+}
+
+test "any orders and settings meet the same wind" (start: Bearing, acts: List<Act>) {
+  var idle = sailing("{changeable} START,0"), busy = sailing("{changeable} START,{start}")
+  for act in acts {
+    for reply in watch(edit busy, :act(act)) {
+      if not reply.starts_with("STATE") { continue }
+      expected = play(edit idle, "RUN,0.1").last() else panic("a run ends with a state")
+      for name in ["time", "wind_from", "wind_speed"] {
+        expect field(reply, name) == field(expected, name)
+      }
+    }
   }
 }
 

@@ -1,5 +1,6 @@
 #!/usr/bin/env python3
 """Runs the built server with every table full, the longest run, and many clients at once."""
+import contextlib
 import functools
 import operator
 import os
@@ -72,20 +73,29 @@ def largest_trial():
 
 
 def ordinary_trial(_):
-    script = "POLAR,12,45,6,150,8 WIND,0,12 WAVE,1.5,6,0 START,315 VANE TACK RUN,600 REPORT"
-    return Client().play(script.split())[-1]
+    script = "POLAR,12,45,6,150,8 WIND,0,12 WAVE,1.5,6,0 START,315 VANE TACK RUN,600,10 REPORT"
+    return tuple(Client().play(script.split()))
 
 
-command = [os.environ["PROGRAM"], "--listen", f"127.0.0.1:{PORT}"]
-server = subprocess.Popen(command, stdout=subprocess.PIPE)
-try:
-    assert server.stdout.readline().startswith(b"listening on")
+@contextlib.contextmanager
+def running_server():
+    command = [os.environ["PROGRAM"], "--listen", f"127.0.0.1:{PORT}"]
+    server = subprocess.Popen(command, stdout=subprocess.PIPE)
+    try:
+        assert server.stdout.readline().startswith(b"listening on")
+        yield
+        server.terminate()
+        assert server.wait(10) == 0
+    finally:
+        server.kill()
+
+
+with running_server():
     largest_trial()
     with ThreadPoolExecutor(100) as pool:
-        [report] = set(pool.map(ordinary_trial, range(100)))
-    assert report.endswith("tacks=1,gybes=0,accidental_gybes=0"), report
+        [replies] = set(pool.map(ordinary_trial, range(100)))
+    assert replies[-1].endswith("tacks=1,gybes=0,accidental_gybes=0"), replies[-1]
 
-    server.terminate()
-    assert server.wait(10) == 0
-finally:
-    server.kill()
+# Another process, with nobody else connected, gives the very same answers.
+with running_server():
+    assert ordinary_trial(0) == replies
