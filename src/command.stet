@@ -43,8 +43,13 @@ pub type Refusal =
   | no_wind
   | nothing_to_confirm
 
+pub spec fn is_standby(body: [u8]) -> Bool {
+  body == "PYAP,STANDBY" or body.starts_with("PYAP,STANDBY,")
+}
+
 pub fn parse(body: [u8]) -> Command fails Refusal {
-  claim if body == "PYAP,STANDBY" { succeeds and result is :standby }
+  claim if is_standby(body) { succeeds and result is :standby }
+  claim if succeeds and result is :confirm(_) { body.starts_with("PYAP,CONFIRM") }
 
   // This comes first and ignores any fields, so that nothing can get it refused.
   if body == "PYAP,STANDBY" or body.starts_with("PYAP,STANDBY,") { return :standby }
@@ -56,6 +61,8 @@ pub fn parse(body: [u8]) -> Command fails Refusal {
 }
 
 fn parse_fields(verb: Str, fields: [Str]) -> Command fails Refusal {
+  claim if succeeds and result is :confirm(_) { verb == "CONFIRM" }
+
   match verb {
     "POLAR" => :polar(polar_row(fields))
     "WIND" => :wind(base_wind(fields))

@@ -1,7 +1,7 @@
 // The fields of the sentences that the server sends.
 import ./command { Refusal }
 import ./course { Course }
-import ./helm { Held }
+import ./helm { Alarm, Held }
 import ./totals { Totals }
 import ./trial { Trial }
 import ./weather { Wind }
@@ -59,12 +59,17 @@ pub fn report(sum: Totals) -> Text {
   fields.join(",")
 }
 
-pub spec fn is_no_wind_alarm(fields: Str) -> Bool {
-  fields.starts_with("ALARM,") and fields.ends_with(",alarm=NO_WIND")
+pub spec fn announces(fields: Str, raised: Alarm?) -> Bool {
+  fields.starts_with("ALARM,") and match raised {
+    none => fields.ends_with(",alarm=NONE")
+    some(:no_wind) => fields.ends_with(",alarm=NO_WIND")
+    some(:gybe_risk) => fields.ends_with(",alarm=GYBE_RISK")
+    some(:missed_tack) => fields.ends_with(",alarm=MISSED_TACK")
+  }
 }
 
 pub fn alarm(outing: Trial) -> Text {
-  claim if outing.pilot.helm.alarm() == :no_wind { is_no_wind_alarm(result) }
+  claim announces(result, outing.pilot.helm.alarm())
 
   "ALARM,time={seconds(outing.time)},alarm={alarm_name(outing)}"
 }

@@ -33,15 +33,18 @@ spec fn Session.is_steering(self) -> Bool {
 
 spec fn Session.may_gybe(self) -> Bool { @trial is some(outing) and outing.pilot.helm.may_gybe }
 
-spec fn Session.shows_no_wind(self) -> Bool {
-  @trial is some(outing) and outing.pilot.helm.alarm() == :no_wind
-}
+spec fn Session.alarm(self) -> Alarm? { (try @trial).pilot.helm.alarm() }
 
 // This and `resume` use no port, so no answer can depend on the clock, chance or another client.
 pub fn Session.handle(edit self, line: [u8]) -> Answer uses nothing {
   claim if not sentence.is_intact(line) { identical(self, old self) and result.rest is none }
-  claim if sentence.is_intact(line) and line[1..line.size - 3] == "PYAP,STANDBY" {
+  claim if sentence.is_intact(line) and command.is_standby(line[1..line.size - 3]) {
     not @is_steering()
+  }
+
+  // Permission to gybe takes a sentence of its own.
+  claim if @may_gybe() and not (old self).may_gybe() {
+    sentence.is_intact(line) and line[1..line.size - 3].starts_with("PYAP,CONFIRM")
   }
 
   body = sentence.read(line) else return refuse(:bad_checksum)
@@ -139,9 +142,9 @@ pub fn Session.resume(edit self, progress: Progress) -> Answer uses nothing {
   claim @is_steering() == (old self).is_steering()
   claim if @may_gybe() { (old self).may_gybe() }
 
-  // The client is told when the wind is lost.
-  claim if @shows_no_wind() and not (old self).shows_no_wind() {
-    any fields in result.sentences { reply.is_no_wind_alarm(fields) }
+  // The client is told of the alarm that these steps leave, if it's a new one.
+  claim if @alarm() != (old self).alarm() {
+    any fields in result.sentences { reply.announces(fields, @alarm()) }
   }
 
   edit outing = @trial else panic("a run begins only after a trial has")

@@ -27,6 +27,11 @@ pub fn Trial.step(edit self, speeds: Polar, sky: Weather, settings: Tuning) {
   claim if @pilot.helm.may_gybe { old @pilot.helm.may_gybe }
   claim before Boat.step(drive: given) { (given is none) == (old @pilot.helm.course is none) }
 
+  // The boat gets the rudder that the pilot chose, after its check for a gybe.
+  claim before Boat.step(drive: given) {
+    last Pilot.drive returned chosen and identical(given, chosen.map(angle => F64(angle)))
+  }
+
   // The pilot's count of the silence is the real one, and the pilot acts on it.
   claim @time == old @time + 100ms
   claim @pilot.wind.silence
