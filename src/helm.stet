@@ -172,6 +172,7 @@ fn danger(planned: Course, view: View) -> Danger? {
 pub fn Helm.order(edit self, order: Order) -> Outcome {
   claim if result is :obeyed { not @may_gybe } else { @course == old @course }
   claim @has_missed_tack == (old @has_missed_tack and result is not :obeyed)
+  claim if result is :needs_wind { identical(self, old self) }
 
   // An order that would gybe is never obeyed, and a safe change of heading always is.
   claim if result is :obeyed and @course is some(current) and current.heading != @view.heading {

@@ -1,6 +1,6 @@
 // These tests sail the whole simulation, and look at what a client would see.
 import ./analyst { field, number, play, sailing, say, send, status }
-import ./voyage { Act, Bearing, Percent, Sea, waves }
+import ./voyage { Act, Bearing, Events, Percent, Sea, watch, waves }
 
 fn is_heading(state: Str, heading: F64, tolerance: F64) -> Bool {
   angles.signed(number(state, "heading") - heading).abs() <= tolerance
@@ -22,6 +22,31 @@ test "standby releases the rudder in the very next step" {
   expect states.all(state => field(state, "mode") == "STANDBY")
   expect number(states[1], "rudder") > rudder + 0.3
   expect number(status(edit client), "rudder") == 0.0
+}
+
+// A free rudder trails, and loses a sixth of its angle in each step. `STATE` rounds it to tenths.
+test "standby frees the rudder whatever the pilot was doing, and weather doesn't engage it" (
+  start: Bearing,
+  swells: Sea,
+  events: Events,
+) {
+  var client = sailing("{waves(swells)} START,{start} AUTO")
+  for event in events + [:act(each(:tack, :gybe))] {
+    for reply in watch(edit client, event) {
+      if reply.split(',').list() is ["HELD", held, _] { _ = say(edit client, "CONFIRM,{held}") }
+    }
+  }
+
+  var rudder = number(play(edit client, "RUN,1").last() else "", "rudder")
+  _ = play(edit client, "STANDBY")
+  for event in [voyage.Event.dropout, :shift(start), :act(:run(15))] {
+    for reply in watch(edit client, event) {
+      if not reply.starts_with("STATE") { continue }
+      expect field(reply, "mode") == "STANDBY"
+      expect number(reply, "rudder").is_near(rudder * 5.0 / 6.0, 0.1)
+      rudder = number(reply, "rudder")
+    }
+  }
 }
 
 test "standby is never refused" {

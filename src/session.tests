@@ -58,7 +58,8 @@ test "a full table of gusts can be cleared" {
 test "a trial needs a table of speeds, and a run needs a trial" {
   var client = Session.new()
   expect say(edit client, "START,90") == "ERROR,NO_POLAR"
-  expect say(edit client, each("RUN,10", "STATUS")) == "ERROR,NOT_STARTED"
+  expect say(edit client, each("RUN,10", "STATUS", "REPORT", "MARK", "AUTO", "CONFIRM,1"))
+    == "ERROR,NOT_STARTED"
 }
 
 test "the boat starts at the speed that her table gives" {
