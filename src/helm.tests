@@ -261,3 +261,13 @@ test "a helm that's too weak to bear away still raises the alarm" {
   expect alarms(edit client, "RUN,600") == ["160.0 MISSED_TACK"]
   expect number(status(edit client), "wind_angle").is_near(28.0, 1.0)
 }
+
+test "after an accidental gybe in a dropout, the pilot doesn't gybe back" {
+  var client = sailing("DROPOUT,{each(0, 1)},1000 START,120 AUTO RUN,10")
+  expect say(edit client, "HEADING,260") == "HELD,1,NO_WIND"
+
+  // This calls the gybe off too late to stop the boom.
+  _ = play(edit client, "CONFIRM,1 RUN,8.2 AUTO")
+  expect outcome(edit client).starts_with("gybe 19")
+  expect shows(status(edit client), "mode=COMPASS alarm=NO_WIND tack=STARBOARD")
+}
