@@ -241,6 +241,14 @@ pub fn Helm.observe(edit self, view: View) {
       }
   }
 
+  // The boom swings 175 degrees off the wind. If it does so with the lost wind abaft the beam, the
+  // pilot isn't left aiming through the wind again.
+  claim if view.tack != old @view.tack and view.wind is none and @lost_wind_from is some(from) {
+    if angles.shortest(from - view.heading).abs() > 90 and @turn() is some(turn) {
+      off_wind(if view.tack is :starboard { 175 } else { -175 }, view.tack, turn).abs() < 180
+    }
+  }
+
   // A tack is given up in the step that completes its minute, and in no other.
   spec is_stalled = (old self).stays_in_tack(view)
   spec is_missed = is_stalled and old @time_in_tack + 100ms >= 60s

@@ -52,13 +52,6 @@ fn Lookout.excuse_for(edit self, seconds: F64) {
   @excused_until = max(@excused_until, number(@state, "time") + seconds)
 }
 
-// A pilot with no wind keeps its heading even after the boom swings, and so may gybe back to it.
-fn is_blind_heading_across(state: Str) -> Bool {
-  if field(state, "alarm") != "NO_WIND" or field(state, "mode") != "COMPASS" { return false }
-  end = angles.signed(number(state, "wind_from") - number(state, "target"))
-  (end < 0.0) != (field(state, "tack") == "PORT")
-}
-
 fn Lookout.sail(edit self, edit client: Session, seconds: Int) {
   for state in play(edit client, "RUN,{seconds},0.5") {
     if state.starts_with("ALARM") { continue }
@@ -77,10 +70,7 @@ fn Lookout.sail(edit self, edit client: Session, seconds: Int) {
     has_gybed = has_swung and number(state, "wind_angle").abs() > 90.0
     is_excused = field(state, "mode") == "STANDBY" or number(state, "time") <= @excused_until
     expect not has_gybed or @is_confirmed or is_excused
-    if has_gybed {
-      @is_confirmed = false
-      @is_running_blind = @is_running_blind or is_blind_heading_across(state)
-    }
+    if has_gybed { @is_confirmed = false }
   }
 }
 
@@ -148,4 +138,23 @@ test "each gybe has its own confirmation, through dropouts, shifts and standby" 
   lookout.make(edit client, :act(:auto))
   for move in opening + moves { lookout.make(edit client, move) }
   lookout.sail(edit client, 40)
+}
+
+// The helm may be too late to stop one gybe, but nothing calls for a second. She sails in a steady
+// wind, which the pilot has either lost or never had.
+test "a turn that's called off in a dropout gybes her once at most" (
+  wind: Percent,
+  pace: Percent,
+  depth: Percent,
+) {
+  side = each(1, -1)
+  var client = sailing("WIND,0,{6 + wind / 4} SET,TURN_RATE,{8 + pace / 8} SET,GAIN,{each(1, 3)}")
+  _ = play(edit client, "DROPOUT,{each(0, 1)},1000 START,{180 - 70 * side} AUTO RUN,10")
+  expect say(edit client, "TURN,{150 * side}") == "HELD,1,NO_WIND"
+  _ = play(edit client, "CONFIRM,1")
+  while number(status(edit client), "wind_angle").abs() < F64(150 + depth / 4) {
+    _ = play(edit client, "RUN,0.1")
+  }
+
+  expect number(play(edit client, "AUTO RUN,60 REPORT").last() else "", "gybes") <= 1.0
 }
