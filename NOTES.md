@@ -4,7 +4,7 @@
 - **Does each client get its own boat?** The spec speaks of clients and of one boat. Each connection has its own here, since a comparison can't be fair while someone else steers.
 - **Does the simulation follow the wall clock?** Here it doesn't. Time passes only when the client asks, so that a trial can be repeated exactly. "At once" therefore means before any more simulated time passes, and a `STANDBY` that's sent behind a `RUN` takes effect when that run ends.
 - **Is steering back from by the lee a turn through the wind?** When the wind has crept round the stern but the boom hasn't swung, the pilot steers back without asking, since that's what keeps the sail where it is.
-- **Which heading is held when the wind goes stale in a turn?** The one at the end of the turn, as last checked against the wind. Stopping halfway could leave the boat head to wind or dead downwind. From then on it's held even if the boom swings. So rule 2 wins over rule 1 there: if the boom swings in a dropout and leaves that heading across the wind, the pilot gybes back to it without asking.
+- **Which heading is held when the wind goes stale in a turn?** The one at the end of the turn, as last checked against the wind. Stopping halfway could leave the boat head to wind or dead downwind. It's given up only if she gybes, and going back to it would gybe her again. The pilot then holds the heading that's 170 degrees off the wind on the new side, as the boom shows it. The alternative is to keep the old heading and gybe back without asking, which breaks rule 1.
 - **Which of the pilot's winds does a missed tack go by?** It's noticed by the quick estimate that also guards against gybes, so that `WIND_DAMPING` can't hide it. The new course is 60 degrees off the damped one, `pilot_wind_from`, in either mode. So if that lags a shift by about 40 degrees or more, the new course can be too close to the wind to sail, or even across it.
 
 ## Rules that must always hold
@@ -22,7 +22,8 @@
 - A steering order engages a pilot in standby. `TURN`, `TACK` and `GYBE` keep the mode, and from standby they steer by compass.
 - A held order is dropped by another steering order that isn't refused, by the boom swinging, by a missed tack, and by the wind being lost or found. Its numbers start from 1 in each trial.
 - A course within 10 degrees of dead downwind is accepted, and sailed at 170. The pilot goes back to it when the wind allows.
-- After an accidental gybe, a pilot that has the wind stays on the new side, and raises `GYBE_RISK` if its course is on the old one.
+- After an accidental gybe, the pilot stays on the new side. If it has the wind, it raises `GYBE_RISK` while its course is on the old one.
+- Without the wind, the pilot tells a gybe from a tack by the wind that it lost, or if it never had one, by which way she's turning. So a shift of some 90 degrees or more in a dropout can make it take one for the other.
 - A tack's 60 seconds run on through any order that leaves the course across the wind. They start afresh after `STANDBY`, when the wind returns, and whenever the boom swings, even if only a wave swung it.
 - A course that's too close to the wind to sail, but on the side that she's on, isn't a missed tack and raises no alarm.
 - `START` sends no `ALARM` to clear the last trial's.

@@ -90,7 +90,7 @@ Proved, for every input:
 - **Standby.** An intact `STANDBY`, with or without fields, always disengages the pilot. A disengaged pilot doesn't drive the rudder in any step, and only a steering order or a confirmation engages it again. That a free rudder trails is only tested.
 - **Gybes.** These go by the wind as the pilot has estimated it, while it has one. An order that would gybe is never obeyed by itself, and a safe `HEADING` always is. Only an intact `CONFIRM` sentence with the held order's number permits a gybe, and the permission ends when the boom swings. Without it, the pilot never aims more than 170 degrees off the wind, and beyond 175 it always calls for rudder that turns the boat away. The boat is given that very rudder order. With no wind, the pilot calls for such rudder beyond 175 degrees off the wind that it lost, unless its heading lies beyond that too.
 - **Stale wind.** Once dropouts have silenced the sensor for over 2 seconds, the alarm is `NO_WIND` and an engaged pilot is on a compass heading, whatever is sent, for as long as the silence lasts. A shorter silence leaves the pilot's estimate as it was.
-- **Lost wind.** Once the pilot has no wind, for whatever reason, the alarm is raised and it doesn't steer by a wind angle. It keeps to the heading that it was steering for, and only a confirmed order makes it turn to another, though `AUTO` can stop it where it is.
+- **Lost wind.** Once the pilot has no wind, for whatever reason, the alarm is raised and it doesn't steer by a wind angle. It keeps to the heading that it was steering for, and no order makes it turn to another unless it's confirmed, though `AUTO` can stop it where it is. It changes that heading by itself only as the boom swings. If the wind that it lost is then abaft the beam, it's never left aiming to gybe again.
 - **Missed tacks.** These go by the pilot's estimates too, and by its own reckoning of the turn that's left. It gives up a tack in the step that completes 60 seconds in it, and in no other, and no steering order or confirmation resets that count by itself. The new course is 60 degrees off its wind, in the same mode and on the same side, with no held order and no permission to gybe, so the rules about gybes cover it. `MISSED_TACK` is raised in that step.
 - **Alarms.** If a `RUN` leaves a different alarm than it found, its answer has an `ALARM` that names the new one. That each change is sent in order and with its time, those that orders cause too, is only tested.
 - **Fair trials.** The code that works out the answers can't reach the clock, random numbers or another client. Only `WIND`, `GUST`, `SHIFT`, `WAVE`, `DROPOUT` and `CLEAR` change the weather, and a new trial depends only on its heading, the tables, the weather and the settings. `STATUS` and `REPORT` change nothing.
@@ -101,7 +101,7 @@ Only tested:
 - That the boat really goes where the pilot aims, and doesn't gybe unconfirmed, on generated voyages with orders, settings, confirmations, standby, dropouts and gradual shifts. She can still gybe, and the report counts that:
   - from waves, or a shift that's sudden or comes in a dropout
   - when an order comes too late to stop a gybe that was confirmed, or that began in standby
-  - in a dropout, on a heading that's ordered near dead downwind, or in going back to her heading after the boom has swung.
+  - in a dropout, on a heading that's ordered near dead downwind.
 - That the pilot follows a shift of up to 40 degrees, and doesn't take the waves for one, in generated seas of up to 3 metres, winds of 6 to 26 knots and courses from 45 to 150 degrees. That the rudder doesn't chase the waves is tested on generated single trains, and on one mixed sea.
 - That a tack which is stalled by the real wind is given up after a minute and not before, in flat water, and in waves once the pilot has learned its mast. Also that she then gets sailing again without gybing.
 - That `NO_WIND` clears when the sensor returns and is raised in a calm, working out the true wind, and learning the waves.

@@ -42,7 +42,7 @@ pub type Helm {
   pub readonly course: Course? = none,  // none in standby
   pub readonly held: Held? = none,
   pub readonly may_gybe: Bool = false,  // Only `confirm` sets this, and it lasts for one turn.
-  lost_wind_from: Bearing? = none,      // where the quick wind was when it was last lost
+  lost_wind_from: Bearing? = none,      // where the quick wind was lost, or a gybe since showed it
   last_number: Int = 0,
   is_cut_short: Bool = false,
   time_in_tack: Duration = 0s,  // It runs on through any order that leaves her in the tack.
@@ -69,6 +69,11 @@ spec fn is_by_the_lee(wind: Angle, tack: Tack) -> Bool {
 spec fn off_wind(wind: Angle, tack: Tack, turn: Degrees) -> Degrees {
   now = if tack is :starboard { wind - turn } else { turn - wind }
   if is_by_the_lee(wind, tack) { now + 360 } else { now }
+}
+
+// The same just as the boom swings in a gybe, when the wind is 175 degrees off on the new side.
+spec fn off_swung_wind(tack: Tack, turn: Degrees) -> Degrees {
+  off_wind(if tack is :starboard { 175 } else { -175 }, tack, turn).abs()
 }
 
 spec fn Helm.is_too_deep(self, current: Course) -> Bool {
@@ -223,16 +228,18 @@ pub fn Helm.observe(edit self, view: View) {
   claim @view == view
   claim if view.tack != old @view.tack { not @may_gybe }
 
-  // Once the wind is lost, the pilot keeps to the heading that it was steering for.
-  claim if view.wind is none and old @view.wind is not none and (old self).turn() is some(turn) {
-    @course?.heading == angles.bearing(old @view.heading + turn)
+  // Once the wind is lost, the pilot keeps to the heading that it was steering for, unless the boom
+  // swings and leaves that heading across the wind.
+  claim if view.wind is none and (old self).turn() is some(turn) {
+    kept = angles.bearing(old @view.heading + turn)
+    if @course?.heading != kept {
+      view.tack != old @view.tack
+        and @turn() is some(rest)
+        and off_swung_wind(view.tack, rest) == 170
+    }
   }
 
-  claim if view.wind is none and old @view.wind is none {
-    @course?.heading == (old @course)?.heading
-  }
-
-  claim if view.wind is none {
+  claim if view.wind is none and view.tack == old @view.tack {
     @lost_wind_from
       == if old @view.wind is some(last) {
         some(angles.bearing(old @view.heading + last.quick))
@@ -241,11 +248,11 @@ pub fn Helm.observe(edit self, view: View) {
       }
   }
 
-  // The boom swings 175 degrees off the wind. If it does so with the lost wind abaft the beam, the
-  // pilot isn't left aiming through the wind again.
+  // If the boom swings with the lost wind abaft the beam, the pilot isn't left aiming to gybe
+  // again.
   claim if view.tack != old @view.tack and view.wind is none and @lost_wind_from is some(from) {
     if angles.shortest(from - view.heading).abs() > 90 and @turn() is some(turn) {
-      off_wind(if view.tack is :starboard { 175 } else { -175 }, view.tack, turn).abs() < 180
+      off_swung_wind(view.tack, turn) < 180
     }
   }
 
@@ -286,6 +293,18 @@ pub fn Helm.observe(edit self, view: View) {
   }
 
   current.follow(view)
+  has_gybed = view.has_gybed(before, @lost_wind_from)
+
+  // A gybe shows where the wind is, even without the sensor. If going on to the heading would now
+  // take another, she stays on the new side, and the rudder is checked by that wind.
+  if has_gybed and view.wind is none {
+    angle = stern.after_gybe * view.tack.sign
+    if stern.is_gybe(angle, current.wanted_turn(view)) {
+      current = Course.after(stern.safe_turn(angle, current.wanted_turn(view), false), view)
+      @lost_wind_from = angles.bearing(view.heading + angle)
+    }
+  }
+
   @may_gybe = @may_gybe and not has_boom_swung and current.may_cross_wind(view)
 
   shortfall = (current.wanted_turn(view) - current.safe_turn(view, @may_gybe)).abs()

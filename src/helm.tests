@@ -262,6 +262,15 @@ test "a helm that's too weak to bear away still raises the alarm" {
   expect number(status(edit client), "wind_angle").is_near(28.0, 1.0)
 }
 
+test "a pilot that never had the wind doesn't weave back across it after a gybe" {
+  var client = sailing("WIND,0,30 SET,TURN_RATE,16 SET,GAIN,3 DROPOUT,0,1000 START,110 AUTO RUN,10")
+  expect say(edit client, "TURN,150") == "HELD,1,NO_WIND"
+  _ = play(edit client, "CONFIRM,1")
+  while number(status(edit client), "heading") < 175.0 { _ = play(edit client, "RUN,0.1") }
+  _ = play(edit client, "AUTO")
+  expect outcome(edit client).starts_with("gybe 19")
+}
+
 test "after an accidental gybe in a dropout, the pilot doesn't gybe back" {
   var client = sailing("DROPOUT,{each(0, 1)},1000 START,120 AUTO RUN,10")
   expect say(edit client, "HEADING,260") == "HELD,1,NO_WIND"

@@ -9,6 +9,9 @@ const deepest: Degrees = 180 - margin
 pub const brink: Degrees = 175
 const max_rescue_rudder: Degrees = 30
 
+// How far off the wind the boat is, on her new side, as the boom swings in a gybe.
+pub const after_gybe: Degrees = 175
+
 // A wind angle that goes on past 180 when the wind has crept round the stern but the boom hasn't
 // swung, which sailors call sailing by the lee. A turn of `t` takes it to `angle - t`.
 pub type SailAngle = Degrees where -270 <= it <= 270
