@@ -56,3 +56,11 @@ test "the first second of waves is enough to stop them bending the wind" {
     expect number(state, "pilot_wind_from").is_near(20.0, 0.5)
   }
 }
+
+// The sensor sends one reading in every 2.1 seconds, so it never goes stale.
+test "a sensor that keeps cutting out doesn't hide a shift toward the stern" {
+  dropouts = List.filled_by(60, at => "DROPOUT,{(10.0 + 2.1 * F64(at)).to_fixed(1)},2").join(" ")
+  var client = sailing("{dropouts} SHIFT,30,40,0,-40 START,160 AUTO RUN,120")
+  expect field(play(edit client, "REPORT")[0], "gybes") == "0"
+  expect number(status(edit client), "pilot_wind_from").is_near(320.0, 0.5)
+}
