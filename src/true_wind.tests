@@ -1,4 +1,5 @@
 import ./analyst { field, number, play, sailing, status }
+import ./voyage { Bearing, Percent, Sea, waves }
 
 fn level_readings(heading: F64, speed: F64, masthead: Vec2<F64>?) -> Readings {
   Readings {
@@ -63,4 +64,33 @@ test "a sensor that keeps cutting out doesn't hide a shift toward the stern" {
   var client = sailing("{dropouts} SHIFT,30,40,0,-40 START,160 AUTO RUN,120")
   expect field(play(edit client, "REPORT")[0], "gybes") == "0"
   expect number(status(edit client), "pilot_wind_from").is_near(320.0, 0.5)
+}
+
+// Both are in steps of 0.1 seconds, so no silence is long enough for the sensor to go stale.
+type Silence = Int where 1 <= it <= 20
+type Burst = Int where 1 <= it <= 3
+
+// The shift moves by 3.2 degrees at most in the longest silence.
+test "short dropouts put the pilot's wind out by little more than it shifts in one of them" (
+  silence: Silence,
+  burst: Burst,
+  damping: Percent,
+  start: Bearing,
+  swells: Sea,
+) {
+  setup = "{waves(swells)} SET,WIND_DAMPING,{damping / 4} SHIFT,60,40,0,{each(-40, 40)}"
+  var sound = sailing(setup), faulty = sailing(setup)
+  for at in 0..1200 / (silence + burst) {
+    from = 1 + at * (silence + burst)
+    _ = play(edit faulty, "DROPOUT,{from / 10}.{from % 10},{silence / 10}.{silence % 10}")
+  }
+
+  _ = play(edit sound, "START,{start} AUTO RUN,60")
+  _ = play(edit faulty, "START,{start} AUTO RUN,60")
+  for _ in 0..60 {
+    _ = play(edit sound, "RUN,1")
+    _ = play(edit faulty, "RUN,1")
+    expected = number(status(edit sound), "pilot_wind_from")
+    expect angles.signed(number(status(edit faulty), "pilot_wind_from") - expected).abs() <= 5.0
+  }
 }
