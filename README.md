@@ -104,6 +104,7 @@ Only tested:
   - in a dropout, on a heading that's ordered near dead downwind.
 - That the pilot follows a shift of up to 40 degrees, and doesn't take the waves for one, in generated seas of up to 3 metres, winds of 6 to 26 knots and courses from 45 to 150 degrees. That the rudder doesn't chase the waves is tested on generated single trains, and on one mixed sea.
 - That a tack which is stalled by the real wind is given up after a minute and not before, in flat water, and in waves once the pilot has learned its mast. Also that she then gets sailing again without gybing.
+- That the pilot's wind keeps up with a shift through any run of dropouts that are too short to raise the alarm.
 - That `NO_WIND` clears when the sensor returns and is raised in a calm, working out the true wind, and learning the waves.
 - That the server sends the session's answers unchanged, whatever the date, the pauses and the other clients, and after a restart.
 - The physics, what `STATE` shows, the report's figures, the parsing of other commands, and the connections. The boat is a plausible 12-metre keelboat, and hasn't been checked against a real one.

@@ -30,8 +30,10 @@ pub type TrueWind {
   pub readonly mast_height: F64 = 0.0,  // It's learned from how the wind moves with the waves.
   evidence: F64 = 0.0,                  // the sum of the squares of the swing's recent changes
   pub readonly silence: Duration = 0s,  // how long the sensor has sent nothing
+
+  // These are none while the sensor is stale.
   previous: Sample? = none,
-  averages: Averages? = none,  // none while the sensor is stale
+  averages: Averages? = none,
 }
   claim if @silence > 2s { @averages is none }
 
@@ -55,38 +57,45 @@ pub fn TrueWind.observe(edit self, readings: Readings, settings: Tuning) {
   claim if readings.masthead is none and @silence <= 2s { identical(@averages, old @averages) }
   claim if readings.masthead is not none { @averages is not none }
 
-  latest = sample(readings)
-  before = replace(edit @previous, latest)
-  now = latest else return @miss_reading()
+  now = sample(readings) else return @miss_reading()
+
+  // A reading stands for the steps that were missed before it too, or the lags would stretch.
+  steps = if @averages is none { 1.0 } else { 1.0 + F64(@silence / tick.length) }
   @silence = 0s
-  if before is some(earlier) { @learn(earlier, now) }
+  if replace(edit @previous, now) is some(earlier) { @learn(earlier, now, steps) }
 
   wind = now.wind - now.swing.scale(@mast_height)
   to_steer_by = if settings.ignores_waves { wind } else { now.wind }
   was = @averages else Averages { quick: wind, steady: to_steer_by, count: 0.0 }
 
   // A plain mean of the first readings settles sooner than a lag that starts from just one.
-  count = was.count + 1.0
+  count = was.count + steps
   @averages = Averages {
-    quick: was.quick.mix(wind, max(tick.share(quick_lag), 1.0 / count)),
-    steady: was.steady.mix(to_steer_by, max(tick.share(settings.wind_damping), 1.0 / count)),
+    quick: was.quick.mix(wind, max(tick.share(quick_lag, steps), steps / count)),
+    steady: was.steady.mix(
+      to_steer_by,
+      max(tick.share(settings.wind_damping, steps), steps / count),
+    ),
     count,
   }
 }
 
 fn TrueWind.miss_reading(edit self) {
   @silence += tick.length
-  if @silence > max_age { @averages = none }
+  if @silence > max_age {
+    @previous = none
+    @averages = none
+  }
 }
 
 // The real wind doesn't change in step with the masthead's swing. So whatever change does is the
 // waves' doing, and shows how far off `mast_height` is. This is a least-squares fit that slowly
 // forgets, so the first waves teach it quickly.
-fn TrueWind.learn(edit self, before: Sample, now: Sample) {
+fn TrueWind.learn(edit self, before: Sample, now: Sample, steps: F64) {
   swing = now.swing - before.swing
   unexplained = now.wind - before.wind - swing.scale(@mast_height)
   weight = swing.length_squared()
-  @evidence += weight - @evidence * tick.share(learning_lag)
+  @evidence += weight - @evidence * tick.share(learning_lag, steps)
 
   // A sudden gust heels the boat too, so no step may call for more than a whole mast's correction.
   error = unexplained.dot(swing).clamp(-tallest_mast * weight, tallest_mast * weight)
