@@ -50,6 +50,12 @@ test "a boat that keeps pace with the waves doesn't start to weave" {
   expect number(play(edit client, "REPORT")[0], "course_error") < 2.5
 }
 
+test "a faster boat doesn't weave in a following sea" {
+  var client = sailing("POLAR,20,38,10.7,60,12.5,90,14.4,120,16.8,150,15.6,180,12.9")
+  _ = play(edit client, "WIND,0,30 WAVE,2.15,8.3,27 START,236 VANE RUN,120 MARK RUN,300")
+  expect number(play(edit client, "REPORT")[0], "course_error") < 2.5
+}
+
 // Any wind of 6 to 26 knots, and any course from close-hauled to a broad reach.
 data Leg { wind_from: Bearing, strength: Percent, depth: Percent, is_on_port: Bool }
 
