@@ -110,3 +110,18 @@ test "the rudder doesn't chase any one train of waves, on any course" (leg: Leg,
   expect number(calm, "course_error")
     < number(busy, "course_error") + if is_slow { 5.0 } else { 1.5 }
 }
+
+// The client supplies the table, so the boat may be up to twice as fast as the usual one.
+test "the filter doesn't weave a boat off her course, whatever her speed" (
+  pace: Percent,
+  leg: Leg,
+  swell: Swell,
+) {
+  row = [(38, 7.1), (60, 8.3), (90, 9.6), (120, 11.2), (150, 10.4), (180, 8.6)].map(
+    ((angle, speed)) => "{angle},{(speed * (1.0 + F64(pace) / 100.0)).to_fixed(1)}"
+  )
+  trial = "POLAR,20,{row.join(",")} {leg.script([swell])} RUN,120 MARK RUN,180"
+  var on = sailing(trial), off = sailing("SET,WAVE_FILTER,OFF {trial}")
+  expect number(play(edit on, "REPORT")[0], "course_error")
+    < number(play(edit off, "REPORT")[0], "course_error") + 5.0
+}
