@@ -31,7 +31,7 @@
 - Without the wind, `VANE`, `ANGLE`, `TACK` and `GYBE` are refused. When the wind returns, `NO_WIND` clears but the pilot stays on the compass.
 - Boat speeds are interpolated. They fall to zero at half of a row's first angle, and in a calm. The last angle and the strongest wind hold beyond the table.
 - Waves rock the boat but don't slow her, and there's no current or leeway. The same sea meets a boat differently where she sails differently.
-- Waves that she meets less often than every 25 seconds are steered against, even with `WAVE_FILTER` on. That's mostly when she keeps pace with them, and her own turning sets their rhythm.
+- Waves that she meets less often than every 25 seconds are steered against, even with `WAVE_FILTER` on. That's mostly when she keeps pace with them, and her own turning sets their rhythm. So are waves that she sails over 170 metres between, and from 70 metres they are in part.
 - The mast's height is learned from the waves. In flat water it stays near zero, so the pilot's wind can be a few degrees out while a gust heels the boat. Until it's learned, waves in 3 knots can put the pilot's wind over 20 degrees out, and so start a stalled tack's 60 seconds some 20 seconds late.
 - A change to the tables or the settings takes effect at once, even in the middle of a trial. Gusts, shifts and dropouts may start, and last, up to 1,000 hours.
 - A connection that's silent for an hour is closed.

@@ -81,7 +81,7 @@ The pilot bears away with the settings that it has, and some are too weak for th
 
 ## Limits of the wave filter
 
-The filter learns one rhythm, from the boat's pitching. It saves most on a single train of waves, and in a mixed sea it can save little or nothing. When she nearly keeps pace with short waves, and meets them 15 seconds or more apart, it can add up to about 5 degrees to `course_error`.
+The filter learns one rhythm, from the boat's pitching. It saves most on a single train of waves, and in a mixed sea it can save little or nothing. It can add a degree or two to `course_error`, and up to about 5 in a boat that sails at over 15 knots.
 
 ## What's proved, and what's tested
 
@@ -102,7 +102,7 @@ Only tested:
   - from waves, or a shift that's sudden or comes in a dropout
   - when an order comes too late to stop a gybe that was confirmed, or that began in standby
   - in a dropout, on a heading that's ordered near dead downwind.
-- That the pilot follows a shift of up to 40 degrees, and doesn't take the waves for one, in generated seas of up to 3 metres, winds of 6 to 26 knots and courses from 45 to 150 degrees. That the rudder doesn't chase the waves is tested on generated single trains, and on one mixed sea.
+- That the pilot follows a shift of up to 40 degrees, and doesn't take the waves for one, in generated seas of up to 3 metres, winds of 6 to 26 knots and courses from 45 to 150 degrees. That the rudder doesn't chase the waves is tested on generated single trains, and on one mixed sea. That the filter doesn't weave her off course is tested at up to 22 knots.
 - That a tack which is stalled by the real wind is given up after a minute and not before, in flat water, and in waves once the pilot has learned its mast. Also that she then gets sailing again without gybing.
 - That the pilot's wind keeps up with a shift through any run of dropouts that are too short to raise the alarm.
 - That `NO_WIND` clears when the sensor returns and is raised in a calm, working out the true wind, and learning the waves.

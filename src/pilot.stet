@@ -79,10 +79,10 @@ pub fn Pilot.drive(edit self, settings: Tuning) -> Degrees? {
     return none
   }
 
-  (yaw, yaw_rate) = if settings.ignores_waves { (@waves.yaw, @waves.yaw_rate) } else { (0.0, 0.0) }
+  ignored = if settings.ignores_waves { @waves.share_to_ignore(@readings.speed) } else { 0.0 }
   motion = Motion {
-    error: F64(turn) + yaw,
-    turn_rate: @readings.turn_rate - yaw_rate,
+    error: F64(turn) + ignored * @waves.yaw,
+    turn_rate: @readings.turn_rate - ignored * @waves.yaw_rate,
     speed: @readings.speed,
     tack: @readings.tack,
   }

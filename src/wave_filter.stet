@@ -4,6 +4,7 @@
 // takes the turn that the rudder explains out of the measured rate of turn, and then picks out the
 // part of what's left that keeps that rhythm. So the filter doesn't delay the pilot's own turns.
 import math { tau }
+import ./boat { knot }
 import ./instruments { Readings }
 import ./tick
 
@@ -19,6 +20,11 @@ const least_pitch_power = 0.01  // With a mean square pitch below this, the sea 
 // A boat that keeps pace with the waves meets them at a rhythm that her own turning sets. A pilot
 // that ignored a swing this slow would weave ever further off course.
 const slowest_ignored = tau / 25.0
+
+// A faster boat strays sooner. So as the metres that she sails between waves go from the first of
+// these to the second, the pilot ignores less and less of their swing.
+const wholly_ignored = 70.0
+const never_ignored = 170.0
 
 // These are shares of the waves' frequency.
 const bandwidth = 2.0
@@ -43,6 +49,12 @@ fn WaveFilter.frequency(self) -> F64? {
 
 // Returns the seconds between waves as the boat meets them, or none in a flat sea.
 pub fn WaveFilter.period(self) -> F64? { tau / try @frequency() }
+
+// Returns the share of the waves' swing that can safely be ignored at that many knots.
+pub fn WaveFilter.share_to_ignore(self, speed: F64) -> F64 {
+  metres = speed * knot * (@period() else return 1.0)
+  ((never_ignored - metres) / (never_ignored - wholly_ignored)).clamp(0.0, 1.0)
+}
 
 // Takes in one step's readings.
 pub fn WaveFilter.observe(edit self, readings: Readings) {

@@ -104,11 +104,7 @@ test "the rudder doesn't chase any one train of waves, on any course" (leg: Leg,
   // A sea on the beam doesn't pitch her, so it has no rhythm to learn, but it hardly turns her
   // either.
   expect number(calm, "rudder_travel") < number(busy, "rudder_travel") / 8.0 + 25.0
-
-  // Ignoring the waves costs more when she nearly keeps pace with them, as README.md says.
-  is_slow = (field(status(edit on), "wave_period").to_float() else 0.0) >= 15.0
-  expect number(calm, "course_error")
-    < number(busy, "course_error") + if is_slow { 5.0 } else { 1.5 }
+  expect number(calm, "course_error") < number(busy, "course_error") + 1.5
 }
 
 // The client supplies the table, so the boat may be up to twice as fast as the usual one.
