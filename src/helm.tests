@@ -49,6 +49,21 @@ test "a gybe is held until it's confirmed" {
   expect outcome(edit client) == expected
 }
 
+test "turns that add up to a full circle are held as a gybe, and then sailed" {
+  var client = sailing("START,140 {each("AUTO", "VANE")}")
+  expect say(edit client, "TURN,180") == "HELD,1,GYBE"
+  _ = play(edit client, "CONFIRM,1")
+  expect say(edit client, "TURN,180") == "HELD,2,GYBE"
+  _ = play(edit client, "CONFIRM,2")
+  expect outcome(edit client) == "gybe tack 140"
+}
+
+test "a tack from a dead run goes all the way round" {
+  var client = sailing("WAVE,1.5,6,40 START,179 RUN,0.5 TACK RUN,120")
+  expect shows(play(edit client, "REPORT")[0], "tacks=1 gybes=0")
+  expect shows(status(edit client), "tack=STARBOARD")
+}
+
 test "a held order doesn't engage a pilot in standby" {
   var client = sailing("START,140")
   expect say(edit client, "HEADING,220") == "HELD,1,GYBE"
