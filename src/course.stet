@@ -37,6 +37,8 @@ fn way_of(turn: Degrees) -> Way {
 
 // Returns the compass course that lies at the end of a turn.
 pub fn Course.after(turn: Degrees, view: View) -> Course {
+  claim result.wanted_turn(view) == turn
+
   Course { heading: angles.bearing(view.heading + turn), way: way_of(turn) }
 }
 
@@ -75,6 +77,9 @@ pub fn Course.is_tacking(self, view: View) -> Bool {
 
 // Keeps the course up to date as the boat turns and the wind shifts.
 pub fn Course.follow(edit self, view: View) {
+  // Noting how far she has come doesn't change how far is left.
+  claim if @heading == old @heading { @wanted_turn(view) == (old self).wanted_turn(view) }
+
   if @wind_angle is some(angle) and view.wind is some(wind) {
     @heading = angles.bearing(view.heading + wind.steady - angle)
   }

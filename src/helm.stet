@@ -191,6 +191,11 @@ pub fn Helm.order(edit self, order: Order) -> Outcome {
     }
   }
 
+  // All of a turn is added to what was under way, however far that comes to.
+  claim if order is :turn(by) and result is :obeyed {
+    @course?.wanted_turn(@view) == ((old self).turn() else 0) + by
+  }
+
   planned = @plan(order) else return :needs_wind
   if danger(planned, @view) is some(reason) {
     @last_number += 1
