@@ -26,20 +26,23 @@ pub fn View.has_gybed(self, before: View, lost_wind_from: Bearing?) -> Bool {
   angles.shortest(@heading - before.heading) * @tack.sign > 0
 }
 
-pub type Way = shortest | to_port | to_starboard
+// The limit only shows that sums of angles fit. It would take trillions of orders to reach it.
+pub type LongWay = Degrees where -1_000_000_000_000_000 <= it <= 1_000_000_000_000_000
 
 // If there's a `wind_angle`, the pilot steers by the wind, and `heading` moves to keep that angle.
-pub data Course { heading: Bearing, way: Way, wind_angle: Angle? = none }
+// In a long turn, `long_way` is how far she had yet to go a step ago, which tells which way round
+// and how many times. Otherwise it's 0, and she goes the shortest way.
+pub data Course { heading: Bearing, long_way: LongWay, wind_angle: Angle? = none }
 
-fn way_of(turn: Degrees) -> Way {
-  if turn > long_turn { :to_starboard } else if turn < -long_turn { :to_port } else { :shortest }
+fn long_way_of(turn: Degrees) -> LongWay {
+  if turn.abs() > long_turn { turn } else { 0 }
 }
 
 // Returns the compass course that lies at the end of a turn.
 pub fn Course.after(turn: Degrees, view: View) -> Course {
   claim result.wanted_turn(view) == turn
 
-  Course { heading: angles.bearing(view.heading + turn), way: way_of(turn) }
+  Course { heading: angles.bearing(view.heading + turn), long_way: long_way_of(turn) }
 }
 
 // Returns the same course as a wind angle, or none if there's no wind to steer by.
@@ -49,11 +52,7 @@ pub fn Course.by_wind(turn: Degrees, view: View) -> Course? {
 }
 
 pub fn Course.wanted_turn(self, view: View) -> Degrees {
-  match @way {
-    :shortest => angles.shortest(@heading - view.heading)
-    :to_starboard => angles.bearing(@heading - view.heading)
-    :to_port => -angles.bearing(view.heading - @heading)
-  }
+  @long_way + angles.shortest(@heading - view.heading - @long_way)
 }
 
 // With no wind to judge by, the pilot just keeps to its heading.
@@ -84,5 +83,5 @@ pub fn Course.follow(edit self, view: View) {
     @heading = angles.bearing(view.heading + wind.steady - angle)
   }
 
-  if @wanted_turn(view).abs() <= long_turn { @way = :shortest }
+  if @long_way != 0 { @long_way = long_way_of(@wanted_turn(view)) }
 }

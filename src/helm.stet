@@ -93,7 +93,8 @@ spec fn Helm.stays_in_tack(self, view: View) -> Bool {
   is_in_tack(@view, @course) and is_in_tack(view, @course.map(current => followed(current, view)))
 }
 
-spec fn followed(before: Course, view: View) -> Course {
+// Only claims use this. It isn't a spec function, since `follow` has a guard.
+fn followed(before: Course, view: View) -> Course {
   var current = before
   current.follow(view)
   current
@@ -180,7 +181,7 @@ pub fn Helm.order(edit self, order: Order) -> Outcome {
   claim if result is :needs_wind { identical(self, old self) }
 
   // An order that would gybe is never obeyed, and a safe change of heading always is.
-  claim if result is :obeyed and @course is some(current) and current.heading != @view.heading {
+  claim if result is :obeyed and @course is some(current) and current.wanted_turn(@view) != 0 {
     @view.wind is some(wind)
       and off_wind(wind.quick, @view.tack, current.wanted_turn(@view)).abs() < 180
   }
