@@ -58,6 +58,18 @@ test "turns that add up to a full circle are held as a gybe, and then sailed" {
   expect outcome(edit client) == "gybe tack 140"
 }
 
+test "a confirmed gybe is made even if she tacks on the way to it" {
+  (script, order, expected) = each(
+    ("START,315 AUTO TACK", "TURN,180", "tack gybe 225"),
+    ("START,140 AUTO TURN,-180", "TURN,-180", "tack gybe 140"),
+    ("START,315 VANE RUN,30 TACK RUN,6", "GYBE", "tack tack gybe 45"),
+  )
+  var client = sailing(script)
+  expect say(edit client, order) == "HELD,1,GYBE"
+  _ = play(edit client, "CONFIRM,1")
+  expect outcome(edit client) == expected
+}
+
 test "a tack from a dead run goes all the way round" {
   var client = sailing("WAVE,1.5,6,40 START,179 RUN,0.5 TACK RUN,120")
   expect shows(play(edit client, "REPORT")[0], "tacks=1 gybes=0")
