@@ -234,6 +234,13 @@ pub fn Helm.observe(edit self, view: View) {
   claim @view == view
   claim if view.tack != old @view.tack { not @may_gybe }
 
+  // With the wind forward of the beam, a confirmed gybe that's still ahead keeps its permission.
+  claim if old @may_gybe and view.wind is some(wind) and wind.quick.abs() <= 90 {
+    if @course is some(current) and off_wind(wind.quick, view.tack, current.wanted_turn(view)).abs() >= 180 {
+      @may_gybe or @has_missed_tack
+    }
+  }
+
   // Once the wind is lost, the pilot keeps to the heading that it was steering for, unless the boom
   // swings and leaves that heading across the wind.
   claim if view.wind is none and (old self).turn() is some(turn) {
