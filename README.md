@@ -88,7 +88,7 @@ The filter learns one rhythm, from the boat's pitching. It saves most on a singl
 Proved, for every input:
 - **Checksums.** A line whose framing or checksum is wrong changes nothing in the session. Splitting what arrives into lines is only tested.
 - **Standby.** An intact `STANDBY`, with or without fields, always disengages the pilot. A disengaged pilot doesn't drive the rudder in any step, and only a steering order or a confirmation engages it again. That a free rudder trails is only tested.
-- **Gybes.** These go by the wind as the pilot has estimated it, while it has one. An order that would gybe is never obeyed by itself, and a safe `HEADING` always is. A `TURN` that's obeyed is added in full to the turn that's under way. Only an intact `CONFIRM` sentence with the held order's number permits a gybe, and the permission ends when the boom swings. Without it, the pilot never aims more than 170 degrees off the wind, and beyond 175 it always calls for rudder that turns the boat away. The boat is given that very rudder order. With no wind, the pilot calls for such rudder beyond 175 degrees off the wind that it lost, unless its heading lies beyond that too.
+- **Gybes.** These go by the wind as the pilot has estimated it, while it has one. An order that would gybe is never obeyed by itself, and a safe `HEADING` always is. A `TURN` that's obeyed is added in full to the turn that's under way. Only an intact `CONFIRM` sentence with the held order's number permits a gybe, and the permission ends when the boom swings with the wind abaft the beam. A tack on the way doesn't use it up. Without it, the pilot never aims more than 170 degrees off the wind, and beyond 175 it always calls for rudder that turns the boat away. The boat is given that very rudder order. With no wind, the pilot calls for such rudder beyond 175 degrees off the wind that it lost, unless its heading lies beyond that too.
 - **Stale wind.** Once dropouts have silenced the sensor for over 2 seconds, the alarm is `NO_WIND` and an engaged pilot is on a compass heading, whatever is sent, for as long as the silence lasts. A shorter silence leaves the pilot's estimate as it was.
 - **Lost wind.** Once the pilot has no wind, for whatever reason, the alarm is raised and it doesn't steer by a wind angle. It keeps to the heading that it was steering for, and no order makes it turn to another unless it's confirmed, though `AUTO` can stop it where it is. It changes that heading by itself only as the boom swings. If the wind that it lost is then abaft the beam, it's never left aiming to gybe again.
 - **Missed tacks.** These go by the pilot's estimates too, and by its own reckoning of the turn that's left. It gives up a tack in the step that completes 60 seconds in it, and in no other, and no steering order or confirmation resets that count by itself. The new course is 60 degrees off its wind, in the same mode and on the same side, with no held order and no permission to gybe, so the rules about gybes cover it. `MISSED_TACK` is raised in that step.

@@ -232,11 +232,20 @@ pub fn Helm.confirm(edit self, number: Int) -> Outcome {
 // Moves on by one step.
 pub fn Helm.observe(edit self, view: View) {
   claim @view == view
-  claim if view.tack != old @view.tack { not @may_gybe }
+
+  // A swing of the boom uses up the permission, unless the wind is forward of the beam.
+  claim if view.tack != old @view.tack and @may_gybe {
+    if view.wind is some(wind) {
+      wind.quick.abs() <= 90
+    } else if @lost_wind_from is some(from) {
+      angles.shortest(from - view.heading).abs() <= 90
+    }
+  }
 
   // With the wind forward of the beam, a confirmed gybe that's still ahead keeps its permission.
   claim if old @may_gybe and view.wind is some(wind) and wind.quick.abs() <= 90 {
-    if @course is some(current) and off_wind(wind.quick, view.tack, current.wanted_turn(view)).abs() >= 180 {
+    if @course is some(current)
+        and off_wind(wind.quick, view.tack, current.wanted_turn(view)).abs() >= 180 {
       @may_gybe or @has_missed_tack
     }
   }
@@ -318,7 +327,7 @@ pub fn Helm.observe(edit self, view: View) {
     }
   }
 
-  @may_gybe = @may_gybe and not has_boom_swung and current.may_cross_wind(view)
+  @may_gybe = @may_gybe and not has_gybed and current.may_cross_wind(view)
 
   shortfall = (current.wanted_turn(view) - current.safe_turn(view, @may_gybe)).abs()
   @is_cut_short = shortfall > if @is_cut_short { 0 } else { alarm_threshold }
