@@ -40,6 +40,13 @@ test "a gybe is counted as an accident unless it was confirmed" {
   expect unseen_shift.ends_with("gybes=1,accidental_gybes=1")
 }
 
+test "a confirmed gybe isn't counted as an accident if the sensor fails during it" {
+  var client = sailing("DROPOUT,1,1000 START,170 AUTO")
+  expect say(edit client, "GYBE") == "HELD,1,GYBE"
+  totals = play(edit client, "CONFIRM,1 RUN,60 REPORT").last() else ""
+  expect totals.ends_with("gybes=1,accidental_gybes=0")
+}
+
 expect field(report("START,90"), "vmg") == ""
 
 test "the course error shows how far a damped pilot is from its wind angle" {
