@@ -1,4 +1,5 @@
 import ./analyst { field, number, play, sailing, say }
+import ./voyage { Percent }
 
 fn report(script: Str) -> Text {
   var client = sailing(script)
@@ -60,4 +61,19 @@ test "the course error shows how far a damped pilot is from its wind angle" {
 test "the course error counts what the pilot gives up to avoid a gybe" {
   totals = report("START,200 HEADING,185 RUN,100 MARK RUN,60")
   expect number(totals, "course_error").is_near(5.06, 0.1)
+}
+
+// She starts at least 2 degrees short of dead downwind, and ends at least 2 past where the boom
+// swings.
+test "no confirmed gybe is an accident, however small the turn and whenever the sensor fails" (
+  short: Percent,
+  past: Percent,
+  fails_at: Percent,
+) {
+  side = each(1, -1)
+  var client =
+    sailing("DROPOUT,{fails_at / 5},1000 START,{180 - (2 + short / 2) * side} AUTO RUN,5")
+  expect say(edit client, "HEADING,{180 + (7 + past / 5) * side}").starts_with("HELD,1,")
+  totals = play(edit client, "CONFIRM,1 RUN,60 REPORT").last() else ""
+  expect totals.ends_with("gybes=1,accidental_gybes=0")
 }
