@@ -6,6 +6,9 @@ import ./stern { SailAngle }
 // way, even if a wave knocks the boat back.
 const long_turn: Degrees = 120
 
+// A turn is over once no more than this is left.
+const last_of_turn: Degrees = 1
+
 // A boat that's on her way through the wind is in the tack once she's this close to it.
 const close_hauled: Degrees = 45
 
@@ -64,7 +67,7 @@ pub fn Course.safe_turn(self, view: View, may_gybe: Bool) -> Degrees {
 // Returns whether the rest of the turn is a gybe, or might be for all that the pilot can tell.
 pub fn Course.may_cross_wind(self, view: View) -> Bool {
   turn = @wanted_turn(view)
-  stern.is_gybe(view.sail_angle() else return turn.abs() > stern.margin, turn)
+  stern.is_gybe(view.sail_angle() else return turn.abs() > last_of_turn, turn)
 }
 
 // Returns whether the boat is close to the wind, and her bow has yet to pass through it. This goes

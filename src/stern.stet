@@ -2,7 +2,7 @@
 import ./angles { Angle, Degrees, Tack }
 
 // The pilot aims no closer than this to dead downwind, which leaves room for the waves.
-pub const margin: Degrees = 10
+const margin: Degrees = 10
 const deepest: Degrees = 180 - margin
 
 // The rudder has to turn the boat back when she is, or is about to be, deeper than this.

@@ -48,6 +48,13 @@ test "a confirmed gybe isn't counted as an accident if the sensor fails during i
   expect totals.ends_with("gybes=1,accidental_gybes=0")
 }
 
+test "a turn that was confirmed in a dropout doesn't cover a gybe once it's over" {
+  var client = sailing("DROPOUT,1,1000 SHIFT,60,10,0,-60 START,140 AUTO RUN,10")
+  expect say(edit client, "TURN,{each(5, 20)}") == "HELD,1,NO_WIND"
+  totals = play(edit client, "CONFIRM,1 RUN,120 REPORT").last() else ""
+  expect totals.ends_with("gybes=1,accidental_gybes=1")
+}
+
 expect field(report("START,90"), "vmg") == ""
 
 test "the course error shows how far a damped pilot is from its wind angle" {
