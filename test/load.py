@@ -21,9 +21,9 @@ class Client:
         self.socket = socket.create_connection(("127.0.0.1", PORT), timeout=50)
         self.lines = self.socket.makefile()
 
-    def send(self, fields):
-        body = f"PYAP,{fields}"
-        self.socket.sendall(f"${body}*{checksum(body)}\r\n".encode())
+    def send(self, *script):
+        bodies = [f"PYAP,{fields}" for fields in script]
+        self.socket.sendall("".join(f"${body}*{checksum(body)}\r\n" for body in bodies).encode())
 
     def answer(self):
         replies = []
@@ -68,6 +68,15 @@ def largest_trial():
     other.play(["STANDBY"])
     waited = time.monotonic() - started
     for _ in range(3):
+        assert client.answer()[-1] == "OK"
+    assert waited < (time.monotonic() - started) / 3, waited
+
+    # An answer isn't kept back while the runs that were sent behind it go on.
+    started = time.monotonic()
+    client.send("STANDBY", "START,200", "RUN,3600", "RUN,3600", "RUN,3600")
+    assert client.answer()[-1] == "OK"
+    waited = time.monotonic() - started
+    for _ in range(4):
         assert client.answer()[-1] == "OK"
     assert waited < (time.monotonic() - started) / 3, waited
 
