@@ -31,6 +31,9 @@ pub fn handle_connection(edit connection: listener.Connection) {
     loop {
       connection.send(answer.sentences.map(fields => sentence.write(fields)).join(""))
       progress = answer.rest else break
+
+      // `send` holds replies back while more lines are waiting, and the run may take a while.
+      connection.flush()
       if not tasks.yield_now() { return }
       answer = client.resume(progress)
     }
