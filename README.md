@@ -95,7 +95,7 @@ Proved, for every input:
 - **Alarms.** If a `RUN` leaves a different alarm than it found, its answer has an `ALARM` that names the new one. That each change is sent in order and with its time, those that orders cause too, is only tested.
 - **Fair trials.** The code that works out the answers can't reach the clock, random numbers or another client. Only `WIND`, `GUST`, `SHIFT`, `WAVE`, `DROPOUT` and `CLEAR` change the weather, and a new trial depends only on its heading, the tables, the weather and the settings. `STATUS` and `REPORT` change nothing.
 
-Where these name a command other than `STANDBY` and `CONFIRM`, the proof begins after it has been parsed. None of them rules out a panic, which would end that client's connection.
+Where these name a command other than `STANDBY` and `CONFIRM`, the proof begins after it has been parsed. Reading the number in a `CONFIRM` is only tested too. None of them rules out a panic, which would end that client's connection.
 
 Only tested:
 - That the boat really goes where the pilot aims, and doesn't gybe unconfirmed, on generated voyages with orders, settings, confirmations, standby, dropouts and gradual shifts. She can still gybe, and the report counts that:

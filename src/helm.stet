@@ -219,6 +219,9 @@ pub fn Helm.confirm(edit self, number: Int) -> Outcome {
     identical(self, old self)
   }
 
+  // The right number always does, for a pilot that has the wind.
+  claim if (old @held)?.number == number and @view.wind is not none { result is :obeyed }
+
   request = @held else return :nothing_to_confirm
   if request.number != number { return :nothing_to_confirm }
   planned = @plan(request.order) else return :needs_wind

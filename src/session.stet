@@ -56,7 +56,9 @@ fn refuse(refusal: Refusal) -> Answer { Answer { sentences: [reply.refused(refus
 fn Session.obey(edit self, take request: Command) -> Answer fails Refusal {
   claim if request is :standby { succeeds and not @is_steering() }
   claim if @is_steering() and not (old self).is_steering() { request is :steer(_) | :confirm(_) }
-  claim if @may_gybe() and not (old self).may_gybe() { request is :confirm(_) }
+  claim if @may_gybe() and not (old self).may_gybe() {
+    request is :confirm(number) and (old @trial)?.pilot.helm.held?.number == number
+  }
 
   // Only a sentence about the weather changes it, and a trial keeps nothing from the last.
   claim request is :wind(_) | :wind_change(_) | :wave(_) | :dropout(_) | :clear
