@@ -21,7 +21,7 @@
 ## Other rules
 - A steering order engages a pilot in standby. `TURN`, `TACK` and `GYBE` keep the mode, and from standby they steer by compass.
 - A held order is dropped by another steering order that isn't refused, by the boom swinging, by a missed tack, and by the wind being lost or found. Its numbers start from 1 in each trial.
-- A confirmation covers one gybe. In a turn that takes two, the pilot stops short of the second. Without the wind, it lasts until she's within a degree of her heading.
+- A confirmation covers one gybe. In a turn that takes two, the pilot stops short of the second. Without the wind, it lasts until she's within a degree of her heading, or past it.
 - A course within 10 degrees of dead downwind is accepted, and sailed at 170. The pilot goes back to it when the wind allows.
 - After an accidental gybe, the pilot stays on the new side. If it has the wind, it raises `GYBE_RISK` while its course is on the old one.
 - Without the wind, the pilot tells a gybe from a tack by the wind that it lost, or if it never had one, by which way she's turning. So a shift of some 90 degrees or more in a dropout can make it take one for the other.

@@ -21,12 +21,12 @@ pub data View { heading: Bearing, tack: Tack, wind: WindAngles? }
 pub fn View.sail_angle(self) -> SailAngle? { stern.sail_angle((try @wind).quick, @tack) }
 
 // Returns whether the boom has just swung in a gybe, and not in a tack. Without the wind, this goes
-// by the wind that was lost, or if there never was any, by which way the boat is turning.
-pub fn View.has_gybed(self, before: View, lost_wind_from: Bearing?) -> Bool {
+// by the wind that was lost, or if there never was any, by the way that `turn` goes.
+pub fn View.has_gybed(self, before: View, lost_wind_from: Bearing?, turn: Degrees) -> Bool {
   if @tack == before.tack { return false }
   if @wind is some(wind) { return wind.quick.abs() > 90 }
   if lost_wind_from is some(from) { return angles.shortest(from - @heading).abs() > 90 }
-  angles.shortest(@heading - before.heading) * @tack.sign > 0
+  turn * @tack.sign > 0
 }
 
 // The limit only shows that sums of angles fit. It would take trillions of orders to reach it.

@@ -310,6 +310,7 @@ pub fn Helm.observe(edit self, view: View) {
 
   edit current = @course else return
   was_tacking = current.is_tacking(before)
+  turn_before = current.wanted_turn(before)
 
   // Steer by compass, for the last heading that was known to be safe. That finishes a turn that's
   // under way, so the boat isn't left head to wind or dead downwind.
@@ -318,7 +319,10 @@ pub fn Helm.observe(edit self, view: View) {
   }
 
   current.follow(view)
-  has_gybed = view.has_gybed(before, @lost_wind_from)
+
+  // In a confirmed turn, the order shows which way she's going better than one step in waves does.
+  turning = if @may_gybe { turn_before } else { angles.shortest(view.heading - before.heading) }
+  has_gybed = view.has_gybed(before, @lost_wind_from, turning)
 
   // A gybe shows where the wind is, even without the sensor. If going on to the heading would now
   // take another, she stays on the new side, and the rudder is checked by that wind.
@@ -330,7 +334,8 @@ pub fn Helm.observe(edit self, view: View) {
     }
   }
 
-  @may_gybe = @may_gybe and not has_gybed and current.may_cross_wind(view)
+  has_overshot = view.wind is none and (turn_before < 0) != (current.wanted_turn(view) < 0)
+  @may_gybe = @may_gybe and not has_gybed and not has_overshot and current.may_cross_wind(view)
 
   shortfall = (current.wanted_turn(view) - current.safe_turn(view, @may_gybe)).abs()
   @is_cut_short = shortfall > if @is_cut_short { 0 } else { alarm_threshold }

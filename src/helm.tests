@@ -289,6 +289,14 @@ test "a helm that's too weak to bear away still raises the alarm" {
   expect number(status(edit client), "wind_angle").is_near(28.0, 1.0)
 }
 
+test "a pilot that never had the wind doesn't take a slow tack in waves for a gybe" {
+  var client =
+    sailing("WIND,0,3 WAVE,1.46,6.1,8 DROPOUT,0,9999 GUST,10,30,0,16 START,310 AUTO RUN,10")
+  expect say(edit client, "TURN,100") == "HELD,1,NO_WIND"
+  _ = play(edit client, "CONFIRM,1 RUN,100")
+  expect shows(status(edit client), "target=50.0")
+}
+
 test "a pilot that never had the wind doesn't weave back across it after a gybe" {
   var client = sailing("WIND,0,30 SET,TURN_RATE,16 SET,GAIN,3 DROPOUT,0,1000 START,110 AUTO RUN,10")
   expect say(edit client, "TURN,150") == "HELD,1,NO_WIND"
