@@ -264,13 +264,16 @@ pub fn Helm.observe(edit self, view: View) {
     }
   }
 
-  claim if view.wind is none and view.tack == old @view.tack {
-    @lost_wind_from
-      == if old @view.wind is some(last) {
-        some(angles.bearing(old @view.heading + last.quick))
-      } else {
-        old @lost_wind_from
-      }
+  // The wind that was lost is remembered, until a swing of the boom shows it astern.
+  claim if view.wind is none {
+    remembered = if old @view.wind is some(last) {
+      some(angles.bearing(old @view.heading + last.quick))
+    } else {
+      old @lost_wind_from
+    }
+
+    shown = angles.bearing(view.heading + if view.tack is :starboard { 175 } else { -175 })
+    @lost_wind_from == remembered or (view.tack != old @view.tack and @lost_wind_from == shown)
   }
 
   // If the boom swings with the lost wind abaft the beam, the pilot isn't left aiming to gybe
