@@ -27,6 +27,7 @@
 - Without the wind, the pilot tells a gybe from a tack by the wind that it lost, or if it never had one, by which way she's turning. So a shift of some 90 degrees or more in a dropout can make it take one for the other.
 - A tack's 60 seconds run on through any order that leaves the course across the wind. They start afresh after `STANDBY`, when the wind returns, and whenever the boom swings, even if only a wave swung it.
 - A course that's too close to the wind to sail, but on the side that she's on, isn't a missed tack and raises no alarm.
+- `GYBE_RISK` is raised and cleared by the step after an order, and not by the order itself.
 - `START` sends no `ALARM` to clear the last trial's.
 - To stop a gybe, the pilot may use up to 30 degrees of rudder, whatever the settings. Without the wind, it does so by the wind that it last had, unless its heading lies within 5 degrees of dead downwind by that wind, or beyond.
 - Without the wind, `VANE`, `ANGLE`, `TACK` and `GYBE` are refused. When the wind returns, `NO_WIND` clears but the pilot stays on the compass.
@@ -35,4 +36,4 @@
 - Waves that she meets less often than every 25 seconds are steered against, even with `WAVE_FILTER` on. That's mostly when she keeps pace with them, and her own turning sets their rhythm. So are waves that she sails over 170 metres between, and from 70 metres they are in part.
 - The mast's height is learned from the waves. In flat water it stays near zero, so the pilot's wind can be a few degrees out while a gust heels the boat. Until it's learned, waves in 3 knots can put the pilot's wind over 20 degrees out, and so start a stalled tack's 60 seconds some 20 seconds late.
 - A change to the tables or the settings takes effect at once, even in the middle of a trial. Gusts, shifts and dropouts may start, and last, up to 1,000 hours.
-- A connection that's silent for an hour is closed.
+- A connection that's silent for an hour is closed, as is one that stops for a minute in the middle of a line, or doesn't read its answers for a minute.

@@ -23,7 +23,7 @@ Speeds are in knots, distances in metres, and times in seconds, to a tenth, from
 
 | To set up | |
 |-|-|
-| `POLAR,wind,angle,speed,…` | Adds or replaces the row of boat speeds (up to 60) for one wind speed. The angles rise, from 0 to 180. Up to 100 rows. |
+| `POLAR,wind,angle,speed,…` | Adds or replaces the row of boat speeds (of up to 60 knots) for one wind speed. The angles rise, from 0 to 180. Up to 100 rows. |
 | `WIND,from,speed` | Sets the base wind, of up to 100 knots. |
 | `GUST,start,length,extra_speed,veer` | Adds a gust, which peaks halfway through. A negative speed makes a lull, and a positive veer is clockwise. |
 | `SHIFT,start,length,extra_speed,veer` | Adds a change that builds and then stays. Up to 1,000 gusts and shifts together. |
@@ -88,7 +88,7 @@ The filter learns one rhythm, from the boat's pitching. It saves most on a singl
 Proved, for every input:
 - **Checksums.** A line whose framing or checksum is wrong changes nothing in the session. Splitting what arrives into lines is only tested.
 - **Standby.** An intact `STANDBY`, with or without fields, always disengages the pilot. A disengaged pilot doesn't drive the rudder in any step, and only a steering order or a confirmation engages it again. That a free rudder trails is only tested.
-- **Gybes.** These go by the wind as the pilot has estimated it, while it has one. An order that would gybe is never obeyed by itself, and a safe `HEADING` always is. A `TURN` that's obeyed is added in full to the turn that's under way. Only an intact `CONFIRM` sentence with the held order's number permits a gybe, and the permission ends when the boom swings with the wind abaft the beam. A tack on the way doesn't use it up. Without it, the pilot never aims more than 170 degrees off the wind, and beyond 175 it always calls for rudder that turns the boat away. The boat is given that very rudder order. With no wind, the pilot calls for such rudder beyond 175 degrees off the wind that it lost, unless its heading lies beyond that too.
+- **Gybes.** These go by the wind as the pilot has estimated it, while it has one. An order that would gybe is never obeyed by itself, and a safe `HEADING` always is. A `TURN` that's obeyed is added in full to the turn that's under way. Only an intact `CONFIRM` sentence with the held order's number permits a gybe, and the permission ends when the boom swings with the wind abaft the beam. A tack on the way doesn't use it up. Without it, the pilot never aims more than 170 degrees off the wind, and beyond 175 it always calls for rudder that turns the boat away. The boat is given that very rudder order. With no wind, the pilot calls for such rudder beyond 175 degrees off the wind that it lost, or that a gybe has since shown it, unless its heading lies beyond that too.
 - **Stale wind.** Once dropouts have silenced the sensor for over 2 seconds, the alarm is `NO_WIND` and an engaged pilot is on a compass heading, whatever is sent, for as long as the silence lasts. A shorter silence leaves the pilot's estimate as it was.
 - **Lost wind.** Once the pilot has no wind, for whatever reason, the alarm is raised and it doesn't steer by a wind angle. It keeps to the heading that it was steering for, and no order makes it turn to another unless it's confirmed, though `AUTO` can stop it where it is. It changes that heading by itself only as the boom swings. If the wind that it lost is then abaft the beam, it's never left aiming to gybe again.
 - **Missed tacks.** These go by the pilot's estimates too, and by its own reckoning of the turn that's left. It gives up a tack in the step that completes 60 seconds in it, and in no other, and no steering order or confirmation resets that count by itself. The new course is 60 degrees off its wind, in the same mode and on the same side, with no held order and no permission to gybe, so the rules about gybes cover it. `MISSED_TACK` is raised in that step.
@@ -102,6 +102,7 @@ Only tested:
   - from waves, or a shift that's sudden or comes in a dropout
   - when an order comes too late to stop a gybe that was confirmed, or that began in standby
   - in a dropout, on a heading that's ordered near dead downwind.
+- That a confirmed gybe is really made, with any tack before it, and isn't counted as an accident. Also that a pilot which never had the wind doesn't gybe back.
 - That the pilot follows a shift of up to 40 degrees, and doesn't take the waves for one, in generated seas of up to 3 metres, winds of 6 to 26 knots and courses from 45 to 150 degrees. That the rudder doesn't chase the waves is tested on generated single trains, and on one mixed sea. That the filter doesn't weave her off course is tested at up to 22 knots.
 - That a tack which is stalled by the real wind is given up after a minute and not before, in flat water, and in waves once the pilot has learned its mast. Also that she then gets sailing again without gybing.
 - That the pilot's wind keeps up with a shift through any run of dropouts that are too short to raise the alarm.
