@@ -1,11 +1,8 @@
 # Notes
 
 ## Open questions
-- **Does each client get its own boat?** The spec speaks of clients and of one boat. Each connection has its own here, since a comparison can't be fair while someone else steers.
-- **Does the simulation follow the wall clock?** Here it doesn't. Time passes only when the client asks, so that a trial can be repeated exactly. "At once" therefore means before any more simulated time passes, and a `STANDBY` that's sent behind a `RUN` takes effect when that run ends.
-- **Is steering back from by the lee a turn through the wind?** When the wind has crept round the stern but the boom hasn't swung, the pilot steers back without asking, since that's what keeps the sail where it is.
-- **Which heading is held when the wind goes stale in a turn?** The one at the end of the turn, as last checked against the wind. Stopping halfway could leave the boat head to wind or dead downwind. It's given up only if she gybes, and going back to it would gybe her again. The pilot then holds the heading that's 170 degrees off the wind on the new side, as the boom shows it. The alternative is to keep the old heading and gybe back without asking, which breaks rule 1.
-- **Which of the pilot's winds does a missed tack go by?** It's noticed by the quick estimate that also guards against gybes, so that `WIND_DAMPING` can't hide it. The new course is 60 degrees off the damped one, `pilot_wind_from`, in either mode. So if that lags a shift by about 40 degrees or more, the new course can be too close to the wind to sail, or even across it.
+- **Should any swing of the boom use up a confirmation, if the pilot never had the wind?** Such a pilot has only the way that she's turning to go by. Here the confirmation outlasts a swing only if both her order and her last step were turning her as in a tack, so that a tack on the way to a confirmed gybe doesn't make that gybe an accident. But a shift that gybes her while she's heading up looks just the same, and doesn't use it up. And whatever gybes her against a confirmed turn, she goes on to its heading, even if that gybes her back.
+- **Is closing only the sending side hanging up?** Here it isn't, so a client that pipes its sentences in still gets the whole of a sweep, as it does of a run.
 
 ## Rules that must always hold
 1. The pilot never turns my stern through the wind unless I've confirmed that turn in a separate sentence.
@@ -17,11 +14,18 @@
 7. A pilot that has the wind never goes on with a stalled tack for more than a minute without telling me.
 8. Giving up a tack never turns my stern through the wind.
 9. The report's `course_error` is what I'd work out from the `STATE` of every step.
+10. A sweep changes nothing: every later answer is what it would have been without it.
+11. Each result of a sweep is what I'd get by sailing that replay by hand. With my own settings, unchanged since `START`, that's my own `REPORT`.
+12. A replay never carries out a held order that I didn't confirm myself.
 
 ## Other rules
+- "At once" means before any more simulated time passes, so a `STANDBY` that's sent behind a `RUN` or a `SWEEP` takes effect when that ends.
+- When the wind has crept round the stern but the boom hasn't swung, the pilot steers back without asking.
+- When the wind goes stale in a turn, the pilot holds the heading at the end of the turn, as last checked against the wind. It gives that up only if she gybes, and going back to it would gybe her again. It then holds the heading that's 170 degrees off the wind on the new side, as the boom shows it.
+- A missed tack is noticed by the pilot's quick estimate of the wind, so `WIND_DAMPING` can't hide it. The new course goes by the damped one, so if that lags a shift by about 40 degrees or more, the course can be too close to the wind to sail, or even across it.
 - A steering order engages a pilot in standby. `TURN`, `TACK` and `GYBE` keep the mode, and from standby they steer by compass.
 - A held order is dropped by another steering order that isn't refused, by the boom swinging, by a missed tack, and by the wind being lost or found. Its numbers start from 1 in each trial.
-- A confirmation covers one gybe. In a turn that takes two, the pilot stops short of the second. Without the wind, it lasts until she's within a degree of her heading, or past it.
+- A confirmation covers one gybe, even if the pilot never had the wind. In a turn that takes two, the pilot stops short of the second. Without the wind, it lasts until she's within a degree of her heading, or past it.
 - A course within 10 degrees of dead downwind is accepted, and sailed at 170. The pilot goes back to it when the wind allows.
 - After an accidental gybe, the pilot stays on the new side. If it has the wind, it raises `GYBE_RISK` while its course is on the old one.
 - Without the wind, the pilot tells a gybe from a tack by the wind that it lost, or if it never had one, by which way she's turning. So a shift of some 90 degrees or more in a dropout can make it take one for the other.
@@ -36,4 +40,7 @@
 - Waves that she meets less often than every 25 seconds are steered against, even with `WAVE_FILTER` on. That's mostly when she keeps pace with them, and her own turning sets their rhythm. So are waves that she sails over 170 metres between, and from 70 metres they are in part.
 - The mast's height is learned from the waves. In flat water it stays near zero, so the pilot's wind can be a few degrees out while a gust heels the boat. Until it's learned, waves in 3 knots can put the pilot's wind over 20 degrees out, and so start a stalled tack's 60 seconds some 20 seconds late.
 - A change to the tables or the settings takes effect at once, even in the middle of a trial. Gusts, shifts and dropouts may start, and last, up to 1,000 hours.
+- A sweep's way and figure are spelled exactly as README.md has them. A setting's name is spelled in any way that `SET` takes, so `GAIN` and `gain` are the same one.
+- A `SET` of a swept setting counts toward the 1,000 sentences to keep, though it does nothing in that sweep.
+- `mishaps` counts the accidental gybes that `REPORT` does, so those in standby too.
 - A connection that's silent for an hour is closed, as is one that stops for a minute in the middle of a line, or doesn't read its answers for a minute.
