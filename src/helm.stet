@@ -232,8 +232,8 @@ pub fn Helm.confirm(edit self, number: Int) -> Outcome {
   :obeyed
 }
 
-// Moves on by one step.
-pub fn Helm.observe(edit self, view: View) {
+// Moves on by one step, and returns whether it gave up a tack.
+pub fn Helm.observe(edit self, view: View) -> Bool {
   claim @view == view
 
   // A swing of the boom uses up the permission, unless the wind is forward of the beam.
@@ -287,6 +287,7 @@ pub fn Helm.observe(edit self, view: View) {
   // A tack is given up in the step that completes its minute, and in no other.
   spec is_stalled = (old self).stays_in_tack(view)
   spec is_missed = is_stalled and old @time_in_tack + 100ms >= 60s
+  claim result == is_missed
   claim @has_missed_tack == (is_missed or old @has_missed_tack)
   claim if is_missed { @is_bearing_away((old @course)?.wind_angle is not none) }
   claim if is_missed { @alarm() == :missed_tack }
@@ -311,7 +312,7 @@ pub fn Helm.observe(edit self, view: View) {
     if request.time_left <= 0s or has_boom_swung or has_wind_changed { @held = none }
   }
 
-  edit current = @course else return
+  edit current = @course else return false
   was_tacking = current.is_tacking(before)
   turn_before = current.wanted_turn(before)
 
@@ -346,7 +347,9 @@ pub fn Helm.observe(edit self, view: View) {
   // A step counts only if she was in the tack at both of its ends.
   is_still_tacking = was_tacking and current.is_tacking(view)
   @time_in_tack = if is_still_tacking { @time_in_tack + tick.length } else { 0s }
-  if @time_in_tack >= time_to_tack { @give_up_tack() }
+  if @time_in_tack < time_to_tack { return false }
+  @give_up_tack()
+  true
 }
 
 // Bears away on the side that she's on. Nothing is kept of the old course, nor of a held order.

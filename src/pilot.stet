@@ -54,8 +54,9 @@ fn view(readings: Readings, wind: TrueWind) -> View {
   }
 }
 
-// Takes in one step's readings. It goes on learning in standby.
-pub fn Pilot.observe(edit self, readings: Readings, settings: Tuning) {
+// Takes in one step's readings, and returns whether it gave up a tack. It goes on learning in
+// standby.
+pub fn Pilot.observe(edit self, readings: Readings, settings: Tuning) -> Bool {
   claim (@helm.course is none) == (old @helm.course is none)
   claim if @helm.may_gybe { old @helm.may_gybe }
   claim (@wind.estimate() is none) == (@helm.view.wind is none)

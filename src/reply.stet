@@ -55,6 +55,7 @@ pub fn report(sum: Totals) -> Text {
     "tacks={sum.tacks}",
     "gybes={sum.gybes}",
     "accidental_gybes={sum.accidental_gybes}",
+    "missed_tacks={sum.missed_tacks}",
   ]
   fields.join(",")
 }

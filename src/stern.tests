@@ -193,5 +193,5 @@ test "turns are sailed in full once they're confirmed, and no gybe in them is an
 
   expect heading.is_near(F64(end), 2.0)
   report = play(edit client, "REPORT")[0]
-  expect report.ends_with("gybes={gybes_between(start, end)},accidental_gybes=0")
+  expect report.ends_with("gybes={gybes_between(start, end)},accidental_gybes=0,missed_tacks=0")
 }

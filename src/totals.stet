@@ -18,6 +18,7 @@ pub data Totals {
   tacks: Int = 0,
   gybes: Int = 0,
   accidental_gybes: Int = 0,
+  missed_tacks: Int = 0,
 
   // These count only while the pilot is steering.
   steered_time: Duration = 0s,

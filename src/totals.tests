@@ -35,24 +35,46 @@ test "a tack costs rudder movement and battery" {
 test "a gybe is counted as an accident unless it was confirmed" {
   var client = sailing("START,140 VANE")
   expect say(edit client, "GYBE") == "HELD,1,GYBE"
-  expect play(edit client, "CONFIRM,1 RUN,60 REPORT")[1].ends_with("gybes=1,accidental_gybes=0")
+  expect play(edit client, "CONFIRM,1 RUN,60 REPORT")[1]
+    .ends_with("gybes=1,accidental_gybes=0,missed_tacks=0")
 
   unseen_shift = report("DROPOUT,0,100 SHIFT,0,10,0,-60 START,140 AUTO RUN,60")
-  expect unseen_shift.ends_with("gybes=1,accidental_gybes=1")
+  expect unseen_shift.ends_with("gybes=1,accidental_gybes=1,missed_tacks=0")
 }
 
 test "a confirmed gybe isn't counted as an accident if the sensor fails during it" {
   var client = sailing("DROPOUT,1,1000 START,170 AUTO")
   expect say(edit client, "GYBE") == "HELD,1,GYBE"
   totals = play(edit client, "CONFIRM,1 RUN,60 REPORT").last() else ""
-  expect totals.ends_with("gybes=1,accidental_gybes=0")
+  expect totals.ends_with("gybes=1,accidental_gybes=0,missed_tacks=0")
 }
 
 test "a turn that was confirmed in a dropout doesn't cover a gybe once it's over" {
   var client = sailing("DROPOUT,1,1000 SHIFT,60,10,0,-60 START,140 AUTO RUN,10")
   expect say(edit client, "TURN,{each(5, 20)}") == "HELD,1,NO_WIND"
   totals = play(edit client, "CONFIRM,1 RUN,120 REPORT").last() else ""
-  expect totals.ends_with("gybes=1,accidental_gybes=1")
+  expect totals.ends_with("gybes=1,accidental_gybes=1,missed_tacks=0")
+}
+
+test "missed tacks are counted since the start or the mark" {
+  (script, count) = each(
+    ("RUN,59.9", "0"),
+    ("RUN,60", "1"),
+    ("RUN,200 STANDBY RUN,1", "1"),
+    ("RUN,200 ANGLE,42 RUN,60 TACK RUN,100", "2"),
+    ("RUN,60 MARK RUN,100", "0"),
+    ("RUN,59.9 MARK RUN,100", "1"),
+    ("RUN,200 START,318", "0"),
+  )
+  totals = report("SET,TURN_RATE,2 START,318 ANGLE,42 RUN,100 TACK {script}")
+  expect totals.ends_with(",missed_tacks={count}")
+}
+
+test "a tack that's missed under the alarm for the last one is counted too" {
+  var client =
+    sailing("WIND,0,3 SET,TURN_RATE,1 SHIFT,200,100,0,-70 START,318 AUTO RUN,100 TACK RUN,100")
+  expect play(edit client, "RUN,300").all(reply => not reply.starts_with("ALARM"))
+  expect field(play(edit client, "REPORT")[0], "missed_tacks") == "2"
 }
 
 expect field(report("START,90"), "vmg") == ""
@@ -82,5 +104,5 @@ test "no confirmed gybe is an accident, however small the turn and whenever the 
     sailing("DROPOUT,{fails_at / 5},1000 START,{180 - (2 + short / 2) * side} AUTO RUN,5")
   expect say(edit client, "HEADING,{180 + (7 + past / 5) * side}").starts_with("HELD,1,")
   totals = play(edit client, "CONFIRM,1 RUN,60 REPORT").last() else ""
-  expect totals.ends_with("gybes=1,accidental_gybes=0")
+  expect totals.ends_with("gybes=1,accidental_gybes=0,missed_tacks=0")
 }

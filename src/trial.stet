@@ -45,9 +45,10 @@ pub fn Trial.step(edit self, speeds: Polar, sky: Weather, settings: Tuning) {
   @time += tick.length
   wind = sky.wind(@time)
   @boat.step(drive.map(angle => F64(angle)), speeds, wind, sky.waves, @time)
-  @pilot.observe(@boat.readings(wind, not sky.has_dropout(@time)), settings)
+  has_missed_tack = @pilot.observe(@boat.readings(wind, not sky.has_dropout(@time)), settings)
   steering = @pilot.helm.course.map(ordered => Steering { course: ordered, may_gybe })
   @totals.add(before, @boat, wind, steering)
+  if has_missed_tack { @totals.missed_tacks += 1 }
 }
 
 pub fn Trial.reset_totals(edit self) { @totals = Totals {} }

@@ -103,7 +103,7 @@ with running_server():
     largest_trial()
     with ThreadPoolExecutor(100) as pool:
         [replies] = set(pool.map(ordinary_trial, range(100)))
-    assert replies[-1].endswith("tacks=1,gybes=0,accidental_gybes=0"), replies[-1]
+    assert replies[-1].endswith("tacks=1,gybes=0,accidental_gybes=0,missed_tacks=0"), replies[-1]
 
 # Another process, with nobody else connected, gives the very same answers.
 with running_server():
