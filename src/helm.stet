@@ -81,6 +81,12 @@ spec fn Helm.is_too_deep(self, current: Course) -> Bool {
     and off_wind(wind.quick, @view.tack, current.wanted_turn(@view)).abs() > 170
 }
 
+// Where the quick wind is or last was, or none if the pilot has never had any idea.
+spec fn Helm.last_wind_from(self) -> Bearing? {
+  wind = @view.wind else return @lost_wind_from
+  angles.bearing(@view.heading + wind.quick)
+}
+
 spec fn is_in_tack(view: View, ordered: Course?) -> Bool {
   ordered is some(current)
     and view.wind is some(wind)
@@ -265,15 +271,19 @@ pub fn Helm.observe(edit self, view: View) -> Bool {
   }
 
   // The wind that was lost is remembered, until a swing of the boom shows it astern.
+  spec remembered = (old self).last_wind_from()
   claim if view.wind is none {
-    remembered = if old @view.wind is some(last) {
-      some(angles.bearing(old @view.heading + last.quick))
-    } else {
-      old @lost_wind_from
-    }
-
     shown = angles.bearing(view.heading + if view.tack is :starboard { 175 } else { -175 })
     @lost_wind_from == remembered or (view.tack != old @view.tack and @lost_wind_from == shown)
+  }
+
+  // With the lost wind forward of the beam, not even a swing of the boom changes either of those.
+  claim if view.wind is none and remembered is some(from) {
+    if angles.shortest(from - view.heading).abs() <= 90 {
+      @lost_wind_from == from
+        and @course?.heading
+          == (old self).turn().map(turn => angles.bearing(old @view.heading + turn))
+    }
   }
 
   // If the boom swings with the lost wind abaft the beam, the pilot isn't left aiming to gybe

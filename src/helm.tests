@@ -153,6 +153,13 @@ test "a tack is finished by compass if the wind goes stale in it" {
   expect outcome(edit client) == expected
 }
 
+test "a shift that tacks her in a dropout doesn't change the heading that's held" {
+  var client = sailing("DROPOUT,1,1000 SHIFT,20,1,0,-100 START,315 AUTO RUN,10")
+  states = play(edit client, "RUN,60,0.1")
+  expect states.any(state => shows(state, "tack=PORT"))
+  expect states.all(state => shows(state, "target=315.0"))
+}
+
 test "a sudden shift that leaves the boat by the lee is steered out of, without a gybe" {
   var client = sailing("START,195 AUTO RUN,10 WIND,18,12")
   expect outcome(edit client) == "208"
