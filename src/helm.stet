@@ -76,6 +76,11 @@ spec fn off_swung_wind(tack: Tack, turn: Degrees) -> Degrees {
   off_wind(if tack is :starboard { 175 } else { -175 }, tack, turn).abs()
 }
 
+// Whether a turn takes the bow toward the wind, and so the stern away from it.
+spec fn heads_up(tack: Tack, turn: Degrees) -> Bool {
+  if tack is :starboard { turn > 0 } else { turn < 0 }
+}
+
 spec fn Helm.is_too_deep(self, current: Course) -> Bool {
   @view.wind is some(wind)
     and off_wind(wind.quick, @view.tack, current.wanted_turn(@view)).abs() > 170
@@ -251,6 +256,16 @@ pub fn Helm.observe(edit self, view: View) -> Bool {
     }
   }
 
+  // A pilot that never had the wind goes by the turn. The permission outlasts a swing only if she
+  // was turning as in a tack, and wasn't ordered the other way. In a steady wind, no gybe is so.
+  claim if view.tack != old @view.tack and view.wind is none and @may_gybe {
+    if (old self).last_wind_from() is none {
+      heads_up(old @view.tack, angles.shortest(view.heading - old @view.heading))
+        and (old self).turn() is some(turn)
+        and not heads_up(old @view.tack, -turn)
+    }
+  }
+
   // With the wind forward of the beam, a confirmed gybe that's still ahead keeps its permission.
   claim if old @may_gybe and view.wind is some(wind) and wind.quick.abs() <= 90 {
     if @course is some(current)
@@ -335,7 +350,8 @@ pub fn Helm.observe(edit self, view: View) -> Bool {
   current.follow(view)
 
   // In a confirmed turn, the order shows which way she's going better than one step in waves does.
-  turning = if @may_gybe { turn_before } else { angles.shortest(view.heading - before.heading) }
+  turned = angles.shortest(view.heading - before.heading)
+  turning = if @may_gybe { turn_before } else { turned }
   has_gybed = view.has_gybed(before, @lost_wind_from, turning)
 
   // A gybe shows where the wind is, even without the sensor. If going on to the heading would now
@@ -347,6 +363,10 @@ pub fn Helm.observe(edit self, view: View) -> Bool {
       @lost_wind_from = angles.bearing(view.heading + angle)
     }
   }
+
+  // A wave or her own way can gybe her against the order, and that uses up the permission too.
+  has_no_idea = view.wind is none and @lost_wind_from is none
+  if has_boom_swung and has_no_idea and turned * view.tack.sign >= 0 { @may_gybe = false }
 
   has_overshot = view.wind is none and (turn_before < 0) != (current.wanted_turn(view) < 0)
   @may_gybe = @may_gybe and not has_gybed and not has_overshot and current.may_cross_wind(view)

@@ -56,6 +56,29 @@ test "a turn that was confirmed in a dropout doesn't cover a gybe once it's over
   expect totals.ends_with("gybes=1,accidental_gybes=1,missed_tacks=0")
 }
 
+// In the first, a shift gybes her back before the turn is over. In the second, a wave gybes her as
+// she starts to head up, and the turn takes her back.
+test "a gybe uses up its confirmation even if the pilot never had the wind" {
+  (script, order) = each(
+    ("SET,TURN_RATE,2 SHIFT,20,1,0,40 START,170", "TURN,90"),
+    ("SET,TURN_RATE,1 WAVE,2,5,315 START,179", "TURN,-30"),
+  )
+  var client = sailing("DROPOUT,0,1000 {script}")
+  expect say(edit client, order) == "HELD,1,NO_WIND"
+  totals = play(edit client, "CONFIRM,1 RUN,25 REPORT").last() else ""
+  expect totals.ends_with("tacks=0,gybes=2,accidental_gybes=1,missed_tacks=0")
+}
+
+test "a tack on the way doesn't use up the confirmation of a pilot that never had the wind" {
+  side = each(1, -1)
+  var client = sailing("DROPOUT,0,1000 START,{180 + 135 * side}")
+  expect say(edit client, "TURN,{90 * side}") == "HELD,1,NO_WIND"
+  _ = play(edit client, "CONFIRM,1")
+  expect say(edit client, "TURN,{180 * side}") == "HELD,2,NO_WIND"
+  totals = play(edit client, "CONFIRM,2 RUN,120 REPORT").last() else ""
+  expect totals.ends_with("tacks=1,gybes=1,accidental_gybes=0,missed_tacks=0")
+}
+
 test "missed tacks are counted since the start or the mark" {
   (script, count) = each(
     ("RUN,59.9", "0"),
