@@ -4,7 +4,7 @@ import ./helm { Order }
 import ./polar { Point, Row }
 import ./sea { Wave }
 import ./sentence
-import ./tuning { Setting }
+import ./tuning { Adjustment, Setting }
 import ./weather { Change, Period, Shape, Wind }
 
 const max_run = 1h
@@ -21,8 +21,7 @@ pub type Command =
   | wave(Wave)
   | dropout(Period)
   | clear
-  | set(Setting, F64)
-  | ignore_waves(Bool)
+  | set(Adjustment)
   | start(heading: F64)
   | status
   | report
@@ -74,7 +73,7 @@ fn parse_fields(verb: Str, fields: [Str]) -> Command fails Refusal {
       :dropout(period(start, length))
     }
     "CLEAR" => bare(:clear, fields)
-    "SET" => change_of_setting(fields)
+    "SET" => :set(adjustment(fields))
     "START" => :start(number(only(fields), 0.0, 360.0).floor_mod(360.0))
     "STATUS" => bare(:status, fields)
     "REPORT" => bare(:report, fields)
@@ -159,13 +158,13 @@ fn wave(fields: [Str]) -> Wave fails Refusal {
   train
 }
 
-fn change_of_setting(fields: [Str]) -> Command fails Refusal {
+fn adjustment(fields: [Str]) -> Adjustment fails Refusal {
   match fields {
-    ["WAVE_FILTER", "ON"] => :ignore_waves(true)
-    ["WAVE_FILTER", "OFF"] => :ignore_waves(false)
+    ["WAVE_FILTER", "ON"] => :wave_filter(true)
+    ["WAVE_FILTER", "OFF"] => :wave_filter(false)
     [name, value] => {
       setting = Setting.from_name(name.lower_ascii()) else fail Refusal.bad_field
-      :set(setting, number(value, setting.low, setting.high))
+      :number(setting, number(value, setting.low, setting.high))
     }
     else => fail Refusal.bad_field
   }

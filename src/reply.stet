@@ -2,7 +2,7 @@
 import ./command { Refusal }
 import ./course { Course }
 import ./helm { Alarm, Held }
-import ./totals { Totals }
+import ./totals { Figure, Totals }
 import ./trial { Trial }
 import ./weather { Wind }
 
@@ -41,23 +41,27 @@ fn steering(ordered: Course?) -> (Text, Text) {
   ("WIND", fixed(F64(angle), 1))
 }
 
-pub fn report(sum: Totals) -> Text {
-  fields: List<Text> = [
-    "REPORT",
-    "seconds={seconds(sum.time)}",
-    "distance={fixed(sum.distance, 1)}",
-    "to_windward={fixed(sum.to_windward, 1)}",
-    "vmg={if_known(sum.vmg(), 3)}",
-    "course_error={if_known(sum.error_rms(), 2)}",
-    "rudder_travel={fixed(sum.rudder_travel, 1)}",
-    "rudder_rms={if_known(sum.rudder_rms(), 2)}",
-    "battery_wh={fixed(sum.watt_hours(), 3)}",
-    "tacks={sum.tacks}",
-    "gybes={sum.gybes}",
-    "accidental_gybes={sum.accidental_gybes}",
-    "missed_tacks={sum.missed_tacks}",
-  ]
-  fields.join(",")
+pub fn report(sum: Totals) -> Text { "REPORT,{figures(sum)}" }
+
+fn figures(sum: Totals) -> Text {
+  Figure.all.map(figure => "{figure.name}={shown(sum, figure)}").join(",")
+}
+
+fn shown(sum: Totals, figure: Figure) -> Text {
+  match figure {
+    :seconds => seconds(sum.time)
+    :distance => fixed(sum.distance, 1)
+    :to_windward => fixed(sum.to_windward, 1)
+    :vmg => if_known(sum.vmg(), 3)
+    :course_error => if_known(sum.error_rms(), 2)
+    :rudder_travel => fixed(sum.rudder_travel, 1)
+    :rudder_rms => if_known(sum.rudder_rms(), 2)
+    :battery_wh => fixed(sum.watt_hours(), 3)
+    :tacks => "{sum.tacks}"
+    :gybes => "{sum.gybes}"
+    :accidental_gybes => "{sum.accidental_gybes}"
+    :missed_tacks => "{sum.missed_tacks}"
+  }
 }
 
 pub spec fn announces(fields: Str, raised: Alarm?) -> Bool {

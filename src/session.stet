@@ -77,8 +77,7 @@ fn Session.obey(edit self, take request: Command) -> Answer fails Refusal {
     :wave(wave) => if not @weather.add_wave(wave) { fail Refusal.table_full }
     :dropout(period) => if not @weather.add_dropout(period) { fail Refusal.table_full }
     :clear => @weather = Weather.new()
-    :set(setting, value) => @tuning.set(setting, value)
-    :ignore_waves(is_on) => @tuning.ignores_waves = is_on
+    :set(adjustment) => @tuning.adjust(adjustment)
     :start(heading) => {
       if @polar.is_empty() { fail Refusal.no_polar }
       outing = Trial.new(heading, @polar, @weather, @tuning)

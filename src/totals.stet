@@ -27,6 +27,21 @@ pub data Totals {
   error_squares: F64 = 0.0,
 }
 
+// The fields of a report, in order.
+pub type Figure =
+  | seconds
+  | distance
+  | to_windward
+  | vmg
+  | course_error
+  | rudder_travel
+  | rudder_rms
+  | battery_wh
+  | tacks
+  | gybes
+  | accidental_gybes
+  | missed_tacks
+
 // The pilot's course at the end of a step, and whether it was allowed to gybe during it.
 pub data Steering { course: Course, may_gybe: Bool }
 

@@ -21,7 +21,17 @@ pub table Setting | low: F64 | high: F64 {
   wind_damping    | 0.0      | 600.0
 }
 
-pub fn Tuning.set(edit self, setting: Setting, value: F64) {
+// What one `SET` does.
+pub type Adjustment = number(Setting, F64) | wave_filter(is_on: Bool)
+
+pub fn Tuning.adjust(edit self, adjustment: Adjustment) {
+  match adjustment {
+    :number(setting, value) => @set(setting, value)
+    :wave_filter(is_on) => @ignores_waves = is_on
+  }
+}
+
+fn Tuning.set(edit self, setting: Setting, value: F64) {
   require setting.low <= value <= setting.high
 
   match setting {
