@@ -1,6 +1,7 @@
 // All that one client has told the server, and what each of its sentences does.
 import ./command { Command, Refusal, Run }
 import ./helm { Alarm, Outcome }
+import ./logbook { Logbook }
 import ./polar { Polar }
 import ./reply
 import ./sentence
@@ -16,6 +17,7 @@ pub type Session {
   weather: Weather,
   tuning: Tuning = Tuning {},
   trial: Trial? = none,
+  logbook: Logbook,
 }
   claim if @trial is some(outing) { outing.pilot.heeds_stale_wind() }
 
@@ -25,7 +27,9 @@ pub data Answer { sentences: List<Text>, rest: Progress? = none }
 
 pub type Progress { run: Run, elapsed: Duration }
 
-pub fn Session.new() -> Session { Session { polar: Polar.new(), weather: Weather.new() } }
+pub fn Session.new() -> Session {
+  Session { polar: Polar.new(), weather: Weather.new(), logbook: Logbook.closed() }
+}
 
 spec fn Session.is_steering(self) -> Bool {
   @trial is some(outing) and outing.pilot.helm.course is not none
@@ -70,6 +74,8 @@ fn Session.obey(edit self, take request: Command) -> Answer fails Refusal {
 
   claim if fails or request is :status | :report { identical(self, old self) }
 
+  changes_conditions =
+    request is :polar(_) | :wind(_) | :wind_change(_) | :wave(_) | :dropout(_) | :clear
   match take request {
     :polar(row) => if not @polar.put(row) { fail Refusal.table_full }
     :wind(wind) => @weather.set_wind(wind)
@@ -77,12 +83,16 @@ fn Session.obey(edit self, take request: Command) -> Answer fails Refusal {
     :wave(wave) => if not @weather.add_wave(wave) { fail Refusal.table_full }
     :dropout(period) => if not @weather.add_dropout(period) { fail Refusal.table_full }
     :clear => @weather = Weather.new()
-    :set(adjustment) => @tuning.adjust(adjustment)
+    :set(adjustment) => {
+      @tuning.adjust(adjustment)
+      if @trial is some(outing) { @logbook.note(outing.time, :set(adjustment)) }
+    }
     :start(heading) => {
       if @polar.is_empty() { fail Refusal.no_polar }
       outing = Trial.new(heading, @polar, @weather, @tuning)
       sentences = news(none, outing) + ["OK"]
       @trial = outing
+      @logbook = Logbook.open(heading, @tuning)
       return Answer { sentences }
     }
     :status => {
@@ -96,6 +106,7 @@ fn Session.obey(edit self, take request: Command) -> Answer fails Refusal {
     :mark => {
       edit outing = @trial else fail Refusal.not_started
       outing.reset_totals()
+      @logbook.note(outing.time, :mark)
     }
     :run(run) => {
       if @trial is none { fail Refusal.not_started }
@@ -104,22 +115,28 @@ fn Session.obey(edit self, take request: Command) -> Answer fails Refusal {
     :standby => if edit @trial is some(outing) {
       alarm = outing.pilot.helm.alarm()
       outing.pilot.helm.standby()
+      @logbook.note(outing.time, :standby)
       return Answer { sentences: news(alarm, outing) + ["OK"] }
     }
     :steer(order) => {
       edit outing = @trial else fail Refusal.not_started
       alarm = outing.pilot.helm.alarm()
       outcome = outing.pilot.helm.order(order)
+      @logbook.note_order(outing.time, order, outcome)
       return Answer { sentences: news(alarm, outing) + [reply_to(outcome)] }
     }
     :confirm(number) => {
       edit outing = @trial else fail Refusal.not_started
       alarm = outing.pilot.helm.alarm()
+      held = outing.pilot.helm.held else fail Refusal.nothing_to_confirm
       outcome = outing.pilot.helm.confirm(number)
+      if outcome is :obeyed { @logbook.note_confirmation(outing.time, number, held.danger) }
       return Answer { sentences: news(alarm, outing) + [reply_to(outcome)] }
     }
   }
 
+  // A replay sails with the tables and the weather as they are, so they have to be the trial's.
+  if changes_conditions { @logbook = Logbook.closed() }
   Answer { sentences: ["OK"] }
 }
 

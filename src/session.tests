@@ -1,7 +1,8 @@
 import ./analyst { field, framed, number, play, sailing, say, send, send_line, status }
 import ./tuning { Setting }
 import ./angles
-import ./voyage { Act, Bearing, Events, Percent, Sea, watch, waves }
+import ./replay { Original, Replay }
+import ./voyage { Act, Bearing, Deeds, Events, Percent, Sea, carry_on, watch, waves }
 
 test "a row of boat speeds is checked as it comes in" {
   var client = Session.new()
@@ -141,6 +142,29 @@ test "any orders and settings meet the same wind" (start: Bearing, acts: List<Ac
       }
     }
   }
+}
+
+test "a replay with nothing swept ends just as the trial did" (
+  start: Bearing,
+  earlier: Deeds,
+  deeds: Deeds,
+) {
+  var client = sailing("{changeable} START,0")
+  _ = carry_on(edit client, earlier)
+  _ = play(edit client, "START,{start}")
+  _ = carry_on(edit client, each([], [:act(:gybe), :confirm]) + deeds)
+  outing = client.trial else panic("the trial has started")
+
+  original = Original {
+    book: client.logbook,
+    length: outing.time,
+    speeds: client.polar,
+    sky: client.weather,
+  }
+
+  var again = Replay.new(original, [])
+  while not again.advance(original, 7) {}
+  expect again.outing == outing
 }
 
 type Nonzero = u8 where it > 0

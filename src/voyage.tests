@@ -1,5 +1,5 @@
 // What the drawn tests make their voyages from.
-import ./analyst { field, send, status }
+import ./analyst { field, say, send, status }
 import ./session { Session }
 import ./tuning { Setting }
 
@@ -68,4 +68,28 @@ pub fn waves(swells: Sea, wind_from: Int = 0) -> Text {
       "WAVE,{height.to_fixed(2)},{period.to_fixed(2)},{from}"
     })
     .join(" ")
+}
+
+// Something that a replay has to repeat. `confirm` is for the order that was held last.
+pub type Deed = act(Act) | confirm | standby | mark | wave_filter(Bool)
+pub type Deeds = List<Deed> where it.size <= 12
+
+// Sends each deed, and returns its fields with the sentence that ended its answer.
+pub fn carry_on(edit client: Session, deeds: [Deed]) -> List<(Text, Text)> {
+  var exchanges = List<(Text, Text)>(), held = "1"
+  for deed in deeds {
+    fields = match deed {
+      :act(act) => act.fields()
+      :confirm => "CONFIRM,{held}"
+      :standby => "STANDBY"
+      :mark => "MARK"
+      :wave_filter(is_on) => "SET,WAVE_FILTER,{if is_on { "ON" } else { "OFF" }}"
+    }
+
+    answer = say(edit client, fields)
+    if answer.split(',').list() is ["HELD", number, _] { held = number }
+    exchanges.push((fields, answer))
+  }
+
+  exchanges
 }
