@@ -1,13 +1,16 @@
 // Turns the body of a sentence into a command. Every number's range is checked here.
 import ./angles { Degrees }
 import ./helm { Order }
+import ./plan { Choice, Plan, Swept, Way }
 import ./polar { Point, Row }
 import ./sea { Wave }
 import ./sentence
+import ./totals { Figure }
 import ./tuning { Adjustment, Setting }
 import ./weather { Change, Period, Shape, Wind }
 
 const max_run = 1h
+const max_combinations = 100
 
 type Tenths = Decimal(1)
 
@@ -30,6 +33,7 @@ pub type Command =
   | standby
   | steer(Order)
   | confirm(number: Int)
+  | sweep(Plan)
 
 // Why a sentence wasn't acted on. A client is sent the case's name in capitals.
 pub type Refusal =
@@ -41,6 +45,7 @@ pub type Refusal =
   | not_started
   | no_wind
   | nothing_to_confirm
+  | cannot_replay
 
 pub spec fn is_standby(body: [u8]) -> Bool {
   body == "PYAP,STANDBY" or body.starts_with("PYAP,STANDBY,")
@@ -87,6 +92,7 @@ fn parse_fields(verb: Str, fields: [Str]) -> Command fails Refusal {
     "GYBE" => bare(:steer(:gybe), fields)
     "TURN" => :steer(:turn(degrees(only(fields), -180.0, 180.0)))
     "CONFIRM" => :confirm(only(fields).parse_digits(10) else fail Refusal.bad_field)
+    "SWEEP" => :sweep(sweep_plan(fields))
     else => fail Refusal.unknown_command
   }
 }
@@ -179,4 +185,34 @@ fn run(fields: [Str]) -> Run fails Refusal {
     }
     else => fail Refusal.bad_field
   }
+}
+
+fn sweep_plan(fields: [Str]) -> Plan fails Refusal {
+  if fields.size < 3 { fail Refusal.bad_field }
+  way = Way.all.first_where(way => way.name.upper_ascii() == fields[0]) else fail Refusal.bad_field
+  figure = Figure.from_name(fields[1]) else fail Refusal.bad_field
+
+  var settings = List<Swept>(), count = 1, at = 2
+  while at < fields.size {
+    setting = swept(fields[at], fields[at + 1..])
+    count *= setting.choices.size
+    is_repeated = settings.any(earlier => earlier.name == setting.name)
+    if is_repeated or count > max_combinations { fail Refusal.bad_field }
+    at += 1 + setting.choices.size
+    settings.push(setting)
+  }
+
+  Plan { way, figure, settings }
+}
+
+// A setting's values run up to the first field that `SET` would refuse. That has to be the next
+// setting's name, since it's read as one.
+fn swept(name: Str, rest: [Str]) -> Swept fails Refusal {
+  var choices = List<Choice>()
+  for written in rest {
+    choices.push(Choice { written, adjustment: adjustment([name, written]) catch _ { break } })
+  }
+
+  if choices.is_empty() { fail Refusal.bad_field }
+  Swept { name: name.lower_ascii(), choices }
 }

@@ -2,6 +2,7 @@
 import ./command { Refusal }
 import ./course { Course }
 import ./helm { Alarm, Held }
+import ./plan { Plan }
 import ./totals { Figure, Totals }
 import ./trial { Trial }
 import ./weather { Wind }
@@ -42,6 +43,15 @@ fn steering(ordered: Course?) -> (Text, Text) {
 }
 
 pub fn report(sum: Totals) -> Text { "REPORT,{figures(sum)}" }
+
+pub fn result(plan: Plan, number: Int, mishaps: Int, sum: Totals) -> Text {
+  var fields = "RESULT,number={number}"
+  for at, choice in plan.combination(number) {
+    fields.add(",{plan.settings[at].name}={choice.written}")
+  }
+
+  "{fields},mishaps={mishaps},{figures(sum)}"
+}
 
 fn figures(sum: Totals) -> Text {
   Figure.all.map(figure => "{figure.name}={shown(sum, figure)}").join(",")

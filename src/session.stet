@@ -3,8 +3,10 @@ import ./command { Command, Refusal, Run }
 import ./helm { Alarm, Outcome }
 import ./logbook { Logbook }
 import ./polar { Polar }
+import ./replay { Original }
 import ./reply
 import ./sentence
+import ./sweep { Sweep }
 import ./tick
 import ./trial { Trial }
 import ./tuning { Tuning }
@@ -25,7 +27,7 @@ pub type Session {
 // and the caller passes that to `resume` before it handles another line.
 pub data Answer { sentences: List<Text>, rest: Progress? = none }
 
-pub type Progress { run: Run, elapsed: Duration }
+pub type Progress = running(run: Run, elapsed: Duration) | sweeping(Sweep)
 
 pub fn Session.new() -> Session {
   Session { polar: Polar.new(), weather: Weather.new(), logbook: Logbook.closed() }
@@ -72,7 +74,7 @@ fn Session.obey(edit self, take request: Command) -> Answer fails Refusal {
       and identical(outing, Trial.new(heading, old @polar, old @weather, old @tuning))
   }
 
-  claim if fails or request is :status | :report { identical(self, old self) }
+  claim if fails or request is :status | :report | :sweep(_) { identical(self, old self) }
 
   changes_conditions =
     request is :polar(_) | :wind(_) | :wind_change(_) | :wave(_) | :dropout(_) | :clear
@@ -110,7 +112,12 @@ fn Session.obey(edit self, take request: Command) -> Answer fails Refusal {
     }
     :run(run) => {
       if @trial is none { fail Refusal.not_started }
-      return Answer { sentences: [], rest: Progress { run, elapsed: 0s } }
+      return Answer { sentences: [], rest: :running(run, 0s) }
+    }
+    :sweep(plan) => {
+      outing = @trial else fail Refusal.not_started
+      if not @logbook.can_replay(outing.time) { fail Refusal.cannot_replay }
+      return Answer { sentences: [], rest: :sweeping(Sweep.new(plan, @original())) }
     }
     :standby => if edit @trial is some(outing) {
       alarm = outing.pilot.helm.alarm()
@@ -154,8 +161,9 @@ fn news(alarm_before: Alarm?, outing: Trial) -> List<Text> {
   if outing.pilot.helm.alarm() == alarm_before { [] } else { [reply.alarm(outing)] }
 }
 
-// Simulates the next part of a run. A run is done in batches, so that other clients needn't wait.
-pub fn Session.resume(edit self, progress: Progress) -> Answer uses nothing {
+// Simulates the next part of a run or a sweep. They're done in batches, so that other clients
+// needn't wait.
+pub fn Session.resume(edit self, take progress: Progress) -> Answer uses nothing {
   claim identical(self, Session { ..old self, trial: @trial })
   claim @is_steering() == (old self).is_steering()
   claim if @may_gybe() { (old self).may_gybe() }
@@ -165,20 +173,37 @@ pub fn Session.resume(edit self, progress: Progress) -> Answer uses nothing {
     any fields in result.sentences { reply.announces(fields, @alarm()) }
   }
 
+  match take progress {
+    :running(run, elapsed) => @run_on(run, elapsed)
+    :sweeping(sweep) => @sweep_on(sweep)
+  }
+}
+
+fn Session.run_on(edit self, run: Run, so_far: Duration) -> Answer {
   edit outing = @trial else panic("a run begins only after a trial has")
-  var sentences = List<Text>(), elapsed = progress.elapsed
+  var sentences = List<Text>(), elapsed = so_far
   for _ in 0..steps_per_batch {
     alarm = outing.pilot.helm.alarm()
     outing.step(@polar, @weather, @tuning)
     sentences.append(news(alarm, outing))
     elapsed += tick.length
-    is_last = elapsed >= progress.run.length
-    if is_last or elapsed % progress.run.interval == 0s {
+    is_last = elapsed >= run.length
+    if is_last or elapsed % run.interval == 0s {
       sentences.push(reply.state(outing, @weather.wind(outing.time)))
     }
 
     if is_last { return Answer { sentences: sentences + ["OK"] } }
   }
 
-  Answer { sentences, rest: Progress { ..progress, elapsed } }
+  Answer { sentences, rest: :running(run, elapsed) }
+}
+
+fn Session.sweep_on(self, take sweep: Sweep) -> Answer {
+  sentences = sweep.advance(@original(), steps_per_batch)
+  Answer { sentences, rest: if sweep.is_over() { none } else { :sweeping(sweep) } }
+}
+
+fn Session.original(self) -> Original {
+  outing = @trial else panic("a sweep begins only after a trial has")
+  Original { book: @logbook, length: outing.time, speeds: @polar, sky: @weather }
 }

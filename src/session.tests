@@ -1,7 +1,7 @@
 import ./analyst { field, framed, number, play, sailing, say, send, send_line, status }
 import ./tuning { Setting }
 import ./angles
-import ./replay { Original, Replay }
+import ./replay { Replay }
 import ./voyage { Act, Bearing, Deeds, Events, Percent, Sea, carry_on, watch, waves }
 
 test "a row of boat speeds is checked as it comes in" {
@@ -155,13 +155,7 @@ test "a replay with nothing swept ends just as the trial did" (
   _ = carry_on(edit client, each([], [:act(:gybe), :confirm]) + deeds)
   outing = client.trial else panic("the trial has started")
 
-  original = Original {
-    book: client.logbook,
-    length: outing.time,
-    speeds: client.polar,
-    sky: client.weather,
-  }
-
+  original = client.original()
   var again = Replay.new(original, [])
   while not again.advance(original, 7) {}
   expect again.outing == outing
@@ -228,7 +222,8 @@ test "no other byte will do for the dollar, the star or a digit of the checksum"
 }
 
 test "any fields get an answer" (verb: Percent, fields: List<Text>) {
-  verbs = "POLAR WIND GUST SHIFT WAVE DROPOUT SET START HEADING ANGLE TURN CONFIRM".words().list()
+  verbs =
+    "POLAR WIND GUST SHIFT WAVE DROPOUT SET START HEADING ANGLE TURN CONFIRM SWEEP".words().list()
   var client = sailing("START,90")
   reply = say(edit client, "{verbs[verb % verbs.size]},{fields.join(",")}")
   expect reply == "OK" or reply.starts_with("ERROR,") or reply.starts_with("HELD,")
