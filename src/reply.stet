@@ -3,6 +3,7 @@ import ./command { Refusal }
 import ./course { Course }
 import ./helm { Alarm, Held }
 import ./plan { Plan }
+import ./ranking { Score }
 import ./totals { Figure, Totals }
 import ./trial { Trial }
 import ./weather { Wind }
@@ -53,11 +54,15 @@ pub fn result(plan: Plan, number: Int, mishaps: Int, sum: Totals) -> Text {
   "{fields},mishaps={mishaps},{figures(sum)}"
 }
 
+pub fn ranking(best_first: [Score]) -> Text {
+  "RANKING,{best_first.map(score => "{score.number}").join(",")}"
+}
+
 fn figures(sum: Totals) -> Text {
   Figure.all.map(figure => "{figure.name}={shown(sum, figure)}").join(",")
 }
 
-fn shown(sum: Totals, figure: Figure) -> Text {
+pub fn shown(sum: Totals, figure: Figure) -> Text {
   match figure {
     :seconds => seconds(sum.time)
     :distance => fixed(sum.distance, 1)

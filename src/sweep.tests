@@ -14,6 +14,7 @@ test "each combination gets a result, with the last setting changing fastest" {
   expect column(replies, "wind_damping") == ["120", "120", "8", "8", "0", "0"]
   expect column(replies, "wave_filter") == ["ON", "OFF", "ON", "OFF", "ON", "OFF"]
   expect column(replies, "vmg") == ["4.855", "4.836", "5.010", "4.975", "5.025", "4.958"]
+  expect replies[6..] == ["RANKING,5,3,4,6,1,2"]
 
   figures = "seconds=600.0,distance=2074.6,to_windward=1546.5,vmg=5.010,course_error=2.77,"
     + "rudder_travel=26.5,rudder_rms=4.48,battery_wh=1.377,tacks=0,gybes=0,accidental_gybes=0,"
@@ -33,6 +34,7 @@ test "a missed tack is a mishap, even before a mark" {
   expect column(marked, "distance") == ["389.0", "342.7", "342.9"]
   expect column(marked, "missed_tacks") == ["0", "0", "0"]
   expect column(marked, "mishaps") == ["1", "0", "0"]
+  expect marked.last() == "RANKING,3,2,1"
 }
 
 test "an accidental gybe is a mishap, even before a mark" {
@@ -46,6 +48,7 @@ test "a replay may hold an order that I didn't, and my confirmation belongs to i
   first = play(edit client, "SWEEP,MOST,vmg,TURN_RATE,1,8")
   expect column(first, "mishaps") == ["1", "0"] and column(first, "vmg") == ["2.532", "1.509"]
   expect column(first, "tacks") == ["0", "1"] and column(first, "gybes") == ["0", "0"]
+  expect first.last() == "RANKING,2,1"
 
   expect say(edit client, "GYBE") == "HELD,1,GYBE"
   second = play(edit client, "CONFIRM,1 RUN,300 SWEEP,MOST,vmg,TURN_RATE,1,8")
@@ -72,12 +75,19 @@ test "values are shown as I wrote them, and my held order is still there afterwa
   replies = play(edit client, "RUN,29 SWEEP,LEAST,battery_wh,GAIN,2,0.50")
   expect column(replies, "gain") == ["2", "0.50"] and column(replies, "mishaps") == ["0", "0"]
   expect column(replies, "battery_wh") == ["0.065", "0.065"]
-  expect column(replies, "gybes") == ["0", "0"]
+  expect column(replies, "gybes") == ["0", "0"] and replies.last() == "RANKING,1,2"
   expect field(status(edit client), "time") == "29.0"
   expect say(edit client, "CONFIRM,1") == "OK"
 }
 
 fn values(count: Int) -> Text { List.filled_by(count, at => "{5 + at % 6}").join(",") }
+
+test "a hundred results with an empty figure are ranked by their numbers" {
+  var client = sailing("START,270 RUN,10")
+  replies = play(edit client, "SWEEP,MOST,course_error,GAIN,{values(10)},DEADBAND,{values(10)}")
+  expect column(replies, "course_error") == List.filled(100, "")
+  expect replies.last() == "RANKING,{List.filled_by(100, at => "{at + 1}").join(",")}"
+}
 
 test "a sweep's fields are checked before anything else" {
   var client = sailing(each("", "START,270", "START,270 CLEAR"))
@@ -117,7 +127,8 @@ test "a sweep needs a trial" {
 
 test "a trial of up to two hours can be replayed" {
   var client = sailing("START,270 AUTO RUN,3600 RUN,3600")
-  expect column(play(edit client, "SWEEP,MOST,vmg,GAIN,1"), "seconds") == ["7200.0"]
+  replies = play(edit client, "SWEEP,MOST,vmg,GAIN,1")
+  expect column(replies, "seconds") == ["7200.0"] and replies.last() == "RANKING,1"
   _ = play(edit client, "RUN,0.1")
   expect send(edit client, "SWEEP,MOST,vmg,GAIN,1") == ["ERROR,CANNOT_REPLAY"]
   expect say(edit client, "START,270") == "OK" and say(edit client, "SWEEP,MOST,vmg,GAIN,1") == "OK"
