@@ -47,7 +47,8 @@ test "a shutdown doesn't wait for an idle client" {
 fn script(words: Str) -> Text { words.words().map(fields => write(fields)).join("") }
 
 fn trial(gain: Int) -> Text {
-  script("POLAR,12,45,6,150,8 WIND,0,12 WAVE,1,5,0 SET,GAIN,{gain} START,300 VANE RUN,35,10 REPORT")
+  script("POLAR,12,45,6,150,8 WIND,0,12 WAVE,1,5,0 SET,GAIN,{gain} START,300 VANE RUN,35,10")
+    + script("SWEEP,MOST,vmg,DEADBAND,0,5 REPORT")
 }
 
 test "clients that sail at once each get what they would alone" {
@@ -56,6 +57,7 @@ test "clients that sail at once each get what they would alone" {
     together = simulate(only: [], () => tasks.map_index(3, i => send("client-{i}", trial(i + 1))))
     expect together == alone
     expect alone[0].contains("REPORT,seconds=35.0") and alone[0] != alone[1]
+    expect alone[0].contains("RANKING,")
   })
 }
 
@@ -66,6 +68,7 @@ test "the answers don't depend on the date, on pauses, on other clients or on a 
 ) {
   setup = "POLAR,12,45,6,150,8 WIND,0,12 WAVE,1,5,0 GUST,5,30,5,10 DROPOUT,12,4 START,140 VANE GYBE"
   words = "{setup} {acts.map(act => act.fields()).join(" ")} CONFIRM,1 RUN,25,5 REPORT"
+    + " SWEEP,MOST,vmg,GAIN,1,2"
 
   var offline = Session.new(), expected = ""
   for fields in words.words() {

@@ -19,6 +19,7 @@ pub const options: listener.Options = listener.Options {
 // A damaged line doesn't end the connection, since that would lose the boat.
 pub fn handle_connection(edit connection: listener.Connection) {
   var client = Session.new()
+  unused = tasks.Notify.new()
   loop {
     connection.mark_idle()
     line = connection.read_line(max_line_size) catch :too_long {
@@ -27,14 +28,31 @@ pub fn handle_connection(edit connection: listener.Connection) {
       continue
     }
 
-    var answer = client.handle(line)
+    var answer = client.handle(line), sent_early = 0
     loop {
-      connection.send(answer.sentences.map(fields => sentence.write(fields)).join(""))
+      if not answer.sentences.is_empty() {
+        text = answer.sentences.map(fields => sentence.write(fields)).join("")
+        connection.send(text.bytes[sent_early..])
+        sent_early = 0
+      }
+
       progress = answer.rest else break
 
       // `send` holds replies back while more lines are waiting, and the run may take a while.
       connection.flush()
       if not tasks.yield_now() { return }
+
+      // A client that has stopped sending may have hung up, or may still be reading. Only a write
+      // can tell, and the next result may be seconds away, so its first byte goes ahead.
+      if progress is :sweeping(_) {
+        if connection.wait_for(unused, 0s, () => false) is :peer_closed {
+          connection.send("$")
+          sent_early = 1
+        }
+
+        if Net.peek(connection.socket) is :broken { fail listener.EndReason.aborted }
+      }
+
       answer = client.resume(progress)
     }
   }

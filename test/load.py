@@ -1,5 +1,5 @@
 #!/usr/bin/env python3
-"""Runs the built server with every table full, the longest run, and many clients at once."""
+"""Runs the built server with every table full, the longest run and sweep, and many clients at once."""
 import contextlib
 import functools
 import operator
@@ -21,6 +21,12 @@ class Client:
         self.socket = socket.create_connection(("127.0.0.1", PORT), timeout=50)
         self.lines = self.socket.makefile()
 
+    @classmethod
+    def with_speeds(cls):
+        client = cls()
+        client.play(["POLAR,12,45,6,150,8"])
+        return client
+
     def send(self, *script):
         bodies = [f"PYAP,{fields}" for fields in script]
         self.socket.sendall("".join(f"${body}*{checksum(body)}\r\n" for body in bodies).encode())
@@ -29,7 +35,7 @@ class Client:
         replies = []
         while not replies or replies[-1].split(",")[0] not in ("OK", "ERROR", "HELD"):
             body, digits = self.lines.readline().strip().removeprefix("$").split("*")
-            assert digits == checksum(body), body
+            assert body.startswith("PYAP,") and digits == checksum(body), body
             replies.append(body.removeprefix("PYAP,"))
         return replies
 
@@ -43,7 +49,7 @@ class Client:
         return replies
 
 
-def largest_trial():
+def with_full_tables():
     client = Client()
     row = ",".join(f"{step / 3:.1f},7" for step in range(1, 531))
     client.play(f"POLAR,{wind},{row}" for wind in range(1, 101))
@@ -53,7 +59,11 @@ def largest_trial():
     for fields in ("POLAR,0.5,45,1", "GUST,0,1,1,1", "WAVE,1,6,0", "DROPOUT,0,1"):
         client.send(fields)
         assert client.answer() == ["ERROR,TABLE_FULL"], fields
+    return client
 
+
+def largest_trial():
+    client = with_full_tables()
     client.play(["WIND,0,12", "START,200", "AUTO"])
     started = time.monotonic()
     states = [line for line in client.play(["RUN,3600,0.1"]) if line.startswith("STATE")]
@@ -81,6 +91,60 @@ def largest_trial():
     assert waited < (time.monotonic() - started) / 3, waited
 
 
+GAINS = ",".join(str(tenths / 10) for tenths in range(1, 101))
+
+
+def longest_trial(client):
+    client.play(["WIND,0,12", "START,200"] + ["AUTO", "RUN,7.2"] * 1000)
+    return client
+
+
+def processor_seconds(server):
+    with open(f"/proc/{server.pid}/stat") as stat:
+        user, system = stat.read().rpartition(")")[2].split()[11:13]
+    return (int(user) + int(system)) / os.sysconf("SC_CLK_TCK")
+
+
+def longest_sweep():
+    client = longest_trial(Client.with_speeds())
+    [report] = client.play(["REPORT"])
+
+    # It's answered in full, as is what follows it, though the client has stopped sending.
+    started = time.monotonic()
+    client.send(f"SWEEP,MOST,vmg,GAIN,{GAINS}", "SWEEP,MOST,vmg,GAIN,1", "REPORT")
+    client.socket.shutdown(socket.SHUT_WR)
+    *results, ranking, _ = client.answer()
+    print(f"the longest sweep took {time.monotonic() - started:.2f} s")
+    assert results[9] == "RESULT,number=10,gain=1.0,mishaps=0" + report.removeprefix("REPORT")
+    assert len(results) == 100 and len(set(ranking.split(",")[1:])) == 100
+    assert client.answer()[1:] == ["RANKING,1", "OK"]
+    assert client.answer() == [report, "OK"]
+
+
+def abandoned_sweep(server):
+    """With every table full, the whole of this sweep would take minutes."""
+    client = longest_trial(with_full_tables())
+    started = time.monotonic()
+    client.send(f"SWEEP,MOST,vmg,GAIN,{GAINS}", "REPORT")
+
+    # Another client sails and sweeps in a part of the time that the first result takes.
+    other = Client.with_speeds()
+    other.play(["WIND,0,12", "START,200", "AUTO", "RUN,10", "SWEEP,MOST,vmg,GAIN,1,2"])
+    waited = time.monotonic() - started
+    assert client.lines.readline().startswith("$PYAP,RESULT,number=1,")
+    one_replay = time.monotonic() - started
+    assert waited < one_replay / 3, (waited, one_replay)
+
+    # After a hang-up, the server doesn't even finish the replay that it's in.
+    client.lines.close()
+    client.socket.close()
+    before = processor_seconds(server)
+    time.sleep(one_replay)
+    spent = processor_seconds(server) - before
+    print(f"the largest replay took {one_replay:.2f} s, and {spent:.2f} s went on after a hang-up")
+    assert spent < one_replay / 5
+
+
 def ordinary_trial(_):
     script = "POLAR,12,45,6,150,8 WIND,0,12 WAVE,1.5,6,0 START,315 VANE TACK RUN,600,10 REPORT"
     return tuple(Client().play(script.split()))
@@ -92,15 +156,17 @@ def running_server():
     server = subprocess.Popen(command, stdout=subprocess.PIPE)
     try:
         assert server.stdout.readline().startswith(b"listening on")
-        yield
+        yield server
         server.terminate()
         assert server.wait(10) == 0
     finally:
         server.kill()
 
 
-with running_server():
+with running_server() as server:
     largest_trial()
+    longest_sweep()
+    abandoned_sweep(server)
     with ThreadPoolExecutor(100) as pool:
         [replies] = set(pool.map(ordinary_trial, range(100)))
     assert replies[-1].endswith("tacks=1,gybes=0,accidental_gybes=0,missed_tacks=0"), replies[-1]
