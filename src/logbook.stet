@@ -28,6 +28,9 @@ pub type Logbook {
 }
 
 pub fn fate_of(outcome: Outcome) -> Fate {
+  claim (result is :carried_out) == (outcome is :obeyed)
+  claim if result is :held(number) { outcome is :held(request) and request.number == number }
+
   match outcome {
     :obeyed => :carried_out
     :held(request) => :held(request.number)

@@ -25,8 +25,21 @@ fn Score.beats(self, other: Score, way: Way) -> Bool {
   if way is :most { mine > theirs } else { mine < theirs }
 }
 
+spec fn may_precede(first: Score, second: Score, way: Way) -> Bool {
+  if first.mishaps != second.mishaps { return first.mishaps < second.mishaps }
+  match (first.figure, second.figure) {
+    (some(one), some(other)) if one != other => (one > other) == (way is :most)
+    (some(_), none) => true
+    (none, some(_)) => false
+    else => first.number <= second.number
+  }
+}
+
 // Returns the scores with the best first.
 pub fn ranked(take scores: List<Score>, way: Way) -> List<Score> {
+  claim is_permutation(result, scores)
+  claim every at in 1..result.size { may_precede(result[at - 1], result[at], way) }
+
   scores.sort_with((one, other) => one.beats(other, way))
   scores
 }

@@ -1,5 +1,5 @@
 // A trial that's being sailed again from its logbook, with some of the settings swept.
-import ./helm { Danger }
+import ./helm { Danger, Helm }
 import ./logbook { Action, Fate, Logbook }
 import ./polar { Polar }
 import ./totals { Totals }
@@ -32,6 +32,13 @@ fn overruled(take settings: Tuning, swept: [Adjustment]) -> Tuning {
 
 // Sails on by up to that many steps, and returns whether the replay is over.
 pub fn Replay.advance(edit self, original: Original, steps: Int) -> Bool {
+  // It does only what the logbook has.
+  claim before Replay.repeat(_, action) {
+    any entry in original.book.entries { identical(entry.action, action) }
+  }
+
+  claim never uses Helm.confirm except [Replay.repeat]
+
   for _ in 0..steps {
     while original.book.entries.get(@next_entry) is some(entry) and entry.time <= @outing.time {
       @repeat(entry.action)
@@ -46,6 +53,31 @@ pub fn Replay.advance(edit self, original: Original, steps: Int) -> Bool {
 }
 
 fn Replay.repeat(edit self, action: Action) {
+  // A held order is carried out only by my confirmation of that order, for the same reason.
+  claim before Helm.confirm(_, number) {
+    action is :confirm(order, danger)
+      and (old @fates).get(order) == :held(number)
+      and (old @outing.pilot.helm.held)?.danger == danger
+  }
+
+  claim if @outing.pilot.helm.may_gybe and not (old @outing.pilot.helm.may_gybe) {
+    action is :confirm(_, _)
+  }
+
+  // And such a confirmation always does, for a pilot that has the wind.
+  claim if action is :confirm(order, danger) and old @outing.pilot.helm.held is some(request) {
+    if (old @fates).get(order) == :held(request.number)
+        and request.danger == danger
+        and @outing.pilot.helm.view.wind is not none {
+      @fates.get(order) == :carried_out and @outing.pilot.helm.held is none
+    }
+  }
+
+  // An order's fate is the pilot's own answer to it.
+  claim if action is :steer(order) {
+    last Helm.order(_, order) returned outcome and @fates == old @fates + [logbook.fate_of(outcome)]
+  }
+
   match action {
     :steer(order) => @fates.push(logbook.fate_of(@outing.pilot.helm.order(order)))
     :confirm(order, danger) => @confirm(order, danger)

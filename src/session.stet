@@ -66,6 +66,23 @@ fn Session.obey(edit self, take request: Command) -> Answer fails Refusal {
     request is :confirm(number) and (old @trial)?.pilot.helm.held?.number == number
   }
 
+  // The logbook gains a confirmation only from my own, of the order that's held and for its reason.
+  claim every at, entry in @logbook.entries {
+    if entry.action is :confirm(order, danger) and (old @logbook.entries).get(at) != entry {
+      request is :confirm(number)
+        and (old @logbook.fates).get(order) == :held(number)
+        and (old @trial)?.pilot.helm.held?.number == number
+        and (old @trial)?.pilot.helm.held?.danger == danger
+    }
+  }
+
+  // A trial can be replayed only with the tables and the weather that it began with.
+  claim if @logbook.can_replay(0s) and request is not :start(_) {
+    (old @logbook).can_replay(0s)
+      and identical(@polar, old @polar)
+      and identical(@weather, old @weather)
+  }
+
   // Only a sentence about the weather changes it, and a trial keeps nothing from the last.
   claim request is :wind(_) | :wind_change(_) | :wave(_) | :dropout(_) | :clear
     or identical(@weather, old @weather)
@@ -75,6 +92,7 @@ fn Session.obey(edit self, take request: Command) -> Answer fails Refusal {
   }
 
   claim if fails or request is :status | :report | :sweep(_) { identical(self, old self) }
+  claim if request is :sweep(_) and succeeds { result.rest is some(:sweeping(_)) }
 
   changes_conditions =
     request is :polar(_) | :wind(_) | :wind_change(_) | :wave(_) | :dropout(_) | :clear
@@ -167,6 +185,9 @@ pub fn Session.resume(edit self, take progress: Progress) -> Answer uses nothing
   claim identical(self, Session { ..old self, trial: @trial })
   claim @is_steering() == (old self).is_steering()
   claim if @may_gybe() { (old self).may_gybe() }
+  claim if progress is :sweeping(_) {
+    identical(self, old self) and result.rest is none | some(:sweeping(_))
+  }
 
   // The client is told of the alarm that these steps leave, if it's a new one.
   claim if @alarm() != (old self).alarm() {

@@ -6,6 +6,7 @@ import ./tick
 import ./totals { Steering, Totals }
 import ./tuning { Tuning }
 import ./weather { Weather }
+import ./helm
 
 pub type Trial {
   pub readonly time: Duration = 0s,
@@ -37,6 +38,10 @@ pub fn Trial.step(edit self, speeds: Polar, sky: Weather, settings: Tuning) {
   claim @pilot.wind.silence
     == if sky.is_silent(@time) { old @pilot.wind.silence + 100ms } else { 0s }
   claim @pilot.heeds_stale_wind()
+
+  // Each tack that the helm gives up is counted once.
+  claim last helm.Helm.observe returned is_missed
+    and @totals.missed_tacks == old @totals.missed_tacks + if is_missed { 1 } else { 0 }
 
   drive = @pilot.drive(settings)
   may_gybe = @pilot.helm.may_gybe
