@@ -83,6 +83,8 @@ fn Session.obey(edit self, take request: Command) -> Answer fails Refusal {
       and identical(@weather, old @weather)
   }
 
+  claim if request is :sweep(_) and succeeds { @logbook.can_replay(0s) }
+
   // Only a sentence about the weather changes it, and a trial keeps nothing from the last.
   claim request is :wind(_) | :wind_change(_) | :wave(_) | :dropout(_) | :clear
     or identical(@weather, old @weather)
