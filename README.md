@@ -9,7 +9,7 @@ Each connection has its own boat, which lasts until it closes. Time passes only 
     stet build
     tmp/main --listen 127.0.0.1:10110
 
-Then, in another terminal, compare the wave filter on and off, and see a gybe confirmed:
+Then, in another terminal, compare the wave filter on and off, sweep the settings, and see a gybe confirmed:
 
     demo/send.py 127.0.0.1:10110 < demo/compare.txt
 
@@ -37,6 +37,7 @@ Speeds are in knots, distances in metres, and times in seconds, to a tenth, from
 | `START,heading` | Begins a trial at time 0, with the boat up to speed and a new pilot in standby. The tables and settings are kept. |
 | `RUN,seconds[,interval]` | Lets up to an hour pass, and sends a `STATE` after each interval and at the end. |
 | `STATUS`, `REPORT` | Send a `STATE`, or a `REPORT`. |
+| `SWEEP,way,figure,name,value,…` | Replays the trial with other settings, and ranks the results. See [Sweeps](#sweeps). |
 | `MARK` | Sets the report's totals to zero. |
 | `AUTO`, `HEADING,bearing` | Steer by compass: the present heading, or another by the shorter way. |
 | `VANE`, `ANGLE,angle` | Steer by the true wind: the present angle, or another by the shorter way. |
@@ -59,12 +60,34 @@ Speeds are in knots, distances in metres, and times in seconds, to a tenth, from
 Every answer ends with one of these:
 - `OK`.
 - `HELD,number,GYBE` or `HELD,number,NO_WIND`. The order would turn the stern through the wind, or the pilot has no wind to tell by. It carries on as before, unless you send `CONFIRM` within 30 simulated seconds.
-- `ERROR,reason`, and nothing has changed. The reason is `BAD_CHECKSUM`, `TOO_LONG`, `UNKNOWN_COMMAND`, `BAD_FIELD`, `TABLE_FULL`, `NO_POLAR`, `NOT_STARTED`, `NO_WIND`, `NOTHING_TO_CONFIRM` or `SERVER_FULL`.
+- `ERROR,reason`, and nothing has changed. The reason is `BAD_CHECKSUM`, `TOO_LONG`, `UNKNOWN_COMMAND`, `BAD_FIELD`, `TABLE_FULL`, `NO_POLAR`, `NOT_STARTED`, `NO_WIND`, `NOTHING_TO_CONFIRM`, `CANNOT_REPLAY` or `SERVER_FULL`.
 
 Before that may come these, whose fields are `name=value`. A value that isn't known is empty.
 - `STATE` has the `time`, the pilot's `mode` (`STANDBY`, `COMPASS` or `WIND`), `target` and `alarm`, and the real `heading`, `speed`, `rudder`, `tack`, `wind_angle`, `wind_from` and `wind_speed`. Then comes what the pilot has worked out: `pilot_wind_from`, `pilot_wind_speed`, the `mast_height` that explains its sensor's swing, and the `wave_period` as the boat meets it.
 - `REPORT` has totals since `START` or `MARK`: `seconds`, `distance`, `to_windward` and its mean speed `vmg` (both negative away from the wind), `course_error` and `rudder_rms` (root mean squares), `rudder_travel` in degrees, `battery_wh`, `tacks`, `gybes`, `accidental_gybes` and `missed_tacks`, which are those that the pilot gave up. The error and the rudder's figures leave out time in standby. `course_error` is taken from the gap that a `STATE` would show at the end of each step of 0.1 seconds: between `target` and the real `wind_angle` in `WIND` mode, or the real `heading` in `COMPASS` mode, by the shorter way. It counts in turns and under `GYBE_RISK` too.
 - `ALARM` has the `time` and the `alarm`, whenever that changes. `NO_WIND` means that the sensor has been silent for over 2 seconds, or the wind is under a knot, and an engaged pilot is on a compass heading. `GYBE_RISK` means that the pilot is staying above its course, at 170 degrees off the wind. `MISSED_TACK` means that the pilot has given up a tack. `NONE` clears any of them.
+
+## Sweeps
+
+`SWEEP,way,figure,name,value,…` replays the present trial, from its `START` until now, for each combination of values. `way` is `MOST` or `LEAST`, and `figure` is any field of `REPORT`. Then come one or more settings, each with one or more values, as `SET` takes them. Combinations are numbered from 1, with the last setting changing fastest. The demo has this one, which is shortened here:
+
+    SWEEP,MOST,vmg,WIND_DAMPING,120,8,0,WAVE_FILTER,ON,OFF
+    RESULT,number=1,wind_damping=120,wave_filter=ON,mishaps=0,seconds=600.0,…
+    …
+    RESULT,number=6,wind_damping=0,wave_filter=OFF,mishaps=0,seconds=600.0,…
+    RANKING,5,3,4,6,1,2
+    OK
+
+A replay begins with the settings that your `START` had, apart from the swept ones, which keep their swept values throughout. It repeats each steering order, `CONFIRM`, `STANDBY`, `MARK` and `SET` that didn't get an `ERROR`, in order and at its simulated time. The pilot judges each order afresh, so it may obey, hold or refuse it differently. Your `CONFIRM` acts only if the replay is then holding the order that you confirmed, for the same reason, whatever its number.
+
+- Each `RESULT` is sent as soon as it's ready. It has the `number`, the swept settings with their values as you wrote them, `mishaps`, and every field of that replay's `REPORT`.
+- `mishaps` covers the whole replay, whatever `MARK` did. It adds up missed tacks, accidental gybes, and steering orders that were carried out in the replay or in your trial, but not in both.
+- `RANKING` has all the numbers, best first. Fewer mishaps come first. Next the figure decides, as it's shown and with its sign, and an empty one comes last. Then the lower number wins.
+
+A sweep changes nothing, sends no `STATE` or `ALARM`, doesn't keep other clients waiting, and stops if you hang up. The longest takes some seconds, or about two minutes with every table full. It's refused for the first of these that applies:
+- `BAD_FIELD`: an unknown way, figure or setting, a value that `SET` would refuse, no setting, a setting that's named twice or has no value, or over 100 combinations. A value may repeat.
+- `NOT_STARTED`.
+- `CANNOT_REPLAY`: since `START`, over 7,200 seconds have passed, there have been over 1,000 sentences to repeat, or a `POLAR`, `WIND`, `GUST`, `SHIFT`, `WAVE`, `DROPOUT` or `CLEAR` has been accepted. The trial sails on, and `START` begins afresh.
 
 ## Missed tacks
 
@@ -88,12 +111,13 @@ The filter learns one rhythm, from the boat's pitching. It saves most on a singl
 Proved, for every input:
 - **Checksums.** A line whose framing or checksum is wrong changes nothing in the session. Splitting what arrives into lines is only tested.
 - **Standby.** An intact `STANDBY`, with or without fields, always disengages the pilot. A disengaged pilot doesn't drive the rudder in any step, and only a steering order or a confirmation engages it again. That a free rudder trails is only tested.
-- **Gybes.** These go by the wind as the pilot has estimated it, while it has one. An order that would gybe is never obeyed by itself, and a safe `HEADING` always is. A `TURN` that's obeyed is added in full to the turn that's under way. Only an intact `CONFIRM` sentence with the held order's number permits a gybe, and the permission ends when the boom swings with the wind abaft the beam. A tack on the way doesn't use it up. Without it, the pilot never aims more than 170 degrees off the wind, and beyond 175 it always calls for rudder that turns the boat away. The boat is given that very rudder order. With no wind, the pilot calls for such rudder beyond 175 degrees off the wind that it lost, or that a gybe has since shown it, unless its heading lies beyond that too.
+- **Gybes.** These go by the wind as the pilot has estimated it, while it has one. An order that would gybe is never obeyed by itself, and a safe `HEADING` always is. A `TURN` that's obeyed is added in full to the turn that's under way. Only an intact `CONFIRM` sentence with the held order's number permits a gybe, and the permission ends when the boom swings with the wind abaft the beam. A tack on the way doesn't use it up. Without it, the pilot never aims more than 170 degrees off the wind, and beyond 175 it always calls for rudder that turns the boat away. The boat is given that very rudder order. With no wind, the pilot calls for such rudder beyond 175 degrees off the wind that it lost, or that a gybe has since shown it, unless its heading lies beyond that too. If it never had the wind, a swing of the boom ends the permission too, unless she was turning as in a tack and wasn't ordered the other way. A shift that gybes her as she heads up passes for such a tack.
 - **Stale wind.** Once dropouts have silenced the sensor for over 2 seconds, the alarm is `NO_WIND` and an engaged pilot is on a compass heading, whatever is sent, for as long as the silence lasts. A shorter silence leaves the pilot's estimate as it was.
-- **Lost wind.** Once the pilot has no wind, for whatever reason, the alarm is raised and it doesn't steer by a wind angle. It keeps to the heading that it was steering for, and no order makes it turn to another unless it's confirmed, though `AUTO` can stop it where it is. It changes that heading by itself only as the boom swings. If the wind that it lost is then abaft the beam, it's never left aiming to gybe again.
-- **Missed tacks.** These go by the pilot's estimates too, and by its own reckoning of the turn that's left. It gives up a tack in the step that completes 60 seconds in it, and in no other, and no steering order or confirmation resets that count by itself. The new course is 60 degrees off its wind, in the same mode and on the same side, with no held order and no permission to gybe, so the rules about gybes cover it. `MISSED_TACK` is raised in that step.
+- **Lost wind.** Once the pilot has no wind, for whatever reason, the alarm is raised and it doesn't steer by a wind angle. It keeps to the heading that it was steering for, and no order makes it turn to another unless it's confirmed, though `AUTO` can stop it where it is. It changes that heading by itself only as the boom swings, and never while the wind that it lost is forward of the beam. If the wind that it lost is then abaft the beam, it's never left aiming to gybe again.
+- **Missed tacks.** These go by the pilot's estimates too, and by its own reckoning of the turn that's left. It gives up a tack in the step that completes 60 seconds in it, and in no other, and no steering order or confirmation resets that count by itself. The new course is 60 degrees off its wind, in the same mode and on the same side, with no held order and no permission to gybe, so the rules about gybes cover it. `MISSED_TACK` is raised in that step, and the count of missed tacks goes up by one.
 - **Alarms.** If a `RUN` leaves a different alarm than it found, its answer has an `ALARM` that names the new one. That each change is sent in order and with its time, those that orders cause too, is only tested.
 - **Fair trials.** The code that works out the answers can't reach the clock, random numbers or another client. Only `WIND`, `GUST`, `SHIFT`, `WAVE`, `DROPOUT` and `CLEAR` change the weather, and a new trial depends only on its heading, the tables, the weather and the settings. `STATUS` and `REPORT` change nothing.
+- **Sweeps.** A sweep changes nothing in the session. It's refused if the tables or the weather have changed since `START`. A confirmation is kept for replays only when you give it for the order that's held. A replay carries out a held order only on such a confirmation, and only if it's holding the order at that place among your steering orders, for the same reason. If it has the wind, it then always does. The sort that ranks the results keeps each once, in the order given above. Keeping the orders themselves, working out the mishaps and figures that are ranked, and writing the answer are only tested.
 
 Where these name a command other than `STANDBY` and `CONFIRM`, the proof begins after it has been parsed. Reading the number in a `CONFIRM` is only tested too. None of them rules out a panic, which would end that client's connection.
 
@@ -107,5 +131,6 @@ Only tested:
 - That a tack which is stalled by the real wind is given up after a minute and not before, in flat water, and in waves once the pilot has learned its mast. Also that she then gets sailing again without gybing.
 - That the pilot's wind keeps up with a shift through any run of dropouts that are too short to raise the alarm.
 - That `NO_WIND` clears when the sensor returns and is raised in a calm, working out the true wind, and learning the waves.
+- That each result of a sweep is what sailing that replay by hand gives, on generated voyages, and that a replay with your own settings ends as your trial did. Also a sweep's limits, that others aren't kept waiting, and that it stops when you hang up.
 - That the server sends the session's answers unchanged, whatever the date, the pauses and the other clients, and after a restart.
 - The physics, what `STATE` shows, the report's figures, the parsing of other commands, and the connections. The boat is a plausible 12-metre keelboat, and hasn't been checked against a real one.

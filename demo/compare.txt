@@ -20,6 +20,9 @@ ANGLE,42
 RUN,600
 REPORT
 
+# That trial again for six combinations of settings, ranked by progress to windward
+SWEEP,MOST,vmg,WIND_DAMPING,120,8,0,WAVE_FILTER,ON,OFF
+
 # A gybe waits for its confirmation, and then the wind sensor fails
 SET,WAVE_FILTER,ON
 DROPOUT,50,60
