@@ -47,8 +47,7 @@ test "a shutdown doesn't wait for an idle client" {
 fn script(words: Str) -> Text { words.words().map(fields => write(fields)).join("") }
 
 fn trial(gain: Int) -> Text {
-  script("POLAR,12,45,6,150,8 WIND,0,12 WAVE,1,5,0 SET,GAIN,{gain} START,300 VANE RUN,35,10")
-    + script("SWEEP,MOST,vmg,DEADBAND,0,5 REPORT")
+  script("POLAR,12,45,6,150,8 WIND,0,12 WAVE,1,5,0 SET,GAIN,{gain} START,300 VANE RUN,35,10 REPORT")
 }
 
 test "clients that sail at once each get what they would alone" {
@@ -57,7 +56,19 @@ test "clients that sail at once each get what they would alone" {
     together = simulate(only: [], () => tasks.map_index(3, i => send("client-{i}", trial(i + 1))))
     expect together == alone
     expect alone[0].contains("REPORT,seconds=35.0") and alone[0] != alone[1]
-    expect alone[0].contains("RANKING,")
+  })
+}
+
+fn sweep(heading: Int) -> Text {
+  script("POLAR,12,45,6 WIND,0,12 START,{heading} AUTO RUN,11 SWEEP,MOST,vmg,GAIN,1,2")
+}
+
+test "clients that sweep at once each get what they would alone" {
+  with_server(() => {
+    alone = List.filled_by(2, i => send("alone-{i}", sweep(60 + i)))
+    together = simulate(only: [], () => tasks.map_index(2, i => send("client-{i}", sweep(60 + i))))
+    expect together == alone
+    expect alone[0].contains("RANKING,") and alone[0] != alone[1]
   })
 }
 
