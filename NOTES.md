@@ -1,8 +1,8 @@
 # Notes
 
 ## Open questions
-- **Should any swing of the boom use up a confirmation, if the pilot never had the wind?** Such a pilot has only the way that she's turning to go by. Here the confirmation outlasts a swing only if both her order and her last step were turning her as in a tack, so that a tack on the way to a confirmed gybe doesn't make that gybe an accident. But a shift that gybes her while she's heading up looks just the same, and doesn't use it up. And whatever gybes her against a confirmed turn, she goes on to its heading, even if that gybes her back.
-- **Is closing only the sending side hanging up?** Here it isn't, so a client that pipes its sentences in still gets the whole of a sweep, as it does of a run.
+- **What should `WIND_RESUME` do when the shorter way back is a gybe that I haven't confirmed?** That happens after an accidental gybe in the dropout, or if the wind returns early in a tack from a broad reach. Rule 1 comes first. So the pilot takes up `WIND` mode and the angle, goes the shorter way only as far as 170 degrees off the wind, and raises `GYBE_RISK`. It doesn't go round by the bow, even to finish that tack.
+- **Should a confirmed gybe give way to a shorter way back that isn't one?** Here it does, as "by the shorter way" says. So if the wind returns early in a `GYBE` from close-hauled, she tacks to the new angle.
 
 ## Rules that must always hold
 1. The pilot never turns my stern through the wind unless I've confirmed that turn in a separate sentence.
@@ -17,6 +17,8 @@
 10. A sweep changes nothing: every later answer is what it would have been without it.
 11. Each result of a sweep is what I'd get by sailing that replay by hand. With my own settings, unchanged since `START`, that's my own `REPORT`.
 12. A replay never carries out a held order that I didn't confirm myself.
+13. With `WIND_RESUME` off, every answer is what it was before there was such a setting.
+14. With `WIND_RESUME` on, once the wind is back I'm not left on the compass just because it was lost.
 
 ## Other rules
 - "At once" means before any more simulated time passes, so a `STANDBY` that's sent behind a `RUN` or a `SWEEP` takes effect when that ends.
@@ -26,6 +28,7 @@
 - A steering order engages a pilot in standby. `TURN`, `TACK` and `GYBE` keep the mode, and from standby they steer by compass.
 - A held order is dropped by another steering order that isn't refused, by the boom swinging, by a missed tack, and by the wind being lost or found. Its numbers start from 1 in each trial.
 - A confirmation covers one gybe, even if the pilot never had the wind. In a turn that takes two, the pilot stops short of the second. Without the wind, it lasts until she's within a degree of her heading, or past it.
+- If the pilot never had the wind, a confirmation outlasts a swing of the boom only if both her order and her last step were turning her as in a tack. A shift that gybes her while she's heading up looks the same, and doesn't use it up. Whatever gybes her against a confirmed turn, she goes on to its heading, even if that gybes her back.
 - A course within 10 degrees of dead downwind is accepted, and sailed at 170. The pilot goes back to it when the wind allows.
 - After an accidental gybe, the pilot stays on the new side. If it has the wind, it raises `GYBE_RISK` while its course is on the old one.
 - Without the wind, the pilot tells a gybe from a tack by the wind that it lost, or if it never had one, by which way she's turning. So a shift of some 90 degrees or more in a dropout can make it take one for the other.
@@ -34,7 +37,9 @@
 - `GYBE_RISK` is raised and cleared by the step after an order, and not by the order itself.
 - `START` sends no `ALARM` to clear the last trial's.
 - To stop a gybe, the pilot may use up to 30 degrees of rudder, whatever the settings. Without the wind, it does so by the wind that it last had, unless its heading lies within 5 degrees of dead downwind by that wind, or beyond.
-- Without the wind, `VANE`, `ANGLE`, `TACK` and `GYBE` are refused. When the wind returns, `NO_WIND` clears but the pilot stays on the compass.
+- Without the wind, `VANE`, `ANGLE`, `TACK` and `GYBE` are refused. When the wind returns, `NO_WIND` clears, and the pilot stays on the compass unless `WIND_RESUME` takes it back to its wind angle.
+- `STANDBY` cancels going back to the wind angle, as a steering order does. An accidental gybe doesn't.
+- A confirmed gybe that's still under way when the pilot goes back to its wind angle keeps its confirmation, if the shorter way is the way that she was confirmed to turn.
 - Boat speeds are interpolated. They fall to zero at half of a row's first angle, and in a calm. The last angle and the strongest wind hold beyond the table.
 - Waves rock the boat but don't slow her, and there's no current or leeway. The same sea meets a boat differently where she sails differently.
 - Waves that she meets less often than every 25 seconds are steered against, even with `WAVE_FILTER` on. That's mostly when she keeps pace with them, and her own turning sets their rhythm. So are waves that she sails over 170 metres between, and from 70 metres they are in part.
@@ -44,3 +49,4 @@
 - A `SET` of a swept setting counts toward the 1,000 sentences to keep, though it does nothing in that sweep.
 - `mishaps` counts the accidental gybes that `REPORT` does, so those in standby too.
 - A connection that's silent for an hour is closed, as is one that stops for a minute in the middle of a line, or doesn't read its answers for a minute.
+- Closing only the sending side isn't hanging up, so a client that pipes its sentences in still gets the whole of a sweep, as it does of a run.
