@@ -56,6 +56,7 @@ Speeds are in knots, distances in metres, and times in seconds, to a tenth, from
 | `TURN_RATE` | 8 | 1 to 20 | Degrees a second, roughly |
 | `WIND_DAMPING` | 8 | 0 to 600 | Seconds by which the wind that's steered by lags the real one |
 | `WAVE_FILTER` | `ON` | `ON`, `OFF` | Whether the pilot steers with what it has learned of the waves |
+| `WIND_RESUME` | `OFF` | `ON`, `OFF` | Whether the pilot goes back to its wind angle when the wind returns |
 
 Every answer ends with one of these:
 - `OK`.

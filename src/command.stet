@@ -168,6 +168,8 @@ fn adjustment(fields: [Str]) -> Adjustment fails Refusal {
   match fields {
     ["WAVE_FILTER", "ON"] => :wave_filter(true)
     ["WAVE_FILTER", "OFF"] => :wave_filter(false)
+    ["WIND_RESUME", "ON"] => :wind_resume(true)
+    ["WIND_RESUME", "OFF"] => :wind_resume(false)
     [name, value] => {
       setting = Setting.from_name(name.lower_ascii()) else fail Refusal.bad_field
       :number(setting, number(value, setting.low, setting.high))

@@ -54,6 +54,11 @@ pub fn Course.by_wind(turn: Degrees, view: View) -> Course? {
   Course { ..Course.after(turn, view), wind_angle: angles.shortest(wind.steady - turn) }
 }
 
+// Returns the course that reaches a wind angle by the shorter way, or none if there's no wind.
+pub fn Course.at_angle(angle: Angle, view: View) -> Course? {
+  Course.by_wind(angles.shortest((try view.wind).steady - angle), view)
+}
+
 pub fn Course.wanted_turn(self, view: View) -> Degrees {
   @long_way + angles.shortest(@heading - view.heading - @long_way)
 }

@@ -43,6 +43,7 @@ pub type Helm {
   pub readonly held: Held? = none,
   pub readonly may_gybe: Bool = false,  // Only `confirm` sets this, and it lasts for one turn.
   lost_wind_from: Bearing? = none,      // where the quick wind was lost, or a gybe since showed it
+  lost_angle: Angle? = none,            // the wind angle to go back to when the wind returns
   last_number: Int = 0,
   is_cut_short: Bool = false,
   time_in_tack: Duration = 0s,  // It runs on through any order that leaves her in the tack.
@@ -163,7 +164,7 @@ fn Helm.plan(self, order: Order) -> Course? {
     :hold_heading => Course.after(0, @view)
     :heading(bearing) => Course.after(angles.shortest(bearing - @view.heading), @view)
     :hold_angle => Course.by_wind(0, @view)
-    :angle(angle) => Course.by_wind(angles.shortest((try @view.wind).steady - angle), @view)
+    :angle(angle) => Course.at_angle(angle, @view)
     :turn(by) => @in_same_mode(under_way + by)
     :tack | :gybe => {
       now = stern.sail_angle((try @view.wind).steady, @view.tack)
@@ -219,6 +220,7 @@ pub fn Helm.order(edit self, order: Order) -> Outcome {
   @course = planned
   @held = none
   @may_gybe = false
+  @lost_angle = none
   @has_missed_tack = false
   :obeyed
 }
@@ -239,12 +241,13 @@ pub fn Helm.confirm(edit self, number: Int) -> Outcome {
   @course = planned
   @held = none
   @may_gybe = planned.may_cross_wind(@view)
+  @lost_angle = none
   @has_missed_tack = false
   :obeyed
 }
 
 // Moves on by one step, and returns whether it gave up a tack.
-pub fn Helm.observe(edit self, view: View) -> Bool {
+pub fn Helm.observe(edit self, view: View, resumes_wind: Bool) -> Bool {
   claim @view == view
 
   // A swing of the boom uses up the permission, unless the wind is forward of the beam.
@@ -344,7 +347,17 @@ pub fn Helm.observe(edit self, view: View) -> Bool {
   // Steer by compass, for the last heading that was known to be safe. That finishes a turn that's
   // under way, so the boat isn't left head to wind or dead downwind.
   if view.wind is none and before.wind is not none {
+    @lost_angle = current.wind_angle
     current = Course.after(current.safe_turn(before, @may_gybe), before)
+  }
+
+  // Going back isn't an order, so nobody has confirmed it. If it's a gybe, she stops short of it.
+  if @lost_angle is some(angle) and Course.at_angle(angle, view) is some(resumed) {
+    @lost_angle = none
+    if resumes_wind {
+      current = resumed
+      @may_gybe = false
+    }
   }
 
   current.follow(view)

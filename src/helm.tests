@@ -322,3 +322,103 @@ test "after an accidental gybe in a dropout, the pilot doesn't gybe back" {
   expect outcome(edit client).starts_with("gybe 19")
   expect shows(status(edit client), "mode=COMPASS alarm=NO_WIND tack=STARBOARD")
 }
+
+// The wind is lost from 22 seconds until 50, and veers by 20 degrees in that time.
+const lost_shift = "DROPOUT,20,30 SHIFT,25,10,0,20"
+const reach = "{lost_shift} SET,WIND_RESUME,ON START,270 ANGLE,90 RUN,30"
+
+// Plays the script, and returns the state that it ends in.
+fn after(edit client: Session, script: Str) -> Text {
+  _ = play(edit client, script)
+  status(edit client)
+}
+
+test "the pilot goes back to its wind angle in the step in which the wind returns" {
+  var client = sailing(reach)
+  expect shows(status(edit client), "mode=COMPASS target=270.0 alarm=NO_WIND")
+  expect shows(after(edit client, "RUN,19.9"), "mode=COMPASS alarm=NO_WIND")
+
+  replies = play(edit client, "RUN,0.1")
+  expect replies.size == 2 and replies[0] == "ALARM,time=50.0,alarm=NONE"
+  expect shows(replies[1], "mode=WIND target=90.0")
+  expect number(after(edit client, "RUN,120"), "heading").is_near(290.0, 1.0)
+}
+
+test "an order that's obeyed in the meantime cancels going back, and so does standby" {
+  (script, expected) = each(
+    ("AUTO", "mode=COMPASS target=270.3"),
+    ("STANDBY", "mode=STANDBY rudder=0.0"),
+    ("STANDBY AUTO", "mode=COMPASS target=270.3"),
+  )
+  var client = sailing(reach)
+  expect shows(after(edit client, "{script} RUN,140"), expected)
+}
+
+test "an order that's confirmed in the meantime cancels going back" {
+  var client = sailing(reach)
+  expect say(edit client, "TURN,10") == "HELD,1,NO_WIND"
+  expect shows(after(edit client, "CONFIRM,1 RUN,140"), "mode=COMPASS target=280.0")
+}
+
+test "an order that's refused, or held and never confirmed, doesn't cancel going back" {
+  var client = sailing(reach)
+  expect say(edit client, "TACK") == "ERROR,NO_WIND"
+  expect say(edit client, "TURN,10") == "HELD,1,NO_WIND"
+  expect shows(after(edit client, "RUN,20"), "mode=WIND target=90.0")
+  expect say(edit client, "CONFIRM,1") == "ERROR,NOTHING_TO_CONFIRM"
+}
+
+test "a pilot that was on the compass when the wind was lost stays on it" {
+  var client = sailing("{lost_shift} SET,WIND_RESUME,ON START,270 AUTO RUN,30")
+  expect shows(after(edit client, "RUN,140"), "mode=COMPASS target=270.0")
+}
+
+test "going back depends on the setting in the step in which the wind returns" {
+  (script, expected) = each(
+    ("SET,WIND_RESUME,ON RUN,20", "mode=WIND target=90.0"),
+    ("RUN,30 SET,WIND_RESUME,ON RUN,200", "mode=COMPASS target=270.0"),
+    ("SET,WIND_RESUME,ON RUN,19.9 SET,WIND_RESUME,OFF RUN,0.1", "mode=COMPASS target=270.0"),
+  )
+  var client = sailing("{lost_shift} DROPOUT,200,5 START,270 ANGLE,90 RUN,30")
+  expect shows(after(edit client, script), expected)
+}
+
+test "the pilot goes back every time, after a calm as after a dropout" {
+  var client = sailing("SHIFT,20,5,-12,0 SHIFT,60,5,12,0 DROPOUT,150,5 SET,WIND_RESUME,ON")
+  expect shows(after(edit client, "START,270 ANGLE,90 RUN,40"), "mode=COMPASS alarm=NO_WIND")
+  expect alarms(edit client, "RUN,30") == ["61.5 NONE"]
+  expect shows(status(edit client), "mode=WIND target=90.0")
+  expect shows(after(edit client, "RUN,83"), "mode=COMPASS")
+  expect shows(after(edit client, "RUN,2"), "mode=WIND target=90.0")
+}
+
+test "the pilot goes back however long the wind was gone" {
+  var client = sailing("DROPOUT,20,7000 SET,WIND_RESUME,ON START,270 ANGLE,90")
+  expect shows(after(edit client, "RUN,3600 RUN,3600"), "mode=WIND target=90.0")
+}
+
+test "if the wind is lost in a tack, the pilot goes back to the new side's angle" {
+  var client = sailing("DROPOUT,31,10 SET,WIND_RESUME,ON START,315 ANGLE,45 RUN,30 TACK")
+  expect shows(after(edit client, "RUN,10"), "mode=COMPASS target=45.0")
+  expect shows(after(edit client, "RUN,110"), "mode=WIND target=-45.0 tack=PORT")
+  expect shows(play(edit client, "REPORT")[0], "tacks=1")
+}
+
+test "going back doesn't clear the alarm for a missed tack" {
+  var client = sailing("DROPOUT,200,5 SET,WIND_RESUME,ON {slow_tack}")
+  expect alarms(edit client, "RUN,200")
+    == ["160.0 MISSED_TACK", "202.0 NO_WIND", "205.0 MISSED_TACK"]
+  expect shows(status(edit client), "mode=WIND target=60.0 alarm=MISSED_TACK")
+}
+
+test "going back doesn't undo a gybe that a shift brought in the dropout" {
+  var client = sailing("DROPOUT,5,40 SHIFT,10,10,0,-60 SET,WIND_RESUME,ON START,140 ANGLE,-140")
+  expect outcome(edit client) == "gybe 130"
+  expect shows(status(edit client), "mode=WIND target=-140.0 alarm=GYBE_RISK tack=STARBOARD")
+}
+
+test "going back doesn't turn a tack from a broad reach into a gybe" {
+  var client = sailing("DROPOUT,0.1,3 SET,WIND_RESUME,ON START,150 VANE TACK")
+  expect outcome(edit client) == "170"
+  expect shows(status(edit client), "mode=WIND target=150.0 alarm=GYBE_RISK tack=PORT")
+}

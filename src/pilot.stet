@@ -66,7 +66,7 @@ pub fn Pilot.observe(edit self, readings: Readings, settings: Tuning) -> Bool {
   @readings = readings
   @wind.observe(readings, settings)
   @waves.observe(readings)
-  @helm.observe(view(readings, @wind))
+  @helm.observe(view(readings, @wind), settings.resumes_wind)
 }
 
 // Returns the rudder angle for the next step, or none to leave the rudder free.

@@ -1,4 +1,4 @@
-import ./analyst { field, play, sailing, say, send, status }
+import ./analyst { field, number, play, sailing, say, send, status }
 
 // Returns that field of each result.
 fn column(replies: [Text], name: Str) -> List<Text> {
@@ -21,6 +21,19 @@ test "each combination gets a result, with the last setting changing fastest" {
     + "missed_tacks=0"
   expect replies[2] == "RESULT,number=3,wind_damping=8,wave_filter=ON,mishaps=0,{figures}"
   expect play(edit client, "REPORT") == ["REPORT,{figures}"]
+}
+
+test "going back to the wind angle can be swept, and isn't a mishap" {
+  var client = sailing("WIND,0,14 WAVE,1.5,6,0 DROPOUT,100,3 SHIFT,200,120,0,-15")
+  _ = play(edit client, "START,318 ANGLE,42 RUN,900")
+  state = status(edit client)
+  expect field(state, "mode") == "COMPASS" and field(state, "target") == "318.0"
+  expect field(play(edit client, "REPORT")[0], "vmg") == "3.086"
+
+  replies = play(edit client, "SWEEP,MOST,vmg,WIND_RESUME,OFF,ON")
+  expect column(replies, "wind_resume") == ["OFF", "ON"]
+  expect field(replies[0], "vmg") == "3.086" and number(replies[1], "vmg").is_near(5.010, 0.01)
+  expect column(replies, "mishaps") == ["0", "0"] and replies.last() == "RANKING,2,1"
 }
 
 test "a missed tack is a mishap, even before a mark" {
@@ -109,6 +122,7 @@ test "a sweep's fields are checked before anything else" {
     ",MOST,vmg,GAIN,ON",
     ",MOST,vmg,WAVE_FILTER,1",
     ",MOST,vmg,wave_filter,ON",
+    ",MOST,vmg,WIND_RESUME,1",
     ",MOST,vmg,GAIN,DEADBAND,1",
     ",MOST,vmg,GAIN,1,DEADBAND",
     ",MOST,vmg,GAIN,1,GAIN,2",

@@ -9,6 +9,7 @@ pub data Tuning {
   turn_rate: F64 = 8.0,       // degrees a second
   wind_damping: F64 = 8.0,    // seconds
   ignores_waves: Bool = true,
+  resumes_wind: Bool = false,
 }
 
 pub table Setting | low: F64 | high: F64 {
@@ -22,12 +23,13 @@ pub table Setting | low: F64 | high: F64 {
 }
 
 // What one `SET` does.
-pub type Adjustment = number(Setting, F64) | wave_filter(is_on: Bool)
+pub type Adjustment = number(Setting, F64) | wave_filter(is_on: Bool) | wind_resume(is_on: Bool)
 
 pub fn Tuning.adjust(edit self, adjustment: Adjustment) {
   match adjustment {
     :number(setting, value) => @set(setting, value)
     :wave_filter(is_on) => @ignores_waves = is_on
+    :wind_resume(is_on) => @resumes_wind = is_on
   }
 }
 

@@ -17,6 +17,13 @@ test "a setting is checked against its range" {
   expect say(edit client, "SET,SPEED,1") == "ERROR,BAD_FIELD"
 }
 
+test "going back to the wind is set only by ON or OFF" {
+  var client = sailing("")
+  expect say(edit client, "SET,WIND_RESUME,{each("ON", "OFF")}") == "OK"
+  expect say(edit client, each("SET,WIND_RESUME,1", "SET,WIND_RESUME", "SET,wind_resume,ON"))
+    == "ERROR,BAD_FIELD"
+}
+
 test "a setting changes the rudder's work the way that a sailor would expect" {
   (busy, calm) = each(
     ("GAIN,4", "GAIN,0.5"),
