@@ -351,12 +351,12 @@ pub fn Helm.observe(edit self, view: View, resumes_wind: Bool) -> Bool {
     current = Course.after(current.safe_turn(before, @may_gybe), before)
   }
 
-  // Going back isn't an order, so nobody has confirmed it. If it's a gybe, she stops short of it.
+  // If going back is a gybe, she stops short of it, unless that carries on a confirmed turn.
   if @lost_angle is some(angle) and Course.at_angle(angle, view) is some(resumed) {
     @lost_angle = none
     if resumes_wind {
       current = resumed
-      @may_gybe = false
+      if (turn_before < 0) != (current.wanted_turn(view) < 0) { @may_gybe = false }
     }
   }
 

@@ -422,3 +422,40 @@ test "going back doesn't turn a tack from a broad reach into a gybe" {
   expect outcome(edit client) == "170"
   expect shows(status(edit client), "mode=WIND target=150.0 alarm=GYBE_RISK tack=PORT")
 }
+
+test "a confirmed gybe is finished if the pilot goes back to its angle in the middle of it" {
+  (start, expected) = each((140, "gybe 220"), (220, "gybe 140"))
+  var client = sailing("DROPOUT,0.1,{each(3, 5, 7, 30)} SET,WIND_RESUME,ON START,{start} VANE")
+  expect say(edit client, "GYBE") == "HELD,1,GYBE"
+  _ = play(edit client, "CONFIRM,1")
+  expect outcome(edit client) == expected
+  expect shows(status(edit client), "mode=WIND alarm=NONE")
+  expect shows(play(edit client, "REPORT")[0], "gybes=1 accidental_gybes=0")
+}
+
+test "going back takes the shorter way, even if a confirmed gybe was taking the longer" {
+  var client = sailing("DROPOUT,0.1,3 SET,WIND_RESUME,ON START,315 VANE")
+  expect say(edit client, "GYBE") == "HELD,1,GYBE"
+  _ = play(edit client, "CONFIRM,1")
+  expect outcome(edit client) == "tack 45"
+}
+
+// The shift gybes her so early in the turn that the pilot takes it for a tack.
+test "a confirmation doesn't cover going back through the wind the other way" {
+  var client = sailing("DROPOUT,0.1,20 SHIFT,5,2,0,-130 SET,WIND_RESUME,ON SET,TURN_RATE,1")
+  _ = play(edit client, "START,60 VANE")
+  expect say(edit client, "TURN,180") == "HELD,1,GYBE"
+  _ = play(edit client, "CONFIRM,1")
+  expect say(edit client, "TURN,170") == "HELD,2,GYBE"
+  _ = play(edit client, "CONFIRM,2")
+  expect outcome(edit client) == "gybe 60"
+  expect shows(status(edit client), "mode=WIND target=-50.0 alarm=GYBE_RISK tack=STARBOARD")
+}
+
+test "a confirmed turn that ended in the dropout doesn't cover a gybe in going back" {
+  var client = sailing("DROPOUT,0.1,60 SHIFT,2,5,0,70 SET,WIND_RESUME,ON START,140 VANE")
+  expect say(edit client, "GYBE") == "HELD,1,GYBE"
+  _ = play(edit client, "CONFIRM,1")
+  expect outcome(edit client) == "240"
+  expect shows(status(edit client), "mode=WIND target=140.0 alarm=GYBE_RISK tack=PORT")
+}
