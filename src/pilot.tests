@@ -1,6 +1,7 @@
 // These tests sail the whole simulation, and look at what a client would see.
 import ./analyst { field, number, play, sailing, say, send, status }
-import ./voyage { Act, Bearing, Events, Percent, Sea, watch, waves }
+import ./session { Session }
+import ./voyage { Act, Bearing, Deeds, Events, Percent, Sea, carry_on, on_or_off, watch, waves }
 
 fn is_heading(state: Str, heading: F64, tolerance: F64) -> Bool {
   angles.signed(number(state, "heading") - heading).abs() <= tolerance
@@ -124,6 +125,68 @@ test "the alarm lasts just as long as the wind is stale, and the pilot keeps one
   }
 
   expect step == 400
+}
+
+// Works out when the pilot should go back to a wind angle, from what the client has sent and seen.
+data Watcher { state: Text, is_on: Bool, angle: Text? = none }
+
+fn Watcher.see(edit self, state: Str) {
+  before = replace(edit @state, state)
+  had_wind = field(before, "alarm") != "NO_WIND"
+  has_wind = field(state, "alarm") != "NO_WIND"
+  if had_wind and not has_wind and field(before, "mode") == "WIND" {
+    @angle = field(before, "target")
+  }
+
+  if has_wind and not had_wind {
+    if @angle.take() is some(angle) and @is_on {
+      expect field(state, "mode") == "WIND" and field(state, "target") == angle
+    } else {
+      expect field(state, "mode") == field(before, "mode")
+      expect field(state, "target") == field(before, "target")
+    }
+  }
+}
+
+fn Watcher.sail(edit self, edit client: Session, seconds: Int) {
+  @state = status(edit client)
+  for reply in play(edit client, "RUN,{seconds},0.1") {
+    if reply.starts_with("STATE") { @see(reply) }
+  }
+}
+
+// The wind comes and goes all the time, in dropouts, in calms, or as waves take it over a knot.
+test "the pilot goes back to its wind angle just when it should, whatever is sent" (
+  start: Bearing,
+  is_on: Bool,
+  confirms: Bool,
+  deeds: Deeds,
+) {
+  weather = each(
+    List.filled_by(8, at => "DROPOUT,{1 + at * 15},9").join(" "),
+    List.filled_by(4, at => "GUST,{at * 30},28,-16,40").join(" "),
+    "WIND,0,1.05 WAVE,0.5,5,20",
+  )
+  var client = sailing("{weather} SET,WIND_RESUME,{on_or_off(is_on)} START,{start}")
+  var watcher = Watcher { state: status(edit client), is_on }
+  _ = say(edit client, "VANE")
+  for deed in deeds {
+    watcher.sail(edit client, 4)
+    match deed {
+      :act(:run(seconds)) => watcher.sail(edit client, 1 + seconds / 10)
+      :act(:set(_, _)) | :mark | :wave_filter(_) => _ = carry_on(edit client, [deed])
+      :wind_resume(value) => {
+        _ = carry_on(edit client, [deed])
+        watcher.is_on = value
+      }
+      else => {
+        exchanges = carry_on(edit client, if confirms { [deed, :confirm] } else { [deed] })
+        if exchanges.any(((_, answer)) => answer == "OK") { watcher.angle = none }
+      }
+    }
+  }
+
+  watcher.sail(edit client, 30)
 }
 
 fn stays_on(tack: Str, replies: [Text]) -> Bool {

@@ -74,6 +74,21 @@ test "each result is what I'd get by sailing that replay by hand, and the sweep 
   }
 }
 
+test "a replay keeps its swept value for going back to the wind, whatever I set" (
+  start: Bearing,
+  deeds: Deeds,
+) {
+  weather = "WAVE,1.5,7,0 SHIFT,20,20,0,-25 DROPOUT,1,5 DROPOUT,15,9 DROPOUT,40,20"
+  var client = sailing("{weather} START,{start}")
+  exchanges = carry_on(edit client, [Deed.act(:vane)] + with_confirmations(deeds))
+  results = play(edit client, "SWEEP,MOST,vmg,WIND_RESUME,OFF,ON")
+  for at, value in ["OFF", "ON"] {
+    var other = sailing("{weather} SET,WIND_RESUME,{value} START,{start}")
+    rest = by_hand(edit other, exchanges, ["WIND_RESUME"])
+    expect results[at] == "RESULT,number={at + 1},wind_resume={value},{rest}"
+  }
+}
+
 test "an order that I never confirmed is a mishap in a replay that obeys it" {
   var client = sailing("SET,TURN_RATE,1 START,210 HEADING,310 RUN,20")
   expect say(edit client, "HEADING,80") == "HELD,1,GYBE"

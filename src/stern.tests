@@ -1,7 +1,7 @@
 import ./analyst { field, number, play, sailing, say, status }
 import ./session { Session }
 import ./tuning { Setting }
-import ./voyage { Act, Bearing, Percent }
+import ./voyage { Act, Bearing, Percent, on_or_off }
 
 expect sail_angle(-177, :starboard) == 183
 expect sail_angle(-177, :port) == -177
@@ -117,10 +117,11 @@ test "each gybe has its own confirmation, through dropouts, shifts and standby" 
   start: Bearing,
   wind: Percent,
   has_waves: Bool,
+  resumes_wind: Bool,
   settings: List<(Setting, Percent)>,
   moves: Moves,
 ) {
-  var client = sailing("WIND,0,{3 + wind / 3}")
+  var client = sailing("WIND,0,{3 + wind / 3} SET,WIND_RESUME,{on_or_off(resumes_wind)}")
   if has_waves { _ = play(edit client, "WAVE,1.5,7,0 WAVE,0.6,5,15") }
   _ = play(edit client, each("", "SET,GAIN,10 SET,COUNTER_RUDDER,0"))
   for (setting, share) in settings { _ = play(edit client, Act.set(setting, share).fields()) }
@@ -138,6 +139,38 @@ test "each gybe has its own confirmation, through dropouts, shifts and standby" 
   lookout.make(edit client, :act(:auto))
   for move in opening + moves { lookout.make(edit client, move) }
   lookout.sail(edit client, 40)
+}
+
+fn gybes_in(edit client: Session, seconds: F64) -> F64 {
+  number(play(edit client, "MARK RUN,{seconds} REPORT").last() else "", "gybes")
+}
+
+// The pilot can't allow for a shift that comes in the dropout, and she may be swinging into a gybe
+// as the wind returns. That's excused only if a pilot that stays on the compass can't stop it.
+test "going back to a wind angle never gybes her, wherever the wind returns from" (
+  start: Bearing,
+  veer: Bearing,
+  wind: Percent,
+  has_waves: Bool,
+  settings: List<(Setting, Percent)>,
+) {
+  var client = sailing("WIND,0,{6 + wind / 4} DROPOUT,20,40 SHIFT,25,10,0,{veer - 180}")
+  if has_waves { _ = play(edit client, "WAVE,1.5,7,0") }
+  for (setting, share) in settings { _ = play(edit client, Act.set(setting, share).fields()) }
+  _ = play(edit client, "START,{start} VANE RUN,59.9")
+
+  var by_compass = copy client
+  _ = play(edit client, "SET,WIND_RESUME,ON")
+  expect gybes_in(edit client, time_to_stop) <= gybes_in(edit by_compass, time_to_stop)
+  expect gybes_in(edit client, 90.0) == 0.0
+  expect field(status(edit client), "mode") == "WIND"
+}
+
+test "if she's swinging into a gybe as the wind returns, the rudder comes back at full speed" {
+  var client = sailing("DROPOUT,20,40 SHIFT,25,10,0,-180 SET,WIND_RESUME,ON SET,GAIN,8.32")
+  _ = play(edit client, "SET,COUNTER_RUDDER,0 SET,RUDDER_LIMIT,25.25 START,0 VANE RUN,59")
+  expect play(edit client, "RUN,3,1")[1..].map(state => number(state, "rudder"))
+    == [-25.3, -15.3, -5.3]
 }
 
 // The helm may be too late to stop one gybe, but nothing calls for a second. She sails in a steady

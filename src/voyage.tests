@@ -71,8 +71,12 @@ pub fn waves(swells: Sea, wind_from: Int = 0) -> Text {
 }
 
 // Something that a replay has to repeat. `confirm` is for the order that was held last.
-pub type Deed = act(Act) | confirm | standby | mark | wave_filter(Bool)
+pub type Deed = act(Act) | confirm | standby | mark | wave_filter(Bool) | wind_resume(Bool)
 pub type Deeds = List<Deed> where it.size <= 12
+
+pub fn on_or_off(is_on: Bool) -> Str {
+  if is_on { "ON" } else { "OFF" }
+}
 
 // Sends each deed, and returns its fields with the sentence that ended its answer.
 pub fn carry_on(edit client: Session, deeds: [Deed]) -> List<(Text, Text)> {
@@ -83,7 +87,8 @@ pub fn carry_on(edit client: Session, deeds: [Deed]) -> List<(Text, Text)> {
       :confirm => "CONFIRM,{held}"
       :standby => "STANDBY"
       :mark => "MARK"
-      :wave_filter(is_on) => "SET,WAVE_FILTER,{if is_on { "ON" } else { "OFF" }}"
+      :wave_filter(is_on) => "SET,WAVE_FILTER,{on_or_off(is_on)}"
+      :wind_resume(is_on) => "SET,WIND_RESUME,{on_or_off(is_on)}"
     }
 
     answer = say(edit client, fields)
