@@ -51,6 +51,7 @@ pub type Helm {
 }
   claim if @view.wind is none { @course?.wind_angle is none }
   claim if @may_gybe { @course is not none }
+  claim if @lost_angle is not none { @view.wind is none and @course is not none }
   claim every method except [confirm] {
     if @may_gybe { old @may_gybe }
   }
@@ -91,6 +92,17 @@ spec fn Helm.is_too_deep(self, current: Course) -> Bool {
 spec fn Helm.last_wind_from(self) -> Bearing? {
   wind = @view.wind else return @lost_wind_from
   angles.bearing(@view.heading + wind.quick)
+}
+
+// The wind angle that the pilot steers by, or that it can go back to when the wind returns.
+pub spec fn Helm.kept_angle(self) -> Angle? { @course?.wind_angle else @lost_angle }
+
+// Whether the shorter way to the lost angle is against the turn that she's making.
+spec fn Helm.is_shorter_way_opposite(self, view: View) -> Bool {
+  @course is some(current)
+    and @lost_angle is some(angle)
+    and view.wind is some(wind)
+    and (current.wanted_turn(@view) < 0) != (angles.shortest(wind.steady - angle) < 0)
 }
 
 spec fn is_in_tack(view: View, ordered: Course?) -> Bool {
@@ -190,6 +202,7 @@ fn danger(planned: Course, view: View) -> Danger? {
 pub fn Helm.order(edit self, order: Order) -> Outcome {
   claim if result is :obeyed { not @may_gybe } else { @course == old @course }
   claim @has_missed_tack == (old @has_missed_tack and result is not :obeyed)
+  claim @lost_angle == if result is :obeyed { none } else { old @lost_angle }
   claim if result is :needs_wind { identical(self, old self) }
 
   // An order that would gybe is never obeyed, and a safe change of heading always is.
@@ -232,6 +245,8 @@ pub fn Helm.confirm(edit self, number: Int) -> Outcome {
     identical(self, old self)
   }
 
+  claim if result is :obeyed { @lost_angle is none }
+
   // The right number always does, for a pilot that has the wind.
   claim if (old @held)?.number == number and @view.wind is not none { result is :obeyed }
 
@@ -249,6 +264,25 @@ pub fn Helm.confirm(edit self, number: Int) -> Outcome {
 // Moves on by one step, and returns whether it gave up a tack.
 pub fn Helm.observe(edit self, view: View, resumes_wind: Bool) -> Bool {
   claim @view == view
+
+  // When the wind returns, the pilot goes back to its angle by the shorter way, if it's set to.
+  spec goes_back = resumes_wind and view.wind is not none and old @lost_angle is not none
+  claim if view.wind is none { @lost_angle == (old self).kept_angle() }
+  claim if goes_back and view.wind is some(wind) and old @lost_angle is some(angle) {
+    @course is some(current)
+      and current.wind_angle == angle
+      and (wind.steady - current.wanted_turn(view) - angle) % 360 == 0
+      and current.wanted_turn(view).abs() <= 180
+  }
+
+  // Going back keeps a permission to gybe only for the way that she was confirmed to turn.
+  spec turns_back = goes_back and (old self).is_shorter_way_opposite(view)
+  claim if turns_back { not @may_gybe }
+
+  // The harm: a pilot that was steering by the wind, and has it, is never left on the compass.
+  claim if resumes_wind and view.wind is not none and (old self).kept_angle() is not none {
+    @course?.wind_angle is not none
+  }
 
   // A swing of the boom uses up the permission, unless the wind is forward of the beam.
   claim if view.tack != old @view.tack and @may_gybe {
@@ -270,7 +304,7 @@ pub fn Helm.observe(edit self, view: View, resumes_wind: Bool) -> Bool {
   }
 
   // With the wind forward of the beam, a confirmed gybe that's still ahead keeps its permission.
-  claim if old @may_gybe and view.wind is some(wind) and wind.quick.abs() <= 90 {
+  claim if old @may_gybe and not turns_back and view.wind is some(wind) and wind.quick.abs() <= 90 {
     if @course is some(current)
         and off_wind(wind.quick, view.tack, current.wanted_turn(view)).abs() >= 180 {
       @may_gybe or @has_missed_tack
@@ -323,7 +357,7 @@ pub fn Helm.observe(edit self, view: View, resumes_wind: Bool) -> Bool {
     @time_in_tack == if is_stalled and not is_missed { old @time_in_tack + 100ms } else { 0s }
   }
 
-  claim if view.wind is not none and not is_missed {
+  claim if view.wind is not none and not is_missed and not goes_back {
     @course == (old @course).map(current => followed(current, view))
   }
 

@@ -39,6 +39,17 @@ pub fn Trial.step(edit self, speeds: Polar, sky: Weather, settings: Tuning) {
     == if sky.is_silent(@time) { old @pilot.wind.silence + 100ms } else { 0s }
   claim @pilot.heeds_stale_wind()
 
+  // With `WIND_RESUME` on, a pilot that steers by the wind is on the compass only while it has
+  // none. With it off, one that's on the compass stays there.
+  claim if settings.resumes_wind and (old @pilot.helm).kept_angle() is not none {
+    @pilot.helm.kept_angle() is not none
+      and (@pilot.helm.alarm() == :no_wind or @pilot.helm.course?.wind_angle is not none)
+  }
+
+  claim if not settings.resumes_wind and (old @pilot.helm).course?.wind_angle is none {
+    @pilot.helm.course?.wind_angle is none
+  }
+
   // Each tack that the helm gives up is counted once.
   claim last helm.Helm.observe returned is_missed
     and @totals.missed_tacks == old @totals.missed_tacks + if is_missed { 1 } else { 0 }
