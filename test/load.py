@@ -91,6 +91,16 @@ def largest_trial():
     assert waited < (time.monotonic() - started) / 3, waited
 
 
+def most_returns_of_the_wind():
+    client = Client.with_speeds()
+    client.play(f"DROPOUT,{0.5 + count * 3.5},3" for count in range(1000))
+    client.play(["WIND,0,12", "SET,WIND_RESUME,ON", "START,270", "ANGLE,90"])
+    replies = client.play(["RUN,3600,0.1"])
+    assert sum(line.startswith("ALARM") for line in replies) == 2000
+    for state in (line for line in replies if line.startswith("STATE")):
+        assert "alarm=NO_WIND" in state or "mode=WIND,target=90.0,alarm=NONE" in state, state
+
+
 GAINS = ",".join(str(tenths / 10) for tenths in range(1, 101))
 
 
@@ -165,6 +175,7 @@ def running_server():
 
 with running_server() as server:
     largest_trial()
+    most_returns_of_the_wind()
     longest_sweep()
     abandoned_sweep(server)
     with ThreadPoolExecutor(100) as pool:
