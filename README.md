@@ -103,6 +103,15 @@ The pilot then gives up that course, and bears away to 60 degrees off the wind o
 
 The pilot bears away with the settings that it has, and some are too weak for that. Then you only get the alarm. With the demo's boat in 20 knots, `RUDDER_LIMIT` 5, or `GAIN` 0.1 with `TRIM_TIME` 600, leaves her about 30 degrees off the wind. After a large shift, a long `WIND_DAMPING` can leave her in irons too, since the 60 degrees are measured from a wind that lags the real one.
 
+## When the wind returns
+
+A pilot that loses the wind, in a dropout or a calm, holds a compass heading. With `WIND_RESUME` on, one that was in `WIND` mode goes back to it in the step in which it has the wind again, however long that took. Its `target` is the one that it had, and it turns to that by the shorter way.
+
+- `STANDBY`, or a steering order that's obeyed or confirmed in the meantime, cancels this. An order that's refused, or held and never confirmed, doesn't.
+- What counts is the setting in the step in which the wind returns. If it's off then, the angle is forgotten.
+- Going back isn't a steering order. It doesn't clear `MISSED_TACK`, and isn't a mishap in a sweep.
+- If the shorter way is a gybe, the pilot stops at 170 degrees off the wind and raises `GYBE_RISK`, unless she's still in a turn that you confirmed as a gybe that way round.
+
 ## Limits of the wave filter
 
 The filter learns one rhythm, from the boat's pitching. It saves most on a single train of waves, and in a mixed sea it can save little or nothing. It can add a degree or two to `course_error`, and up to about 5 in a boat that sails at over 15 knots.
@@ -112,9 +121,10 @@ The filter learns one rhythm, from the boat's pitching. It saves most on a singl
 Proved, for every input:
 - **Checksums.** A line whose framing or checksum is wrong changes nothing in the session. Splitting what arrives into lines is only tested.
 - **Standby.** An intact `STANDBY`, with or without fields, always disengages the pilot. A disengaged pilot doesn't drive the rudder in any step, and only a steering order or a confirmation engages it again. That a free rudder trails is only tested.
-- **Gybes.** These go by the wind as the pilot has estimated it, while it has one. An order that would gybe is never obeyed by itself, and a safe `HEADING` always is. A `TURN` that's obeyed is added in full to the turn that's under way. Only an intact `CONFIRM` sentence with the held order's number permits a gybe, and the permission ends when the boom swings with the wind abaft the beam. A tack on the way doesn't use it up. Without it, the pilot never aims more than 170 degrees off the wind, and beyond 175 it always calls for rudder that turns the boat away. The boat is given that very rudder order. With no wind, the pilot calls for such rudder beyond 175 degrees off the wind that it lost, or that a gybe has since shown it, unless its heading lies beyond that too. If it never had the wind, a swing of the boom ends the permission too, unless she was turning as in a tack and wasn't ordered the other way. A shift that gybes her as she heads up passes for such a tack.
+- **Gybes.** These go by the wind as the pilot has estimated it, while it has one. An order that would gybe is never obeyed by itself, and a safe `HEADING` always is. A `TURN` that's obeyed is added in full to the turn that's under way. Only an intact `CONFIRM` sentence with the held order's number permits a gybe, and the permission ends when the boom swings with the wind abaft the beam. A tack on the way doesn't use it up. Going back to a wind angle never gives the permission, and ends it if that reverses her turn. Without it, the pilot never aims more than 170 degrees off the wind, and beyond 175 it always calls for rudder that turns the boat away. The boat is given that very rudder order. With no wind, the pilot calls for such rudder beyond 175 degrees off the wind that it lost, or that a gybe has since shown it, unless its heading lies beyond that too. If it never had the wind, a swing of the boom ends the permission too, unless she was turning as in a tack and wasn't ordered the other way. A shift that gybes her as she heads up passes for such a tack.
 - **Stale wind.** Once dropouts have silenced the sensor for over 2 seconds, the alarm is `NO_WIND` and an engaged pilot is on a compass heading, whatever is sent, for as long as the silence lasts. A shorter silence leaves the pilot's estimate as it was.
 - **Lost wind.** Once the pilot has no wind, for whatever reason, the alarm is raised and it doesn't steer by a wind angle. It keeps to the heading that it was steering for, and no order makes it turn to another unless it's confirmed, though `AUTO` can stop it where it is. It changes that heading by itself only as the boom swings, and never while the wind that it lost is forward of the beam. If the wind that it lost is then abaft the beam, it's never left aiming to gybe again.
+- **Going back.** The wind angle that the pilot was steering by is kept for as long as it has no wind, until an order is obeyed or confirmed, or standby. With `WIND_RESUME` on, the step that brings the wind back makes that angle its course, by a turn of at most 180 degrees, and no step leaves such a pilot on the compass with the wind. With it off, that step keeps the compass course and forgets the angle. That `SET` and `SWEEP` change the setting is only tested.
 - **Missed tacks.** These go by the pilot's estimates too, and by its own reckoning of the turn that's left. It gives up a tack in the step that completes 60 seconds in it, and in no other, and no steering order or confirmation resets that count by itself. The new course is 60 degrees off its wind, in the same mode and on the same side, with no held order and no permission to gybe, so the rules about gybes cover it. `MISSED_TACK` is raised in that step, and the count of missed tacks goes up by one.
 - **Alarms.** If a `RUN` leaves a different alarm than it found, its answer has an `ALARM` that names the new one. That each change is sent in order and with its time, those that orders cause too, is only tested.
 - **Fair trials.** The code that works out the answers can't reach the clock, random numbers or another client. Only `WIND`, `GUST`, `SHIFT`, `WAVE`, `DROPOUT` and `CLEAR` change the weather, and a new trial depends only on its heading, the tables, the weather and the settings. `STATUS` and `REPORT` change nothing.
@@ -126,8 +136,10 @@ Only tested:
 - That the boat really goes where the pilot aims, and doesn't gybe unconfirmed, on generated voyages with orders, settings, confirmations, standby, dropouts and gradual shifts. She can still gybe, and the report counts that:
   - from waves, or a shift that's sudden or comes in a dropout
   - when an order comes too late to stop a gybe that was confirmed, or that began in standby
+  - just after the wind returns, if she was already swinging into it
   - in a dropout, on a heading that's ordered near dead downwind.
 - That a confirmed gybe is really made, with any tack before it, and isn't counted as an accident. Also that a pilot which never had the wind doesn't gybe back.
+- That going back to a wind angle doesn't really gybe her, wherever the wind returns from, and that it finishes a confirmed gybe which is the shorter way.
 - That the pilot follows a shift of up to 40 degrees, and doesn't take the waves for one, in generated seas of up to 3 metres, winds of 6 to 26 knots and courses from 45 to 150 degrees. That the rudder doesn't chase the waves is tested on generated single trains, and on one mixed sea. That the filter doesn't weave her off course is tested at up to 22 knots.
 - That a tack which is stalled by the real wind is given up after a minute and not before, in flat water, and in waves once the pilot has learned its mast. Also that she then gets sailing again without gybing.
 - That the pilot's wind keeps up with a shift through any run of dropouts that are too short to raise the alarm.
