@@ -121,7 +121,7 @@ The filter learns one rhythm, from the boat's pitching. It saves most on a singl
 Proved, for every input:
 - **Checksums.** A line whose framing or checksum is wrong changes nothing in the session. Splitting what arrives into lines is only tested.
 - **Standby.** An intact `STANDBY`, with or without fields, always disengages the pilot. A disengaged pilot doesn't drive the rudder in any step, and only a steering order or a confirmation engages it again. That a free rudder trails is only tested.
-- **Gybes.** These go by the wind as the pilot has estimated it, while it has one. An order that would gybe is never obeyed by itself, and a safe `HEADING` always is. A `TURN` that's obeyed is added in full to the turn that's under way. Only an intact `CONFIRM` sentence with the held order's number permits a gybe, and the permission ends when the boom swings with the wind abaft the beam. A tack on the way doesn't use it up. Going back to a wind angle never gives the permission, and ends it if that reverses her turn. Without it, the pilot never aims more than 170 degrees off the wind, and beyond 175 it always calls for rudder that turns the boat away. The boat is given that very rudder order. With no wind, the pilot calls for such rudder beyond 175 degrees off the wind that it lost, or that a gybe has since shown it, unless its heading lies beyond that too. If it never had the wind, a swing of the boom ends the permission too, unless she was turning as in a tack and wasn't ordered the other way. A shift that gybes her as she heads up passes for such a tack.
+- **Gybes.** These go by the wind as the pilot has estimated it, while it has one. An order that would gybe is never obeyed by itself, and a safe `HEADING` always is. A `TURN` that's obeyed is added in full to the turn that's under way. Only an intact `CONFIRM` sentence with the held order's number permits a gybe, and the permission ends when the boom swings with the wind abaft the beam. A tack on the way doesn't use it up. Going back to a wind angle never gives the permission, and ends it unless the way back is a gybe the same way round. Without it, the pilot never aims more than 170 degrees off the wind, and beyond 175 it always calls for rudder that turns the boat away. The boat is given that very rudder order. With no wind, the pilot calls for such rudder beyond 175 degrees off the wind that it lost, or that a gybe has since shown it, unless its heading lies beyond that too. If it never had the wind, a swing of the boom ends the permission too, unless she was turning as in a tack and wasn't ordered the other way. A shift that gybes her as she heads up passes for such a tack.
 - **Stale wind.** Once dropouts have silenced the sensor for over 2 seconds, the alarm is `NO_WIND` and an engaged pilot is on a compass heading, whatever is sent, for as long as the silence lasts. A shorter silence leaves the pilot's estimate as it was.
 - **Lost wind.** Once the pilot has no wind, for whatever reason, the alarm is raised and it doesn't steer by a wind angle. It keeps to the heading that it was steering for, and no order makes it turn to another unless it's confirmed, though `AUTO` can stop it where it is. It changes that heading by itself only as the boom swings, and never while the wind that it lost is forward of the beam. If the wind that it lost is then abaft the beam, it's never left aiming to gybe again.
 - **Going back.** The wind angle that the pilot was steering by is kept for as long as it has no wind, until an order is obeyed or confirmed, or standby. With `WIND_RESUME` on, the step that brings the wind back makes that angle its course, by a turn of at most 180 degrees, and no step leaves such a pilot on the compass with the wind. With it off, that step keeps the compass course and forgets the angle. That `SET` and `SWEEP` change the setting is only tested.

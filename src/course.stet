@@ -75,6 +75,12 @@ pub fn Course.may_cross_wind(self, view: View) -> Bool {
   stern.is_gybe(view.sail_angle() else return turn.abs() > last_of_turn, turn)
 }
 
+// Returns whether the course lies past a gybe that turns the bow to port. That's so even if she has
+// already turned beyond the course, and the boom has yet to swing.
+pub fn Course.gybes_to_port(self, view: View) -> Bool {
+  view.sail_angle() is some(angle) and angle - @wanted_turn(view) >= 180
+}
+
 // Returns whether the boat is close to the wind, and her bow has yet to pass through it. This goes
 // by the quick wind, so that no amount of damping can hide a stalled tack.
 pub fn Course.is_tacking(self, view: View) -> Bool {

@@ -97,12 +97,14 @@ spec fn Helm.last_wind_from(self) -> Bearing? {
 // The wind angle that the pilot steers by, or that it can go back to when the wind returns.
 pub spec fn Helm.kept_angle(self) -> Angle? { @course?.wind_angle else @lost_angle }
 
-// Whether the shorter way to the lost angle is against the turn that she's making.
-spec fn Helm.is_shorter_way_opposite(self, view: View) -> Bool {
-  @course is some(current)
-    and @lost_angle is some(angle)
-    and view.wind is some(wind)
-    and (current.wanted_turn(@view) < 0) != (angles.shortest(wind.steady - angle) < 0)
+// Whether the shorter way to the lost angle is a gybe against the turn that she's making.
+spec fn Helm.would_gybe_back(self, view: View) -> Bool {
+  current = @course else return false
+  angle = @lost_angle else return false
+  wind = view.wind else return false
+  end = off_wind(wind.quick, view.tack, angles.shortest(wind.steady - angle))
+  is_to_port = (end > 0) == (view.tack is :starboard)
+  end.abs() >= 180 and is_to_port != (current.wanted_turn(@view) < 0)
 }
 
 spec fn is_in_tack(view: View, ordered: Course?) -> Bool {
@@ -276,8 +278,11 @@ pub fn Helm.observe(edit self, view: View, resumes_wind: Bool) -> Bool {
   }
 
   // Going back keeps a permission to gybe only for the way that she was confirmed to turn.
-  spec turns_back = goes_back and (old self).is_shorter_way_opposite(view)
+  spec turns_back = goes_back and (old self).would_gybe_back(view)
   claim if turns_back { not @may_gybe }
+  claim if goes_back and @may_gybe and view.wind is some(wind) and @course is some(current) {
+    off_wind(wind.quick, view.tack, current.wanted_turn(view)).abs() >= 180
+  }
 
   // The harm: a pilot that was steering by the wind, and has it, is never left on the compass.
   claim if resumes_wind and view.wind is not none and (old self).kept_angle() is not none {
@@ -390,7 +395,7 @@ pub fn Helm.observe(edit self, view: View, resumes_wind: Bool) -> Bool {
     @lost_angle = none
     if resumes_wind {
       current = resumed
-      if (turn_before < 0) != (current.wanted_turn(view) < 0) { @may_gybe = false }
+      if (turn_before < 0) != current.gybes_to_port(view) { @may_gybe = false }
     }
   }
 

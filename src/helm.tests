@@ -433,6 +433,19 @@ test "a confirmed gybe is finished if the pilot goes back to its angle in the mi
   expect shows(play(edit client, "REPORT")[0], "gybes=1 accidental_gybes=0")
 }
 
+// For a moment she's past that angle, and has to go on for the boom to swing.
+test "a confirmed gybe to near dead downwind is no accident, whenever the wind returns" {
+  side = each(1, -1)
+  steps = each(21..100)
+  var client = sailing("DROPOUT,0.1,{steps / 10}.{steps % 10} SET,WIND_RESUME,ON")
+  _ = play(edit client, "START,{180 - 30 * side} VANE")
+  expect say(edit client, "ANGLE,{178 * side}") == "HELD,1,GYBE"
+  expect shows(
+    play(edit client, "CONFIRM,1 RUN,40 REPORT").last() else "",
+    "gybes=1 accidental_gybes=0",
+  )
+}
+
 test "going back takes the shorter way, even if a confirmed gybe was taking the longer" {
   var client = sailing("DROPOUT,0.1,3 SET,WIND_RESUME,ON START,315 VANE")
   expect say(edit client, "GYBE") == "HELD,1,GYBE"
