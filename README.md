@@ -118,14 +118,24 @@ The filter learns one rhythm, from the boat's pitching. It saves most on a singl
 
 ## What's proved, and what's tested
 
+The proofs about steering cover what the pilot decides, and not what the boat then does. They go by the pilot's own reckoning of the turn that's left, and of the wind. It keeps two estimates of that: the damped wind, which it steers by and `STATE` shows, and a quick one, by which it judges gybes and stalled tacks. Working those out is only tested, and they differ while the wind is changing.
+
 Proved, for every input:
 - **Checksums.** A line whose framing or checksum is wrong changes nothing in the session. Splitting what arrives into lines is only tested.
 - **Standby.** An intact `STANDBY`, with or without fields, always disengages the pilot. A disengaged pilot doesn't drive the rudder in any step, and only a steering order or a confirmation engages it again. That a free rudder trails is only tested.
-- **Gybes.** These go by the wind as the pilot has estimated it, while it has one. An order that would gybe is never obeyed by itself, and a safe `HEADING` always is. A `TURN` that's obeyed is added in full to the turn that's under way. Only an intact `CONFIRM` sentence with the held order's number permits a gybe, and the permission ends when the boom swings with the wind abaft the beam. A tack on the way doesn't use it up. Going back to a wind angle never gives the permission, and ends it unless the way back is a gybe the same way round. Without it, the pilot never aims more than 170 degrees off the wind, and beyond 175 it always calls for rudder that turns the boat away. The boat is given that very rudder order. With no wind, the pilot calls for such rudder beyond 175 degrees off the wind that it lost, or that a gybe has since shown it, unless its heading lies beyond that too. If it never had the wind, a swing of the boom ends the permission too, unless she was turning as in a tack and wasn't ordered the other way. A shift that gybes her as she heads up passes for such a tack.
+- **Gybes, with the wind.**
+  - An order is never obeyed by itself if its turn would gybe her, by the quick wind at that moment. That doesn't mean that `GYBE` is always held: in a gust or a shift it can be answered `OK` ([REVIEWS.md](REVIEWS.md), bug 1).
+  - A `HEADING` that wouldn't gybe her is always obeyed. A `TURN` that's obeyed is added in full to the turn that's under way.
+  - Only an intact `CONFIRM` with the held order's number gives permission to gybe. Going back to a wind angle never gives it, and ends it unless the way back is a gybe the same way round.
+  - A gybe uses up the permission, and a tack on the way doesn't. It isn't proved to last until the gybe, and a gust or waves can end it sooner (bug 2).
+  - Without permission, the pilot never aims more than 170 degrees off the wind. Beyond 175 it always calls for rudder that turns her away, and the boat is given that very rudder order.
+- **Gybes, without the wind.**
+  - The pilot calls for such rudder beyond 175 degrees off the wind that it lost, or that a gybe has since shown it, unless the heading that it's steering for lies beyond that too.
+  - If it never had the wind, a swing of the boom ends the permission, unless she was turning as in a tack and wasn't ordered the other way. A shift that gybes her as she heads up passes for such a tack.
 - **Stale wind.** Once dropouts have silenced the sensor for over 2 seconds, the alarm is `NO_WIND` and an engaged pilot is on a compass heading, whatever is sent, for as long as the silence lasts. A shorter silence leaves the pilot's estimate as it was.
 - **Lost wind.** Once the pilot has no wind, for whatever reason, the alarm is raised and it doesn't steer by a wind angle. It keeps to the heading that it was steering for, and no order makes it turn to another unless it's confirmed, though `AUTO` can stop it where it is. It changes that heading by itself only as the boom swings, and never while the wind that it lost is forward of the beam. If the wind that it lost is then abaft the beam, it's never left aiming to gybe again.
-- **Going back.** The wind angle that the pilot was steering by is kept for as long as it has no wind, until an order is obeyed or confirmed, or standby. With `WIND_RESUME` on, the step that brings the wind back makes that angle its course, by a turn of at most 180 degrees, and no step leaves such a pilot on the compass with the wind. With it off, that step keeps the compass course and forgets the angle. That `SET` and `SWEEP` change the setting is only tested.
-- **Missed tacks.** These go by the pilot's estimates too, and by its own reckoning of the turn that's left. It gives up a tack in the step that completes 60 seconds in it, and in no other, and no steering order or confirmation resets that count by itself. The new course is 60 degrees off its wind, in the same mode and on the same side, with no held order and no permission to gybe, so the rules about gybes cover it. `MISSED_TACK` is raised in that step, and the count of missed tacks goes up by one.
+- **Going back.** While the pilot has no wind, it remembers the wind angle that it was steering by, until an order is obeyed or confirmed, or standby. With `WIND_RESUME` on, the step that brings the wind back makes that angle its target, by a turn of at most 180 degrees, so it isn't left on the compass. It still stops short if that turn is a gybe without permission. With the setting off, that step keeps the compass course and forgets the angle. That `SET` and `SWEEP` change the setting is only tested.
+- **Missed tacks.** The pilot gives up a tack in the step that completes 60 seconds on end in it, and in no other. No steering order or confirmation restarts that count by itself. Losing the wind does, so dropouts that come less than a minute apart can hide a stalled tack. The new course is 60 degrees off the damped wind, in the same mode and on the same side, with no held order and no permission to gybe. `MISSED_TACK` is raised in that step, and the count of missed tacks goes up by one.
 - **Alarms.** If a `RUN` leaves a different alarm than it found, its answer has an `ALARM` that names the new one. That each change is sent in order and with its time, those that orders cause too, is only tested.
 - **Fair trials.** The code that works out the answers can't reach the clock, random numbers or another client. Only `WIND`, `GUST`, `SHIFT`, `WAVE`, `DROPOUT` and `CLEAR` change the weather, and a new trial depends only on its heading, the tables, the weather and the settings. `STATUS` and `REPORT` change nothing.
 - **Sweeps.** A sweep changes nothing in the session. It's refused if the tables or the weather have changed since `START`. A confirmation is kept for replays only when you give it for the order that's held. A replay carries out a held order only on such a confirmation, and only if it's holding the order at that place among your steering orders, for the same reason. If it has the wind, it then always does. The sort that ranks the results keeps each once, in the order given above. Keeping the orders themselves, working out the mishaps and figures that are ranked, and writing the answer are only tested.
@@ -138,7 +148,7 @@ Only tested:
   - when an order comes too late to stop a gybe that was confirmed, or that began in standby
   - just after the wind returns, if she was already swinging into it
   - in a dropout, on a heading that's ordered near dead downwind.
-- That a confirmed gybe is really made, with any tack before it, and isn't counted as an accident. Also that a pilot which never had the wind doesn't gybe back.
+- That a confirmed gybe is really made in a steady wind, with any tack before it, and isn't counted as an accident. In a gust or in waves, that can fail (bug 2). Also that a pilot which never had the wind doesn't gybe back.
 - That going back to a wind angle doesn't really gybe her, wherever the wind returns from, and that it finishes a confirmed gybe which is the shorter way.
 - That the pilot follows a shift of up to 40 degrees, and doesn't take the waves for one, in generated seas of up to 3 metres, winds of 6 to 26 knots and courses from 45 to 150 degrees. That the rudder doesn't chase the waves is tested on generated single trains, and on one mixed sea. That the filter doesn't weave her off course is tested at up to 22 knots.
 - That a tack which is stalled by the real wind is given up after a minute and not before, in flat water, and in waves once the pilot has learned its mast. Also that she then gets sailing again without gybing.
