@@ -129,3 +129,23 @@ test "no confirmed gybe is an accident, however small the turn and whenever the 
   totals = play(edit client, "CONFIRM,1 RUN,60 REPORT").last() else ""
   expect totals.ends_with("gybes=1,accidental_gybes=0,missed_tacks=0")
 }
+
+test "a tack counts once, though a wave puts her back across the wind in it" {
+  totals = report("WIND,0,8 WAVE,1,4,30 START,320 ANGLE,40 RUN,109.8 TACK RUN,120")
+  expect field(totals, "tacks") == "1" and field(totals, "vmg") == "3.444"
+}
+
+test "a tack that she falls back from doesn't count" {
+  totals = report("WIND,0,10 WAVE,1.8,6.2,38 SET,TURN_RATE,2 START,318 AUTO RUN,100 TACK RUN,600")
+  expect field(totals, "tacks") == "0" and field(totals, "missed_tacks") == "1"
+}
+
+test "a tack counts when she's over 20 degrees onto the new side, even after a mark" {
+  var client = sailing("START,315 ANGLE,45 RUN,30 TACK")
+  early = play(edit client, "RUN,7.5 REPORT")
+  expect field(early[0], "tack") == "PORT" and field(early[0], "wind_angle") == "-3.8"
+  expect field(early[1], "tacks") == "0"
+
+  later = play(edit client, "{each("", "MARK")} RUN,2.5 REPORT")
+  expect field(later[0], "wind_angle") == "-22.5" and field(later[1], "tacks") == "1"
+}
