@@ -1,5 +1,5 @@
 import ./analyst { field, number, play, sailing, say }
-import ./voyage { Percent }
+import ./voyage { Events, Percent, Sea, watch, waves }
 
 fn report(script: Str) -> Text {
   var client = sailing(script)
@@ -148,4 +148,37 @@ test "a tack counts when she's over 20 degrees onto the new side, even after a m
 
   later = play(edit client, "{each("", "MARK")} RUN,2.5 REPORT")
   expect field(later[0], "wind_angle") == "-22.5" and field(later[1], "tacks") == "1"
+}
+
+// Counts the times that she gets over `limit` off the wind on a new side, other than by a gybe.
+fn shown_tacks(states: [Text], limit: F64) -> F64 {
+  var side = field(states[0], "tack"), count = 0.0
+  for at in 1..states.size {
+    tack = field(states[at], "tack")
+    angle = number(states[at], "wind_angle").abs()
+    if tack != field(states[at - 1], "tack") and angle >= 90.0 { side = tack }
+    if tack != side and angle > limit {
+      side = tack
+      count += 1.0
+    }
+  }
+
+  count
+}
+
+// She tacks slowly, so that she often hangs head to wind. A `STATE` that shows exactly 20.0 may
+// have been rounded from either side of it.
+test "the tacks are those that an analyst would count from every step's state" (
+  wind: Percent,
+  swells: Sea,
+  events: Events,
+) {
+  sea = each(waves(swells), "WAVE,1,4,30", "WAVE,1.8,6.2,38")
+  var client = sailing("WIND,0,{6 + wind / 10} {sea} SET,TURN_RATE,{each(2, 4, 8)}")
+  var replies = play(edit client, "START,320 STATUS VANE TACK RUN,40,0.1")
+  for event in events { replies.append(watch(edit client, event)) }
+
+  states = replies.filter(reply => reply.starts_with("STATE"))
+  tacks = number(play(edit client, "REPORT")[0], "tacks")
+  expect shown_tacks(states, 20.01) <= tacks <= shown_tacks(states, 19.99)
 }
