@@ -34,6 +34,7 @@
 - Without the wind, the pilot tells a gybe from a tack by the wind that it lost, or if it never had one, by which way she's turning. So a shift of some 90 degrees or more in a dropout can make it take one for the other.
 - A tack's 60 seconds run on through any order that leaves the course across the wind. They start afresh after `STANDBY`, when the wind returns, and whenever the boom swings, even if only a wave swung it.
 - A course that's too close to the wind to sail, but on the side that she's on, isn't a missed tack and raises no alarm.
+- A tack that's under way at a `MARK` counts after it, when she gets over 20 degrees onto the new side.
 - `GYBE_RISK` is raised and cleared by the step after an order, and not by the order itself.
 - `START` sends no `ALARM` to clear the last trial's.
 - To stop a gybe, the pilot may use up to 30 degrees of rudder, whatever the settings. Without the wind, it does so by the wind that it last had, unless its heading lies within 5 degrees of dead downwind by that wind, or beyond.

@@ -65,7 +65,7 @@ Every answer ends with one of these:
 
 Before that may come these, whose fields are `name=value`. A value that isn't known is empty.
 - `STATE` has the `time`, the pilot's `mode` (`STANDBY`, `COMPASS` or `WIND`), `target` and `alarm`, and the real `heading`, `speed`, `rudder`, `tack`, `wind_angle`, `wind_from` and `wind_speed`. Then comes what the pilot has worked out: `pilot_wind_from`, `pilot_wind_speed`, the `mast_height` that explains its sensor's swing, and the `wave_period` as the boat meets it.
-- `REPORT` has totals since `START` or `MARK`: `seconds`, `distance`, `to_windward` and its mean speed `vmg` (both negative away from the wind), `course_error` and `rudder_rms` (root mean squares), `rudder_travel` in degrees, `battery_wh`, `tacks`, `gybes`, `accidental_gybes` and `missed_tacks`, which are those that the pilot gave up. The error and the rudder's figures leave out time in standby. `course_error` is taken from the gap that a `STATE` would show at the end of each step of 0.1 seconds: between `target` and the real `wind_angle` in `WIND` mode, or the real `heading` in `COMPASS` mode, by the shorter way. It counts in turns and under `GYBE_RISK` too.
+- `REPORT` has totals since `START` or `MARK`: `seconds`, `distance`, `to_windward` and its mean speed `vmg` (both negative away from the wind), `course_error` and `rudder_rms` (root mean squares), `rudder_travel` in degrees, `battery_wh`, `tacks`, `gybes`, `accidental_gybes` and `missed_tacks`, which are those that the pilot gave up. A tack counts once, when she has passed head to wind and her real wind angle is first over 20 degrees on the new side. Falling back before that counts nothing. The error and the rudder's figures leave out time in standby. `course_error` is taken from the gap that a `STATE` would show at the end of each step of 0.1 seconds: between `target` and the real `wind_angle` in `WIND` mode, or the real `heading` in `COMPASS` mode, by the shorter way. It counts in turns and under `GYBE_RISK` too.
 - `ALARM` has the `time` and the `alarm`, whenever that changes. `NO_WIND` means that the sensor has been silent for over 2 seconds, or the wind is under a knot, and an engaged pilot is on a compass heading. `GYBE_RISK` means that the pilot is staying above its course, at 170 degrees off the wind. `MISSED_TACK` means that the pilot has given up a tack. `NONE` clears any of them.
 
 ## Sweeps

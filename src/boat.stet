@@ -20,10 +20,14 @@ const mast_height = 18.0       // metres
 const max_heel = 35.0
 const gybe_angle = 175.0  // The boom swings once the wind is this far round its own side.
 
+// The sails fill, which completes a tack, once she's more than this far off the wind.
+pub const filled_angle = 20.0
+
 pub type Boat {
   course: F64,  // the heading, without the twist that the waves give it
   pub readonly speed: F64,
   pub readonly tack: Tack,
+  pub readonly filled_on: Tack,  // the side that the sails last filled on, or that she started on
   pub readonly rudder: F64 = 0.0,
   turn_rate: F64 = 0.0,
   heel: F64 = 0.0,  // positive when the mast leans to starboard
@@ -36,7 +40,8 @@ pub type Boat {
 // Returns a boat that is already up to speed on that heading.
 pub fn Boat.new(heading: F64, speeds: Polar, wind: Wind) -> Boat {
   angle = angles.signed(wind.from - heading)
-  var boat = Boat { course: heading, speed: speeds.speed(wind.speed, angle), tack: tack_for(angle) }
+  tack = tack_for(angle)
+  var boat = Boat { course: heading, speed: speeds.speed(wind.speed, angle), tack, filled_on: tack }
   boat.heel = boat.steady_heel(wind)
   boat
 }
@@ -99,6 +104,7 @@ pub fn Boat.step(edit self, drive: F64?, speeds: Polar, wind: Wind, waves: [Wave
 
   angle = @wind_angle(wind)
   if wind.speed > 0.0 and angle.abs() < gybe_angle { @tack = tack_for(angle) }
+  if angle * F64(@tack.sign) > filled_angle { @filled_on = @tack }
 }
 
 fn Boat.move_rudder(edit self, drive: F64?) {

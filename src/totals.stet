@@ -54,13 +54,11 @@ pub fn Totals.add(edit self, before: Boat, after: Boat, wind: Wind, steering: St
   @to_windward += metres * angle.to_radians().cos()
   @joules += electronics_watts * tick.seconds
 
-  if after.tack != before.tack {
-    if angle.abs() < 90.0 {
-      @tacks += 1
-    } else {
-      @gybes += 1
-      if steering?.may_gybe != true { @accidental_gybes += 1 }
-    }
+  if after.tack != before.tack and angle.abs() >= 90.0 {
+    @gybes += 1
+    if steering?.may_gybe != true { @accidental_gybes += 1 }
+  } else if after.filled_on != before.filled_on {
+    @tacks += 1
   }
 
   engaged = steering else return
