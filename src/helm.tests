@@ -323,6 +323,36 @@ test "after an accidental gybe in a dropout, the pilot doesn't gybe back" {
   expect shows(status(edit client), "mode=COMPASS alarm=NO_WIND tack=STARBOARD")
 }
 
+// In short seas, these let the masthead's swing take the steady wind right round the compass.
+const undamped = "SET,WIND_DAMPING,0 SET,WAVE_FILTER,OFF"
+
+// Plays the script, and returns the fields of the state and of the report that it ends with.
+fn ending(edit client: Session, script: Str) -> Text {
+  play(edit client, "{script} STATUS REPORT").last_items(2).join(",")
+}
+
+test "an undamped tack is made by the bow" {
+  var client = sailing("WAVE,1,3,0 {undamped} START,240 ANGLE,120 RUN,129")
+  expect shows(ending(edit client, "TACK RUN,600"), "tack=PORT target=-120.0 tacks=1 gybes=0")
+}
+
+test "an undamped tack isn't held as a gybe" {
+  var client = sailing("WIND,0,8 WAVE,1,3,345 {undamped} START,315 ANGLE,45 RUN,123")
+  expect say(edit client, each("TACK", "ANGLE,-45", "TURN,90")) == "OK"
+  expect shows(status(edit client), "target=-45.0")
+}
+
+test "an undamped tack that stalls is given up" {
+  var client = sailing("WIND,0,10 WAVE,1,3,0 {undamped} START,270 ANGLE,90 RUN,105")
+  expect alarms(edit client, "TACK RUN,95").has("184.7 MISSED_TACK")
+  expect shows(ending(edit client, ""), "target=60.0 tacks=0 gybes=0 missed_tacks=1")
+}
+
+test "a tack that a lagging wind leaves short is given up" {
+  var client = sailing("SET,WIND_DAMPING,600 SHIFT,600,20,0,65 START,315 ANGLE,45 RUN,620")
+  expect shows(ending(edit client, "TACK RUN,80"), "alarm=MISSED_TACK tacks=0 missed_tacks=1")
+}
+
 // The wind is lost from 22 seconds until 50, and veers by 20 degrees in that time.
 const lost_shift = "DROPOUT,20,30 SHIFT,25,10,0,20"
 const reach = "{lost_shift} SET,WIND_RESUME,ON START,270 ANGLE,90 RUN,30"
