@@ -1,0 +1,44 @@
+// These tests order tacks and gybes while the pilot's two winds disagree, and judge by the report.
+import ./analyst { field, number, play, sailing, say }
+import ./session { Session }
+import ./voyage { Percent }
+
+// What sets the steady wind apart from the real one, at around 100 seconds.
+type Upset = short_sea | gust | shift
+
+// She's from 40 to 165 degrees off the wind, and gets an order at between 95 and 115 seconds.
+data Leg { upset: Upset, size: Percent, wind: Percent, depth: Percent, is_port: Bool, at: Percent }
+
+fn Leg.angle(self) -> Int {
+  (40 + @depth * 5 / 4) * if @is_port { -1 } else { 1 }
+}
+
+fn Leg.sail(self, order: Str) -> Session {
+  weather = match @upset {
+    :short_sea => "WAVE,1,3,{(345 + @size * 3 / 10) % 360} SET,WAVE_FILTER,OFF SET,WIND_DAMPING,0"
+    :gust => "GUST,95,40,0,{@size * 3 / 5 - 30} SET,WIND_DAMPING,{each(8, 600)}"
+    :shift => "SHIFT,40,60,0,{@size - 50} SET,WIND_DAMPING,600"
+  }
+
+  start = (360 - @angle()) % 360
+  sailing("WIND,0,{8 + @wind / 10} {weather} START,{start} {order} RUN,{95 + @at / 5} MARK")
+}
+
+// Returns the report from the step of the first tack, missed tack or gybe, or after five minutes.
+fn first_turn(edit client: Session) -> Text {
+  var report = ""
+  for _ in 0..3000 {
+    report = play(edit client, "RUN,0.1 REPORT").last() else panic("there's a report")
+    if ["tacks", "missed_tacks", "gybes"].any(name => field(report, name) != "0") { break }
+  }
+
+  report
+}
+
+test "whatever the weather and the damping, a tack is made by the bow or else missed" (leg: Leg) {
+  var client = leg.sail("ANGLE,{leg.angle()}")
+  expect say(edit client, "TACK") == "OK"
+  report = first_turn(edit client)
+  expect number(report, "tacks") + number(report, "missed_tacks") == 1.0
+  expect field(report, "gybes") == "0"
+}
