@@ -95,7 +95,7 @@ A sweep changes nothing, sends no `STATE` or `ALARM`, doesn't keep other clients
 A tack is missed once all of this has been true for 60 seconds on end, whichever order or shift brought it about:
 - The pilot is engaged, and has the wind.
 - By its estimate, the boat is within 45 degrees of the wind.
-- Reaching its course would take the bow through the wind, from the side that she's on.
+- Reaching its course would take the bow through the wind, from the side that she's on. In `WIND` mode, a target that's past the bow always counts, wherever the damped wind puts it.
 
 The pilot then gives up that course, and bears away to 60 degrees off the wind on that side. It keeps its mode, so the target becomes 60 or -60, or the heading that's then 60 degrees off `pilot_wind_from`. It drops any held order and any permission to gybe, and doesn't try again by itself.
 

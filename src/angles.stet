@@ -21,6 +21,9 @@ pub fn bearing(angle: Degrees) -> Bearing { Degrees.units(angle.units.floor_mod(
 // Returns the shortest turn that ends in the same direction.
 pub fn shortest(turn: Degrees) -> Angle { bearing(turn + 180) - 180 }
 
+// Returns the turn that ends in the same direction, by the way round that's nearest to `near`.
+pub fn nearest(turn: Degrees, near: Degrees) -> Degrees { near + shortest(turn - near) }
+
 pub fn exact(angle: F64) -> Degrees {
   Degrees.from_float(angle, :half_even) else panic("the simulation's angles are finite")
 }
@@ -36,4 +39,5 @@ expect signed(350.0) == -10.0
 expect signed(-190.0) == 170.0
 expect direction(toward(-120.0, 7.0)).is_near(-120.0, 1e-9)
 expect shortest(180) == -180 and shortest(-180.01) == 179.99
+expect nearest(-120, 200) == 240 and nearest(-120, 50) == -120
 expect bearing(exact(359.999)) == 0

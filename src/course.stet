@@ -6,6 +6,12 @@ import ./stern { SailAngle }
 // way, even if a wave knocks the boat back.
 const long_turn: Degrees = 120
 
+// By the wind, it keeps to its side for longer, since waves can swing the steady wind right round.
+const long_turn_by_wind: Degrees = 30
+
+// A steady wind that's further than this from the quick one doesn't show where she's pointing.
+const max_trusted_gap: Degrees = 30
+
 // A turn is over once no more than this is left.
 const last_of_turn: Degrees = 1
 
@@ -19,6 +25,13 @@ pub data WindAngles { quick: Angle, steady: Angle }
 pub data View { heading: Bearing, tack: Tack, wind: WindAngles? }
 
 pub fn View.sail_angle(self) -> SailAngle? { stern.sail_angle((try @wind).quick, @tack) }
+
+// Returns the sail angle that an order for a wind angle is reckoned from.
+pub fn View.trusted_angle(self) -> Degrees? {
+  wind = try @wind
+  gap = angles.shortest(wind.steady - wind.quick)
+  stern.sail_angle(wind.quick, @tack) + if gap.abs() <= max_trusted_gap { gap } else { 0 }
+}
 
 // Returns whether the boom has just swung in a gybe, and not in a tack. Without the wind, this goes
 // by the wind that was lost, or if there never was any, by the way that `turn` goes.
@@ -34,7 +47,8 @@ pub type LongWay = Degrees where -1_000_000_000_000_000 <= it <= 1_000_000_000_0
 
 // If there's a `wind_angle`, the pilot steers by the wind, and `heading` moves to keep that angle.
 // In a long turn, `long_way` is how far she had yet to go a step ago, which tells which way round
-// and how many times. Otherwise it's 0, and she goes the shortest way.
+// and how many times. Otherwise it's 0, and she goes the shortest way. Any tack or gybe to a wind
+// angle is a long turn, and it's measured by the quick wind, which no setting affects.
 pub data Course { heading: Bearing, long_way: LongWay, wind_angle: Angle? = none }
 
 fn long_way_of(turn: Degrees) -> LongWay {
@@ -54,13 +68,43 @@ pub fn Course.by_wind(turn: Degrees, view: View) -> Course? {
   Course { ..Course.after(turn, view), wind_angle: angles.shortest(wind.steady - turn) }
 }
 
-// Returns the course that reaches a wind angle by the shorter way, or none if there's no wind.
-pub fn Course.at_angle(angle: Angle, view: View) -> Course? {
-  Course.by_wind(angles.shortest((try view.wind).steady - angle), view)
+// Returns whether a target can be reached without a tack or a gybe.
+pub fn is_on_side(target: Degrees, tack: Tack) -> Bool { 0 <= target * tack.sign < 180 }
+
+// Returns the course that has this `target`, or none if there's no wind.
+pub fn Course.to_target(target: Degrees, view: View) -> Course? {
+  wind = try view.wind
+  turn = stern.sail_angle(wind.quick, view.tack) - target
+  Course {
+    heading: angles.bearing(view.heading + wind.steady - target),
+    long_way: if is_on_side(target, view.tack) { long_way_of(turn) } else { turn },
+    wind_angle: angles.shortest(target),
+  }
+}
+
+// Returns the course that reaches a wind angle by the shorter way from the sail angle `from`, or
+// none if there's no wind.
+pub fn Course.at_angle(angle: Angle, from: Degrees, view: View) -> Course? {
+  Course.to_target(from - angles.shortest(from - angle), view)
+}
+
+// Returns the wind angle with its way round, or none by compass. Like a sail angle, it goes on past
+// 180. So from starboard, -45 is a tack and 315 is a gybe, wherever the steady wind is.
+pub fn Course.target(self, view: View) -> Degrees? {
+  angle = try view.sail_angle()
+  angle - angles.nearest(angle - try @wind_angle, @long_way)
+}
+
+pub fn Course.is_past_bow(self, view: View) -> Bool {
+  @target(view) is some(target) and target * view.tack.sign < 0
+}
+
+pub fn Course.is_past_stern(self, view: View) -> Bool {
+  @target(view) is some(target) and target.abs() >= 180
 }
 
 pub fn Course.wanted_turn(self, view: View) -> Degrees {
-  @long_way + angles.shortest(@heading - view.heading - @long_way)
+  angles.nearest(@heading - view.heading, @long_way)
 }
 
 // With no wind to judge by, the pilot just keeps to its heading.
@@ -82,20 +126,35 @@ pub fn Course.gybes_to_port(self, view: View) -> Bool {
 }
 
 // Returns whether the boat is close to the wind, and her bow has yet to pass through it. This goes
-// by the quick wind, so that no amount of damping can hide a stalled tack.
+// by the quick wind and the target, so that no setting can hide a stalled tack.
 pub fn Course.is_tacking(self, view: View) -> Bool {
   angle = view.sail_angle() else return false
-  angle.abs() <= close_hauled and (angle - @wanted_turn(view)) * view.tack.sign < 0
+  is_heading_across = (angle - @wanted_turn(view)) * view.tack.sign < 0
+  angle.abs() <= close_hauled and (is_heading_across or @is_past_bow(view))
 }
 
 // Keeps the course up to date as the boat turns and the wind shifts.
 pub fn Course.follow(edit self, view: View) {
   // Noting how far she has come doesn't change how far is left.
-  claim if @heading == old @heading { @wanted_turn(view) == (old self).wanted_turn(view) }
+  claim if @target(view) is none { @wanted_turn(view) == (old self).wanted_turn(view) }
+  claim @target(view) == (old self).target(view)
+
+  // A tack or a gybe keeps its way round for the next step, and the steady wind has no say in it.
+  claim if old @long_way != 0
+      and @target(view) is some(target)
+      and view.sail_angle() is some(angle) {
+    is_on_side(target, view.tack) or @long_way == angle - target
+  }
 
   if @wind_angle is some(angle) and view.wind is some(wind) {
     @heading = angles.bearing(view.heading + wind.steady - angle)
   }
 
-  if @long_way != 0 { @long_way = long_way_of(@wanted_turn(view)) }
+  if @long_way == 0 { return }
+  if @target(view) is some(target) and view.sail_angle() is some(angle) {
+    is_near = is_on_side(target, view.tack) and (angle - target).abs() <= long_turn_by_wind
+    @long_way = if is_near { 0 } else { angle - target }
+  } else {
+    @long_way = long_way_of(@wanted_turn(view))
+  }
 }

@@ -83,6 +83,21 @@ spec fn heads_up(tack: Tack, turn: Degrees) -> Bool {
   if tack is :starboard { turn > 0 } else { turn < 0 }
 }
 
+// How far she has to turn for the quick wind to be at the course's angle, or none by compass.
+spec fn turn_to_target(current: Course, view: View) -> Degrees? {
+  current.long_way
+    + angles.shortest((try view.wind).quick - (try current.wind_angle) - current.long_way)
+}
+
+// How far off the wind that leaves her. It's negative past the bow, and over 180 past the stern.
+spec fn target_off_wind(ordered: Course?, view: View) -> Degrees? {
+  off_wind((try view.wind).quick, view.tack, try turn_to_target(try ordered, view))
+}
+
+spec fn is_tack_by_wind(ordered: Course?, view: View) -> Bool {
+  target_off_wind(ordered, view) is some(end) and end < 0
+}
+
 spec fn Helm.is_too_deep(self, current: Course) -> Bool {
   @view.wind is some(wind)
     and off_wind(wind.quick, @view.tack, current.wanted_turn(@view)).abs() > 170
@@ -111,7 +126,8 @@ spec fn is_in_tack(view: View, ordered: Course?) -> Bool {
   ordered is some(current)
     and view.wind is some(wind)
     and -45 <= wind.quick <= 45
-    and off_wind(wind.quick, view.tack, current.wanted_turn(view)) < 0
+    and (off_wind(wind.quick, view.tack, current.wanted_turn(view)) < 0
+      or is_tack_by_wind(ordered, view))
 }
 
 // Whether a step that ends with `view` is spent in a tack from beginning to end.
@@ -133,6 +149,7 @@ spec fn Helm.is_bearing_away(self, by_wind: Bool) -> Bool {
     and @view.wind is some(wind)
     and (@view.heading + wind.steady - angle - current.heading) % 360 == 0
     and current.wind_angle == (if by_wind { some(angle) } else { none })
+    and (not by_wind or target_off_wind(current, @view) == 60)
     and @held is none
     and not @may_gybe
 }
@@ -178,24 +195,53 @@ fn Helm.plan(self, order: Order) -> Course? {
     :hold_heading => Course.after(0, @view)
     :heading(bearing) => Course.after(angles.shortest(bearing - @view.heading), @view)
     :hold_angle => Course.by_wind(0, @view)
-    :angle(angle) => Course.at_angle(angle, @view)
-    :turn(by) => @in_same_mode(under_way + by)
+    :angle(angle) => Course.at_angle(angle, try @view.trusted_angle(), @view)
+    :turn(by) => {
+      // A tack or a gybe is reckoned from the target, so that it goes the way that was ordered.
+      if @aim() is some(aim) and not course.is_on_side(aim - by, @view.tack) {
+        return Course.to_target(aim - by, @view)
+      }
+
+      turn = under_way + by
+      if @course?.wind_angle is none {
+        Course.after(turn, @view)
+      } else {
+        Course.by_wind(turn, @view)
+      }
+    }
     :tack | :gybe => {
+      if @aim() is some(aim) {
+        return Course.to_target(mirrored(aim, order, @view.tack), @view)
+      }
+
       now = stern.sail_angle((try @view.wind).steady, @view.tack)
-      depth = angles.shortest(now - under_way).abs()
-      end = if order is :tack { -depth } else { 360 - depth }
-      @in_same_mode(now - end * @view.tack.sign)
+      Course.after(now - mirrored(now - under_way, order, @view.tack), @view)
     }
   }
 }
 
-fn Helm.in_same_mode(self, turn: Degrees) -> Course? {
-  if @course?.wind_angle is none { Course.after(turn, @view) } else { Course.by_wind(turn, @view) }
+// Returns as much of the target as the pilot can safely steer for, or none if there's no target.
+fn Helm.aim(self) -> Degrees? {
+  target = try (try @course).target(@view)
+  now = try @view.trusted_angle()
+  now - stern.safe_turn(try @view.sail_angle(), now - target, @may_gybe)
 }
 
-fn danger(planned: Course, view: View) -> Danger? {
+// Returns the target that's as far off the wind on the other side, by a tack or else by a gybe.
+fn mirrored(angle: Degrees, order: Order, tack: Tack) -> Degrees {
+  depth = angles.shortest(angle).abs()
+  (if order is :tack { -depth } else { 360 - depth }) * tack.sign
+}
+
+// A tack needs no confirmation, since the pilot stops short of any gybe that lies beyond it.
+fn danger(order: Order, planned: Course, view: View) -> Danger? {
   turn = planned.wanted_turn(view)
-  if turn == 0 { return none }
+  if turn == 0
+      or order is :tack
+      or (planned.is_past_bow(view) and not planned.is_past_stern(view)) {
+    return none
+  }
+
   angle = view.sail_angle() else return :no_wind
   if stern.is_gybe(angle, turn) { :gybe } else { none }
 }
@@ -207,10 +253,19 @@ pub fn Helm.order(edit self, order: Order) -> Outcome {
   claim @lost_angle == if result is :obeyed { none } else { old @lost_angle }
   claim if result is :needs_wind { identical(self, old self) }
 
-  // An order that would gybe is never obeyed, and a safe change of heading always is.
+  // With the wind, a tack is always obeyed, and it leads by the bow.
+  claim if order is :tack and @view.wind is not none {
+    result is :obeyed
+      and (target_off_wind(@course, @view) is none
+        or -180 <= (target_off_wind(@course, @view) else 0) <= 0)
+  }
+
+  // Any other order that would gybe is never obeyed, and a safe change of heading always is.
   claim if result is :obeyed and @course is some(current) and current.wanted_turn(@view) != 0 {
     @view.wind is some(wind)
-      and off_wind(wind.quick, @view.tack, current.wanted_turn(@view)).abs() < 180
+      and (off_wind(wind.quick, @view.tack, current.wanted_turn(@view)).abs() < 180
+        or order is :tack
+        or (target_off_wind(current, @view) is some(end) and -180 < end < 0))
   }
 
   claim if order is :heading(bearing) and @view.wind is some(wind) {
@@ -219,13 +274,17 @@ pub fn Helm.order(edit self, order: Order) -> Outcome {
     }
   }
 
-  // All of a turn is added to what was under way, however far that comes to.
+  // All of a turn is added to what was under way, however far that comes to. In a tack by the wind,
+  // it's added to the target, unless that was so deep that it may have been cut short.
   claim if order is :turn(by) and result is :obeyed {
     @course?.wanted_turn(@view) == ((old self).turn() else 0) + by
+      or (is_tack_by_wind(@course, @view)
+        and target_off_wind(old @course, @view) is some(was)
+        and (was.abs() > 140 or target_off_wind(@course, @view) == was - by * @view.tack.sign))
   }
 
   planned = @plan(order) else return :needs_wind
-  if danger(planned, @view) is some(reason) {
+  if danger(order, planned, @view) is some(reason) {
     @last_number += 1
     request = Held { number: @last_number, order, danger: reason, time_left: time_to_confirm }
     @held = request
@@ -274,7 +333,8 @@ pub fn Helm.observe(edit self, view: View, resumes_wind: Bool) -> Bool {
     @course is some(current)
       and current.wind_angle == angle
       and (wind.steady - current.wanted_turn(view) - angle) % 360 == 0
-      and current.wanted_turn(view).abs() <= 180
+      and turn_to_target(current, view) is some(turn)
+      and turn.abs() <= 180
   }
 
   // Going back keeps a permission to gybe only for the way that she was confirmed to turn.
@@ -391,7 +451,9 @@ pub fn Helm.observe(edit self, view: View, resumes_wind: Bool) -> Bool {
   }
 
   // If going back is a gybe, she stops short of it, unless that carries on a confirmed turn.
-  if @lost_angle is some(angle) and Course.at_angle(angle, view) is some(resumed) {
+  if @lost_angle is some(angle)
+      and view.sail_angle() is some(now)
+      and Course.at_angle(angle, now, view) is some(resumed) {
     @lost_angle = none
     if resumes_wind {
       current = resumed
@@ -437,7 +499,13 @@ pub fn Helm.observe(edit self, view: View, resumes_wind: Bool) -> Bool {
 // Bears away on the side that she's on. Nothing is kept of the old course, nor of a held order.
 fn Helm.give_up_tack(edit self) {
   wind = @view.wind else panic("a tack is timed only while there's wind")
-  recovery = @in_same_mode(wind.steady - recovery_angle * @view.tack.sign)
+  angle = recovery_angle * @view.tack.sign
+  recovery = if @course?.wind_angle is none {
+    some(Course.after(wind.steady - angle, @view))
+  } else {
+    Course.to_target(angle, @view)
+  }
+
   self = Helm { view: @view, course: recovery, last_number: @last_number, has_missed_tack: true }
 }
 
