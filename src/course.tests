@@ -36,7 +36,7 @@ fn first_turn(edit client: Session) -> Text {
 }
 
 test "whatever the weather and the damping, a tack is made by the bow or else missed" (leg: Leg) {
-  var client = leg.sail("ANGLE,{leg.angle()}")
+  var client = leg.sail(each("ANGLE,{leg.angle()}", "AUTO"))
   expect say(edit client, "TACK") == "OK"
   report = first_turn(edit client)
   expect number(report, "tacks") + number(report, "missed_tacks") == 1.0

@@ -353,6 +353,16 @@ test "a tack that a lagging wind leaves short is given up" {
   expect shows(ending(edit client, "TACK RUN,80"), "alarm=MISSED_TACK tacks=0 missed_tacks=1")
 }
 
+test "a tack by compass is made, though the steady wind would leave her short or gybe her" {
+  script = each(
+    "WAVE,1,3,0 {undamped} START,300 AUTO RUN,100.5",
+    "SET,WIND_DAMPING,600 SHIFT,600,20,0,70 START,300 AUTO RUN,620",
+    "SET,WIND_DAMPING,600 SHIFT,600,20,0,-30 START,190 AUTO RUN,620",
+  )
+  var client = sailing(script)
+  expect shows(ending(edit client, "TACK RUN,90"), "tack=PORT alarm=NONE tacks=1 gybes=0")
+}
+
 // The wind is lost from 22 seconds until 50, and veers by 20 degrees in that time.
 const lost_shift = "DROPOUT,20,30 SHIFT,25,10,0,20"
 const reach = "{lost_shift} SET,WIND_RESUME,ON START,270 ANGLE,90 RUN,30"
