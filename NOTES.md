@@ -26,6 +26,7 @@
 - When the wind has crept round the stern but the boom hasn't swung, the pilot steers back without asking.
 - When the wind goes stale in a turn, the pilot holds the heading at the end of the turn, as last checked against the wind. It gives that up only if she gybes, and going back to it would gybe her again. It then holds the heading that's 170 degrees off the wind on the new side, as the boom shows it.
 - `ANGLE`, and a tack or a gybe in `WIND` mode, are reckoned from the damped wind, or from the quick one if the two are over 30 degrees apart.
+- By compass, `TACK` mirrors the damped wind, or the quick one if the first heading wouldn't take her through the wind, or would gybe her after that.
 - A missed tack is noticed by the pilot's quick estimate of the wind and by its target, so no setting can hide it. The new course goes by the damped one, so if that lags a shift by about 40 degrees or more, the course can be too close to the wind to sail, or even across it.
 - A steering order engages a pilot in standby. `TURN`, `TACK` and `GYBE` keep the mode, and from standby they steer by compass.
 - A held order is dropped by another steering order that isn't refused, by the boom swinging, by a missed tack, and by the wind being lost or found. Its numbers start from 1 in each trial.

@@ -1,7 +1,7 @@
 // Decides where the boat should go, and which turns have to be confirmed. Its angles are exact, so
 // its rules have no rounding in them.
 import ./angles { Angle, Bearing, Degrees, Tack }
-import ./course { Course, View }
+import ./course { Course, View, WindAngles }
 import ./stern { SailAngle }
 import ./tick
 
@@ -96,6 +96,12 @@ spec fn target_off_wind(ordered: Course?, view: View) -> Degrees? {
 
 spec fn is_tack_by_wind(ordered: Course?, view: View) -> Bool {
   target_off_wind(ordered, view) is some(end) and end < 0
+}
+
+// How far off the quick wind the target is, or by compass the heading.
+spec fn Helm.course_off_wind(self) -> Degrees? {
+  target_off_wind(@course, @view)
+    else off_wind((try @view.wind).quick, @view.tack, (try @course).wanted_turn(@view))
 }
 
 spec fn Helm.is_too_deep(self, current: Course) -> Bool {
@@ -214,8 +220,7 @@ fn Helm.plan(self, order: Order) -> Course? {
         return Course.to_target(mirrored(aim, order, @view.tack), @view)
       }
 
-      now = stern.sail_angle((try @view.wind).steady, @view.tack)
-      Course.after(now - mirrored(now - under_way, order, @view.tack), @view)
+      Course.after(turn_by_compass(order, under_way, try @view.wind, @view.tack), @view)
     }
   }
 }
@@ -231,6 +236,17 @@ fn Helm.aim(self) -> Degrees? {
 fn mirrored(angle: Degrees, order: Order, tack: Tack) -> Degrees {
   depth = angles.shortest(angle).abs()
   (if order is :tack { -depth } else { 360 - depth }) * tack.sign
+}
+
+// Returns the turn for a tack or a gybe to a heading. It mirrors the steady wind, unless that's so
+// far out that she wouldn't end up on the other side, since a heading never catches up.
+fn turn_by_compass(order: Order, under_way: Degrees, wind: WindAngles, tack: Tack) -> Degrees {
+  steady = stern.sail_angle(wind.steady, tack)
+  quick = stern.sail_angle(wind.quick, tack)
+  turn = steady - mirrored(steady - under_way, order, tack)
+  end = (quick - turn) * tack.sign
+  gets_there = order is :gybe or -180 < end < 0
+  if gets_there { turn } else { quick - mirrored(quick - under_way, order, tack) }
 }
 
 // A tack needs no confirmation, since the pilot stops short of any gybe that lies beyond it.
@@ -253,11 +269,9 @@ pub fn Helm.order(edit self, order: Order) -> Outcome {
   claim @lost_angle == if result is :obeyed { none } else { old @lost_angle }
   claim if result is :needs_wind { identical(self, old self) }
 
-  // With the wind, a tack is always obeyed, and it leads by the bow.
+  // With the wind, a tack is always obeyed, and it leads by the bow in either mode.
   claim if order is :tack and @view.wind is not none {
-    result is :obeyed
-      and (target_off_wind(@course, @view) is none
-        or -180 <= (target_off_wind(@course, @view) else 0) <= 0)
+    result is :obeyed and @course_off_wind() is some(end) and -180 <= end <= 0
   }
 
   // Any other order that would gybe is never obeyed, and a safe change of heading always is.
