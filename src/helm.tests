@@ -363,6 +363,17 @@ test "a tack by compass is made, though the steady wind would leave her short or
   expect shows(ending(edit client, "TACK RUN,90"), "tack=PORT alarm=NONE tacks=1 gybes=0")
 }
 
+test "a gybe is held even while a gust has the wind too far forward for it" {
+  var client = sailing("WIND,0,14 GUST,100,10,0,-30 START,190 ANGLE,170 RUN,104")
+  expect say(edit client, each("GYBE", "ANGLE,-170", "TURN,-20")) == "HELD,1,GYBE"
+  expect shows(ending(edit client, "RUN,120"), "tack=STARBOARD target=170.0 gybes=0")
+}
+
+test "a gybe is held by compass and from standby too, and when it takes no turn" {
+  var client = sailing(each("GUST,100,10,0,-30 START,190 AUTO RUN,104", "START,180"))
+  expect say(edit client, "GYBE") == "HELD,1,GYBE"
+}
+
 // The wind is lost from 22 seconds until 50, and veers by 20 degrees in that time.
 const lost_shift = "DROPOUT,20,30 SHIFT,25,10,0,20"
 const reach = "{lost_shift} SET,WIND_RESUME,ON START,270 ANGLE,90 RUN,30"
