@@ -269,6 +269,19 @@ pub fn Helm.order(edit self, order: Order) -> Outcome {
   claim @lost_angle == if result is :obeyed { none } else { old @lost_angle }
   claim if result is :needs_wind { identical(self, old self) }
 
+  // With the wind, a gybe is always held, and so is an angle from one broad reach to the other.
+  claim if @view.wind is some(wind) {
+    is_across = order is :angle(angle)
+      and angle * @view.tack.sign < -105
+      and off_wind(wind.quick, @view.tack, 0) > 105
+    if order is :gybe or is_across { result is :held(request) and request.danger is :gybe }
+  }
+
+  // Nor is any other angle or turn obeyed if its target is past the stern.
+  claim if order is :angle(_) | :turn(_) and result is :obeyed {
+    if target_off_wind(@course, @view) is some(end) { end.abs() < 180 }
+  }
+
   // With the wind, a tack is always obeyed, and it leads by the bow in either mode.
   claim if order is :tack and @view.wind is not none {
     result is :obeyed and @course_off_wind() is some(end) and -180 <= end <= 0
