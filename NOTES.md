@@ -5,7 +5,7 @@
 - **Should a confirmed gybe give way to a shorter way back that isn't one?** Here it does, as "by the shorter way" says. So if the wind returns early in a `GYBE` from close-hauled, she tacks to the new angle.
 
 ## Rules that must always hold
-1. The pilot never turns my stern through the wind unless I've confirmed that turn in a separate sentence.
+1. The pilot never turns my stern through the wind unless I've confirmed that turn in a separate sentence, and `GYBE` is never obeyed by itself.
 2. If the wind sensor goes stale, the pilot holds a compass heading and raises an alarm.
 3. A sentence with a bad checksum changes nothing.
 4. Standby always releases the rudder at once, and it stays released until I give a steering order.
@@ -32,7 +32,7 @@
 - A held order is dropped by another steering order that isn't refused, by the boom swinging, by a missed tack, and by the wind being lost or found. Its numbers start from 1 in each trial.
 - A confirmation covers one gybe, even if the pilot never had the wind. In a turn that takes two, the pilot stops short of the second. Without the wind, it lasts until she's within a degree of her heading, or past it.
 - If the pilot never had the wind, a confirmation outlasts a swing of the boom only if both her order and her last step were turning her as in a tack. A shift that gybes her while she's heading up looks the same, and doesn't use it up. Whatever gybes her against a confirmed turn, she goes on to its heading, even if that gybes her back.
-- A course within 10 degrees of dead downwind is accepted, and sailed at 170. The pilot goes back to it when the wind allows.
+- A target of exactly 180 counts as past the stern. Any other course within 10 degrees of dead downwind is accepted, and sailed at 170. The pilot goes back to it when the wind allows.
 - After an accidental gybe, the pilot stays on the new side. If it has the wind, it raises `GYBE_RISK` while its course is on the old one.
 - Without the wind, the pilot tells a gybe from a tack by the wind that it lost, or if it never had one, by which way she's turning. So a shift of some 90 degrees or more in a dropout can make it take one for the other.
 - A tack's 60 seconds run on through any order that leaves the course across the wind. They start afresh after `STANDBY`, when the wind returns, and whenever the boom swings, even if only a wave swung it.

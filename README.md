@@ -60,7 +60,7 @@ Speeds are in knots, distances in metres, and times in seconds, to a tenth, from
 
 Every answer ends with one of these:
 - `OK`.
-- `HELD,number,GYBE` or `HELD,number,NO_WIND`. The order would turn the stern through the wind, or the pilot has no wind to tell by. It carries on as before, unless you send `CONFIRM` within 30 simulated seconds.
+- `HELD,number,GYBE` or `HELD,number,NO_WIND`. The order would turn the stern through the wind, or the pilot has no wind to tell by. With the wind, `GYBE` is always held, and so is an `ANGLE`, or a `TURN` in `WIND` mode, whose target lies past the stern from the side that she's on. `TACK` is never held. The pilot carries on as before, unless you send `CONFIRM` within 30 simulated seconds.
 - `ERROR,reason`, and nothing has changed. The reason is `BAD_CHECKSUM`, `TOO_LONG`, `UNKNOWN_COMMAND`, `BAD_FIELD`, `TABLE_FULL`, `NO_POLAR`, `NOT_STARTED`, `NO_WIND`, `NOTHING_TO_CONFIRM`, `CANNOT_REPLAY` or `SERVER_FULL`.
 
 Before that may come these, whose fields are `name=value`. A value that isn't known is empty.

@@ -249,15 +249,15 @@ fn turn_by_compass(order: Order, under_way: Degrees, wind: WindAngles, tack: Tac
   if gets_there { turn } else { quick - mirrored(quick - under_way, order, tack) }
 }
 
-// A tack needs no confirmation, since the pilot stops short of any gybe that lies beyond it.
 fn danger(order: Order, planned: Course, view: View) -> Danger? {
-  turn = planned.wanted_turn(view)
-  if turn == 0
-      or order is :tack
-      or (planned.is_past_bow(view) and not planned.is_past_stern(view)) {
-    return none
-  }
+  // A tack needs no confirmation, since the pilot stops short of any gybe that lies beyond it.
+  if order is :tack | :hold_heading | :hold_angle { return none }
 
+  // This is a gybe, even if a gust means that the turn wouldn't make one just now.
+  if order is :gybe or planned.is_past_stern(view) { return :gybe }
+
+  turn = planned.wanted_turn(view)
+  if turn == 0 or planned.is_past_bow(view) { return none }
   angle = view.sail_angle() else return :no_wind
   if stern.is_gybe(angle, turn) { :gybe } else { none }
 }
