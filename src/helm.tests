@@ -374,6 +374,36 @@ test "a gybe is held by compass and from standby too, and when it takes no turn"
   expect say(edit client, "GYBE") == "HELD,1,GYBE"
 }
 
+test "a confirmed gybe is made through a gust or waves, and is no accident" {
+  (script, seconds, target) = each(
+    ("WIND,0,14 GUST,100,20,0,-25 START,190 ANGLE,170 RUN,99", 600, "-170.0"),
+    ("WIND,0,14 GUST,100,10,6,-30 START,195 ANGLE,168 RUN,101", 60, "-168.0"),
+    ("WIND,0,6 WAVE,2,6,330 {undamped} START,210 ANGLE,150 RUN,105.4", 600, "-150.0"),
+  )
+  var client = sailing(script)
+  expect say(edit client, "GYBE") == "HELD,1,GYBE"
+  end = ending(edit client, "CONFIRM,1 RUN,{seconds}")
+  expect shows(end, "tack=PORT target={target} gybes=1 accidental_gybes=0")
+}
+
+test "a gybe that's confirmed after a shift is made in every replay, whatever its damping" {
+  var client =
+    sailing("WIND,0,14 SHIFT,300,60,0,-35 SET,WIND_DAMPING,60 START,200 ANGLE,160 RUN,360")
+  expect say(edit client, "GYBE") == "HELD,1,GYBE"
+  end = ending(edit client, "CONFIRM,1 RUN,600")
+  expect shows(end, "tack=PORT alarm=NONE") and number(end, "wind_angle").is_near(-160.0, 1.0)
+
+  results = play(edit client, "SWEEP,LEAST,rudder_travel,WIND_DAMPING,8,60")
+  expect results[..2].all(result => shows(result, "gybes=1 accidental_gybes=0 mishaps=0"))
+}
+
+// For a moment she's past that angle, and has to go on for the boom to swing.
+test "a confirmed gybe to near dead downwind is no accident, whenever the wind is lost" {
+  var client = sailing("DROPOUT,{each(1..10)},1000 SET,TURN_RATE,4 START,170 VANE")
+  expect say(edit client, "ANGLE,178") == "HELD,1,GYBE"
+  expect shows(ending(edit client, "CONFIRM,1 RUN,40"), "gybes=1 accidental_gybes=0")
+}
+
 // The wind is lost from 22 seconds until 50, and veers by 20 degrees in that time.
 const lost_shift = "DROPOUT,20,30 SHIFT,25,10,0,20"
 const reach = "{lost_shift} SET,WIND_RESUME,ON START,270 ANGLE,90 RUN,30"
