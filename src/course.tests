@@ -42,3 +42,12 @@ test "whatever the weather and the damping, a tack is made by the bow or else mi
   expect number(report, "tacks") + number(report, "missed_tacks") == 1.0
   expect field(report, "gybes") == "0"
 }
+
+test "whatever the weather and the damping, a confirmed gybe is made, and is no accident" (
+  leg: Leg,
+) {
+  var client = leg.sail("ANGLE,{leg.angle()}")
+  expect say(edit client, "GYBE") == "HELD,1,GYBE"
+  _ = play(edit client, "CONFIRM,1")
+  expect first_turn(edit client).ends_with("tacks=0,gybes=1,accidental_gybes=0,missed_tacks=0")
+}
