@@ -30,6 +30,7 @@
 - A missed tack is noticed by the pilot's quick estimate of the wind and by its target, so no setting can hide it. The new course goes by the damped one, so if that lags a shift by about 40 degrees or more, the course can be too close to the wind to sail, or even across it.
 - A steering order engages a pilot in standby. `TURN`, `TACK` and `GYBE` keep the mode, and from standby they steer by compass.
 - A held order is dropped by another steering order that isn't refused, by the boom swinging, by a missed tack, and by the wind being lost or found. Its numbers start from 1 in each trial.
+- A confirmed gybe in `WIND` mode doesn't wait for the damped wind to catch up. She turns on until she's 170 degrees off the quick wind on the new side, under `GYBE_RISK` if that's beyond her course.
 - A confirmation covers one gybe, even if the pilot never had the wind. In a turn that takes two, the pilot stops short of the second. Without the wind, it lasts until she's within a degree of her heading, or past it.
 - If the pilot never had the wind, a confirmation outlasts a swing of the boom only if both her order and her last step were turning her as in a tack. A shift that gybes her while she's heading up looks the same, and doesn't use it up. Whatever gybes her against a confirmed turn, she goes on to its heading, even if that gybes her back.
 - A target of exactly 180 counts as past the stern. Any other course within 10 degrees of dead downwind is accepted, and sailed at 170. The pilot goes back to it when the wind allows.

@@ -90,6 +90,10 @@ A sweep changes nothing, sends no `STATE` or `ALARM`, doesn't keep other clients
 - `NOT_STARTED`.
 - `CANNOT_REPLAY`: since `START`, over 7,200 seconds have passed, there have been over 1,000 sentences to repeat, or a `POLAR`, `WIND`, `GUST`, `SHIFT`, `WAVE`, `DROPOUT` or `CLEAR` has been accepted. The trial sails on, and `START` begins afresh.
 
+## Tacks and gybes
+
+In `WIND` mode, a tack or a confirmed gybe goes the way round that you ordered, whatever the settings. A confirmation lasts while the target is still past the stern, however the wind moves, and its gybe is no accident. It covers one gybe, and an obeyed order, `STANDBY` or a missed tack ends it.
+
 ## Missed tacks
 
 A tack is missed once all of this has been true for 60 seconds on end, whichever order or shift brought it about:

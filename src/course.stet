@@ -109,14 +109,23 @@ pub fn Course.wanted_turn(self, view: View) -> Degrees {
 
 // With no wind to judge by, the pilot just keeps to its heading.
 pub fn Course.safe_turn(self, view: View, may_gybe: Bool) -> Degrees {
-  wanted = @wanted_turn(view)
-  stern.safe_turn(view.sail_angle() else return wanted, wanted, may_gybe)
+  var turn = @wanted_turn(view)
+  angle = view.sail_angle() else return turn
+
+  // A confirmed gybe doesn't wait for a steady wind that would leave her short of it.
+  if may_gybe and @target(view) is some(target) {
+    if target >= 180 { turn = min(turn, angle - 180) }
+    if target <= -180 { turn = max(turn, angle + 180) }
+  }
+
+  stern.safe_turn(angle, turn, may_gybe)
 }
 
 // Returns whether the rest of the turn is a gybe, or might be for all that the pilot can tell.
 pub fn Course.may_cross_wind(self, view: View) -> Bool {
   turn = @wanted_turn(view)
-  stern.is_gybe(view.sail_angle() else return turn.abs() > last_of_turn, turn)
+  angle = view.sail_angle() else return turn.abs() > last_of_turn
+  @is_past_stern(view) or stern.is_gybe(angle, turn)
 }
 
 // Returns whether the course lies past a gybe that turns the bow to port. That's so even if she has

@@ -98,6 +98,10 @@ spec fn is_tack_by_wind(ordered: Course?, view: View) -> Bool {
   target_off_wind(ordered, view) is some(end) and end < 0
 }
 
+spec fn is_gybe_by_wind(ordered: Course?, view: View) -> Bool {
+  target_off_wind(ordered, view) is some(end) and end.abs() >= 180
+}
+
 // How far off the quick wind the target is, or by compass the heading.
 spec fn Helm.course_off_wind(self) -> Degrees? {
   target_off_wind(@course, @view)
@@ -175,8 +179,15 @@ pub fn Helm.turn(self) -> Degrees? {
     off_wind(wind.quick, @view.tack, turn).abs() <= 170
   }
 
+  spec is_gybing = @may_gybe and is_gybe_by_wind(@course, @view)
   claim if result is some(turn) and @course is some(current) and not @is_too_deep(current) {
-    (@view.heading + turn - current.heading) % 360 == 0
+    is_gybing or (@view.heading + turn - current.heading) % 360 == 0
+  }
+
+  // In a confirmed gybe to a wind angle, it always aims past the stern, and that way round.
+  claim if is_gybing and @view.wind is some(wind) and target_off_wind(@course, @view) is some(end) {
+    result is some(turn)
+      and off_wind(wind.quick, @view.tack, turn) * (if end > 0 { 1 } else { -1 }) >= 190
   }
 
   // The harm, without the boom or the margin: no part of the turn puts the wind dead astern.
@@ -335,6 +346,8 @@ pub fn Helm.confirm(edit self, number: Int) -> Outcome {
 
   claim if result is :obeyed { @lost_angle is none }
 
+  claim if result is :obeyed and is_gybe_by_wind(@course, @view) { @may_gybe }
+
   // The right number always does, for a pilot that has the wind.
   claim if (old @held)?.number == number and @view.wind is not none { result is :obeyed }
 
@@ -369,6 +382,7 @@ pub fn Helm.observe(edit self, view: View, resumes_wind: Bool) -> Bool {
   claim if turns_back { not @may_gybe }
   claim if goes_back and @may_gybe and view.wind is some(wind) and @course is some(current) {
     off_wind(wind.quick, view.tack, current.wanted_turn(view)).abs() >= 180
+      or is_gybe_by_wind(current, view)
   }
 
   // The harm: a pilot that was steering by the wind, and has it, is never left on the compass.
@@ -400,6 +414,13 @@ pub fn Helm.observe(edit self, view: View, resumes_wind: Bool) -> Bool {
     if @course is some(current)
         and off_wind(wind.quick, view.tack, current.wanted_turn(view)).abs() >= 180 {
       @may_gybe or @has_missed_tack
+    }
+  }
+
+  // However the wind moves, a target that's past the stern keeps it until she gybes.
+  claim if old @may_gybe and not turns_back and view.wind is some(wind) {
+    if is_gybe_by_wind(@course, view) and (view.tack == old @view.tack or wind.quick.abs() <= 90) {
+      @may_gybe
     }
   }
 
@@ -468,13 +489,14 @@ pub fn Helm.observe(edit self, view: View, resumes_wind: Bool) -> Bool {
 
   edit current = @course else return false
   was_tacking = current.is_tacking(before)
-  turn_before = current.wanted_turn(before)
+  var turn_before = current.wanted_turn(before)
 
   // Steer by compass, for the last heading that was known to be safe. That finishes a turn that's
   // under way, so the boat isn't left head to wind or dead downwind.
   if view.wind is none and before.wind is not none {
     @lost_angle = current.wind_angle
-    current = Course.after(current.safe_turn(before, @may_gybe), before)
+    turn_before = current.safe_turn(before, @may_gybe)
+    current = Course.after(turn_before, before)
   }
 
   // If going back is a gybe, she stops short of it, unless that carries on a confirmed turn.
