@@ -404,6 +404,31 @@ test "a confirmed gybe to near dead downwind is no accident, whenever the wind i
   expect shows(ending(edit client, "CONFIRM,1 RUN,40"), "gybes=1 accidental_gybes=0")
 }
 
+test "by compass, a confirmed gybe outlasts a gust that passes before she's on her heading" {
+  var client = sailing("WAVE,0.5,7,20 GUST,15,10,6,-20 {each("", "DROPOUT,15,3")}")
+  _ = play(edit client, "START,270 AUTO RUN,14")
+  expect say(edit client, "HEADING,169") == "HELD,1,GYBE"
+  expect shows(ending(edit client, "CONFIRM,1 RUN,120"), "tack=PORT gybes=1 accidental_gybes=0")
+}
+
+test "by compass, a confirmed gybe is made though the steady wind would leave her short" {
+  var client = sailing("SET,WIND_DAMPING,600 SHIFT,600,20,0,-35 START,200 AUTO RUN,620")
+  expect say(edit client, "GYBE") == "HELD,1,GYBE"
+  expect shows(ending(edit client, "CONFIRM,1 RUN,60"), "tack=PORT gybes=1 accidental_gybes=0")
+}
+
+test "by compass, a confirmation ends once she's on her heading" {
+  var client = sailing("GUST,0,120,0,-60 SET,TURN_RATE,2 START,240 AUTO")
+  expect say(edit client, "HEADING,165") == "HELD,1,GYBE"
+  expect shows(ending(edit client, "CONFIRM,1 RUN,200"), "tack=STARBOARD alarm=GYBE_RISK gybes=0")
+}
+
+test "a turn that was confirmed for want of the wind doesn't cover a gybe once the wind is back" {
+  var client = sailing("DROPOUT,0,5 SHIFT,60,60,0,-20 START,140 AUTO")
+  expect say(edit client, "HEADING,175") == "HELD,1,NO_WIND"
+  expect shows(ending(edit client, "CONFIRM,1 RUN,200"), "tack=PORT alarm=GYBE_RISK gybes=0")
+}
+
 // The wind is lost from 22 seconds until 50, and veers by 20 degrees in that time.
 const lost_shift = "DROPOUT,20,30 SHIFT,25,10,0,20"
 const reach = "{lost_shift} SET,WIND_RESUME,ON START,270 ANGLE,90 RUN,30"
