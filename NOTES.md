@@ -26,12 +26,12 @@
 - When the wind has crept round the stern but the boom hasn't swung, the pilot steers back without asking.
 - When the wind goes stale in a turn, the pilot holds the heading at the end of the turn, as last checked against the wind. It gives that up only if she gybes, and going back to it would gybe her again. It then holds the heading that's 170 degrees off the wind on the new side, as the boom shows it.
 - `ANGLE`, and a tack or a gybe in `WIND` mode, are reckoned from the damped wind, or from the quick one if the two are over 30 degrees apart.
-- By compass, `TACK` mirrors the damped wind, or the quick one if the first heading wouldn't take her through the wind, or would gybe her after that.
+- By compass, `TACK` and `GYBE` mirror the damped wind. They mirror the quick one instead if that heading wouldn't take her through the wind, or would gybe her after a tack.
 - A missed tack is noticed by the pilot's quick estimate of the wind and by its target, so no setting can hide it. The new course goes by the damped one, so if that lags a shift by about 40 degrees or more, the course can be too close to the wind to sail, or even across it.
 - A steering order engages a pilot in standby. `TURN`, `TACK` and `GYBE` keep the mode, and from standby they steer by compass.
 - A held order is dropped by another steering order that isn't refused, by the boom swinging, by a missed tack, and by the wind being lost or found. Its numbers start from 1 in each trial.
 - A confirmed gybe in `WIND` mode doesn't wait for the damped wind to catch up. She turns on until she's 170 degrees off the quick wind on the new side, under `GYBE_RISK` if that's beyond her course.
-- A confirmation covers one gybe, even if the pilot never had the wind. In a turn that takes two, the pilot stops short of the second. Without the wind, it lasts until she's within a degree of her heading, or past it.
+- A confirmation covers one gybe, even if the pilot never had the wind. In a turn that takes two, the pilot stops short of the second. Without the wind, it lasts until she's within a degree of her heading, or past it. If the order was held for `NO_WIND`, it also ends once the wind shows that the turn is no gybe.
 - If the pilot never had the wind, a confirmation outlasts a swing of the boom only if both her order and her last step were turning her as in a tack. A shift that gybes her while she's heading up looks the same, and doesn't use it up. Whatever gybes her against a confirmed turn, she goes on to its heading, even if that gybes her back.
 - A target of exactly 180 counts as past the stern. Any other course within 10 degrees of dead downwind is accepted, and sailed at 170. The pilot goes back to it when the wind allows.
 - After an accidental gybe, the pilot stays on the new side. If it has the wind, it raises `GYBE_RISK` while its course is on the old one.

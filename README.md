@@ -94,6 +94,8 @@ A sweep changes nothing, sends no `STATE` or `ALARM`, doesn't keep other clients
 
 In `WIND` mode, a tack or a confirmed gybe goes the way round that you ordered, whatever the settings. A confirmation lasts while the target is still past the stern, however the wind moves, and its gybe is no accident. It covers one gybe, and an obeyed order, `STANDBY` or a missed tack ends it.
 
+By compass, which includes a dropout, a confirmation also ends once she's on her heading, unless the pilot can see that the heading is still past the stern. So if a gust keeps the wind off her stern until then, she doesn't gybe, and when it passes the pilot stays at 170 degrees under `GYBE_RISK`. Likewise a heading doesn't follow a shift that comes after a `TACK`, which can leave it on the side that she's on.
+
 ## Missed tacks
 
 A tack is missed once all of this has been true for 60 seconds on end, whichever order or shift brought it about:

@@ -121,11 +121,14 @@ pub fn Course.safe_turn(self, view: View, may_gybe: Bool) -> Degrees {
   stern.safe_turn(angle, turn, may_gybe)
 }
 
-// Returns whether the rest of the turn is a gybe, or might be for all that the pilot can tell.
-pub fn Course.may_cross_wind(self, view: View) -> Bool {
-  turn = @wanted_turn(view)
-  angle = view.sail_angle() else return turn.abs() > last_of_turn
-  @is_past_stern(view) or stern.is_gybe(angle, turn)
+// Returns whether the target is past the stern, or by the quick wind the heading is.
+pub fn Course.leads_to_gybe(self, view: View) -> Bool {
+  angle = view.sail_angle() else return false
+  @is_past_stern(view) or stern.is_gybe(angle, @wanted_turn(view))
+}
+
+pub fn Course.is_turning_by_compass(self, view: View) -> Bool {
+  @wind_angle is none and @wanted_turn(view).abs() > last_of_turn
 }
 
 // Returns whether the course lies past a gybe that turns the bow to port. That's so even if she has

@@ -42,6 +42,7 @@ pub type Helm {
   pub readonly course: Course? = none,  // none in standby
   pub readonly held: Held? = none,
   pub readonly may_gybe: Bool = false,  // Only `confirm` sets this, and it lasts for one turn.
+  confirmed_for: Danger? = none,        // why the last order that was confirmed had been held
   lost_wind_from: Bearing? = none,      // where the quick wind was lost, or a gybe since showed it
   lost_angle: Angle? = none,            // the wind angle to go back to when the wind returns
   last_number: Int = 0,
@@ -256,7 +257,7 @@ fn turn_by_compass(order: Order, under_way: Degrees, wind: WindAngles, tack: Tac
   quick = stern.sail_angle(wind.quick, tack)
   turn = steady - mirrored(steady - under_way, order, tack)
   end = (quick - turn) * tack.sign
-  gets_there = order is :gybe or -180 < end < 0
+  gets_there = if order is :tack { -180 < end < 0 } else { end >= 180 }
   if gets_there { turn } else { quick - mirrored(quick - under_way, order, tack) }
 }
 
@@ -346,7 +347,12 @@ pub fn Helm.confirm(edit self, number: Int) -> Outcome {
 
   claim if result is :obeyed { @lost_angle is none }
 
-  claim if result is :obeyed and is_gybe_by_wind(@course, @view) { @may_gybe }
+  // A confirmed `GYBE` always leads past the stern, and any course that does so has permission.
+  claim if result is :obeyed and @course_off_wind() is some(end) {
+    (end >= 180 or (old @held)?.order != :gybe) and (@may_gybe or end.abs() < 180)
+  }
+
+  claim if result is :obeyed { @confirmed_for == (old @held)?.danger }
 
   // The right number always does, for a pilot that has the wind.
   claim if (old @held)?.number == number and @view.wind is not none { result is :obeyed }
@@ -356,7 +362,8 @@ pub fn Helm.confirm(edit self, number: Int) -> Outcome {
   planned = @plan(request.order) else return :needs_wind
   @course = planned
   @held = none
-  @may_gybe = planned.may_cross_wind(@view)
+  @may_gybe = planned.leads_to_gybe(@view) or planned.is_turning_by_compass(@view)
+  @confirmed_for = request.danger
   @lost_angle = none
   @has_missed_tack = false
   :obeyed
@@ -421,6 +428,23 @@ pub fn Helm.observe(edit self, view: View, resumes_wind: Bool) -> Bool {
   claim if old @may_gybe and not turns_back and view.wind is some(wind) {
     if is_gybe_by_wind(@course, view) and (view.tack == old @view.tack or wind.quick.abs() <= 90) {
       @may_gybe
+    }
+  }
+
+  // By compass, a confirmed gybe keeps it until the boom swings, or she reaches her heading.
+  claim if old @may_gybe
+      and old @confirmed_for == :gybe
+      and view.tack == old @view.tack
+      and not result {
+    if old @course is some(was) and @course is some(current) and current.wind_angle is none {
+      left = current.wanted_turn(view)
+      was_left = if view.wind is none {
+        (old self).turn() else 0
+      } else {
+        was.wanted_turn(old @view)
+      }
+
+      @may_gybe or left.abs() <= 1 or (left < 0) != (was_left < 0)
     }
   }
 
@@ -531,8 +555,12 @@ pub fn Helm.observe(edit self, view: View, resumes_wind: Bool) -> Bool {
   has_no_idea = view.wind is none and @lost_wind_from is none
   if has_boom_swung and has_no_idea and turned * view.tack.sign >= 0 { @may_gybe = false }
 
-  has_overshot = view.wind is none and (turn_before < 0) != (current.wanted_turn(view) < 0)
-  @may_gybe = @may_gybe and not has_gybed and not has_overshot and current.may_cross_wind(view)
+  // By compass, it lasts until she's on her heading, even if a gust puts off the gybe. But a turn
+  // that was held only for want of the wind loses it once the wind shows that it's no gybe.
+  has_overshot = (turn_before < 0) != (current.wanted_turn(view) < 0)
+  is_on_her_way = current.is_turning_by_compass(view) and not has_overshot
+  may_yet_gybe = is_on_her_way and (view.wind is none or @confirmed_for == :gybe)
+  @may_gybe = @may_gybe and not has_gybed and (current.leads_to_gybe(view) or may_yet_gybe)
 
   shortfall = (current.wanted_turn(view) - current.safe_turn(view, @may_gybe)).abs()
   @is_cut_short = shortfall > if @is_cut_short { 0 } else { alarm_threshold }
@@ -587,7 +615,7 @@ pub fn Helm.safe_rudder(self, swing: Degrees, wanted: Degrees) -> Degrees {
   }
 
   // Any turn that's confirmed without the wind may gybe, but only if its course calls for that.
-  if @may_gybe and @view.wind is not none { return wanted }
+  if @may_gybe and @course is some(current) and current.leads_to_gybe(@view) { return wanted }
   angle = @view.sail_angle() else @remembered_sail_angle() else return wanted
   stern.safe_rudder(angle, @view.tack, swing, wanted)
 }
