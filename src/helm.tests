@@ -523,10 +523,18 @@ test "going back doesn't undo a gybe that a shift brought in the dropout" {
   expect shows(status(edit client), "mode=WIND target=-140.0 alarm=GYBE_RISK tack=STARBOARD")
 }
 
-test "going back doesn't turn a tack from a broad reach into a gybe" {
-  var client = sailing("DROPOUT,0.1,3 SET,WIND_RESUME,ON START,150 VANE TACK")
-  expect outcome(edit client) == "170"
-  expect shows(status(edit client), "mode=WIND target=150.0 alarm=GYBE_RISK tack=PORT")
+test "going back finishes a tack from a broad reach" {
+  var client = sailing("SET,WIND_RESUME,ON DROPOUT,30,3 START,240 ANGLE,120 RUN,30")
+  expect alarms(edit client, "TACK RUN,600") == ["32.0 NO_WIND", "33.0 NONE"]
+  end = ending(edit client, "")
+  expect shows(end, "mode=WIND tack=PORT tacks=1 gybes=0")
+  expect number(end, "wind_angle").is_near(-120.0, 1.0)
+}
+
+test "with no turn left, the pilot goes back by the shorter way, and stops short of a gybe" {
+  var client = sailing("SET,WIND_RESUME,ON DROPOUT,20,200 SHIFT,40,60,0,35 START,210 ANGLE,150")
+  end = ending(edit client, "RUN,300")
+  expect shows(end, "tack=PORT target=150.0 alarm=GYBE_RISK gybes=1 accidental_gybes=1")
 }
 
 test "a confirmed gybe is finished if the pilot goes back to its angle in the middle of it" {
@@ -552,23 +560,24 @@ test "a confirmed gybe to near dead downwind is no accident, whenever the wind r
   )
 }
 
-test "going back takes the shorter way, even if a confirmed gybe was taking the longer" {
-  var client = sailing("DROPOUT,0.1,3 SET,WIND_RESUME,ON START,315 VANE")
+test "going back finishes a confirmed gybe, even if a tack would be shorter" {
+  var client = sailing("SET,WIND_RESUME,ON DROPOUT,30,3 START,315 ANGLE,45 RUN,30")
   expect say(edit client, "GYBE") == "HELD,1,GYBE"
-  _ = play(edit client, "CONFIRM,1")
-  expect outcome(edit client) == "tack 45"
+  end = ending(edit client, "CONFIRM,1 RUN,600")
+  expect shows(end, "mode=WIND tack=PORT tacks=0 gybes=1 accidental_gybes=0")
+  expect number(end, "wind_angle").is_near(-45.0, 1.0)
 }
 
 // The shift gybes her so early in the turn that the pilot takes it for a tack.
-test "a confirmation doesn't cover going back through the wind the other way" {
+test "after a gybe in the dropout, she finishes her turn and doesn't go back through the wind" {
   var client = sailing("DROPOUT,0.1,20 SHIFT,5,2,0,-130 SET,WIND_RESUME,ON SET,TURN_RATE,1")
   _ = play(edit client, "START,60 VANE")
   expect say(edit client, "TURN,180") == "HELD,1,GYBE"
   _ = play(edit client, "CONFIRM,1")
   expect say(edit client, "TURN,170") == "HELD,2,GYBE"
   _ = play(edit client, "CONFIRM,2")
-  expect outcome(edit client) == "gybe 60"
-  expect shows(status(edit client), "mode=WIND target=-50.0 alarm=GYBE_RISK tack=STARBOARD")
+  expect outcome(edit client) == "gybe tack 277"
+  expect shows(status(edit client), "mode=WIND target=-50.0 alarm=NONE tack=PORT")
 }
 
 test "a confirmed turn that ended in the dropout doesn't cover a gybe in going back" {
