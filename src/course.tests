@@ -51,3 +51,20 @@ test "whatever the weather and the damping, a confirmed gybe is made, and is no 
   _ = play(edit client, "CONFIRM,1")
   expect first_turn(edit client).ends_with("tacks=0,gybes=1,accidental_gybes=0,missed_tacks=0")
 }
+
+// The dropout begins within 20 seconds of the order, and lasts for 3 to 13.
+test "a dropout doesn't change the way round of a tack or a gybe" (
+  depth: Percent,
+  delay: Percent,
+  length: Percent,
+) {
+  angle = (45 + depth * 6 / 5) * each(1, -1)
+  var client = sailing("SET,WIND_RESUME,ON DROPOUT,{30 + delay / 5},{3 + length / 10}")
+  _ = play(edit client, "START,{(360 - angle) % 360} ANGLE,{angle} RUN,30")
+  (order, counts) = each(("TACK", "tacks=1,gybes=0"), ("GYBE", "tacks=0,gybes=1"))
+  if say(edit client, order) != "OK" { _ = play(edit client, "CONFIRM,1") }
+
+  [.., state, report] = play(edit client, "RUN,200 REPORT") else panic("there's a report")
+  expect number(state, "wind_angle").is_near(F64(-angle), 1.0)
+  expect report.ends_with("{counts},accidental_gybes=0,missed_tacks=0")
+}

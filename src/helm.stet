@@ -373,7 +373,8 @@ pub fn Helm.confirm(edit self, number: Int) -> Outcome {
 pub fn Helm.observe(edit self, view: View, resumes_wind: Bool) -> Bool {
   claim @view == view
 
-  // When the wind returns, the pilot goes back to its angle by the shorter way, if it's set to.
+  // When the wind returns, the pilot goes back to its angle, if it's set to. It takes the way round
+  // that's nearest to the turn that she has left.
   spec goes_back = resumes_wind and view.wind is not none and old @lost_angle is not none
   claim if view.wind is none { @lost_angle == (old self).kept_angle() }
   claim if goes_back and view.wind is some(wind) and old @lost_angle is some(angle) {
@@ -381,7 +382,8 @@ pub fn Helm.observe(edit self, view: View, resumes_wind: Bool) -> Bool {
       and current.wind_angle == angle
       and (wind.steady - current.wanted_turn(view) - angle) % 360 == 0
       and turn_to_target(current, view) is some(turn)
-      and turn.abs() <= 180
+      and (old @course)?.wanted_turn(old @view) is some(left)
+      and (turn - left).abs() <= 180
   }
 
   // Going back keeps a permission to gybe only for the way that she was confirmed to turn.
