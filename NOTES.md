@@ -1,8 +1,7 @@
 # Notes
 
 ## Open questions
-- **What should `WIND_RESUME` do when the shorter way back is a gybe that I haven't confirmed?** That happens after an accidental gybe in the dropout, or if the wind returns early in a tack from a broad reach. Rule 1 comes first. So the pilot takes up `WIND` mode and the angle, goes the shorter way only as far as 170 degrees off the wind, and raises `GYBE_RISK`. It doesn't go round by the bow, even to finish that tack.
-- **Should a confirmed gybe give way to a shorter way back that isn't one?** Here it does, as "by the shorter way" says. So if the wind returns early in a `GYBE` from close-hauled, she tacks to the new angle.
+None.
 
 ## Rules that must always hold
 1. The pilot never turns my stern through the wind unless I've confirmed that turn in a separate sentence, and `GYBE` is never obeyed by itself.
@@ -44,7 +43,6 @@
 - To stop a gybe, the pilot may use up to 30 degrees of rudder, whatever the settings. Without the wind, it does so by the wind that it last had, unless its heading lies within 5 degrees of dead downwind by that wind, or beyond.
 - Without the wind, `VANE`, `ANGLE`, `TACK` and `GYBE` are refused. When the wind returns, `NO_WIND` clears, and the pilot stays on the compass unless `WIND_RESUME` takes it back to its wind angle.
 - `STANDBY` cancels going back to the wind angle, as a steering order does. An accidental gybe doesn't.
-- A confirmed gybe that's still under way when the pilot goes back to its wind angle keeps its confirmation, if the shorter way is a gybe the same way round.
 - Boat speeds are interpolated. They fall to zero at half of a row's first angle, and in a calm. The last angle and the strongest wind hold beyond the table.
 - Waves rock the boat but don't slow her, and there's no current or leeway. The same sea meets a boat differently where she sails differently.
 - Waves that she meets less often than every 25 seconds are steered against, even with `WAVE_FILTER` on. That's mostly when she keeps pace with them, and her own turning sets their rhythm. So are waves that she sails over 170 metres between, and from 70 metres they are in part.

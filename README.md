@@ -111,12 +111,12 @@ The pilot bears away with the settings that it has, and some are too weak for th
 
 ## When the wind returns
 
-A pilot that loses the wind, in a dropout or a calm, holds a compass heading. With `WIND_RESUME` on, one that was in `WIND` mode goes back to it in the step in which it has the wind again, however long that took. Its `target` is the one that it had, and it turns to that by the shorter way.
+A pilot that loses the wind, in a dropout or a calm, holds a compass heading. With `WIND_RESUME` on, one that was in `WIND` mode goes back to it in the step in which it has the wind again, however long that took. Its `target` is the one that it had, and it turns to that by the way round that's nearest to the turn that she has left. So she finishes a tack or a gybe that's under way. With no turn left, that's the shorter way.
 
 - `STANDBY`, or a steering order that's obeyed or confirmed in the meantime, cancels this. An order that's refused, or held and never confirmed, doesn't.
 - What counts is the setting in the step in which the wind returns. If it's off then, the angle is forgotten.
 - Going back isn't a steering order. It doesn't clear `MISSED_TACK`, and isn't a mishap in a sweep.
-- If the shorter way is a gybe, the pilot stops at 170 degrees off the wind and raises `GYBE_RISK`, unless she's still in a turn that you confirmed as a gybe that way round.
+- If the way back is a gybe, the pilot stops at 170 degrees off the wind and raises `GYBE_RISK`, unless she's still in a turn that you confirmed as a gybe that way round.
 
 ## Limits of the wave filter
 

@@ -131,10 +131,11 @@ pub fn Course.is_turning_by_compass(self, view: View) -> Bool {
   @wind_angle is none and @wanted_turn(view).abs() > last_of_turn
 }
 
-// Returns whether the course lies past a gybe that turns the bow to port. That's so even if she has
-// already turned beyond the course, and the boom has yet to swing.
-pub fn Course.gybes_to_port(self, view: View) -> Bool {
-  view.sail_angle() is some(angle) and angle - @wanted_turn(view) >= 180
+// Returns whether the target lies past a gybe that goes the same way round as `turn`. That's so
+// even if she has already turned beyond the target, and the boom has yet to swing.
+pub fn Course.gybes_along(self, turn: Degrees, view: View) -> Bool {
+  target = @target(view) else return false
+  if turn < 0 { target >= 180 } else { target <= -180 }
 }
 
 // Returns whether the boat is close to the wind, and her bow has yet to pass through it. This goes

@@ -123,14 +123,14 @@ spec fn Helm.last_wind_from(self) -> Bearing? {
 // The wind angle that the pilot steers by, or that it can go back to when the wind returns.
 pub spec fn Helm.kept_angle(self) -> Angle? { @course?.wind_angle else @lost_angle }
 
-// Whether the shorter way to the lost angle is a gybe against the turn that she's making.
-spec fn Helm.would_gybe_back(self, view: View) -> Bool {
-  current = @course else return false
+// Whether the way back to the lost angle is a gybe the same way round as the turn that's left.
+spec fn Helm.goes_on_gybing(self, view: View) -> Bool {
+  left = @course?.wanted_turn(@view) else return false
   angle = @lost_angle else return false
   wind = view.wind else return false
-  end = off_wind(wind.quick, view.tack, angles.shortest(wind.steady - angle))
+  end = off_wind(wind.quick, view.tack, left + angles.shortest(wind.quick - angle - left))
   is_to_port = (end > 0) == (view.tack is :starboard)
-  end.abs() >= 180 and is_to_port != (current.wanted_turn(@view) < 0)
+  end.abs() >= 180 and is_to_port == (left < 0)
 }
 
 spec fn is_in_tack(view: View, ordered: Course?) -> Bool {
@@ -387,12 +387,9 @@ pub fn Helm.observe(edit self, view: View, resumes_wind: Bool) -> Bool {
   }
 
   // Going back keeps a permission to gybe only for the way that she was confirmed to turn.
-  spec turns_back = goes_back and (old self).would_gybe_back(view)
+  spec turns_back = goes_back and not (old self).goes_on_gybing(view)
   claim if turns_back { not @may_gybe }
-  claim if goes_back and @may_gybe and view.wind is some(wind) and @course is some(current) {
-    off_wind(wind.quick, view.tack, current.wanted_turn(view)).abs() >= 180
-      or is_gybe_by_wind(current, view)
-  }
+  claim if goes_back and @may_gybe { is_gybe_by_wind(@course, view) }
 
   // The harm: a pilot that was steering by the wind, and has it, is never left on the compass.
   claim if resumes_wind and view.wind is not none and (old self).kept_angle() is not none {
@@ -525,14 +522,15 @@ pub fn Helm.observe(edit self, view: View, resumes_wind: Bool) -> Bool {
     current = Course.after(turn_before, before)
   }
 
-  // If going back is a gybe, she stops short of it, unless that carries on a confirmed turn.
+  // She goes back by the shorter way from the end of the turn that she has left. If that's a gybe,
+  // she stops short of it, unless it carries on a confirmed turn.
   if @lost_angle is some(angle)
       and view.sail_angle() is some(now)
-      and Course.at_angle(angle, now, view) is some(resumed) {
+      and Course.at_angle(angle, now - turn_before, view) is some(resumed) {
     @lost_angle = none
     if resumes_wind {
       current = resumed
-      if (turn_before < 0) != current.gybes_to_port(view) { @may_gybe = false }
+      if not current.gybes_along(turn_before, view) { @may_gybe = false }
     }
   }
 
