@@ -1,7 +1,8 @@
 # Notes
 
 ## Open questions
-None.
+- **Should a wave that swings the boom restart a stalled tack's minute?** It does, since README.md counts the minute on one side, and the 20 degrees that complete a tack change only `tacks`. But that leaves a gap in rule 7. In light air and nearly breaking waves, she can lie head to wind for good with no alarm: `WIND,0,3 WAVE,1.76,3,231 START,120 ANGLE,-120 RUN,119.3 TACK RUN,600`. Counting through such swings would close it, and would bring other missed tacks forward.
+- **Should bugs 6 and 7 in REVIEWS.md be fixed?** No ticket has named them, and other steering has to stay as it is. So a `TACK`, `GYBE` or `TURN` while a gust cuts the course short still changes the wind angle for good. And if she gybes by accident just after a `TACK`, the pilot stays at 170 degrees under `GYBE_RISK`.
 
 ## Rules that must always hold
 1. The pilot never turns my stern through the wind unless I've confirmed that turn in a separate sentence, and `GYBE` is never obeyed by itself.
@@ -16,7 +17,7 @@ None.
 10. A sweep changes nothing: every later answer is what it would have been without it.
 11. Each result of a sweep is what I'd get by sailing that replay by hand. With my own settings, unchanged since `START`, that's my own `REPORT`.
 12. A replay never carries out a held order that I didn't confirm myself.
-13. With `WIND_RESUME` off, every answer is what it was before there was such a setting.
+13. With `WIND_RESUME` off, every answer is what it would be if there were no such setting.
 14. With `WIND_RESUME` on, once the wind is back I'm not left on the compass just because it was lost.
 15. In `WIND` mode, a tack or a confirmed gybe goes the way round that I ordered, whatever the settings.
 

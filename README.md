@@ -66,7 +66,7 @@ Every answer ends with one of these:
 Before that may come these, whose fields are `name=value`. A value that isn't known is empty.
 - `STATE` has the `time`, the pilot's `mode` (`STANDBY`, `COMPASS` or `WIND`), `target` and `alarm`, and the real `heading`, `speed`, `rudder`, `tack`, `wind_angle`, `wind_from` and `wind_speed`. Then comes what the pilot has worked out: `pilot_wind_from`, `pilot_wind_speed`, the `mast_height` that explains its sensor's swing, and the `wave_period` as the boat meets it.
 - `REPORT` has totals since `START` or `MARK`: `seconds`, `distance`, `to_windward` and its mean speed `vmg` (both negative away from the wind), `course_error` and `rudder_rms` (root mean squares), `rudder_travel` in degrees, `battery_wh`, `tacks`, `gybes`, `accidental_gybes` and `missed_tacks`, which are those that the pilot gave up. A tack counts once, when she has passed head to wind and her real wind angle is first over 20 degrees on the new side. Falling back before that counts nothing. The error and the rudder's figures leave out time in standby. `course_error` is taken from the gap that a `STATE` would show at the end of each step of 0.1 seconds: between `target` and the real `wind_angle` in `WIND` mode, or the real `heading` in `COMPASS` mode, by the shorter way. It counts in turns and under `GYBE_RISK` too.
-- `ALARM` has the `time` and the `alarm`, whenever that changes. `NO_WIND` means that the sensor has been silent for over 2 seconds, or the wind is under a knot, and an engaged pilot is on a compass heading. `GYBE_RISK` means that the pilot is staying above its course, at 170 degrees off the wind. `MISSED_TACK` means that the pilot has given up a tack. `NONE` clears any of them.
+- `ALARM` has the `time` and the `alarm`, whenever that changes. `NO_WIND` means that the sensor has been silent for over 2 seconds, or the wind is under a knot, and an engaged pilot is on a compass heading. `GYBE_RISK` means that the pilot is staying above its course, at 170 degrees off the wind, or is turning past its course to finish a confirmed gybe. `MISSED_TACK` means that the pilot has given up a tack. `NONE` clears any of them.
 
 ## Sweeps
 
@@ -124,24 +124,27 @@ The filter learns one rhythm, from the boat's pitching. It saves most on a singl
 
 ## What's proved, and what's tested
 
-The proofs about steering cover what the pilot decides, and not what the boat then does. They go by the pilot's own reckoning of the turn that's left, and of the wind. It keeps two estimates of that: the damped wind, which it steers by and `STATE` shows, and a quick one, by which it judges gybes and stalled tacks. Working those out is only tested, and they differ while the wind is changing.
+The proofs about steering cover what the pilot decides, and not what the boat then does. They go by the pilot's own reckoning of the turn that's left, and of the wind. It keeps two estimates of that: the damped wind, which it steers by and `STATE` shows, and a quick one, by which it judges gybes and stalled tacks. Working those out is only tested, and they differ while the wind is changing. Whether a target lies past the bow or the stern is reckoned by the quick wind and the boom.
 
 Proved, for every input:
 - **Checksums.** A line whose framing or checksum is wrong changes nothing in the session. Splitting what arrives into lines is only tested.
 - **Standby.** An intact `STANDBY`, with or without fields, always disengages the pilot. A disengaged pilot doesn't drive the rudder in any step, and only a steering order or a confirmation engages it again. That a free rudder trails is only tested.
 - **Gybes, with the wind.**
-  - An order is never obeyed by itself if its turn would gybe her, by the quick wind at that moment. That doesn't mean that `GYBE` is always held: in a gust or a shift it can be answered `OK` ([REVIEWS.md](REVIEWS.md), bug 1).
-  - A `HEADING` that wouldn't gybe her is always obeyed. A `TURN` that's obeyed is added in full to the turn that's under way.
+  - `GYBE` is always held. So is an `ANGLE`, or a `TURN` in `WIND` mode, whose target is past the stern, as it always is for an `ANGLE` from over 105 degrees on one side to over 105 on the other.
+  - Apart from a tack, no order is obeyed by itself if its turn would gybe her, by the quick wind at that moment.
+  - A `HEADING` that wouldn't gybe her is always obeyed. A `TURN` that's obeyed is added in full to the turn that's under way, or, if it's a tack in `WIND` mode, to the target. That's proved for targets of up to 140 degrees.
   - Only an intact `CONFIRM` with the held order's number gives permission to gybe. Going back to a wind angle never gives it, and ends it unless the way back is a gybe the same way round.
-  - A gybe uses up the permission, and a tack on the way doesn't. It isn't proved to last until the gybe, and a gust or waves can end it sooner (bug 2).
+  - A confirmed `GYBE` always sets a course that's past the stern, with permission. In `WIND` mode, that lasts for as long as the target is past the stern, and meanwhile the pilot always aims through the gybe, that way round. By compass, it lasts at least until the boom swings or she reaches her heading.
+  - A gybe uses up the permission, and a tack on the way doesn't.
   - Without permission, the pilot never aims more than 170 degrees off the wind. Beyond 175 it always calls for rudder that turns her away, and the boat is given that very rudder order.
+- **Tacks.** With the wind, `TACK` is always obeyed, and sets a course that's by the bow. That a target keeps its way round from step to step, whatever the damped wind does, is proved of the function that updates it, and only tested over a whole turn.
 - **Gybes, without the wind.**
   - The pilot calls for such rudder beyond 175 degrees off the wind that it lost, or that a gybe has since shown it, unless the heading that it's steering for lies beyond that too.
   - If it never had the wind, a swing of the boom ends the permission, unless she was turning as in a tack and wasn't ordered the other way. A shift that gybes her as she heads up passes for such a tack.
 - **Stale wind.** Once dropouts have silenced the sensor for over 2 seconds, the alarm is `NO_WIND` and an engaged pilot is on a compass heading, whatever is sent, for as long as the silence lasts. A shorter silence leaves the pilot's estimate as it was.
 - **Lost wind.** Once the pilot has no wind, for whatever reason, the alarm is raised and it doesn't steer by a wind angle. It keeps to the heading that it was steering for, and no order makes it turn to another unless it's confirmed, though `AUTO` can stop it where it is. It changes that heading by itself only as the boom swings, and never while the wind that it lost is forward of the beam. If the wind that it lost is then abaft the beam, it's never left aiming to gybe again.
-- **Going back.** While the pilot has no wind, it remembers the wind angle that it was steering by, until an order is obeyed or confirmed, or standby. With `WIND_RESUME` on, the step that brings the wind back makes that angle its target, by a turn of at most 180 degrees, so it isn't left on the compass. It still stops short if that turn is a gybe without permission. With the setting off, that step keeps the compass course and forgets the angle. That `SET` and `SWEEP` change the setting is only tested.
-- **Missed tacks.** The pilot gives up a tack in the step that completes 60 seconds on end in it, and in no other. No steering order or confirmation restarts that count by itself. Losing the wind does, so dropouts that come less than a minute apart can hide a stalled tack. The new course is 60 degrees off the damped wind, in the same mode and on the same side, with no held order and no permission to gybe. `MISSED_TACK` is raised in that step, and the count of missed tacks goes up by one.
+- **Going back.** While the pilot has no wind, it remembers the wind angle that it was steering by, until an order is obeyed or confirmed, or standby. With `WIND_RESUME` on, the step that brings the wind back makes that angle its target, by a turn that's within 180 degrees of the one that she has left, so it isn't left on the compass. It still stops short if that turn is a gybe without permission. With the setting off, that step keeps the compass course and forgets the angle. That `SET` and `SWEEP` change the setting is only tested.
+- **Missed tacks.** The pilot gives up a tack in the step that completes 60 seconds on end in it, and in no other. No steering order or confirmation restarts that count by itself. Losing the wind does, so dropouts that come less than a minute apart can hide a stalled tack. So can waves that keep swinging the boom across as she lies head to wind. The new course is 60 degrees off the damped wind, in the same mode and on the same side, with no held order and no permission to gybe. `MISSED_TACK` is raised in that step, and the count of missed tacks goes up by one.
 - **Alarms.** If a `RUN` leaves a different alarm than it found, its answer has an `ALARM` that names the new one. That each change is sent in order and with its time, those that orders cause too, is only tested.
 - **Fair trials.** The code that works out the answers can't reach the clock, random numbers or another client. Only `WIND`, `GUST`, `SHIFT`, `WAVE`, `DROPOUT` and `CLEAR` change the weather, and a new trial depends only on its heading, the tables, the weather and the settings. `STATUS` and `REPORT` change nothing.
 - **Sweeps.** A sweep changes nothing in the session. It's refused if the tables or the weather have changed since `START`. A confirmation is kept for replays only when you give it for the order that's held. A replay carries out a held order only on such a confirmation, and only if it's holding the order at that place among your steering orders, for the same reason. If it has the wind, it then always does. The sort that ranks the results keeps each once, in the order given above. Keeping the orders themselves, working out the mishaps and figures that are ranked, and writing the answer are only tested.
@@ -154,8 +157,9 @@ Only tested:
   - when an order comes too late to stop a gybe that was confirmed, or that began in standby
   - just after the wind returns, if she was already swinging into it
   - in a dropout, on a heading that's ordered near dead downwind.
-- That a confirmed gybe is really made in a steady wind, with any tack before it, and isn't counted as an accident. In a gust or in waves, that can fail (bug 2). Also that a pilot which never had the wind doesn't gybe back.
-- That going back to a wind angle doesn't really gybe her, wherever the wind returns from, and that it finishes a confirmed gybe which is the shorter way.
+- That a tack is really made or missed, in either mode, and that a confirmed gybe in `WIND` mode is made and isn't counted as an accident. Those are tested in 8 to 18 knots: in short seas with no damping, in gusts, and after shifts with the longest damping. The count of tacks is tested against every step's `STATE`.
+- That a confirmed gybe is made in a steady wind with any tack before it. Also that a pilot which never had the wind doesn't gybe back.
+- That going back to a wind angle doesn't really gybe her, wherever the wind returns from, and that it finishes a tack or a confirmed gybe that's under way.
 - That the pilot follows a shift of up to 40 degrees, and doesn't take the waves for one, in generated seas of up to 3 metres, winds of 6 to 26 knots and courses from 45 to 150 degrees. That the rudder doesn't chase the waves is tested on generated single trains, and on one mixed sea. That the filter doesn't weave her off course is tested at up to 22 knots.
 - That a tack which is stalled by the real wind is given up after a minute and not before, in flat water, and in waves once the pilot has learned its mast. Also that she then gets sailing again without gybing.
 - That the pilot's wind keeps up with a shift through any run of dropouts that are too short to raise the alarm.

@@ -21,7 +21,7 @@ const max_heel = 35.0
 const gybe_angle = 175.0  // The boom swings once the wind is this far round its own side.
 
 // The sails fill, which completes a tack, once she's more than this far off the wind.
-pub const filled_angle = 20.0
+const filled_angle = 20.0
 
 pub type Boat {
   course: F64,  // the heading, without the twist that the waves give it
