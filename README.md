@@ -132,9 +132,9 @@ Proved, for every input:
 - **Gybes, with the wind.**
   - `GYBE` is always held. So is an `ANGLE`, or a `TURN` in `WIND` mode, whose target is past the stern, as it always is for an `ANGLE` from over 105 degrees on one side to over 105 on the other.
   - Apart from a tack, no order is obeyed by itself if its turn would gybe her, by the quick wind at that moment.
-  - A `HEADING` that wouldn't gybe her is always obeyed. A `TURN` that's obeyed is added in full to the turn that's under way, or, if it's a tack in `WIND` mode, to the target. That's proved for targets of up to 140 degrees.
+  - A `HEADING` that wouldn't gybe her is always obeyed. A `TURN` that's obeyed is added in full to the turn that's under way, or, if it's a tack in `WIND` mode, to the target. The second is proved only for a target that was within 140 degrees of the wind.
   - Only an intact `CONFIRM` with the held order's number gives permission to gybe. Going back to a wind angle never gives it, and ends it unless the way back is a gybe the same way round.
-  - A confirmed `GYBE` always sets a course that's past the stern, with permission. In `WIND` mode, that lasts for as long as the target is past the stern, and meanwhile the pilot always aims through the gybe, that way round. By compass, it lasts at least until the boom swings or she reaches her heading.
+  - A confirmed `GYBE` always sets a course that's past the stern, with permission. In `WIND` mode, that lasts for as long as the target is past the stern, and meanwhile the pilot always aims through the gybe, that way round. By compass, it lasts at least until the boom swings, she reaches her heading, or a tack is missed. An obeyed order or standby ends it sooner.
   - A gybe uses up the permission, and a tack on the way doesn't.
   - Without permission, the pilot never aims more than 170 degrees off the wind. Beyond 175 it always calls for rudder that turns her away, and the boat is given that very rudder order.
 - **Tacks.** With the wind, `TACK` is always obeyed, and sets a course that's by the bow. That a target keeps its way round from step to step, whatever the damped wind does, is proved of the function that updates it, and only tested over a whole turn.
