@@ -94,7 +94,7 @@ A sweep changes nothing, sends no `STATE` or `ALARM`, doesn't keep other clients
 
 In `WIND` mode, a tack or a confirmed gybe goes the way round that you ordered, whatever the settings. A confirmation lasts while the target is still past the stern, however the wind moves, and its gybe is no accident. It covers one gybe, and an obeyed order, `STANDBY` or a missed tack ends it.
 
-By compass, which includes a dropout, a confirmation also ends once she's on her heading, unless the pilot can see that the heading is still past the stern. So if a gust keeps the wind off her stern until then, she doesn't gybe, and when it passes the pilot stays at 170 degrees under `GYBE_RISK`. Likewise a heading doesn't follow a shift that comes after a `TACK`, which can leave it on the side that she's on.
+By compass, which includes a dropout, a confirmation also ends once she's on her heading, unless the pilot can see that the heading is still past the stern.
 
 ## Missed tacks
 
@@ -103,24 +103,48 @@ A tack is missed once all of this has been true for 60 seconds on end, whichever
 - By its estimate, the boat is within 45 degrees of the wind.
 - Reaching its course would take the bow through the wind, from the side that she's on. In `WIND` mode, a target that's past the bow always counts, wherever the damped wind puts it.
 
-The pilot then gives up that course, and bears away to 60 degrees off the wind on that side. It keeps its mode, so the target becomes 60 or -60, or the heading that's then 60 degrees off `pilot_wind_from`. It drops any held order and any permission to gybe, and doesn't try again by itself.
+The minute runs on through any order that leaves the course across the wind. It starts afresh after `STANDBY`, when the wind returns, and whenever the boom swings.
+
+When the minute is up, the pilot gives up that course, and bears away to 60 degrees off the wind on that side. It keeps its mode, so the target becomes 60 or -60, or the heading that's then 60 degrees off `pilot_wind_from`. It drops any held order and any permission to gybe, and doesn't try again by itself.
 
 `MISSED_TACK` lasts until a steering order is obeyed or confirmed, or until `STANDBY` or `START`. `NO_WIND` and `GYBE_RISK` are shown in its place while they last.
 
-The pilot bears away with the settings that it has, and some are too weak for that. Then you only get the alarm. With the demo's boat in 20 knots, `RUDDER_LIMIT` 5, or `GAIN` 0.1 with `TRIM_TIME` 600, leaves her about 30 degrees off the wind. After a large shift, a long `WIND_DAMPING` can leave her in irons too, since the 60 degrees are measured from a wind that lags the real one.
-
 ## When the wind returns
 
-A pilot that loses the wind, in a dropout or a calm, holds a compass heading. With `WIND_RESUME` on, one that was in `WIND` mode goes back to it in the step in which it has the wind again, however long that took. Its `target` is the one that it had, and it turns to that by the way round that's nearest to the turn that she has left. So she finishes a tack or a gybe that's under way. With no turn left, that's the shorter way.
+A pilot that loses the wind, in a dropout or a calm, holds a compass heading. When the wind returns, `NO_WIND` clears, and with `WIND_RESUME` off the pilot stays on that heading. With it on, one that was in `WIND` mode goes back to it in the step in which it has the wind again, however long that took. Its `target` is the one that it had, and it turns to that by the way round that's nearest to the turn that she has left. So she finishes a tack or a gybe that's under way. With no turn left, that's the shorter way.
 
 - `STANDBY`, or a steering order that's obeyed or confirmed in the meantime, cancels this. An order that's refused, or held and never confirmed, doesn't.
 - What counts is the setting in the step in which the wind returns. If it's off then, the angle is forgotten.
 - Going back isn't a steering order. It doesn't clear `MISSED_TACK`, and isn't a mishap in a sweep.
 - If the way back is a gybe, the pilot stops at 170 degrees off the wind and raises `GYBE_RISK`, unless she's still in a turn that you confirmed as a gybe that way round.
 
-## Limits of the wave filter
+## Limits
 
-The filter learns one rhythm, from the boat's pitching. It saves most on a single train of waves, and in a mixed sea it can save little or nothing. It can add a degree or two to `course_error`, and up to about 5 in a boat that sails at over 15 knots.
+### Tacks and gybes
+- A `TACK`, `GYBE` or `TURN` while the course is cut short under `GYBE_RISK` can change the wind angle for good, since it starts from the shortened course. In one gust, `GYBE` takes a target of 165 to -158.5. Send `ANGLE` instead, which doesn't change it.
+- An accidental gybe just after `TACK` can leave her at 170 degrees under `GYBE_RISK` until she gets another order, though her target is on her own side. Send that target again with `ANGLE`.
+- By compass, `TACK` keeps the error of the damped wind. Soon after a shift, with a long damping, it can take her from 68 degrees off the wind to -23, and leave her there with no alarm. Tack in `WIND` mode, where the course catches up with the wind, or give the new `HEADING` yourself.
+- A heading doesn't follow a shift that comes after a `TACK`, which can leave it on the side that she's on. A wind angle does follow it.
+- By compass, a gust that keeps the wind off her stern until she's on her heading ends the permission to gybe. When the gust passes, the pilot stays at 170 degrees under `GYBE_RISK`. Order and confirm the turn again, or gybe in `WIND` mode.
+- She can still gybe by accident, and the report counts that. It can happen:
+  - from waves, or from a shift that's sudden or comes in a dropout
+  - when an order comes too late to stop a gybe that was confirmed, or that began in standby
+  - just after the wind returns, if she was already swinging into it
+  - in a dropout, on a heading that's ordered near dead downwind.
+
+### Lying head to wind
+- Waves that keep swinging the boom keep restarting a stalled tack's minute, and so do dropouts that come less than a minute apart. She can then lie head to wind for good with no `MISSED_TACK`. Check that `tacks` has counted each tack that you ordered.
+- A course that's too close to the wind to sail, but on the side that she's on, isn't a missed tack and raises no alarm. Watch her `speed`.
+- After a missed tack, the pilot bears away with the settings that it has, and some are too weak for that. Then you only get the alarm. With the demo's boat in 20 knots, `RUDDER_LIMIT` 5, or `GAIN` 0.1 with `TRIM_TIME` 600, leaves her about 30 degrees off the wind.
+- The 60 degrees that she bears away to are measured from the damped wind. If that lags a shift by about 40 degrees or more, the new course can be too close to the wind to sail, or even across it.
+
+### Damping and waves
+- A dropout that raises `NO_WIND` throws away the damping, so the damped wind starts again from the first reading after it. To compare dampings, use weather with no dropout of over 2 seconds.
+- A damping that's longer than the trial so far isn't applied in full, so 300 and 600 give the same figures for the first five minutes. Sail for as long as the longest damping first, then send `MARK`, and put the gusts and shifts after that.
+- The wave filter learns one rhythm, from the boat's pitching. It saves most on a single train of waves, and in a mixed sea it can save little or nothing. It can add a degree or two to `course_error`, and up to about 5 in a boat that sails at over 15 knots. Sweep `WAVE_FILTER` to see what it does in your sea.
+
+### The boat
+- She's a plausible 12-metre keelboat, and hasn't been checked against a real one.
 
 ## What's proved, and what's tested
 
@@ -152,11 +176,7 @@ Proved, for every input:
 Where these name a command other than `STANDBY` and `CONFIRM`, the proof begins after it has been parsed. Reading the number in a `CONFIRM` is only tested too. None of them rules out a panic, which would end that client's connection.
 
 Only tested:
-- That the boat really goes where the pilot aims, and doesn't gybe unconfirmed, on generated voyages with orders, settings, confirmations, standby, dropouts and gradual shifts. She can still gybe, and the report counts that:
-  - from waves, or a shift that's sudden or comes in a dropout
-  - when an order comes too late to stop a gybe that was confirmed, or that began in standby
-  - just after the wind returns, if she was already swinging into it
-  - in a dropout, on a heading that's ordered near dead downwind.
+- That the boat really goes where the pilot aims, and doesn't gybe unconfirmed, on generated voyages with orders, settings, confirmations, standby, dropouts and gradual shifts. [Limits](#limits) says when she still can.
 - That a tack is really made or missed, in either mode, and that a confirmed gybe in `WIND` mode is made and isn't counted as an accident. Those are tested in 8 to 18 knots: in short seas with no damping, in gusts, and after shifts with the longest damping. The count of tacks is tested against every step's `STATE`.
 - That a confirmed gybe is made in a steady wind with any tack before it. Also that a pilot which never had the wind doesn't gybe back.
 - That going back to a wind angle doesn't really gybe her, wherever the wind returns from, and that it finishes a tack or a confirmed gybe that's under way.
@@ -166,4 +186,4 @@ Only tested:
 - That `NO_WIND` clears when the sensor returns and is raised in a calm, working out the true wind, and learning the waves.
 - That each result of a sweep is what sailing that replay by hand gives, on generated voyages, and that a replay with your own settings ends as your trial did. Also a sweep's limits, that others aren't kept waiting, and that it stops when you hang up.
 - That the server sends the session's answers unchanged, whatever the date, the pauses and the other clients, and after a restart.
-- The physics, what `STATE` shows, the report's figures, the parsing of other commands, and the connections. The boat is a plausible 12-metre keelboat, and hasn't been checked against a real one.
+- The physics, what `STATE` shows, the report's figures, the parsing of other commands, and the connections.
