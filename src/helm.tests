@@ -587,3 +587,62 @@ test "a confirmed turn that ended in the dropout doesn't cover a gybe in going b
   expect outcome(edit client) == "240"
   expect shows(status(edit client), "mode=WIND target=140.0 alarm=GYBE_RISK tack=PORT")
 }
+
+test "a held order is dropped when the boom swings" {
+  var client = sailing("START,315 ANGLE,45 RUN,30 TACK RUN,2")
+  expect say(edit client, "GYBE") == "HELD,1,GYBE"
+  _ = play(edit client, "RUN,8")
+  expect say(edit client, "CONFIRM,1") == "ERROR,NOTHING_TO_CONFIRM"
+  expect shows(ending(edit client, "RUN,60"), "target=-45.0 tacks=1 gybes=0")
+}
+
+test "a held order is dropped when the wind is found" {
+  var client = sailing("DROPOUT,0,10 START,270 AUTO RUN,5")
+  expect say(edit client, "TURN,10") == "HELD,1,NO_WIND"
+  _ = play(edit client, "RUN,5")
+  expect say(edit client, "CONFIRM,1") == "ERROR,NOTHING_TO_CONFIRM"
+  expect shows(status(edit client), "target=270.0")
+}
+
+test "a target of exactly 180 is a gybe, and is sailed at 170 on the new side" {
+  var client = sailing("START,210 ANGLE,150 RUN,30")
+  expect say(edit client, "ANGLE,180") == "HELD,1,GYBE"
+  end = ending(edit client, "CONFIRM,1 RUN,120")
+  expect shows(end, "tack=PORT target=-180.0 wind_angle=-169.9 alarm=GYBE_RISK")
+  expect shows(end, "gybes=1 accidental_gybes=0")
+}
+
+test "a target of 179 is no gybe, and is sailed at 170 on her own side" {
+  var client = sailing("START,210 ANGLE,150 RUN,30")
+  end = ending(edit client, "ANGLE,179 RUN,120")
+  expect shows(end, "tack=STARBOARD wind_angle=170.1 alarm=GYBE_RISK gybes=0")
+}
+
+test "while the course is cut short, GYBE changes the wind angle for good, and ANGLE doesn't" {
+  (order, target) = each(("GYBE", "-158.5"), ("ANGLE,-165", "-165.0"))
+  var client = sailing("WIND,0,14 GUST,100,30,0,25 START,195 ANGLE,165 RUN,112")
+  expect shows(status(edit client), "alarm=GYBE_RISK")
+  expect say(edit client, order) == "HELD,1,GYBE"
+  expect shows(after(edit client, "CONFIRM,1 RUN,600"), "tack=PORT target={target}")
+}
+
+test "an accidental gybe just after a tack leaves her at 170 degrees until the next order" {
+  var client = sailing("WIND,0,14 START,210 ANGLE,150 RUN,60")
+  expect say(edit client, "ANGLE,-110") == "HELD,1,GYBE"
+  end = ending(edit client, "CONFIRM,1 RUN,5 TACK RUN,600")
+  expect shows(end, "target=-110.0 wind_angle=-170.0 alarm=GYBE_RISK accidental_gybes=1")
+  expect shows(after(edit client, "ANGLE,-110 RUN,120"), "wind_angle=-110.0 alarm=NONE")
+}
+
+test "by compass, a tack keeps the error of the damped wind" {
+  var client = sailing("WIND,0,14 SHIFT,300,30,0,25 SET,WIND_DAMPING,120 START,318 AUTO RUN,330")
+  expect shows(status(edit client), "wind_angle=67.7")
+  expect shows(after(edit client, "TACK RUN,600"), "target=47.8 wind_angle=-22.8 alarm=NONE")
+}
+
+test "waves that keep swinging the boom keep restarting a stalled tack's minute" {
+  var client = sailing("")
+  script = "WIND,0,3 WAVE,1.76,3,231 START,120 ANGLE,-120 RUN,119.3 TACK RUN,600"
+  expect alarms(edit client, script).is_empty()
+  expect shows(ending(edit client, ""), "wind_angle=-4.0 tacks=0 missed_tacks=0")
+}

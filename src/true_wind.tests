@@ -94,3 +94,23 @@ test "short dropouts put the pilot's wind out by little more than it shifts in o
     expect angles.signed(number(status(edit faulty), "pilot_wind_from") - expected).abs() <= 5.0
   }
 }
+
+test "a tack teaches the mast's height too" {
+  var client = sailing("START,315 ANGLE,45 RUN,30 TACK RUN,60")
+  expect field(status(edit client), "mast_height") == "12.1"
+}
+
+test "a dropout that raises the alarm throws away the damping" {
+  var client = sailing("WIND,0,14 GUST,700,30,0,20 DROPOUT,710,3 SET,WIND_RESUME,ON")
+  _ = play(edit client, "SET,WIND_DAMPING,600 START,318 ANGLE,42 RUN,709")
+  expect field(status(edit client), "pilot_wind_from") == "0.1"
+  _ = play(edit client, "RUN,5")
+  expect field(status(edit client), "pilot_wind_from") == "19.7"
+}
+
+test "a damping that's longer than the trial so far isn't applied in full" {
+  var client = sailing("WIND,0,14 SHIFT,60,30,0,20 START,318 ANGLE,42 RUN,300")
+  replies = play(edit client, "SWEEP,MOST,vmg,WIND_DAMPING,120,300,600")
+  expect replies[..3].map(result => field(result, "vmg")) == ["4.713", "4.671", "4.671"]
+  expect replies[3..] == ["RANKING,1,2,3"]
+}

@@ -1,4 +1,4 @@
-import ./analyst { number, play, sailing, say, status }
+import ./analyst { field, number, play, sailing, say, status }
 
 const rough = "GUST,20,20,6,10 SHIFT,50,20,0,-10 WAVE,1.5,6,0"
 
@@ -22,6 +22,18 @@ test "going back to the wind is set only by ON or OFF" {
   expect say(edit client, "SET,WIND_RESUME,{each("ON", "OFF")}") == "OK"
   expect say(edit client, each("SET,WIND_RESUME,1", "SET,WIND_RESUME", "SET,wind_resume,ON"))
     == "ERROR,BAD_FIELD"
+}
+
+test "a number's name may be in either case, but a switch and its value are in capitals" {
+  var client = sailing("")
+  expect say(edit client, each("SET,gain,2", "SET,Turn_Rate,4")) == "OK"
+  expect say(edit client, each("SET,wave_filter,OFF", "SET,WAVE_FILTER,off")) == "ERROR,BAD_FIELD"
+}
+
+test "a sweep shows a setting's name in lower case, however I wrote it" {
+  var client = sailing("START,270 AUTO RUN,10")
+  results = play(edit client, "SWEEP,MOST,vmg,Gain,1,2")
+  expect results[..2].map(result => field(result, "gain")) == ["1", "2"]
 }
 
 test "a setting changes the rudder's work the way that a sailor would expect" {
