@@ -31,6 +31,9 @@ pub type Danger = gybe | no_wind
 // An order that's waiting to be confirmed by its number.
 pub data Held { number: Int, order: Order, danger: Danger, time_left: Duration }
 
+// Lets the pilot gybe once, on its way to the course that was confirmed.
+data Permission { held_for: Danger }
+
 pub type Outcome = obeyed | held(Held) | needs_wind | nothing_to_confirm
 
 // `gybe_risk` means that the pilot is staying above its course, to keep the stern off the wind.
@@ -41,21 +44,18 @@ pub type Helm {
   pub readonly view: View,
   pub readonly course: Course? = none,  // none in standby
   pub readonly held: Held? = none,
-  pub readonly may_gybe: Bool = false,  // Only `confirm` sets this, and it lasts for one turn.
-  confirmed_for: Danger? = none,        // why the last order that was confirmed had been held
-  lost_wind_from: Bearing? = none,      // where the quick wind was lost, or a gybe since showed it
-  lost_angle: Angle? = none,            // the wind angle to go back to when the wind returns
+  permission: Permission? = none,
+  lost_wind_from: Bearing? = none,  // where the quick wind was lost, or a gybe since showed it
+  lost_angle: Angle? = none,        // the wind angle to go back to when the wind returns
   last_number: Int = 0,
   is_cut_short: Bool = false,
   time_in_tack: Duration = 0s,  // It runs on through any order that leaves her in the tack.
   has_missed_tack: Bool = false,
 }
   claim if @view.wind is none { @course?.wind_angle is none }
-  claim if @may_gybe { @course is not none }
+  claim if @permission is not none { @course is not none }
   claim if @lost_angle is not none { @view.wind is none and @course is not none }
-  claim every method except [confirm] {
-    if @may_gybe { old @may_gybe }
-  }
+  claim every method except [confirm] { @permission is none or @permission == old @permission }
 
   // Not even standby makes the pilot forget the wind that it lost.
   claim every method except [observe, give_up_tack] { @lost_wind_from == old @lost_wind_from }
@@ -162,10 +162,12 @@ spec fn Helm.is_bearing_away(self, by_wind: Bool) -> Bool {
     and current.wind_angle == (if by_wind { some(angle) } else { none })
     and (not by_wind or target_off_wind(current, @view) == 60)
     and @held is none
-    and not @may_gybe
+    and not @may_gybe()
 }
 
 pub fn Helm.new(view: View) -> Helm { Helm { view } }
+
+pub fn Helm.may_gybe(self) -> Bool { @permission is not none }
 
 pub fn Helm.standby(edit self) {
   claim @course is none and @held is none
@@ -176,11 +178,11 @@ pub fn Helm.standby(edit self) {
 
 // Returns how far the pilot means to turn from the present heading, or none in standby.
 pub fn Helm.turn(self) -> Degrees? {
-  claim if result is some(turn) and @view.wind is some(wind) and not @may_gybe {
+  claim if result is some(turn) and @view.wind is some(wind) and not @may_gybe() {
     off_wind(wind.quick, @view.tack, turn).abs() <= 170
   }
 
-  spec is_gybing = @may_gybe and is_gybe_by_wind(@course, @view)
+  spec is_gybing = @may_gybe() and is_gybe_by_wind(@course, @view)
   claim if result is some(turn) and @course is some(current) and not @is_too_deep(current) {
     is_gybing or (@view.heading + turn - current.heading) % 360 == 0
   }
@@ -192,7 +194,7 @@ pub fn Helm.turn(self) -> Degrees? {
   }
 
   // The harm, without the boom or the margin: no part of the turn puts the wind dead astern.
-  claim if result is some(turn) and @view.wind is some(wind) and not @may_gybe {
+  claim if result is some(turn) and @view.wind is some(wind) and not @may_gybe() {
     if not is_by_the_lee(wind.quick, @view.tack) {
       every part: Degrees {
         if 0 < part <= turn or turn <= part < 0 {
@@ -202,7 +204,7 @@ pub fn Helm.turn(self) -> Degrees? {
     }
   }
 
-  (try @course).safe_turn(@view, @may_gybe)
+  (try @course).safe_turn(@view, @may_gybe())
 }
 
 // Returns none if the order needs the wind, and there isn't any.
@@ -241,7 +243,7 @@ fn Helm.plan(self, order: Order) -> Course? {
 fn Helm.aim(self) -> Degrees? {
   target = try (try @course).target(@view)
   now = try @view.trusted_angle()
-  now - stern.safe_turn(try @view.sail_angle(), now - target, @may_gybe)
+  now - stern.safe_turn(try @view.sail_angle(), now - target, @may_gybe())
 }
 
 // Returns the target that's as far off the wind on the other side, by a tack or else by a gybe.
@@ -276,7 +278,7 @@ fn danger(order: Order, planned: Course, view: View) -> Danger? {
 
 // Obeys an order, or holds it and carries on as before. Either way, an earlier held one is dropped.
 pub fn Helm.order(edit self, order: Order) -> Outcome {
-  claim if result is :obeyed { not @may_gybe } else { @course == old @course }
+  claim if result is :obeyed { not @may_gybe() } else { @course == old @course }
   claim @has_missed_tack == (old @has_missed_tack and result is not :obeyed)
   claim @lost_angle == if result is :obeyed { none } else { old @lost_angle }
   claim if result is :needs_wind { identical(self, old self) }
@@ -332,7 +334,7 @@ pub fn Helm.order(edit self, order: Order) -> Outcome {
 
   @course = planned
   @held = none
-  @may_gybe = false
+  @permission = none
   @lost_angle = none
   @has_missed_tack = false
   :obeyed
@@ -349,10 +351,12 @@ pub fn Helm.confirm(edit self, number: Int) -> Outcome {
 
   // A confirmed `GYBE` always leads past the stern, and any course that does so has permission.
   claim if result is :obeyed and @course_off_wind() is some(end) {
-    (end >= 180 or (old @held)?.order != :gybe) and (@may_gybe or end.abs() < 180)
+    (end >= 180 or (old @held)?.order != :gybe) and (@may_gybe() or end.abs() < 180)
   }
 
-  claim if result is :obeyed { @confirmed_for == (old @held)?.danger }
+  claim if result is :obeyed and @permission is some(given) {
+    given.held_for == (old @held)?.danger
+  }
 
   // The right number always does, for a pilot that has the wind.
   claim if (old @held)?.number == number and @view.wind is not none { result is :obeyed }
@@ -362,8 +366,8 @@ pub fn Helm.confirm(edit self, number: Int) -> Outcome {
   planned = @plan(request.order) else return :needs_wind
   @course = planned
   @held = none
-  @may_gybe = planned.leads_to_gybe(@view) or planned.is_turning_by_compass(@view)
-  @confirmed_for = request.danger
+  may_need_it = planned.leads_to_gybe(@view) or planned.is_turning_by_compass(@view)
+  @permission = if may_need_it { Permission { held_for: request.danger } } else { none }
   @lost_angle = none
   @has_missed_tack = false
   :obeyed
@@ -388,8 +392,8 @@ pub fn Helm.observe(edit self, view: View, resumes_wind: Bool) -> Bool {
 
   // Going back keeps a permission to gybe only for the way that she was confirmed to turn.
   spec turns_back = goes_back and not (old self).goes_on_gybing(view)
-  claim if turns_back { not @may_gybe }
-  claim if goes_back and @may_gybe { is_gybe_by_wind(@course, view) }
+  claim if turns_back { not @may_gybe() }
+  claim if goes_back and @may_gybe() { is_gybe_by_wind(@course, view) }
 
   // The harm: a pilot that was steering by the wind, and has it, is never left on the compass.
   claim if resumes_wind and view.wind is not none and (old self).kept_angle() is not none {
@@ -397,7 +401,7 @@ pub fn Helm.observe(edit self, view: View, resumes_wind: Bool) -> Bool {
   }
 
   // A swing of the boom uses up the permission, unless the wind is forward of the beam.
-  claim if view.tack != old @view.tack and @may_gybe {
+  claim if view.tack != old @view.tack and @may_gybe() {
     if view.wind is some(wind) {
       wind.quick.abs() <= 90
     } else if @lost_wind_from is some(from) {
@@ -407,7 +411,7 @@ pub fn Helm.observe(edit self, view: View, resumes_wind: Bool) -> Bool {
 
   // A pilot that never had the wind goes by the turn. The permission outlasts a swing only if she
   // was turning as in a tack, and wasn't ordered the other way. In a steady wind, no gybe is so.
-  claim if view.tack != old @view.tack and view.wind is none and @may_gybe {
+  claim if view.tack != old @view.tack and view.wind is none and @may_gybe() {
     if (old self).last_wind_from() is none {
       heads_up(old @view.tack, angles.shortest(view.heading - old @view.heading))
         and (old self).turn() is some(turn)
@@ -416,25 +420,25 @@ pub fn Helm.observe(edit self, view: View, resumes_wind: Bool) -> Bool {
   }
 
   // With the wind forward of the beam, a confirmed gybe that's still ahead keeps its permission.
-  claim if old @may_gybe and not turns_back and view.wind is some(wind) and wind.quick.abs() <= 90 {
+  claim if (old self).may_gybe()
+      and not turns_back
+      and view.wind is some(wind)
+      and wind.quick.abs() <= 90 {
     if @course is some(current)
         and off_wind(wind.quick, view.tack, current.wanted_turn(view)).abs() >= 180 {
-      @may_gybe or @has_missed_tack
+      @may_gybe() or @has_missed_tack
     }
   }
 
   // However the wind moves, a target that's past the stern keeps it until she gybes.
-  claim if old @may_gybe and not turns_back and view.wind is some(wind) {
+  claim if (old self).may_gybe() and not turns_back and view.wind is some(wind) {
     if is_gybe_by_wind(@course, view) and (view.tack == old @view.tack or wind.quick.abs() <= 90) {
-      @may_gybe
+      @may_gybe()
     }
   }
 
   // By compass, a confirmed gybe keeps it until the boom swings, or she reaches her heading.
-  claim if old @may_gybe
-      and old @confirmed_for == :gybe
-      and view.tack == old @view.tack
-      and not result {
+  claim if (old @permission)?.held_for == :gybe and view.tack == old @view.tack and not result {
     if old @course is some(was) and @course is some(current) and current.wind_angle is none {
       left = current.wanted_turn(view)
       was_left = if view.wind is none {
@@ -443,7 +447,7 @@ pub fn Helm.observe(edit self, view: View, resumes_wind: Bool) -> Bool {
         was.wanted_turn(old @view)
       }
 
-      @may_gybe or left.abs() <= 1 or (left < 0) != (was_left < 0)
+      @may_gybe() or left.abs() <= 1 or (left < 0) != (was_left < 0)
     }
   }
 
@@ -518,7 +522,7 @@ pub fn Helm.observe(edit self, view: View, resumes_wind: Bool) -> Bool {
   // under way, so the boat isn't left head to wind or dead downwind.
   if view.wind is none and before.wind is not none {
     @lost_angle = current.wind_angle
-    turn_before = current.safe_turn(before, @may_gybe)
+    turn_before = current.safe_turn(before, @permission is not none)
     current = Course.after(turn_before, before)
   }
 
@@ -530,7 +534,7 @@ pub fn Helm.observe(edit self, view: View, resumes_wind: Bool) -> Bool {
     @lost_angle = none
     if resumes_wind {
       current = resumed
-      if not current.gybes_along(turn_before, view) { @may_gybe = false }
+      if not current.gybes_along(turn_before, view) { @permission = none }
     }
   }
 
@@ -538,7 +542,7 @@ pub fn Helm.observe(edit self, view: View, resumes_wind: Bool) -> Bool {
 
   // In a confirmed turn, the order shows which way she's going better than one step in waves does.
   turned = angles.shortest(view.heading - before.heading)
-  turning = if @may_gybe { turn_before } else { turned }
+  turning = if @permission is not none { turn_before } else { turned }
   has_gybed = view.has_gybed(before, @lost_wind_from, turning)
 
   // A gybe shows where the wind is, even without the sensor. If going on to the heading would now
@@ -553,16 +557,16 @@ pub fn Helm.observe(edit self, view: View, resumes_wind: Bool) -> Bool {
 
   // A wave or her own way can gybe her against the order, and that uses up the permission too.
   has_no_idea = view.wind is none and @lost_wind_from is none
-  if has_boom_swung and has_no_idea and turned * view.tack.sign >= 0 { @may_gybe = false }
+  if has_boom_swung and has_no_idea and turned * view.tack.sign >= 0 { @permission = none }
 
   // By compass, it lasts until she's on her heading, even if a gust puts off the gybe. But a turn
   // that was held only for want of the wind loses it once the wind shows that it's no gybe.
   has_overshot = (turn_before < 0) != (current.wanted_turn(view) < 0)
   is_on_her_way = current.is_turning_by_compass(view) and not has_overshot
-  may_yet_gybe = is_on_her_way and (view.wind is none or @confirmed_for == :gybe)
-  @may_gybe = @may_gybe and not has_gybed and (current.leads_to_gybe(view) or may_yet_gybe)
+  may_yet_gybe = is_on_her_way and (view.wind is none or @permission?.held_for == :gybe)
+  if has_gybed or not (current.leads_to_gybe(view) or may_yet_gybe) { @permission = none }
 
-  shortfall = (current.wanted_turn(view) - current.safe_turn(view, @may_gybe)).abs()
+  shortfall = (current.wanted_turn(view) - current.safe_turn(view, @permission is not none)).abs()
   @is_cut_short = shortfall > if @is_cut_short { 0 } else { alarm_threshold }
 
   // A step counts only if she was in the tack at both of its ends.
@@ -599,7 +603,7 @@ pub fn Helm.alarm(self) -> Alarm? {
 pub fn Helm.safe_rudder(self, swing: Degrees, wanted: Degrees) -> Degrees {
   // On the brink of a gybe that wasn't confirmed, the rudder always turns the boat away from it.
   claim if @view.wind is some(wind)
-      and not @may_gybe
+      and not @may_gybe()
       and off_wind(wind.quick, @view.tack, 0) > 175 {
     if @view.tack is :starboard { result > 0 } else { result < 0 }
   }
@@ -615,7 +619,7 @@ pub fn Helm.safe_rudder(self, swing: Degrees, wanted: Degrees) -> Degrees {
   }
 
   // Any turn that's confirmed without the wind may gybe, but only if its course calls for that.
-  if @may_gybe and @course is some(current) and current.leads_to_gybe(@view) { return wanted }
+  if @may_gybe() and @course is some(current) and current.leads_to_gybe(@view) { return wanted }
   angle = @view.sail_angle() else @remembered_sail_angle() else return wanted
   stern.safe_rudder(angle, @view.tack, swing, wanted)
 }

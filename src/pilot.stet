@@ -58,7 +58,7 @@ fn view(readings: Readings, wind: TrueWind) -> View {
 // standby.
 pub fn Pilot.observe(edit self, readings: Readings, settings: Tuning) -> Bool {
   claim (@helm.course is none) == (old @helm.course is none)
-  claim if @helm.may_gybe { old @helm.may_gybe }
+  claim if @helm.may_gybe() { (old @helm).may_gybe() }
   claim (@wind.estimate() is none) == (@helm.view.wind is none)
   claim @wind.silence == if readings.masthead is none { old @wind.silence + 100ms } else { 0s }
   claim @heeds_stale_wind()

@@ -60,7 +60,7 @@ fn Replay.repeat(edit self, action: Action) {
       and (old @outing.pilot.helm.held)?.danger == danger
   }
 
-  claim if @outing.pilot.helm.may_gybe and not (old @outing.pilot.helm.may_gybe) {
+  claim if @outing.pilot.helm.may_gybe() and not (old @outing.pilot.helm).may_gybe() {
     action is :confirm(_, _)
   }
 

@@ -37,7 +37,7 @@ spec fn Session.is_steering(self) -> Bool {
   @trial is some(outing) and outing.pilot.helm.course is not none
 }
 
-spec fn Session.may_gybe(self) -> Bool { @trial is some(outing) and outing.pilot.helm.may_gybe }
+spec fn Session.may_gybe(self) -> Bool { @trial is some(outing) and outing.pilot.helm.may_gybe() }
 
 spec fn Session.alarm(self) -> Alarm? { (try @trial).pilot.helm.alarm() }
 

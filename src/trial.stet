@@ -25,7 +25,7 @@ pub fn Trial.new(heading: F64, speeds: Polar, sky: Weather, settings: Tuning) ->
 
 pub fn Trial.step(edit self, speeds: Polar, sky: Weather, settings: Tuning) {
   claim (@pilot.helm.course is none) == (old @pilot.helm.course is none)
-  claim if @pilot.helm.may_gybe { old @pilot.helm.may_gybe }
+  claim if @pilot.helm.may_gybe() { (old @pilot.helm).may_gybe() }
   claim before Boat.step(drive: given) { (given is none) == (old @pilot.helm.course is none) }
 
   // The boat gets the rudder that the pilot chose, after its check for a gybe.
@@ -55,7 +55,7 @@ pub fn Trial.step(edit self, speeds: Polar, sky: Weather, settings: Tuning) {
     and @totals.missed_tacks == old @totals.missed_tacks + if is_missed { 1 } else { 0 }
 
   drive = @pilot.drive(settings)
-  may_gybe = @pilot.helm.may_gybe
+  may_gybe = @pilot.helm.may_gybe()
   before = @boat
 
   @time += tick.length
