@@ -33,15 +33,6 @@ pub fn View.trusted_angle(self) -> Degrees? {
   stern.sail_angle(wind.quick, @tack) + if gap.abs() <= max_trusted_gap { gap } else { 0 }
 }
 
-// Returns whether the boom has just swung in a gybe, and not in a tack. Without the wind, this goes
-// by the wind that was lost, or if there never was any, by the way that `turn` goes.
-pub fn View.has_gybed(self, before: View, lost_wind_from: Bearing?, turn: Degrees) -> Bool {
-  if @tack == before.tack { return false }
-  if @wind is some(wind) { return wind.quick.abs() > 90 }
-  if lost_wind_from is some(from) { return angles.shortest(from - @heading).abs() > 90 }
-  turn * @tack.sign > 0
-}
-
 // The limit only shows that sums of angles fit. It would take trillions of orders to reach it.
 pub type LongWay = Degrees where -1_000_000_000_000_000 <= it <= 1_000_000_000_000_000
 

@@ -58,10 +58,18 @@ pub type Helm {
   claim every method except [confirm] { @permission is none or @permission == old @permission }
 
   // Not even standby makes the pilot forget the wind that it lost.
-  claim every method except [observe, give_up_tack] { @lost_wind_from == old @lost_wind_from }
+  claim every method except [
+    observe,
+    fall_back_to_compass,
+    recover_from_blind_gybe,
+    give_up_tack,
+    time_tack,
+  ] { @lost_wind_from == old @lost_wind_from }
 
   // No order can put off the end of a stalled tack.
-  claim every method except [observe, standby, give_up_tack] { @time_in_tack == old @time_in_tack }
+  claim every method except [observe, standby, time_tack, give_up_tack] {
+    @time_in_tack == old @time_in_tack
+  }
 
 spec fn is_by_the_lee(wind: Angle, tack: Tack) -> Bool {
   if tack is :starboard { wind < -90 } else { wind > 90 }
@@ -501,77 +509,138 @@ pub fn Helm.observe(edit self, view: View, resumes_wind: Bool) -> Bool {
     @course == (old @course).map(current => followed(current, view))
   }
 
-  before = replace(edit @view, view)
-  has_boom_swung = view.tack != before.tack
-  if view.wind is none and before.wind is some(last) {
-    @lost_wind_from = angles.bearing(before.heading + last.quick)
+  step = @step_to(view, resumes_wind)
+  @age_held_order(view)
+  match (step.before.wind, view.wind) {
+    (some(_), none) => @fall_back_to_compass(view, step)
+    (none, some(_)) => @go_back_to_wind_angle(view, step)
+    else => @view = view
   }
 
-  // An order that was given in other circumstances would mean something else now.
-  if edit @held is some(request) {
-    request.time_left -= tick.length
-    has_wind_changed = (view.wind is none) != (before.wind is none)
-    if request.time_left <= 0s or has_boom_swung or has_wind_changed { @held = none }
+  if edit @course is some(current) { current.follow(view) } else { return false }
+  @recover_from_blind_gybe(step)
+  @review_permission(step)
+  @watch_for_gybe_risk()
+  @time_tack(step)
+}
+
+// How things stood as a step began.
+data Step {
+  before: View,
+  turn_left: Degrees,  // If the step has no wind, this is only as much as was known to be safe.
+  was_tacking: Bool,
+  goes_back: Bool,  // whether it takes the pilot back to its wind angle
+}
+
+fn Helm.step_to(self, view: View, resumes_wind: Bool) -> Step {
+  Step {
+    before: @view,
+    turn_left: (if view.wind is none { @turn() } else { @course?.wanted_turn(@view) }) else 0,
+    was_tacking: @is_tacking(),
+    goes_back: resumes_wind and view.wind is not none and @lost_angle is not none,
   }
+}
 
-  edit current = @course else return false
-  was_tacking = current.is_tacking(before)
-  var turn_before = current.wanted_turn(before)
+// An order that was given in other circumstances would mean something else now.
+fn Helm.age_held_order(edit self, view: View) {
+  edit request = @held else return
+  request.time_left -= tick.length
+  has_wind_changed = (view.wind is none) != (@view.wind is none)
+  if request.time_left <= 0s or view.tack != @view.tack or has_wind_changed { @held = none }
+}
 
-  // Steer by compass, for the last heading that was known to be safe. That finishes a turn that's
-  // under way, so the boat isn't left head to wind or dead downwind.
-  if view.wind is none and before.wind is not none {
+// Takes in the first view with no wind, and steers for the last heading that was known to be safe.
+// That finishes a turn that's under way, so the boat isn't left head to wind or dead downwind.
+fn Helm.fall_back_to_compass(edit self, view: View, step: Step) {
+  proved require view.wind is none
+
+  @lost_wind_from = @view.wind.map(last => angles.bearing(@view.heading + last.quick))
+  if @course is some(current) {
     @lost_angle = current.wind_angle
-    turn_before = current.safe_turn(before, @permission is not none)
-    current = Course.after(turn_before, before)
+    @course = Course.after(step.turn_left, step.before)
   }
 
-  // She goes back by the shorter way from the end of the turn that she has left. If that's a gybe,
-  // she stops short of it, unless it carries on a confirmed turn.
-  if @lost_angle is some(angle)
-      and view.sail_angle() is some(now)
-      and Course.at_angle(angle, now - turn_before, view) is some(resumed) {
-    @lost_angle = none
-    if resumes_wind {
-      current = resumed
-      if not current.gybes_along(turn_before, view) { @permission = none }
-    }
+  @view = view
+}
+
+// Takes in the first view that has the wind again. She goes back by the shorter way from the end of
+// the turn that she has left.
+fn Helm.go_back_to_wind_angle(edit self, view: View, step: Step) {
+  proved require view.wind is not none
+
+  @view = view
+  if @lost_angle.take() is some(angle) and step.goes_back and view.sail_angle() is some(now) {
+    @course = Course.at_angle(angle, now - step.turn_left, view)
   }
+}
 
-  current.follow(view)
+// Returns how far her bow swung in the step.
+fn Helm.turned(self, step: Step) -> Degrees { angles.shortest(@view.heading - step.before.heading) }
 
-  // In a confirmed turn, the order shows which way she's going better than one step in waves does.
-  turned = angles.shortest(view.heading - before.heading)
-  turning = if @permission is not none { turn_before } else { turned }
-  has_gybed = view.has_gybed(before, @lost_wind_from, turning)
+// Returns whether the boom swung in a gybe, and not in a tack.
+fn Helm.has_gybed(self, step: Step) -> Bool {
+  if @view.tack == step.before.tack { return false }
+  if @view.wind is some(wind) { return wind.quick.abs() > 90 }
+  if @lost_wind_from is some(from) { return angles.shortest(from - @view.heading).abs() > 90 }
 
-  // A gybe shows where the wind is, even without the sensor. If going on to the heading would now
-  // take another, she stays on the new side, and the rudder is checked by that wind.
-  if has_gybed and view.wind is none {
-    angle = stern.after_gybe * view.tack.sign
-    if stern.is_gybe(angle, current.wanted_turn(view)) {
-      current = Course.after(stern.safe_turn(angle, current.wanted_turn(view), false), view)
-      @lost_wind_from = angles.bearing(view.heading + angle)
-    }
+  // A pilot that never had the wind goes by the way that she's turning. In a confirmed turn, the
+  // order shows that better than one step in waves does.
+  (if @may_gybe() { step.turn_left } else { @turned(step) }) * @view.tack.sign > 0
+}
+
+// A gybe shows where the wind is, even without the sensor. If going on to the heading would now
+// take another, she stays on the new side, and the rudder is checked by that wind.
+fn Helm.recover_from_blind_gybe(edit self, step: Step) {
+  if @view.wind is not none or not @has_gybed(step) { return }
+  turn = @course?.wanted_turn(@view) else return
+  angle = stern.after_gybe * @view.tack.sign
+  if stern.is_gybe(angle, turn) {
+    @course = Course.after(stern.safe_turn(angle, turn, false), @view)
+    @lost_wind_from = angles.bearing(@view.heading + angle)
   }
+}
 
-  // A wave or her own way can gybe her against the order, and that uses up the permission too.
-  has_no_idea = view.wind is none and @lost_wind_from is none
-  if has_boom_swung and has_no_idea and turned * view.tack.sign >= 0 { @permission = none }
+fn Helm.review_permission(edit self, step: Step) {
+  if @permission is some(given) and @course is some(current) and @ends(given, current, step) {
+    @permission = none
+  }
+}
 
-  // By compass, it lasts until she's on her heading, even if a gust puts off the gybe. But a turn
-  // that was held only for want of the wind loses it once the wind shows that it's no gybe.
-  has_overshot = (turn_before < 0) != (current.wanted_turn(view) < 0)
-  is_on_her_way = current.is_turning_by_compass(view) and not has_overshot
-  may_yet_gybe = is_on_her_way and (view.wind is none or @permission?.held_for == :gybe)
-  if has_gybed or not (current.leads_to_gybe(view) or may_yet_gybe) { @permission = none }
+// Returns whether the step ends a permission to gybe on the way to the current course.
+fn Helm.ends(self, given: Permission, current: Course, step: Step) -> Bool {
+  // It covers one gybe.
+  if @has_gybed(step) { return true }
 
-  shortfall = (current.wanted_turn(view) - current.safe_turn(view, @permission is not none)).abs()
+  // A wave or her own way can gybe her against the order, and that uses it up too.
+  has_no_idea = @view.wind is none and @lost_wind_from is none
+  has_boom_swung = @view.tack != step.before.tack
+  if has_no_idea and has_boom_swung and @turned(step) * @view.tack.sign >= 0 { return true }
+
+  // Going back to a wind angle may only carry on the turn that was confirmed.
+  if step.goes_back and not current.gybes_along(step.turn_left, @view) { return true }
+
+  // Otherwise it lasts while the pilot can see that there's a gybe ahead.
+  if current.leads_to_gybe(@view) { return false }
+
+  // A turn that was held only for want of the wind loses it once the wind shows that it's no gybe.
+  if given.held_for is :no_wind and @view.wind is not none { return true }
+
+  // By compass, it lasts until she's on her heading, even if a gust puts off the gybe.
+  has_overshot = (step.turn_left < 0) != (current.wanted_turn(@view) < 0)
+  has_overshot or not current.is_turning_by_compass(@view)
+}
+
+fn Helm.watch_for_gybe_risk(edit self) {
+  current = @course else return
+  shortfall = (current.wanted_turn(@view) - current.safe_turn(@view, @may_gybe())).abs()
   @is_cut_short = shortfall > if @is_cut_short { 0 } else { alarm_threshold }
+}
 
-  // A step counts only if she was in the tack at both of its ends.
-  is_still_tacking = was_tacking and current.is_tacking(view)
-  @time_in_tack = if is_still_tacking { @time_in_tack + tick.length } else { 0s }
+fn Helm.is_tacking(self) -> Bool { @course is some(current) and current.is_tacking(@view) }
+
+// Returns whether it gave up the tack. A step counts only if she was in it at both of its ends.
+fn Helm.time_tack(edit self, step: Step) -> Bool {
+  @time_in_tack = if step.was_tacking and @is_tacking() { @time_in_tack + tick.length } else { 0s }
   if @time_in_tack < time_to_tack { return false }
   @give_up_tack()
   true
