@@ -6,10 +6,10 @@ import ./stern { SailAngle }
 // way, even if a wave knocks the boat back.
 const long_turn: Degrees = 120
 
-// By the wind, it keeps to its side for longer, since waves can swing the steady wind right round.
+// By the wind, it keeps to its side for longer, since waves can swing the damped wind right round.
 const long_turn_by_wind: Degrees = 30
 
-// A steady wind that's further than this from the quick one doesn't show where she's pointing.
+// A damped wind that's further than this from the quick one doesn't show where she's pointing.
 const max_trusted_gap: Degrees = 30
 
 // A turn is over once no more than this is left.
@@ -19,7 +19,7 @@ const last_of_turn: Degrees = 1
 const close_hauled: Degrees = 45
 
 // The true wind's angles off the bow, from the two estimates in true_wind.
-pub data WindAngles { quick: Angle, steady: Angle }
+pub data WindAngles { quick: Angle, damped: Angle }
 
 // What the pilot believes at this moment.
 pub data View { heading: Bearing, tack: Tack, wind: WindAngles? }
@@ -29,7 +29,7 @@ pub fn View.sail_angle(self) -> SailAngle? { stern.sail_angle((try @wind).quick,
 // Returns the sail angle that an order for a wind angle is reckoned from.
 pub fn View.trusted_angle(self) -> Degrees? {
   wind = try @wind
-  gap = angles.shortest(wind.steady - wind.quick)
+  gap = angles.shortest(wind.damped - wind.quick)
   stern.sail_angle(wind.quick, @tack) + if gap.abs() <= max_trusted_gap { gap } else { 0 }
 }
 
@@ -56,42 +56,56 @@ pub fn Course.after(turn: Degrees, view: View) -> Course {
 // Returns the same course as a wind angle, or none if there's no wind to steer by.
 pub fn Course.by_wind(turn: Degrees, view: View) -> Course? {
   wind = try view.wind
-  Course { ..Course.after(turn, view), wind_angle: angles.shortest(wind.steady - turn) }
+  Course { ..Course.after(turn, view), wind_angle: angles.shortest(wind.damped - turn) }
 }
 
-// Returns whether a target can be reached without a tack or a gybe.
-pub fn is_on_side(target: Degrees, tack: Tack) -> Bool { 0 <= target * tack.sign < 180 }
+// Returns whether an end angle can be reached without a tack or a gybe.
+pub fn is_on_side(end: Degrees, tack: Tack) -> Bool { 0 <= end * tack.sign < 180 }
 
-// Returns the course that has this `target`, or none if there's no wind.
-pub fn Course.to_target(target: Degrees, view: View) -> Course? {
+// Returns the course that has this `end_angle`, or none if there's no wind.
+pub fn Course.to_end_angle(end: Degrees, view: View) -> Course? {
   wind = try view.wind
-  turn = stern.sail_angle(wind.quick, view.tack) - target
+  turn = stern.sail_angle(wind.quick, view.tack) - end
   Course {
-    heading: angles.bearing(view.heading + wind.steady - target),
-    long_way: if is_on_side(target, view.tack) { long_way_of(turn) } else { turn },
-    wind_angle: angles.shortest(target),
+    heading: angles.bearing(view.heading + wind.damped - end),
+    long_way: if is_on_side(end, view.tack) { long_way_of(turn) } else { turn },
+    wind_angle: angles.shortest(end),
   }
 }
 
 // Returns the course that reaches a wind angle by the shorter way from the sail angle `from`, or
 // none if there's no wind.
 pub fn Course.at_angle(angle: Angle, from: Degrees, view: View) -> Course? {
-  Course.to_target(from - angles.shortest(from - angle), view)
+  Course.to_end_angle(from - angles.shortest(from - angle), view)
 }
 
-// Returns the wind angle with its way round, or none by compass. Like a sail angle, it goes on past
-// 180. So from starboard, -45 is a tack and 315 is a gybe, wherever the steady wind is.
-pub fn Course.target(self, view: View) -> Degrees? {
+// Returns the sail angle at which her turn ends, or none by compass. It's the wind angle with its
+// way round, so from starboard, -45 is a tack and 315 is a gybe, wherever the damped wind is.
+pub fn Course.end_angle(self, view: View) -> Degrees? {
   angle = try view.sail_angle()
   angle - angles.nearest(angle - try @wind_angle, @long_way)
 }
 
-pub fn Course.is_past_bow(self, view: View) -> Bool {
-  @target(view) is some(target) and target * view.tack.sign < 0
+// These two are about the wind angle, so by compass they're false.
+pub fn Course.is_angle_past_bow(self, view: View) -> Bool {
+  @end_angle(view) is some(end) and end * view.tack.sign < 0
 }
 
-pub fn Course.is_past_stern(self, view: View) -> Bool {
-  @target(view) is some(target) and target.abs() >= 180
+pub fn Course.is_angle_past_stern(self, view: View) -> Bool {
+  @end_angle(view) is some(end) and end.abs() >= 180
+}
+
+// Returns whether the wind angle lies past a gybe that goes the same way round as `turn`. That's so
+// even if she has already turned beyond that angle, and the boom has yet to swing.
+pub fn Course.is_angle_past_stern_same_way(self, turn: Degrees, view: View) -> Bool {
+  end = @end_angle(view) else return false
+  if turn < 0 { end >= 180 } else { end <= -180 }
+}
+
+// The heading is judged by the quick wind, in either mode.
+pub fn Course.is_angle_or_heading_past_stern(self, view: View) -> Bool {
+  angle = view.sail_angle() else return false
+  @is_angle_past_stern(view) or stern.is_gybe(angle, @wanted_turn(view))
 }
 
 pub fn Course.wanted_turn(self, view: View) -> Degrees {
@@ -103,61 +117,48 @@ pub fn Course.safe_turn(self, view: View, may_gybe: Bool) -> Degrees {
   var turn = @wanted_turn(view)
   angle = view.sail_angle() else return turn
 
-  // A confirmed gybe doesn't wait for a steady wind that would leave her short of it.
-  if may_gybe and @target(view) is some(target) {
-    if target >= 180 { turn = min(turn, angle - 180) }
-    if target <= -180 { turn = max(turn, angle + 180) }
+  // A confirmed gybe doesn't wait for a damped wind that would leave her short of it.
+  if may_gybe and @end_angle(view) is some(end) {
+    if end >= 180 { turn = min(turn, angle - 180) }
+    if end <= -180 { turn = max(turn, angle + 180) }
   }
 
   stern.safe_turn(angle, turn, may_gybe)
-}
-
-// Returns whether the target is past the stern, or by the quick wind the heading is.
-pub fn Course.leads_to_gybe(self, view: View) -> Bool {
-  angle = view.sail_angle() else return false
-  @is_past_stern(view) or stern.is_gybe(angle, @wanted_turn(view))
 }
 
 pub fn Course.is_turning_by_compass(self, view: View) -> Bool {
   @wind_angle is none and @wanted_turn(view).abs() > last_of_turn
 }
 
-// Returns whether the target lies past a gybe that goes the same way round as `turn`. That's so
-// even if she has already turned beyond the target, and the boom has yet to swing.
-pub fn Course.gybes_along(self, turn: Degrees, view: View) -> Bool {
-  target = @target(view) else return false
-  if turn < 0 { target >= 180 } else { target <= -180 }
-}
-
 // Returns whether the boat is close to the wind, and her bow has yet to pass through it. This goes
-// by the quick wind and the target, so that no setting can hide a stalled tack.
+// by the quick wind and the end angle, so that no setting can hide a stalled tack.
 pub fn Course.is_tacking(self, view: View) -> Bool {
   angle = view.sail_angle() else return false
   is_heading_across = (angle - @wanted_turn(view)) * view.tack.sign < 0
-  angle.abs() <= close_hauled and (is_heading_across or @is_past_bow(view))
+  angle.abs() <= close_hauled and (is_heading_across or @is_angle_past_bow(view))
 }
 
 // Keeps the course up to date as the boat turns and the wind shifts.
 pub fn Course.follow(edit self, view: View) {
   // Noting how far she has come doesn't change how far is left.
-  claim if @target(view) is none { @wanted_turn(view) == (old self).wanted_turn(view) }
-  claim @target(view) == (old self).target(view)
+  claim if @end_angle(view) is none { @wanted_turn(view) == (old self).wanted_turn(view) }
+  claim @end_angle(view) == (old self).end_angle(view)
 
-  // A tack or a gybe keeps its way round for the next step, and the steady wind has no say in it.
+  // A tack or a gybe keeps its way round for the next step, and the damped wind has no say in it.
   claim if old @long_way != 0
-      and @target(view) is some(target)
+      and @end_angle(view) is some(end)
       and view.sail_angle() is some(angle) {
-    is_on_side(target, view.tack) or @long_way == angle - target
+    is_on_side(end, view.tack) or @long_way == angle - end
   }
 
   if @wind_angle is some(angle) and view.wind is some(wind) {
-    @heading = angles.bearing(view.heading + wind.steady - angle)
+    @heading = angles.bearing(view.heading + wind.damped - angle)
   }
 
   if @long_way == 0 { return }
-  if @target(view) is some(target) and view.sail_angle() is some(angle) {
-    is_near = is_on_side(target, view.tack) and (angle - target).abs() <= long_turn_by_wind
-    @long_way = if is_near { 0 } else { angle - target }
+  if @end_angle(view) is some(end) and view.sail_angle() is some(angle) {
+    is_near = is_on_side(end, view.tack) and (angle - end).abs() <= long_turn_by_wind
+    @long_way = if is_near { 0 } else { angle - end }
   } else {
     @long_way = long_way_of(@wanted_turn(view))
   }

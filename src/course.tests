@@ -3,7 +3,7 @@ import ./analyst { field, number, play, sailing, say }
 import ./session { Session }
 import ./voyage { Percent }
 
-// What sets the steady wind apart from the real one, at around 100 seconds.
+// What sets the damped wind apart from the real one, at around 100 seconds.
 type Upset = short_sea | gust | shift
 
 // She's from 40 to 165 degrees off the wind, and gets an order at between 95 and 115 seconds.

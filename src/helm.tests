@@ -323,7 +323,7 @@ test "after an accidental gybe in a dropout, the pilot doesn't gybe back" {
   expect shows(status(edit client), "mode=COMPASS alarm=NO_WIND tack=STARBOARD")
 }
 
-// In short seas, these let the masthead's swing take the steady wind right round the compass.
+// In short seas, these let the masthead's swing take the damped wind right round the compass.
 const undamped = "SET,WIND_DAMPING,0 SET,WAVE_FILTER,OFF"
 
 // Plays the script, and returns the fields of the state and of the report that it ends with.
@@ -353,7 +353,7 @@ test "a tack that a lagging wind leaves short is given up" {
   expect shows(ending(edit client, "TACK RUN,80"), "alarm=MISSED_TACK tacks=0 missed_tacks=1")
 }
 
-test "a tack by compass is made, though the steady wind would leave her short or gybe her" {
+test "a tack by compass is made, though the damped wind would leave her short or gybe her" {
   script = each(
     "WAVE,1,3,0 {undamped} START,300 AUTO RUN,100.5",
     "SET,WIND_DAMPING,600 SHIFT,600,20,0,70 START,300 AUTO RUN,620",
@@ -411,7 +411,7 @@ test "by compass, a confirmed gybe outlasts a gust that passes before she's on h
   expect shows(ending(edit client, "CONFIRM,1 RUN,120"), "tack=PORT gybes=1 accidental_gybes=0")
 }
 
-test "by compass, a confirmed gybe is made though the steady wind would leave her short" {
+test "by compass, a confirmed gybe is made though the damped wind would leave her short" {
   var client = sailing("SET,WIND_DAMPING,600 SHIFT,600,20,0,-35 START,200 AUTO RUN,620")
   expect say(edit client, "GYBE") == "HELD,1,GYBE"
   expect shows(ending(edit client, "CONFIRM,1 RUN,60"), "tack=PORT gybes=1 accidental_gybes=0")

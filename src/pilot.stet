@@ -49,7 +49,7 @@ fn view(readings: Readings, wind: TrueWind) -> View {
     tack: readings.tack,
     wind: wind.estimate().map(known => WindAngles {
       quick: angles.shortest(angles.exact(known.quick.from - readings.heading)),
-      steady: angles.shortest(angles.exact(known.steady.from - readings.heading)),
+      damped: angles.shortest(angles.exact(known.damped.from - readings.heading)),
     }),
   }
 }

@@ -15,7 +15,7 @@ pub fn held(request: Held) -> Text { "HELD,{request.number},{request.danger.name
 pub fn state(outing: Trial, wind: Wind) -> Text {
   yacht = outing.boat
   (mode, target) = steering(outing.pilot.helm.course)
-  estimate = outing.pilot.wind.estimate()?.steady
+  estimate = outing.pilot.wind.estimate()?.damped
   fields: List<Text> = [
     "STATE",
     "time={seconds(outing.time)}",

@@ -17,14 +17,14 @@ const tallest_mast = 35.0  // metres
 // Until there is about this much evidence, the boat is too still to learn from.
 const least_evidence = 1e-3
 
-// `quick` is for noticing danger, and `steady` is for steering by.
-pub data Estimate { quick: Wind, steady: Wind }
+// `quick` is for noticing danger, and `damped` is for steering by.
+pub data Estimate { quick: Wind, damped: Wind }
 
 // One reading, by the compass. `wind` still includes the masthead's swing, and `swing` is the wind
 // that each metre of mast would add.
 data Sample { wind: Vec2<F64>, swing: Vec2<F64> }
 
-data Averages { quick: Vec2<F64>, steady: Vec2<F64>, count: F64 }
+data Averages { quick: Vec2<F64>, damped: Vec2<F64>, count: F64 }
 
 pub type TrueWind {
   pub readonly mast_height: F64 = 0.0,  // It's learned from how the wind moves with the waves.
@@ -49,7 +49,7 @@ fn sample(readings: Readings) -> Sample? {
   Sample { wind: (level - vec2(readings.speed, 0.0)).rotate(bow), swing: swing.rotate(bow) }
 }
 
-// Takes in one step's readings. The settings affect only the steady wind.
+// Takes in one step's readings. The settings affect only the damped wind.
 pub fn TrueWind.observe(edit self, readings: Readings, settings: Tuning) {
   claim @silence == if readings.masthead is none { old @silence + 100ms } else { 0s }
 
@@ -66,13 +66,13 @@ pub fn TrueWind.observe(edit self, readings: Readings, settings: Tuning) {
 
   wind = now.wind - now.swing.scale(@mast_height)
   to_steer_by = if settings.ignores_waves { wind } else { now.wind }
-  was = @averages else Averages { quick: wind, steady: to_steer_by, count: 0.0 }
+  was = @averages else Averages { quick: wind, damped: to_steer_by, count: 0.0 }
 
   // A plain mean of the first readings settles sooner than a lag that starts from just one.
   count = was.count + steps
   @averages = Averages {
     quick: was.quick.mix(wind, max(tick.share(quick_lag, steps), steps / count)),
-    steady: was.steady.mix(
+    damped: was.damped.mix(
       to_steer_by,
       max(tick.share(settings.wind_damping, steps), steps / count),
     ),
@@ -106,7 +106,7 @@ fn TrueWind.learn(edit self, before: Sample, now: Sample, steps: F64) {
 pub fn TrueWind.estimate(self) -> Estimate? {
   averages = try @averages
   if averages.quick.length() < min_speed { return none }
-  Estimate { quick: as_wind(averages.quick), steady: as_wind(averages.steady) }
+  Estimate { quick: as_wind(averages.quick), damped: as_wind(averages.damped) }
 }
 
 fn as_wind(vector: Vec2<F64>) -> Wind {

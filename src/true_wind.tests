@@ -21,7 +21,7 @@ test "the boat's own speed and heel are taken out of the wind" {
   (roll, across) = each((0.0, 8.0), (-60.0, 4.0))
   var tracker = TrueWind.new()
   tracker.observe(Readings { ..level_readings(90.0, 6.0, vec2(6.0, across)), roll }, Tuning {})
-  wind = tracker.estimate()?.steady else panic("no wind")
+  wind = tracker.estimate()?.damped else panic("no wind")
   expect wind.from.is_near(180.0, 1e-9) and wind.speed.is_near(8.0, 1e-9)
 }
 
@@ -34,7 +34,7 @@ test "the wind is stale after two seconds, and isn't remembered when the sensor 
   expect tracker.estimate() is none
 
   tracker.observe(level_readings(0.0, 0.0, vec2(0.0, 10.0)), Tuning {})
-  expect tracker.estimate()?.steady.from == 90.0
+  expect tracker.estimate()?.damped.from == 90.0
 }
 
 test "the pilot has no wind in a calm or a dropout" {

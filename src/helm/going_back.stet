@@ -33,7 +33,7 @@ spec fn goes_back_by_nearest_way(before: Helm, after: Helm, resumes_wind: Bool) 
       and before.lost_angle is some(angle) {
     after.course is some(current)
       and current.wind_angle == angle
-      and (wind.steady - current.wanted_turn(view) - angle) % 360 == 0
+      and (wind.damped - current.wanted_turn(view) - angle) % 360 == 0
       and turn_to_target(current, view) is some(turn)
       and before.course?.wanted_turn(before.view) is some(left)
       and (turn - left).abs() <= 180

@@ -66,7 +66,10 @@ pub fn Helm.safe_rudder(self, swing: Degrees, wanted: Degrees) -> Degrees {
   }
 
   // Any turn that's confirmed without the wind may gybe, but only if its course calls for that.
-  if @may_gybe() and @course is some(current) and current.leads_to_gybe(@view) { return wanted }
+  if @may_gybe() and @course is some(current) and current.is_angle_or_heading_past_stern(@view) {
+    return wanted
+  }
+
   angle = @view.sail_angle() else @remembered_sail_angle() else return wanted
   stern.safe_rudder(angle, @view.tack, swing, wanted)
 }

@@ -21,9 +21,9 @@ fn Helm.give_up_tack(edit self) {
   wind = @view.wind else panic("a tack is timed only while there's wind")
   angle = recovery_angle * @view.tack.sign
   recovery = if @course?.wind_angle is none {
-    some(Course.after(wind.steady - angle, @view))
+    some(Course.after(wind.damped - angle, @view))
   } else {
-    Course.to_target(angle, @view)
+    Course.to_end_angle(angle, @view)
   }
 
   self = Helm { view: @view, course: recovery, last_number: @last_number, has_missed_tack: true }
@@ -52,7 +52,7 @@ spec fn Helm.is_bearing_away(self, by_wind: Bool) -> Bool {
   angle: Degrees = if @view.tack is :starboard { 60 } else { -60 }
   @course is some(current)
     and @view.wind is some(wind)
-    and (@view.heading + wind.steady - angle - current.heading) % 360 == 0
+    and (@view.heading + wind.damped - angle - current.heading) % 360 == 0
     and current.wind_angle == (if by_wind { some(angle) } else { none })
     and (not by_wind or target_off_wind(current, @view) == 60)
     and @held is none

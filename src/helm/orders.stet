@@ -32,9 +32,9 @@ fn Helm.plan(self, order: Order) -> Course? {
     :hold_angle => Course.by_wind(0, @view)
     :angle(angle) => Course.at_angle(angle, try @view.trusted_angle(), @view)
     :turn(by) => {
-      // A tack or a gybe is reckoned from the target, so that it goes the way that was ordered.
-      if @aim() is some(aim) and not course.is_on_side(aim - by, @view.tack) {
-        return Course.to_target(aim - by, @view)
+      // A tack or a gybe is reckoned from the end angle, so that it goes the way that was ordered.
+      if @safe_end_angle() is some(end) and not course.is_on_side(end - by, @view.tack) {
+        return Course.to_end_angle(end - by, @view)
       }
 
       turn = under_way + by
@@ -45,8 +45,8 @@ fn Helm.plan(self, order: Order) -> Course? {
       }
     }
     :tack | :gybe => {
-      if @aim() is some(aim) {
-        return Course.to_target(mirrored(aim, order, @view.tack), @view)
+      if @safe_end_angle() is some(end) {
+        return Course.to_end_angle(mirrored(end, order, @view.tack), @view)
       }
 
       Course.after(turn_by_compass(order, under_way, try @view.wind, @view.tack), @view)
@@ -54,25 +54,25 @@ fn Helm.plan(self, order: Order) -> Course? {
   }
 }
 
-// Returns as much of the target as the pilot can safely steer for, or none if there's no target.
-fn Helm.aim(self) -> Degrees? {
-  target = try (try @course).target(@view)
+// Returns the course's end angle, cut short of any gybe that isn't allowed, or none by compass.
+fn Helm.safe_end_angle(self) -> Degrees? {
+  end = try (try @course).end_angle(@view)
   now = try @view.trusted_angle()
-  now - stern.safe_turn(try @view.sail_angle(), now - target, @may_gybe())
+  now - stern.safe_turn(try @view.sail_angle(), now - end, @may_gybe())
 }
 
-// Returns the target that's as far off the wind on the other side, by a tack or else by a gybe.
+// Returns the end angle that's as far off the wind on the other side, by a tack or else by a gybe.
 fn mirrored(angle: Degrees, order: Order, tack: Tack) -> Degrees {
   depth = angles.shortest(angle).abs()
   (if order is :tack { -depth } else { 360 - depth }) * tack.sign
 }
 
-// Returns the turn for a tack or a gybe to a heading. It mirrors the steady wind, unless that's so
+// Returns the turn for a tack or a gybe to a heading. It mirrors the damped wind, unless that's so
 // far out that she wouldn't end up on the other side, since a heading never catches up.
 fn turn_by_compass(order: Order, under_way: Degrees, wind: WindAngles, tack: Tack) -> Degrees {
-  steady = stern.sail_angle(wind.steady, tack)
+  damped = stern.sail_angle(wind.damped, tack)
   quick = stern.sail_angle(wind.quick, tack)
-  turn = steady - mirrored(steady - under_way, order, tack)
+  turn = damped - mirrored(damped - under_way, order, tack)
   end = (quick - turn) * tack.sign
   gets_there = if order is :tack { -180 < end < 0 } else { end >= 180 }
   if gets_there { turn } else { quick - mirrored(quick - under_way, order, tack) }
@@ -83,10 +83,10 @@ fn danger(order: Order, planned: Course, view: View) -> Danger? {
   if order is :tack | :hold_heading | :hold_angle { return none }
 
   // This is a gybe, even if a gust means that the turn wouldn't make one just now.
-  if order is :gybe or planned.is_past_stern(view) { return :gybe }
+  if order is :gybe or planned.is_angle_past_stern(view) { return :gybe }
 
   turn = planned.wanted_turn(view)
-  if turn == 0 or planned.is_past_bow(view) { return none }
+  if turn == 0 or planned.is_angle_past_bow(view) { return none }
   angle = view.sail_angle() else return :no_wind
   if stern.is_gybe(angle, turn) { :gybe } else { none }
 }
@@ -181,7 +181,8 @@ pub fn Helm.confirm(edit self, number: Int) -> Outcome {
   planned = @plan(request.order) else return :needs_wind
   @course = planned
   @held = none
-  may_need_it = planned.leads_to_gybe(@view) or planned.is_turning_by_compass(@view)
+  may_need_it =
+    planned.is_angle_or_heading_past_stern(@view) or planned.is_turning_by_compass(@view)
   @permission = if may_need_it { Permission { held_for: request.danger } } else { none }
   @lost_angle = none
   @has_missed_tack = false

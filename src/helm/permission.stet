@@ -25,10 +25,12 @@ fn Helm.ends(self, given: Permission, current: Course, step: Step) -> Bool {
   if has_no_idea and has_boom_swung and @turned(step) * @view.tack.sign >= 0 { return true }
 
   // Going back to a wind angle may only carry on the turn that was confirmed.
-  if step.goes_back and not current.gybes_along(step.turn_left, @view) { return true }
+  if step.goes_back and not current.is_angle_past_stern_same_way(step.turn_left, @view) {
+    return true
+  }
 
   // Otherwise it lasts while the pilot can see that there's a gybe ahead.
-  if current.leads_to_gybe(@view) { return false }
+  if current.is_angle_or_heading_past_stern(@view) { return false }
 
   // A turn that was held only for want of the wind loses it once the wind shows that it's no gybe.
   if given.held_for is :no_wind and @view.wind is not none { return true }
