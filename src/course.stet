@@ -2,11 +2,11 @@
 import ./angles { Angle, Bearing, Degrees, Tack }
 import ./stern { SailAngle }
 
-// A turn keeps to its side until less than this is left. From there the shortest way is the same
-// way, even if a wave knocks the boat back.
+// A turn keeps its way round until no more than this is left. From there the shortest way is the
+// same way, even if a wave knocks the boat back.
 const long_turn: Degrees = 120
 
-// By the wind, it keeps to its side for longer, since waves can swing the damped wind right round.
+// By the wind, it does so for longer, since waves can swing the damped wind right round.
 const long_turn_by_wind: Degrees = 30
 
 // A damped wind that's further than this from the quick one doesn't show where she's pointing.
@@ -33,30 +33,47 @@ pub fn View.trusted_angle(self) -> Degrees? {
   stern.sail_angle(wind.quick, @tack) + if gap.abs() <= max_trusted_gap { gap } else { 0 }
 }
 
-// The limit only shows that sums of angles fit. It would take trillions of orders to reach it.
-pub type LongWay = Degrees where -1_000_000_000_000_000 <= it <= 1_000_000_000_000_000
+// How far she had yet to turn a step ago, which tells which way round and how many times. The limit
+// only shows that sums of angles fit. It would take trillions of orders to reach it.
+pub type ToGo = Degrees where -1_000_000_000_000_000 <= it <= 1_000_000_000_000_000
 
-// If there's a `wind_angle`, the pilot steers by the wind, and `heading` moves to keep that angle.
-// In a long turn, `long_way` is how far she had yet to go a step ago, which tells which way round
-// and how many times. Otherwise it's 0, and she goes the shortest way. Any tack or gybe to a wind
-// angle is a long turn, and it's measured by the quick wind, which no setting affects.
-pub data Course { heading: Bearing, long_way: LongWay, wind_angle: Angle? = none }
+// `heading_to_go` is kept only in a long turn. Without it, she goes the shortest way.
+pub data CompassCourse { heading: Bearing, heading_to_go: ToGo? }
 
-fn long_way_of(turn: Degrees) -> LongWay {
-  if turn.abs() > long_turn { turn } else { 0 }
+// `heading` moves to keep the damped wind at `angle`. `angle_to_go` is kept in a long turn, and in
+// any tack or gybe. It's measured by the quick wind, which no setting affects.
+pub data WindCourse { angle: Angle, heading: Bearing, angle_to_go: ToGo? }
+
+pub type Course = compass(CompassCourse) | wind(WindCourse)
+
+fn if_long(turn: Degrees) -> ToGo? {
+  if turn.abs() > long_turn { turn } else { none }
+}
+
+// A turn that's all done has no way round to keep.
+fn if_any(turn: Degrees) -> ToGo? {
+  if turn != 0 { turn } else { none }
 }
 
 // Returns the compass course that lies at the end of a turn.
 pub fn Course.after(turn: Degrees, view: View) -> Course {
   claim result.wanted_turn(view) == turn
 
-  Course { heading: angles.bearing(view.heading + turn), long_way: long_way_of(turn) }
+  :compass(CompassCourse {
+    heading: angles.bearing(view.heading + turn),
+    heading_to_go: if_long(turn),
+  })
 }
 
-// Returns the same course as a wind angle, or none if there's no wind to steer by.
+// Returns the same course as a wind angle, or none if there's no wind to steer by. The turn stands
+// in for `angle_to_go` until the next step has measured that.
 pub fn Course.by_wind(turn: Degrees, view: View) -> Course? {
   wind = try view.wind
-  Course { ..Course.after(turn, view), wind_angle: angles.shortest(wind.damped - turn) }
+  :wind(WindCourse {
+    angle: angles.shortest(wind.damped - turn),
+    heading: angles.bearing(view.heading + turn),
+    angle_to_go: if_long(turn),
+  })
 }
 
 // Returns whether an end angle can be reached without a tack or a gybe.
@@ -66,11 +83,11 @@ pub fn is_on_side(end: Degrees, tack: Tack) -> Bool { 0 <= end * tack.sign < 180
 pub fn Course.to_end_angle(end: Degrees, view: View) -> Course? {
   wind = try view.wind
   turn = stern.sail_angle(wind.quick, view.tack) - end
-  Course {
+  :wind(WindCourse {
+    angle: angles.shortest(end),
     heading: angles.bearing(view.heading + wind.damped - end),
-    long_way: if is_on_side(end, view.tack) { long_way_of(turn) } else { turn },
-    wind_angle: angles.shortest(end),
-  }
+    angle_to_go: if is_on_side(end, view.tack) { if_long(turn) } else { if_any(turn) },
+  })
 }
 
 // Returns the course that reaches a wind angle by the shorter way from the sail angle `from`, or
@@ -79,11 +96,29 @@ pub fn Course.at_angle(angle: Angle, from: Degrees, view: View) -> Course? {
   Course.to_end_angle(from - angles.shortest(from - angle), view)
 }
 
+pub fn Course.heading(self) -> Bearing {
+  match self {
+    :compass(steered) => steered.heading
+    :wind(steered) => steered.heading
+  }
+}
+
+// Returns none by compass.
+pub fn Course.wind_angle(self) -> Angle? {
+  if self is :wind(steered) { steered.angle } else { none }
+}
+
 // Returns the sail angle at which her turn ends, or none by compass. It's the wind angle with its
 // way round, so from starboard, -45 is a tack and 315 is a gybe, wherever the damped wind is.
 pub fn Course.end_angle(self, view: View) -> Degrees? {
-  angle = try view.sail_angle()
-  angle - angles.nearest(angle - try @wind_angle, @long_way)
+  :wind(steered) = self else return none
+  now = try view.sail_angle()
+  now - steered.turn_from(now)
+}
+
+// Returns how far she has to turn from that sail angle to be on the wind angle.
+fn WindCourse.turn_from(self, now: SailAngle) -> Degrees {
+  angles.nearest(now - @angle, @angle_to_go else 0)
 }
 
 // These two are about the wind angle, so by compass they're false.
@@ -108,8 +143,13 @@ pub fn Course.is_angle_or_heading_past_stern(self, view: View) -> Bool {
   @is_angle_past_stern(view) or stern.is_gybe(angle, @wanted_turn(view))
 }
 
+// Returns how far she has to turn to be on the heading, by the way round that she's going.
 pub fn Course.wanted_turn(self, view: View) -> Degrees {
-  angles.nearest(@heading - view.heading, @long_way)
+  match self {
+    :compass(steered) =>
+      angles.nearest(steered.heading - view.heading, steered.heading_to_go else 0)
+    :wind(steered) => angles.nearest(steered.heading - view.heading, steered.angle_to_go else 0)
+  }
 }
 
 // With no wind to judge by, the pilot just keeps to its heading.
@@ -127,7 +167,7 @@ pub fn Course.safe_turn(self, view: View, may_gybe: Bool) -> Degrees {
 }
 
 pub fn Course.is_turning_by_compass(self, view: View) -> Bool {
-  @wind_angle is none and @wanted_turn(view).abs() > last_of_turn
+  self is :compass(_) and @wanted_turn(view).abs() > last_of_turn
 }
 
 // Returns whether the boat is close to the wind, and her bow has yet to pass through it. This goes
@@ -145,21 +185,32 @@ pub fn Course.follow(edit self, view: View) {
   claim @end_angle(view) == (old self).end_angle(view)
 
   // A tack or a gybe keeps its way round for the next step, and the damped wind has no say in it.
-  claim if old @long_way != 0
+  claim if old self is :wind(was)
+      and was.angle_to_go is not none
+      and view.sail_angle() is some(now) {
+    self is :wind(steered)
       and @end_angle(view) is some(end)
-      and view.sail_angle() is some(angle) {
-    is_on_side(end, view.tack) or @long_way == angle - end
+      and (is_on_side(end, view.tack) or (steered.angle_to_go else 0) == now - end)
   }
 
-  if @wind_angle is some(angle) and view.wind is some(wind) {
-    @heading = angles.bearing(view.heading + wind.damped - angle)
+  match edit self {
+    :compass(steered) => steered.follow(view)
+    :wind(steered) => steered.follow(view)
   }
+}
 
-  if @long_way == 0 { return }
-  if @end_angle(view) is some(end) and view.sail_angle() is some(angle) {
-    is_near = is_on_side(end, view.tack) and (angle - end).abs() <= long_turn_by_wind
-    @long_way = if is_near { 0 } else { angle - end }
-  } else {
-    @long_way = long_way_of(@wanted_turn(view))
-  }
+fn CompassCourse.follow(edit self, view: View) {
+  to_go = @heading_to_go else return
+  @heading_to_go = if_long(angles.nearest(@heading - view.heading, to_go))
+}
+
+fn WindCourse.follow(edit self, view: View) {
+  wind = view.wind else return
+  @heading = angles.bearing(view.heading + wind.damped - @angle)
+
+  if @angle_to_go is none { return }
+  now = stern.sail_angle(wind.quick, view.tack)
+  turn = @turn_from(now)
+  is_near = is_on_side(now - turn, view.tack) and turn.abs() <= long_turn_by_wind
+  @angle_to_go = if is_near { none } else { if_any(turn) }
 }

@@ -24,7 +24,7 @@ pub type Helm {
   time_in_tack: Duration = 0s,  // It runs on through any order that leaves her in the tack.
   has_missed_tack: Bool = false,
 }
-  claim if @view.wind is none { @course?.wind_angle is none }
+  claim if @view.wind is none { @course?.wind_angle() is none }
   claim if @permission is not none { @course is not none }
   claim if @lost_angle is not none { @view.wind is none and @course is not none }
   claim every method except [confirm] { @permission is none or @permission == old @permission }

@@ -24,7 +24,7 @@ pub type Pilot {
 // compass.
 pub spec fn Pilot.heeds_stale_wind(self) -> Bool {
   if @wind.silence > 2s {
-    @helm.alarm() == :no_wind and @helm.course?.wind_angle is none
+    @helm.alarm() == :no_wind and @helm.course?.wind_angle() is none
   }
 }
 

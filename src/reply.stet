@@ -39,7 +39,7 @@ pub fn state(outing: Trial, wind: Wind) -> Text {
 
 fn steering(ordered: Course?) -> (Text, Text) {
   current = ordered else return ("STANDBY", "")
-  angle = current.wind_angle else return ("COMPASS", bearing(F64(current.heading)))
+  angle = current.wind_angle() else return ("COMPASS", bearing(F64(current.heading())))
   ("WIND", fixed(F64(angle), 1))
 }
 

@@ -74,8 +74,8 @@ pub fn Totals.add(edit self, before: Boat, after: Boat, wind: Wind, steering: St
 // Returns how many degrees the boat really is off her target. Both are rounded as in a `STATE`, so
 // that a client can work out the same figure.
 fn course_error(ordered: Course, yacht: Boat, wind: Wind) -> F64 {
-  target = F64(ordered.wind_angle else ordered.heading)
-  real = if ordered.wind_angle is none { yacht.heading() } else { yacht.wind_angle(wind) }
+  target = F64(ordered.wind_angle() else ordered.heading())
+  real = if ordered.wind_angle() is none { yacht.heading() } else { yacht.wind_angle(wind) }
   angles.signed(real.round_to(1) - target.round_to(1))
 }
 

@@ -43,11 +43,11 @@ pub fn Trial.step(edit self, speeds: Polar, sky: Weather, settings: Tuning) {
   // none. With it off, one that's on the compass stays there.
   claim if settings.resumes_wind and (old @pilot.helm).kept_angle() is not none {
     @pilot.helm.kept_angle() is not none
-      and (@pilot.helm.alarm() == :no_wind or @pilot.helm.course?.wind_angle is not none)
+      and (@pilot.helm.alarm() == :no_wind or @pilot.helm.course?.wind_angle() is not none)
   }
 
-  claim if not settings.resumes_wind and (old @pilot.helm).course?.wind_angle is none {
-    @pilot.helm.course?.wind_angle is none
+  claim if not settings.resumes_wind and (old @pilot.helm).course?.wind_angle() is none {
+    @pilot.helm.course?.wind_angle() is none
   }
 
   // Each tack that the helm gives up is counted once.

@@ -13,7 +13,7 @@ fn Helm.go_back_to_wind_angle(edit self, view: View, step: Step) {
 }
 
 // The wind angle that the pilot steers by, or that it can go back to when the wind returns.
-pub spec fn Helm.kept_angle(self) -> Angle? { @course?.wind_angle else @lost_angle }
+pub spec fn Helm.kept_angle(self) -> Angle? { @course?.wind_angle() else @lost_angle }
 
 spec fn Helm.goes_back(self, view: View, resumes_wind: Bool) -> Bool {
   resumes_wind and view.wind is not none and @lost_angle is not none
@@ -32,7 +32,7 @@ spec fn goes_back_by_nearest_way(before: Helm, after: Helm, resumes_wind: Bool) 
       and view.wind is some(wind)
       and before.lost_angle is some(angle) {
     after.course is some(current)
-      and current.wind_angle == angle
+      and current.wind_angle() == angle
       and (wind.damped - current.wanted_turn(view) - angle) % 360 == 0
       and turn_to_target(current, view) is some(turn)
       and before.course?.wanted_turn(before.view) is some(left)
@@ -43,6 +43,6 @@ spec fn goes_back_by_nearest_way(before: Helm, after: Helm, resumes_wind: Bool) 
 // The harm: a pilot that was steering by the wind, and has it, is never left on the compass.
 spec fn is_not_left_on_compass(before: Helm, after: Helm, resumes_wind: Bool) -> Bool {
   if resumes_wind and after.view.wind is not none and before.kept_angle() is not none {
-    after.course?.wind_angle is not none
+    after.course?.wind_angle() is not none
   }
 }

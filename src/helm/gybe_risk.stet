@@ -17,7 +17,7 @@ pub fn Helm.turn(self) -> Degrees? {
 
   spec is_gybing = @may_gybe() and is_gybe_by_wind(@course, @view)
   claim if result is some(turn) and @course is some(current) and not @is_too_deep(current) {
-    is_gybing or (@view.heading + turn - current.heading) % 360 == 0
+    is_gybing or (@view.heading + turn - current.heading()) % 360 == 0
   }
 
   // In a confirmed gybe to a wind angle, it always aims past the stern, and that way round.

@@ -8,7 +8,7 @@ fn Helm.fall_back_to_compass(edit self, view: View, step: Step) {
 
   @lost_wind_from = @view.wind.map(last => angles.bearing(@view.heading + last.quick))
   if @course is some(current) {
-    @lost_angle = current.wind_angle
+    @lost_angle = current.wind_angle()
     @course = Course.after(step.turn_left, step.before)
   }
 
@@ -37,7 +37,7 @@ spec fn off_swung_wind(tack: Tack, turn: Degrees) -> Degrees {
 spec fn keeps_heading_without_wind(before: Helm, after: Helm) -> Bool {
   if after.view.wind is none and before.turn() is some(turn) {
     kept = angles.bearing(before.view.heading + turn)
-    if after.course?.heading != kept {
+    if after.course?.heading() != kept {
       has_swung(before, after)
         and after.turn() is some(rest)
         and off_swung_wind(after.view.tack, rest) == 170
@@ -60,7 +60,7 @@ spec fn ignores_swing_forward_of_beam(before: Helm, after: Helm) -> Bool {
   if after.view.wind is none and before.last_wind_from() is some(from) {
     if angles.shortest(from - after.view.heading).abs() <= 90 {
       after.lost_wind_from == from
-        and after.course?.heading
+        and after.course?.heading()
           == before.turn().map(turn => angles.bearing(before.view.heading + turn))
     }
   }

@@ -20,7 +20,7 @@ fn Helm.time_tack(edit self, step: Step) -> Bool {
 fn Helm.give_up_tack(edit self) {
   wind = @view.wind else panic("a tack is timed only while there's wind")
   angle = recovery_angle * @view.tack.sign
-  recovery = if @course?.wind_angle is none {
+  recovery = if @course?.wind_angle() is none {
     some(Course.after(wind.damped - angle, @view))
   } else {
     Course.to_end_angle(angle, @view)
@@ -52,8 +52,8 @@ spec fn Helm.is_bearing_away(self, by_wind: Bool) -> Bool {
   angle: Degrees = if @view.tack is :starboard { 60 } else { -60 }
   @course is some(current)
     and @view.wind is some(wind)
-    and (@view.heading + wind.damped - angle - current.heading) % 360 == 0
-    and current.wind_angle == (if by_wind { some(angle) } else { none })
+    and (@view.heading + wind.damped - angle - current.heading()) % 360 == 0
+    and current.wind_angle() == (if by_wind { some(angle) } else { none })
     and (not by_wind or target_off_wind(current, @view) == 60)
     and @held is none
     and not @may_gybe()
@@ -70,7 +70,7 @@ spec fn counts_time_in_tack(before: Helm, after: Helm) -> Bool {
 // The step that misses a tack bears away in the same mode, and no other step raises the alarm.
 spec fn gives_up_missed_tack(before: Helm, after: Helm) -> Bool {
   if not before.misses_tack(after.view) { return after.has_missed_tack == before.has_missed_tack }
-  after.is_bearing_away(before.course?.wind_angle is not none)
+  after.is_bearing_away(before.course?.wind_angle() is not none)
     and after.has_missed_tack
     and after.alarm() == :missed_tack
 }

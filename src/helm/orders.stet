@@ -38,7 +38,7 @@ fn Helm.plan(self, order: Order) -> Course? {
       }
 
       turn = under_way + by
-      if @course?.wind_angle is none {
+      if @course?.wind_angle() is none {
         Course.after(turn, @view)
       } else {
         Course.by_wind(turn, @view)
@@ -126,7 +126,7 @@ pub fn Helm.order(edit self, order: Order) -> Outcome {
 
   claim if order is :heading(bearing) and @view.wind is some(wind) {
     if off_wind(wind.quick, @view.tack, angles.shortest(bearing - @view.heading)).abs() < 180 {
-      result is :obeyed and @course?.heading == bearing
+      result is :obeyed and @course?.heading() == bearing
     }
   }
 

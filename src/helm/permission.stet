@@ -117,7 +117,9 @@ spec fn permission_lasts_by_compass(before: Helm, after: Helm) -> Bool {
   if before.permission?.held_for == :gybe
       and not has_swung(before, after)
       and not before.misses_tack(view) {
-    if before.course is some(was) and after.course is some(current) and current.wind_angle is none {
+    if before.course is some(was)
+        and after.course is some(current)
+        and current.wind_angle() is none {
       left = current.wanted_turn(view)
       was_left = if view.wind is none { before.turn() else 0 } else { was.wanted_turn(before.view) }
       after.may_gybe() or left.abs() <= 1 or (left < 0) != (was_left < 0)

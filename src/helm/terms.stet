@@ -15,8 +15,9 @@ spec fn off_wind(wind: Angle, tack: Tack, turn: Degrees) -> Degrees {
 
 // How far she has to turn for the quick wind to be at the course's angle, or none by compass.
 spec fn turn_to_target(current: Course, view: View) -> Degrees? {
-  current.long_way
-    + angles.shortest((try view.wind).quick - (try current.wind_angle) - current.long_way)
+  :wind(steered) = current else return none
+  near = steered.angle_to_go else 0
+  near + angles.shortest((try view.wind).quick - steered.angle - near)
 }
 
 // How far off the wind that leaves her. It's negative past the bow, and over 180 past the stern.
