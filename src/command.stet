@@ -17,22 +17,27 @@ type Tenths = Decimal(1)
 // Lets `length` of simulated time pass, and reports the state after each `interval`.
 pub data Run { length: Duration, interval: Duration } where interval > 0s
 
-pub type Command =
+// A change to the table of boat speeds, or to the weather.
+pub type Conditions =
   | polar(Row)
   | wind(Wind)
   | wind_change(Change)
   | wave(Wave)
   | dropout(Period)
   | clear
+
+// Something that the pilot is told to do.
+pub type Instruction = standby | steer(Order) | confirm(number: Int)
+
+pub type Command =
+  | conditions(Conditions)
+  | pilot(Instruction)
   | set(Adjustment)
   | start(heading: F64)
   | status
   | report
   | mark
   | run(Run)
-  | standby
-  | steer(Order)
-  | confirm(number: Int)
   | sweep(Plan)
 
 // Why a sentence wasn't acted on. A client is sent the case's name in capitals.
@@ -52,11 +57,11 @@ pub spec fn is_standby(body: [u8]) -> Bool {
 }
 
 pub fn parse(body: [u8]) -> Command fails Refusal {
-  claim if is_standby(body) { succeeds and result is :standby }
-  claim if succeeds and result is :confirm(_) { body.starts_with("PYAP,CONFIRM") }
+  claim if is_standby(body) { succeeds and result is :pilot(:standby) }
+  claim if succeeds and result is :pilot(:confirm(_)) { body.starts_with("PYAP,CONFIRM") }
 
   // This comes first and ignores any fields, so that nothing can get it refused.
-  if body == "PYAP,STANDBY" or body.starts_with("PYAP,STANDBY,") { return :standby }
+  if body == "PYAP,STANDBY" or body.starts_with("PYAP,STANDBY,") { return :pilot(:standby) }
 
   text = body.utf8() else fail Refusal.unknown_command
   fields = text.split(',').list()
@@ -65,37 +70,39 @@ pub fn parse(body: [u8]) -> Command fails Refusal {
 }
 
 fn parse_fields(verb: Str, fields: [Str]) -> Command fails Refusal {
-  claim if succeeds and result is :confirm(_) { verb == "CONFIRM" }
+  claim if succeeds and result is :pilot(:confirm(_)) { verb == "CONFIRM" }
 
   match verb {
-    "POLAR" => :polar(polar_row(fields))
-    "WIND" => :wind(base_wind(fields))
-    "GUST" => :wind_change(wind_change(:gust, fields))
-    "SHIFT" => :wind_change(wind_change(:shift, fields))
-    "WAVE" => :wave(wave(fields))
+    "POLAR" => :conditions(:polar(polar_row(fields)))
+    "WIND" => :conditions(:wind(base_wind(fields)))
+    "GUST" => :conditions(:wind_change(wind_change(:gust, fields)))
+    "SHIFT" => :conditions(:wind_change(wind_change(:shift, fields)))
+    "WAVE" => :conditions(:wave(wave(fields)))
     "DROPOUT" => {
       [start, length] = fields else fail Refusal.bad_field
-      :dropout(period(start, length))
+      :conditions(:dropout(period(start, length)))
     }
-    "CLEAR" => bare(:clear, fields)
+    "CLEAR" => bare(:conditions(:clear), fields)
     "SET" => :set(adjustment(fields))
     "START" => :start(number(only(fields), 0.0, 360.0).floor_mod(360.0))
     "STATUS" => bare(:status, fields)
     "REPORT" => bare(:report, fields)
     "MARK" => bare(:mark, fields)
     "RUN" => :run(run(fields))
-    "AUTO" => bare(:steer(:hold_heading), fields)
-    "HEADING" => :steer(:heading(angles.bearing(degrees(only(fields), 0.0, 360.0))))
-    "VANE" => bare(:steer(:hold_angle), fields)
-    "ANGLE" => :steer(:angle(angles.shortest(degrees(only(fields), -180.0, 180.0))))
-    "TACK" => bare(:steer(:tack), fields)
-    "GYBE" => bare(:steer(:gybe), fields)
-    "TURN" => :steer(:turn(degrees(only(fields), -180.0, 180.0)))
-    "CONFIRM" => :confirm(only(fields).parse_digits(10) else fail Refusal.bad_field)
+    "AUTO" => bare(steer(:hold_heading), fields)
+    "HEADING" => steer(:heading(angles.bearing(degrees(only(fields), 0.0, 360.0))))
+    "VANE" => bare(steer(:hold_angle), fields)
+    "ANGLE" => steer(:angle(angles.shortest(degrees(only(fields), -180.0, 180.0))))
+    "TACK" => bare(steer(:tack), fields)
+    "GYBE" => bare(steer(:gybe), fields)
+    "TURN" => steer(:turn(degrees(only(fields), -180.0, 180.0)))
+    "CONFIRM" => :pilot(:confirm(only(fields).parse_digits(10) else fail Refusal.bad_field))
     "SWEEP" => :sweep(sweep_plan(fields))
     else => fail Refusal.unknown_command
   }
 }
+
+fn steer(order: Order) -> Command { :pilot(:steer(order)) }
 
 fn bare(take request: Command, fields: [Str]) -> Command fails Refusal {
   if not fields.is_empty() { fail Refusal.bad_field }

@@ -1,6 +1,6 @@
 // All that one client has told the server, and what each of its sentences does.
-import ./command { Command, Refusal, Run }
-import ./helm { Alarm, Outcome }
+import ./command { Command, Conditions, Instruction, Refusal, Run }
+import ./helm { Alarm, Helm, Outcome }
 import ./logbook { Logbook }
 import ./polar { Polar }
 import ./replay { Original }
@@ -57,19 +57,24 @@ pub fn Session.handle(edit self, line: [u8]) -> Answer uses nothing {
   @obey(command.parse(body)) catch refusal { refuse(refusal) }
 }
 
+fn accept(take sentences: List<Text>) -> Answer { Answer { sentences: sentences + ["OK"] } }
+
 fn refuse(refusal: Refusal) -> Answer { Answer { sentences: [reply.refused(refusal)] } }
 
 fn Session.obey(edit self, take request: Command) -> Answer fails Refusal {
-  claim if request is :standby { succeeds and not @is_steering() }
-  claim if @is_steering() and not (old self).is_steering() { request is :steer(_) | :confirm(_) }
+  claim if request is :pilot(:standby) { succeeds and not @is_steering() }
+  claim if @is_steering() and not (old self).is_steering() {
+    request is :pilot(:steer(_) | :confirm(_))
+  }
+
   claim if @may_gybe() and not (old self).may_gybe() {
-    request is :confirm(number) and (old @trial)?.pilot.helm.held?.number == number
+    request is :pilot(:confirm(number)) and (old @trial)?.pilot.helm.held?.number == number
   }
 
   // The logbook gains a confirmation only from my own, of the order that's held and for its reason.
   claim every at, entry in @logbook.entries {
     if entry.action is :confirm(order, danger) and (old @logbook.entries).get(at) != entry {
-      request is :confirm(number)
+      request is :pilot(:confirm(number))
         and (old @logbook.fates).get(order) == :held(number)
         and (old @trial)?.pilot.helm.held?.number == number
         and (old @trial)?.pilot.helm.held?.danger == danger
@@ -86,7 +91,7 @@ fn Session.obey(edit self, take request: Command) -> Answer fails Refusal {
   claim if request is :sweep(_) and succeeds { @logbook.can_replay(0s) }
 
   // Only a sentence about the weather changes it, and a trial keeps nothing from the last.
-  claim request is :wind(_) | :wind_change(_) | :wave(_) | :dropout(_) | :clear
+  claim (request is :conditions(change) and change is not :polar(_))
     or identical(@weather, old @weather)
   claim if request is :start(heading) and succeeds {
     @trial is some(outing)
@@ -96,75 +101,101 @@ fn Session.obey(edit self, take request: Command) -> Answer fails Refusal {
   claim if fails or request is :status | :report | :sweep(_) { identical(self, old self) }
   claim if request is :sweep(_) and succeeds { result.rest is some(:sweeping(_)) }
 
-  changes_conditions =
-    request is :polar(_) | :wind(_) | :wind_change(_) | :wave(_) | :dropout(_) | :clear
   match take request {
-    :polar(row) => if not @polar.put(row) { fail Refusal.table_full }
-    :wind(wind) => @weather.set_wind(wind)
-    :wind_change(change) => if not @weather.add_change(change) { fail Refusal.table_full }
-    :wave(wave) => if not @weather.add_wave(wave) { fail Refusal.table_full }
-    :dropout(period) => if not @weather.add_dropout(period) { fail Refusal.table_full }
-    :clear => @weather = Weather.new()
+    :conditions(change) => @change_conditions(change)
+    :pilot(instruction) => @instruct(instruction)
+    :start(heading) => @start(heading)
     :set(adjustment) => {
       @tuning.adjust(adjustment)
       if @trial is some(outing) { @logbook.note(outing.time, :set(adjustment)) }
-    }
-    :start(heading) => {
-      if @polar.is_empty() { fail Refusal.no_polar }
-      outing = Trial.new(heading, @polar, @weather, @tuning)
-      sentences = news(none, outing) + ["OK"]
-      @trial = outing
-      @logbook = Logbook.open(heading, @tuning)
-      return Answer { sentences }
+      accept([])
     }
     :status => {
       outing = @trial else fail Refusal.not_started
-      return Answer { sentences: [reply.state(outing, @weather.wind(outing.time)), "OK"] }
+      accept([reply.state(outing, @weather.wind(outing.time))])
     }
     :report => {
       outing = @trial else fail Refusal.not_started
-      return Answer { sentences: [reply.report(outing.totals), "OK"] }
+      accept([reply.report(outing.totals)])
     }
     :mark => {
       edit outing = @trial else fail Refusal.not_started
       outing.reset_totals()
       @logbook.note(outing.time, :mark)
+      accept([])
     }
     :run(run) => {
       if @trial is none { fail Refusal.not_started }
-      return Answer { sentences: [], rest: :running(run, 0s) }
+      Answer { sentences: [], rest: :running(run, 0s) }
     }
     :sweep(plan) => {
       outing = @trial else fail Refusal.not_started
       if not @logbook.can_replay(outing.time) { fail Refusal.cannot_replay }
-      return Answer { sentences: [], rest: :sweeping(Sweep.new(plan, @original())) }
+      Answer { sentences: [], rest: :sweeping(Sweep.new(plan, @original())) }
     }
-    :standby => if edit @trial is some(outing) {
-      alarm = outing.pilot.helm.alarm()
-      outing.pilot.helm.standby()
-      @logbook.note(outing.time, :standby)
-      return Answer { sentences: news(alarm, outing) + ["OK"] }
+  }
+}
+
+fn Session.change_conditions(edit self, take change: Conditions) -> Answer fails Refusal {
+  match take change {
+    :polar(row) => if not @polar.put(row) { fail Refusal.table_full }
+    :wind(wind) => @weather.set_wind(wind)
+    :wind_change(gust_or_shift) => if not @weather.add_change(gust_or_shift) {
+      fail Refusal.table_full
     }
-    :steer(order) => {
-      edit outing = @trial else fail Refusal.not_started
-      alarm = outing.pilot.helm.alarm()
-      outcome = outing.pilot.helm.order(order)
-      @logbook.note_order(outing.time, order, outcome)
-      return Answer { sentences: news(alarm, outing) + [reply_to(outcome)] }
-    }
-    :confirm(number) => {
-      edit outing = @trial else fail Refusal.not_started
-      alarm = outing.pilot.helm.alarm()
-      held = outing.pilot.helm.held else fail Refusal.nothing_to_confirm
-      outcome = outing.pilot.helm.confirm(number)
-      if outcome is :obeyed { @logbook.note_confirmation(outing.time, number, held.danger) }
-      return Answer { sentences: news(alarm, outing) + [reply_to(outcome)] }
-    }
+    :wave(wave) => if not @weather.add_wave(wave) { fail Refusal.table_full }
+    :dropout(period) => if not @weather.add_dropout(period) { fail Refusal.table_full }
+    :clear => @weather = Weather.new()
   }
 
   // A replay sails with the tables and the weather as they are, so they have to be the trial's.
-  if changes_conditions { @logbook = Logbook.closed() }
-  Answer { sentences: ["OK"] }
+  @logbook = Logbook.closed()
+  accept([])
+}
+
+fn Session.start(edit self, heading: F64) -> Answer fails Refusal {
+  if @polar.is_empty() { fail Refusal.no_polar }
+  outing = Trial.new(heading, @polar, @weather, @tuning)
+  sentences = news(none, outing)
+  @trial = outing
+  @logbook = Logbook.open(heading, @tuning)
+  accept(sentences)
+}
+
+// Standby is never refused, even before there's a trial.
+fn Session.instruct(edit self, instruction: Instruction) -> Answer fails Refusal {
+  if @trial is none and instruction is :standby { return accept([]) }
+  edit outing = @trial else fail Refusal.not_started
+  alarm = outing.pilot.helm.alarm()
+  outcome = carry_out(instruction, outing.time, edit outing.pilot.helm, edit @logbook)
+  Answer { sentences: news(alarm, outing) + [reply_to(outcome)] }
+}
+
+// Logs only what a replay has to repeat.
+fn carry_out(
+  instruction: Instruction,
+  now: Duration,
+  edit steering: Helm,
+  edit book: Logbook,
+) -> Outcome {
+  match instruction {
+    :standby => {
+      steering.standby()
+      book.note(now, :standby)
+      :obeyed
+    }
+    :steer(order) => {
+      outcome = steering.order(order)
+      book.note_order(now, order, outcome)
+      outcome
+    }
+    :confirm(number) => {
+      held = steering.held else return :nothing_to_confirm
+      outcome = steering.confirm(number)
+      if outcome is :obeyed { book.note_confirmation(now, number, held.danger) }
+      outcome
+    }
+  }
 }
 
 fn reply_to(outcome: Outcome) -> Text {
@@ -215,7 +246,7 @@ fn Session.run_on(edit self, run: Run, so_far: Duration) -> Answer {
       sentences.push(reply.state(outing, @weather.wind(outing.time)))
     }
 
-    if is_last { return Answer { sentences: sentences + ["OK"] } }
+    if is_last { return accept(sentences) }
   }
 
   Answer { sentences, rest: :running(run, elapsed) }
