@@ -12,6 +12,8 @@ part helm/missed_tack, helm/terms
 // `missed_tack` means that it gave up a tack, and has taken no order since.
 pub type Alarm = no_wind | gybe_risk | missed_tack
 
+pub type StepOutcome = carried_on | gave_up_tack
+
 pub type Helm {
   pub readonly view: View,
   pub readonly course: Course? = none,  // none in standby
@@ -52,12 +54,14 @@ pub fn Helm.standby(edit self) {
   self = Helm { view: @view, lost_wind_from: @lost_wind_from, last_number: @last_number }
 }
 
-// Moves on by one step, and returns whether it gave up a tack.
-pub fn Helm.observe(edit self, view: View, resumes_wind: Bool) -> Bool {
+// Moves on by one step.
+pub fn Helm.observe(edit self, view: View, resumes_wind: Bool) -> StepOutcome {
   claim @view == view
 
   // With the wind, the course just follows it, unless she goes back or gives up a tack.
-  claim if view.wind is not none and not result and not (old self).goes_back(view, resumes_wind) {
+  claim if view.wind is not none
+      and result is :carried_on
+      and not (old self).goes_back(view, resumes_wind) {
     @course == (old @course).map(current => followed(current, view))
   }
 
@@ -85,7 +89,7 @@ pub fn Helm.observe(edit self, view: View, resumes_wind: Bool) -> Bool {
   claim permission_lasts_by_compass(old self, self)
 
   // helm/missed_tack.stet
-  claim result == (old self).misses_tack(view)
+  claim (result is :gave_up_tack) == (old self).misses_tack(view)
   claim counts_time_in_tack(old self, self)
   claim gives_up_missed_tack(old self, self)
 
@@ -97,7 +101,7 @@ pub fn Helm.observe(edit self, view: View, resumes_wind: Bool) -> Bool {
     else => @view = view
   }
 
-  if edit @course is some(current) { current.follow(view) } else { return false }
+  if edit @course is some(current) { current.follow(view) } else { return :carried_on }
   @recover_from_blind_gybe(step)
   @review_permission(step)
   @watch_for_gybe_risk()

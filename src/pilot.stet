@@ -2,7 +2,7 @@
 import ./angles { Degrees }
 import ./boat { rudder_speed }
 import ./course { View, WindAngles }
-import ./helm { Helm }
+import ./helm { Helm, StepOutcome }
 import ./instruments { Readings }
 import ./tiller { Motion, Tiller }
 import ./true_wind { TrueWind }
@@ -54,9 +54,8 @@ fn view(readings: Readings, wind: TrueWind) -> View {
   }
 }
 
-// Takes in one step's readings, and returns whether it gave up a tack. It goes on learning in
-// standby.
-pub fn Pilot.observe(edit self, readings: Readings, settings: Tuning) -> Bool {
+// Takes in one step's readings. It goes on learning in standby.
+pub fn Pilot.observe(edit self, readings: Readings, settings: Tuning) -> StepOutcome {
   claim (@helm.course is none) == (old @helm.course is none)
   claim if @helm.may_gybe() { (old @helm).may_gybe() }
   claim (@wind.estimate() is none) == (@helm.view.wind is none)

@@ -2,6 +2,7 @@
 import ./angles
 import ./boat { Boat, knot }
 import ./course { Course }
+import ./helm { StepOutcome }
 import ./tick
 import ./weather { Wind }
 
@@ -42,8 +43,9 @@ pub type Figure =
   | accidental_gybes
   | missed_tacks
 
-// The pilot's course at the end of a step, and whether it was allowed to gybe during it.
-pub data Steering { course: Course, may_gybe: Bool }
+// The pilot's course at the end of a step, whether it was allowed to gybe during it, and what came
+// of it.
+pub data Steering { course: Course, may_gybe: Bool, outcome: StepOutcome }
 
 // Counts one step. `steering` is none in standby.
 pub fn Totals.add(edit self, before: Boat, after: Boat, wind: Wind, steering: Steering?) {
@@ -62,6 +64,8 @@ pub fn Totals.add(edit self, before: Boat, after: Boat, wind: Wind, steering: St
   }
 
   engaged = steering else return
+  if engaged.outcome is :gave_up_tack { @missed_tacks += 1 }
+
   travel = (after.rudder - before.rudder).abs()
   load = load_joules * after.rudder.abs() * after.speed.powi(2)
   @joules += clutch_watts * tick.seconds + travel * (friction_joules + load)

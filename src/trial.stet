@@ -51,8 +51,8 @@ pub fn Trial.step(edit self, speeds: Polar, sky: Weather, settings: Tuning) {
   }
 
   // Each tack that the helm gives up is counted once.
-  claim last helm.Helm.observe returned is_missed
-    and @totals.missed_tacks == old @totals.missed_tacks + if is_missed { 1 } else { 0 }
+  claim last helm.Helm.observe returned done
+    and @totals.missed_tacks == old @totals.missed_tacks + if done is :gave_up_tack { 1 } else { 0 }
 
   drive = @pilot.drive(settings)
   may_gybe = @pilot.helm.may_gybe()
@@ -61,10 +61,9 @@ pub fn Trial.step(edit self, speeds: Polar, sky: Weather, settings: Tuning) {
   @time += tick.length
   wind = sky.wind(@time)
   @boat.step(drive.map(angle => F64(angle)), speeds, wind, sky.waves, @time)
-  has_missed_tack = @pilot.observe(@boat.readings(wind, not sky.has_dropout(@time)), settings)
-  steering = @pilot.helm.course.map(ordered => Steering { course: ordered, may_gybe })
+  outcome = @pilot.observe(@boat.readings(wind, not sky.has_dropout(@time)), settings)
+  steering = @pilot.helm.course.map(ordered => Steering { course: ordered, may_gybe, outcome })
   @totals.add(before, @boat, wind, steering)
-  if has_missed_tack { @totals.missed_tacks += 1 }
 }
 
 pub fn Trial.reset_totals(edit self) { @totals = Totals {} }

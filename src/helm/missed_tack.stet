@@ -8,12 +8,12 @@ const recovery_angle: Degrees = 60
 
 fn Helm.is_tacking(self) -> Bool { @course is some(current) and current.is_tacking(@view) }
 
-// Returns whether it gave up the tack. A step counts only if she was in it at both of its ends.
-fn Helm.time_tack(edit self, step: Step) -> Bool {
+// A step counts only if she was in the tack at both of its ends.
+fn Helm.time_tack(edit self, step: Step) -> StepOutcome {
   @time_in_tack = if step.was_tacking and @is_tacking() { @time_in_tack + tick.length } else { 0s }
-  if @time_in_tack < time_to_tack { return false }
+  if @time_in_tack < time_to_tack { return :carried_on }
   @give_up_tack()
-  true
+  :gave_up_tack
 }
 
 // Bears away on the side that she's on. Nothing is kept of the old course, nor of a held order.
