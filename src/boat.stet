@@ -9,6 +9,7 @@ import ./weather { Wind }
 
 pub const knot = 1852.0 / 3600.0  // metres a second
 
+// The pilot doesn't know `turn_lag` or `rudder_power`, and has its own in calibration.stet.
 const speed_lag = 8.0          // seconds
 const turn_lag = 1.5           // seconds
 const rudder_power = 0.08      // degrees a second of turn, for each degree of rudder and knot

@@ -1,13 +1,14 @@
 // The autopilot. It sees only its instruments, and moves only the rudder.
 import ./angles { Degrees }
 import ./boat { rudder_speed }
+import ./calibration { rudder_power }
 import ./course { View, WindAngles }
 import ./helm { Helm, StepOutcome }
 import ./instruments { Readings }
 import ./tiller { Motion, Tiller }
 import ./true_wind { TrueWind }
 import ./tuning { Tuning }
-import ./wave_filter { WaveFilter, rudder_power }
+import ./wave_filter { WaveFilter }
 
 // A turn carries on for about this many seconds after the pilot sets out to stop it.
 const stopping_time = 2.5

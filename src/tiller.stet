@@ -1,8 +1,8 @@
 // Chooses the rudder angle that brings the boat onto her course. It's a PID controller.
 import ./angles { Tack }
+import ./calibration { rudder_power }
 import ./tick
 import ./tuning { Tuning }
-import ./wave_filter { rudder_power }
 
 // The settings are for this many knots. A faster boat needs less rudder, and a slower one more.
 const usual_speed = 6.0

@@ -5,12 +5,9 @@
 // part of what's left that keeps that rhythm. So the filter doesn't delay the pilot's own turns.
 import math { tau }
 import ./boat { knot }
+import ./calibration { rudder_power, turn_lag }
 import ./instruments { Readings }
 import ./tick
-
-// How the boat answers her rudder, as a sea trial would have found it.
-pub const rudder_power = 0.075  // degrees a second of turn, for each degree of rudder and knot
-const turn_lag = 1.6            // seconds
 
 const rhythm_lag = 20.0     // seconds
 const slowest = tau / 40.0  // radians a second
