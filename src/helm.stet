@@ -55,13 +55,13 @@ pub fn Helm.standby(edit self) {
 }
 
 // Moves on by one step.
-pub fn Helm.observe(edit self, view: View, resumes_wind: Bool) -> StepOutcome {
+pub fn Helm.observe(edit self, view: View, wind_resume: Bool) -> StepOutcome {
   claim @view == view
 
   // With the wind, the course just follows it, unless she goes back or gives up a tack.
   claim if view.wind is not none
       and result is :carried_on
-      and not (old self).goes_back(view, resumes_wind) {
+      and not (old self).goes_back(view, wind_resume) {
     @course == (old @course).map(current => followed(current, view))
   }
 
@@ -77,15 +77,15 @@ pub fn Helm.observe(edit self, view: View, resumes_wind: Bool) -> StepOutcome {
 
   // helm/going_back.stet
   claim remembers_lost_angle(old self, self)
-  claim goes_back_by_nearest_way(old self, self, resumes_wind)
-  claim is_not_left_on_compass(old self, self, resumes_wind)
+  claim goes_back_by_nearest_way(old self, self, wind_resume)
+  claim is_not_left_on_compass(old self, self, wind_resume)
 
   // helm/permission.stet
   claim gybe_ends_permission(old self, self)
   claim blind_swing_ends_permission(old self, self)
-  claim turning_back_ends_permission(old self, self, resumes_wind)
-  claim permission_outlasts_tack(old self, self, resumes_wind)
-  claim permission_lasts_by_wind(old self, self, resumes_wind)
+  claim turning_back_ends_permission(old self, self, wind_resume)
+  claim permission_outlasts_tack(old self, self, wind_resume)
+  claim permission_lasts_by_wind(old self, self, wind_resume)
   claim permission_lasts_by_compass(old self, self)
 
   // helm/missed_tack.stet
@@ -93,7 +93,7 @@ pub fn Helm.observe(edit self, view: View, resumes_wind: Bool) -> StepOutcome {
   claim counts_time_in_tack(old self, self)
   claim gives_up_missed_tack(old self, self)
 
-  step = @step_to(view, resumes_wind)
+  step = @step_to(view, wind_resume)
   @age_held_order(view)
   match (step.before.wind, view.wind) {
     (some(_), none) => @fall_back_to_compass(view, step)
@@ -116,12 +116,12 @@ data Step {
   goes_back: Bool,  // whether it takes the pilot back to its wind angle
 }
 
-fn Helm.step_to(self, view: View, resumes_wind: Bool) -> Step {
+fn Helm.step_to(self, view: View, wind_resume: Bool) -> Step {
   Step {
     before: @view,
     turn_left: (if view.wind is none { @turn() } else { @course?.wanted_turn(@view) }) else 0,
     was_tacking: @is_tacking(),
-    goes_back: resumes_wind and view.wind is not none and @lost_angle is not none,
+    goes_back: wind_resume and view.wind is not none and @lost_angle is not none,
   }
 }
 

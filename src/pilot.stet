@@ -66,7 +66,7 @@ pub fn Pilot.observe(edit self, readings: Readings, settings: Tuning) -> StepOut
   @readings = readings
   @wind.observe(readings, settings)
   @waves.observe(readings)
-  @helm.observe(view(readings, @wind), settings.resumes_wind)
+  @helm.observe(view(readings, @wind), settings.wind_resume)
 }
 
 // Returns the rudder angle for the next step, or none to leave the rudder free.
@@ -80,7 +80,7 @@ pub fn Pilot.drive(edit self, settings: Tuning) -> Degrees? {
     return none
   }
 
-  ignored = if settings.ignores_waves { @waves.share_to_ignore(@readings.speed) } else { 0.0 }
+  ignored = if settings.wave_filter { @waves.share_to_ignore(@readings.speed) } else { 0.0 }
   motion = Motion {
     error: F64(turn) + ignored * @waves.yaw,
     turn_rate: @readings.turn_rate - ignored * @waves.yaw_rate,

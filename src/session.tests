@@ -302,12 +302,12 @@ test "whatever stalls a tack, it's given up after a minute, and not before" (
   start: Percent,
   wind: Percent,
   swells: Sea,
-  resumes_wind: Bool,
+  wind_resume: Bool,
   events: Events,
 ) {
   weakness = each("TURN_RATE,2", "RUDDER_LIMIT,10")
   var client = sailing("WIND,0,{3 + wind / 10} {waves(swells)} SET,{weakness}")
-  if resumes_wind { _ = play(edit client, "SET,WIND_RESUME,ON") }
+  if wind_resume { _ = play(edit client, "SET,WIND_RESUME,ON") }
   _ = play(edit client, "START,{(310 + start) % 360} {each("AUTO", "VANE")} TACK")
 
   var silent_steps = 0, announced = "NONE", is_given_up = false, states = List<Text>()
@@ -367,11 +367,11 @@ test "the course error is what an analyst would work out from every step's state
   wind: Percent,
   damping: Percent,
   has_waves: Bool,
-  resumes_wind: Bool,
+  wind_resume: Bool,
   events: Events,
 ) {
   var client = sailing("WIND,0,{3 + wind / 5} GUST,5,30,2,15 SET,WIND_DAMPING,{damping * 6}")
-  if resumes_wind { _ = play(edit client, "SET,WIND_RESUME,ON") }
+  if wind_resume { _ = play(edit client, "SET,WIND_RESUME,ON") }
   if has_waves { _ = play(edit client, "WAVE,1.5,7,0") }
   _ = play(edit client, "START,{start} {each("AUTO", "VANE")}")
 

@@ -117,11 +117,11 @@ test "each gybe has its own confirmation, through dropouts, shifts and standby" 
   start: Bearing,
   wind: Percent,
   has_waves: Bool,
-  resumes_wind: Bool,
+  wind_resume: Bool,
   settings: List<(Setting, Percent)>,
   moves: Moves,
 ) {
-  var client = sailing("WIND,0,{3 + wind / 3} SET,WIND_RESUME,{on_or_off(resumes_wind)}")
+  var client = sailing("WIND,0,{3 + wind / 3} SET,WIND_RESUME,{on_or_off(wind_resume)}")
   if has_waves { _ = play(edit client, "WAVE,1.5,7,0 WAVE,0.6,5,15") }
   _ = play(edit client, each("", "SET,GAIN,10 SET,COUNTER_RUDDER,0"))
   for (setting, share) in settings { _ = play(edit client, Act.set(setting, share).fields()) }

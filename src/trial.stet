@@ -41,12 +41,12 @@ pub fn Trial.step(edit self, speeds: Polar, sky: Weather, settings: Tuning) {
 
   // With `WIND_RESUME` on, a pilot that steers by the wind is on the compass only while it has
   // none. With it off, one that's on the compass stays there.
-  claim if settings.resumes_wind and (old @pilot.helm).kept_angle() is not none {
+  claim if settings.wind_resume and (old @pilot.helm).kept_angle() is not none {
     @pilot.helm.kept_angle() is not none
       and (@pilot.helm.alarm() == :no_wind or @pilot.helm.course?.wind_angle() is not none)
   }
 
-  claim if not settings.resumes_wind and (old @pilot.helm).course?.wind_angle() is none {
+  claim if not settings.wind_resume and (old @pilot.helm).course?.wind_angle() is none {
     @pilot.helm.course?.wind_angle() is none
   }
 

@@ -65,7 +65,7 @@ pub fn TrueWind.observe(edit self, readings: Readings, settings: Tuning) {
   if replace(edit @previous, now) is some(earlier) { @learn(earlier, now, steps) }
 
   wind = now.wind - now.swing.scale(@mast_height)
-  to_steer_by = if settings.ignores_waves { wind } else { now.wind }
+  to_steer_by = if settings.wave_filter { wind } else { now.wind }
   was = @averages else Averages { quick: wind, damped: to_steer_by, count: 0.0 }
 
   // A plain mean of the first readings settles sooner than a lag that starts from just one.

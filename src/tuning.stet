@@ -8,8 +8,8 @@ pub data Tuning {
   rudder_limit: F64 = 25.0,   // degrees
   turn_rate: F64 = 8.0,       // degrees a second
   wind_damping: F64 = 8.0,    // seconds
-  ignores_waves: Bool = true,
-  resumes_wind: Bool = false,
+  wave_filter: Bool = true,
+  wind_resume: Bool = false,
 }
 
 pub table Setting | low: F64 | high: F64 {
@@ -28,8 +28,8 @@ pub type Adjustment = number(Setting, F64) | wave_filter(is_on: Bool) | wind_res
 pub fn Tuning.adjust(edit self, adjustment: Adjustment) {
   match adjustment {
     :number(setting, value) => @set(setting, value)
-    :wave_filter(is_on) => @ignores_waves = is_on
-    :wind_resume(is_on) => @resumes_wind = is_on
+    :wave_filter(is_on) => @wave_filter = is_on
+    :wind_resume(is_on) => @wind_resume = is_on
   }
 }
 

@@ -15,8 +15,8 @@ fn Helm.go_back_to_wind_angle(edit self, view: View, step: Step) {
 // The wind angle that the pilot steers by, or that it can go back to when the wind returns.
 pub spec fn Helm.kept_angle(self) -> Angle? { @course?.wind_angle() else @lost_angle }
 
-spec fn Helm.goes_back(self, view: View, resumes_wind: Bool) -> Bool {
-  resumes_wind and view.wind is not none and @lost_angle is not none
+spec fn Helm.goes_back(self, view: View, wind_resume: Bool) -> Bool {
+  wind_resume and view.wind is not none and @lost_angle is not none
 }
 
 // Without the wind, the pilot remembers the angle that it was steering by.
@@ -26,9 +26,9 @@ spec fn remembers_lost_angle(before: Helm, after: Helm) -> Bool {
 
 // When the wind returns, the pilot goes back to its angle, if it's set to. It takes the way round
 // that's nearest to the turn that she has left.
-spec fn goes_back_by_nearest_way(before: Helm, after: Helm, resumes_wind: Bool) -> Bool {
+spec fn goes_back_by_nearest_way(before: Helm, after: Helm, wind_resume: Bool) -> Bool {
   view = after.view
-  if before.goes_back(view, resumes_wind)
+  if before.goes_back(view, wind_resume)
       and view.wind is some(wind)
       and before.lost_angle is some(angle) {
     after.course is some(current)
@@ -41,8 +41,8 @@ spec fn goes_back_by_nearest_way(before: Helm, after: Helm, resumes_wind: Bool) 
 }
 
 // The harm: a pilot that was steering by the wind, and has it, is never left on the compass.
-spec fn is_not_left_on_compass(before: Helm, after: Helm, resumes_wind: Bool) -> Bool {
-  if resumes_wind and after.view.wind is not none and before.kept_angle() is not none {
+spec fn is_not_left_on_compass(before: Helm, after: Helm, wind_resume: Bool) -> Bool {
+  if wind_resume and after.view.wind is not none and before.kept_angle() is not none {
     after.course?.wind_angle() is not none
   }
 }

@@ -56,8 +56,8 @@ spec fn Helm.goes_on_gybing(self, view: View) -> Bool {
 }
 
 // Whether the step goes back to the lost angle in any other way than that.
-spec fn Helm.turns_back(self, view: View, resumes_wind: Bool) -> Bool {
-  @goes_back(view, resumes_wind) and not @goes_on_gybing(view)
+spec fn Helm.turns_back(self, view: View, wind_resume: Bool) -> Bool {
+  @goes_back(view, wind_resume) and not @goes_on_gybing(view)
 }
 
 // A swing of the boom uses up the permission, unless the wind is forward of the beam.
@@ -84,16 +84,16 @@ spec fn blind_swing_ends_permission(before: Helm, after: Helm) -> Bool {
 }
 
 // Going back keeps the permission only for the way that she was confirmed to turn.
-spec fn turning_back_ends_permission(before: Helm, after: Helm, resumes_wind: Bool) -> Bool {
-  if before.goes_back(after.view, resumes_wind) and after.may_gybe() {
+spec fn turning_back_ends_permission(before: Helm, after: Helm, wind_resume: Bool) -> Bool {
+  if before.goes_back(after.view, wind_resume) and after.may_gybe() {
     before.goes_on_gybing(after.view) and is_gybe_by_wind(after.course, after.view)
   }
 }
 
 // With the wind forward of the beam, a confirmed gybe that's still ahead keeps its permission.
-spec fn permission_outlasts_tack(before: Helm, after: Helm, resumes_wind: Bool) -> Bool {
+spec fn permission_outlasts_tack(before: Helm, after: Helm, wind_resume: Bool) -> Bool {
   view = after.view
-  if before.may_gybe() and not before.turns_back(view, resumes_wind) and view.wind is some(wind) {
+  if before.may_gybe() and not before.turns_back(view, wind_resume) and view.wind is some(wind) {
     if wind.quick.abs() <= 90
         and after.course is some(current)
         and off_wind(wind.quick, view.tack, current.wanted_turn(view)).abs() >= 180 {
@@ -103,9 +103,9 @@ spec fn permission_outlasts_tack(before: Helm, after: Helm, resumes_wind: Bool) 
 }
 
 // However the wind moves, a target that's past the stern keeps it until she gybes.
-spec fn permission_lasts_by_wind(before: Helm, after: Helm, resumes_wind: Bool) -> Bool {
+spec fn permission_lasts_by_wind(before: Helm, after: Helm, wind_resume: Bool) -> Bool {
   view = after.view
-  if before.may_gybe() and not before.turns_back(view, resumes_wind) and view.wind is some(wind) {
+  if before.may_gybe() and not before.turns_back(view, wind_resume) and view.wind is some(wind) {
     has_gybed = has_swung(before, after) and wind.quick.abs() > 90
     if is_gybe_by_wind(after.course, view) and not has_gybed { after.may_gybe() }
   }
