@@ -96,14 +96,14 @@ pub fn Boat.step(edit self, drive: F64?, speeds: Polar, wind: Wind, waves: [Wave
   @position += angles.toward(@course, @speed * knot * tick.seconds)
   @rock(sea.rocking(waves, time, @position, @course))
 
-  tick.follow(edit @speed, speeds.speed(wind.speed, @wind_angle(wind)), speed_lag)
+  angle = @wind_angle(wind)
+  tick.follow(edit @speed, speeds.speed(wind.speed, angle), speed_lag)
   @speed -= @speed * rudder_drag * @rudder.powi(2) * tick.seconds
 
   // The heel settles like a well-damped spring.
   @heel_rate += (@steady_heel(wind) - @heel - 2.0 * @heel_rate) * tick.seconds
   @heel += @heel_rate * tick.seconds
 
-  angle = @wind_angle(wind)
   if wind.speed > 0.0 and angle.abs() < gybe_angle { @tack = tack_for(angle) }
   if angle * F64(@tack.sign) > filled_angle { @filled_on = @tack }
 }
