@@ -47,7 +47,40 @@ pub fn sailing(script: Str) -> Session {
   client
 }
 
-pub fn status(edit client: Session) -> Text { play(edit client, "STATUS")[0] }
+// Plays the script, and returns the state that it ends in.
+pub fn status(edit client: Session, script: Str = "") -> Text {
+  play(edit client, "{script} STATUS").last() else panic("no state")
+}
+
+// Plays the script, and returns the report that it ends with.
+pub fn report(edit client: Session, script: Str = "") -> Text {
+  play(edit client, "{script} REPORT").last() else panic("no report")
+}
+
+// The same, on a session of its own.
+pub fn report_on(script: Str) -> Text {
+  var client = sailing(script)
+  report(edit client)
+}
+
+// Plays the script, and returns the time and the name of each alarm that comes.
+pub fn alarms(edit client: Session, script: Str) -> List<Text> {
+  play(edit client, script)
+    .filter(reply => reply.starts_with("ALARM"))
+    .map(reply => "{field(reply, "time")} {field(reply, "alarm")}")
+}
+
+// Sails for two minutes, and returns where the boat ends up and how the boom swung on the way.
+pub fn outcome(edit client: Session) -> Text {
+  var tack = field(status(edit client), "tack"), swings = ""
+  for state in play(edit client, "RUN,120,0.1") {
+    if state.starts_with("ALARM") or field(state, "tack") == tack { continue }
+    tack = field(state, "tack")
+    swings.add(if number(state, "wind_angle").abs() < 90.0 { "tack " } else { "gybe " })
+  }
+
+  "{swings}{number(status(edit client), "heading").round()}"
+}
 
 pub fn field(reply: Str, name: Str) -> Text {
   reply.split(',').filter_map(each_field => each_field.strip_prefix("{name}=")).first()
@@ -56,4 +89,17 @@ pub fn field(reply: Str, name: Str) -> Text {
 
 pub fn number(reply: Str, name: Str) -> F64 {
   field(reply, name).to_float() else panic("{name} isn't a number in {reply}")
+}
+
+// Returns whether the reply has each of the `name=value` words, in any order.
+pub fn shows(reply: Str, fields: Str) -> Bool {
+  fields.words().all(wanted => reply.split(',').has(wanted))
+}
+
+pub data Hold { number: Text, reason: Text }
+
+// Returns none unless the answer is a `HELD`.
+pub fn hold_in(answer: Str) -> Hold? {
+  ["HELD", held, reason] = answer.split(',').list() else return none
+  Hold { number: held, reason }
 }

@@ -1,5 +1,5 @@
 // These tests order tacks and gybes while the pilot's two winds disagree, and judge by the report.
-import ./analyst { field, number, play, sailing, say }
+import ./analyst { field, number, play, report, sailing, say, shows, status }
 import ./session { Session }
 import ./voyage { Percent }
 
@@ -26,21 +26,21 @@ fn Leg.sail(self, order: Str) -> Session {
 
 // Returns the report from the step of the first tack, missed tack or gybe, or after five minutes.
 fn first_turn(edit client: Session) -> Text {
-  var report = ""
+  var totals = ""
   for _ in 0..3000 {
-    report = play(edit client, "RUN,0.1 REPORT").last() else panic("there's a report")
-    if ["tacks", "missed_tacks", "gybes"].any(name => field(report, name) != "0") { break }
+    totals = report(edit client, "RUN,0.1")
+    if ["tacks", "missed_tacks", "gybes"].any(name => field(totals, name) != "0") { break }
   }
 
-  report
+  totals
 }
 
 test "whatever the weather and the damping, a tack is made by the bow or else missed" (leg: Leg) {
   var client = leg.sail(each("ANGLE,{leg.angle()}", "AUTO"))
   expect say(edit client, "TACK") == "OK"
-  report = first_turn(edit client)
-  expect number(report, "tacks") + number(report, "missed_tacks") == 1.0
-  expect field(report, "gybes") == "0"
+  totals = first_turn(edit client)
+  expect number(totals, "tacks") + number(totals, "missed_tacks") == 1.0
+  expect field(totals, "gybes") == "0"
 }
 
 test "whatever the weather and the damping, a confirmed gybe is made, and is no accident" (
@@ -49,7 +49,7 @@ test "whatever the weather and the damping, a confirmed gybe is made, and is no 
   var client = leg.sail("ANGLE,{leg.angle()}")
   expect say(edit client, "GYBE") == "HELD,1,GYBE"
   _ = play(edit client, "CONFIRM,1")
-  expect first_turn(edit client).ends_with("tacks=0,gybes=1,accidental_gybes=0,missed_tacks=0")
+  expect shows(first_turn(edit client), "tacks=0 gybes=1 accidental_gybes=0 missed_tacks=0")
 }
 
 // The dropout begins within 20 seconds of the order, and lasts for 3 to 13.
@@ -61,10 +61,9 @@ test "a dropout doesn't change the way round of a tack or a gybe" (
   angle = (45 + depth * 6 / 5) * each(1, -1)
   var client = sailing("SET,WIND_RESUME,ON DROPOUT,{30 + delay / 5},{3 + length / 10}")
   _ = play(edit client, "START,{(360 - angle) % 360} ANGLE,{angle} RUN,30")
-  (order, counts) = each(("TACK", "tacks=1,gybes=0"), ("GYBE", "tacks=0,gybes=1"))
+  (order, counts) = each(("TACK", "tacks=1 gybes=0"), ("GYBE", "tacks=0 gybes=1"))
   if say(edit client, order) != "OK" { _ = play(edit client, "CONFIRM,1") }
 
-  [.., state, report] = play(edit client, "RUN,200 REPORT") else panic("there's a report")
-  expect number(state, "wind_angle").is_near(F64(-angle), 1.0)
-  expect report.ends_with("{counts},accidental_gybes=0,missed_tacks=0")
+  expect number(status(edit client, "RUN,200"), "wind_angle").is_near(F64(-angle), 1.0)
+  expect shows(report(edit client), "{counts} accidental_gybes=0 missed_tacks=0")
 }

@@ -1,18 +1,5 @@
 // These tests sail the whole simulation in a northerly, and look at what a client would see.
-import ./analyst { field, number, play, sailing, say, send, status }
-import ./session { Session }
-
-// Sails for two minutes, and returns where the boat ends up and how the boom swung on the way.
-fn outcome(edit client: Session) -> Text {
-  var tack = field(status(edit client), "tack"), swings = ""
-  for state in play(edit client, "RUN,120,0.1") {
-    if state.starts_with("ALARM") or field(state, "tack") == tack { continue }
-    tack = field(state, "tack")
-    swings.add(if number(state, "wind_angle").abs() < 90.0 { "tack " } else { "gybe " })
-  }
-
-  "{swings}{number(status(edit client), "heading").round()}"
-}
+import ./analyst { alarms, field, number, outcome, play, report, sailing, say, send, shows, status }
 
 test "a turn that keeps the stern off the wind needs no confirmation" {
   (script, expected) = each(
@@ -72,7 +59,7 @@ test "a confirmed gybe is made even if she tacks on the way to it" {
 
 test "a tack from a dead run goes all the way round" {
   var client = sailing("WAVE,1.5,6,40 START,179 RUN,0.5 TACK RUN,120")
-  expect shows(play(edit client, "REPORT")[0], "tacks=1 gybes=0")
+  expect shows(report(edit client), "tacks=1 gybes=0")
   expect shows(status(edit client), "tack=STARBOARD")
 }
 
@@ -174,29 +161,18 @@ test "after an accidental gybe, the pilot doesn't gybe back" {
 // At this rate of turn, the tack that begins at 100 seconds stalls on starboard.
 const slow_tack = "SET,TURN_RATE,2 START,318 ANGLE,42 RUN,100 TACK"
 
-// Plays the script, and returns the time and the name of each alarm that comes.
-fn alarms(edit client: Session, script: Str) -> List<Text> {
-  play(edit client, script)
-    .filter(reply => reply.starts_with("ALARM"))
-    .map(reply => "{field(reply, "time")} {field(reply, "alarm")}")
-}
-
-fn shows(state: Str, fields: Str) -> Bool {
-  fields.words().all(wanted => state.split(',').has(wanted))
-}
-
 test "a tack that stalls for a minute is given up, and can be ordered again" {
   var client = sailing(slow_tack)
   expect alarms(edit client, "RUN,240") == ["160.0 MISSED_TACK"]
   state = status(edit client)
   expect shows(state, "mode=WIND target=60.0 alarm=MISSED_TACK tack=STARBOARD")
   expect number(state, "wind_angle").is_near(60.0, 1.0) and number(state, "speed") > 7.4
-  expect shows(play(edit client, "REPORT")[0], "tacks=0 gybes=0")
+  expect shows(report(edit client), "tacks=0 gybes=0")
 
   expect alarms(edit client, "SET,TURN_RATE,8 TACK RUN,90") == ["340.0 NONE"]
   expect shows(status(edit client), "tack=PORT")
   expect number(status(edit client), "wind_angle").is_near(-60.0, 1.0)
-  expect shows(play(edit client, "REPORT")[0], "tacks=1")
+  expect shows(report(edit client), "tacks=1")
 }
 
 test "a tack that's missed by compass is given up by compass" {
@@ -268,7 +244,7 @@ test "giving up a tack ends the permission for a gybe that was to follow it" {
   expect outcome(edit client) == "300"
 
   _ = play(edit client, "RUN,200")
-  expect shows(play(edit client, "REPORT")[0], "tacks=0 gybes=0")
+  expect shows(report(edit client), "tacks=0 gybes=0")
 }
 
 test "the alarm for a missed tack outlasts a held order, but not its confirmation" {
@@ -326,14 +302,10 @@ test "after an accidental gybe in a dropout, the pilot doesn't gybe back" {
 // In short seas, these let the masthead's swing take the damped wind right round the compass.
 const undamped = "SET,WIND_DAMPING,0 SET,WAVE_FILTER,OFF"
 
-// Plays the script, and returns the fields of the state and of the report that it ends with.
-fn ending(edit client: Session, script: Str) -> Text {
-  play(edit client, "{script} STATUS REPORT").last_items(2).join(",")
-}
-
 test "an undamped tack is made by the bow" {
   var client = sailing("WAVE,1,3,0 {undamped} START,240 ANGLE,120 RUN,129")
-  expect shows(ending(edit client, "TACK RUN,600"), "tack=PORT target=-120.0 tacks=1 gybes=0")
+  expect shows(status(edit client, "TACK RUN,600"), "tack=PORT target=-120.0")
+  expect shows(report(edit client), "tacks=1 gybes=0")
 }
 
 test "an undamped tack isn't held as a gybe" {
@@ -345,12 +317,14 @@ test "an undamped tack isn't held as a gybe" {
 test "an undamped tack that stalls is given up" {
   var client = sailing("WIND,0,10 WAVE,1,3,0 {undamped} START,270 ANGLE,90 RUN,105")
   expect alarms(edit client, "TACK RUN,95").has("184.7 MISSED_TACK")
-  expect shows(ending(edit client, ""), "target=60.0 tacks=0 gybes=0 missed_tacks=1")
+  expect shows(status(edit client), "target=60.0")
+  expect shows(report(edit client), "tacks=0 gybes=0 missed_tacks=1")
 }
 
 test "a tack that a lagging wind leaves short is given up" {
   var client = sailing("SET,WIND_DAMPING,600 SHIFT,600,20,0,65 START,315 ANGLE,45 RUN,620")
-  expect shows(ending(edit client, "TACK RUN,80"), "alarm=MISSED_TACK tacks=0 missed_tacks=1")
+  expect shows(status(edit client, "TACK RUN,80"), "alarm=MISSED_TACK")
+  expect shows(report(edit client), "tacks=0 missed_tacks=1")
 }
 
 test "a tack by compass is made, though the damped wind would leave her short or gybe her" {
@@ -360,13 +334,15 @@ test "a tack by compass is made, though the damped wind would leave her short or
     "SET,WIND_DAMPING,600 SHIFT,600,20,0,-30 START,190 AUTO RUN,620",
   )
   var client = sailing(script)
-  expect shows(ending(edit client, "TACK RUN,90"), "tack=PORT alarm=NONE tacks=1 gybes=0")
+  expect shows(status(edit client, "TACK RUN,90"), "tack=PORT alarm=NONE")
+  expect shows(report(edit client), "tacks=1 gybes=0")
 }
 
 test "a gybe is held even while a gust has the wind too far forward for it" {
   var client = sailing("WIND,0,14 GUST,100,10,0,-30 START,190 ANGLE,170 RUN,104")
   expect say(edit client, each("GYBE", "ANGLE,-170", "TURN,-20")) == "HELD,1,GYBE"
-  expect shows(ending(edit client, "RUN,120"), "tack=STARBOARD target=170.0 gybes=0")
+  expect shows(status(edit client, "RUN,120"), "tack=STARBOARD target=170.0")
+  expect shows(report(edit client), "gybes=0")
 }
 
 test "a gybe is held by compass and from standby too, and when it takes no turn" {
@@ -382,15 +358,16 @@ test "a confirmed gybe is made through a gust or waves, and is no accident" {
   )
   var client = sailing(script)
   expect say(edit client, "GYBE") == "HELD,1,GYBE"
-  end = ending(edit client, "CONFIRM,1 RUN,{seconds}")
-  expect shows(end, "tack=PORT target={target} gybes=1 accidental_gybes=0")
+  end = status(edit client, "CONFIRM,1 RUN,{seconds}")
+  expect shows(end, "tack=PORT target={target}")
+  expect shows(report(edit client), "gybes=1 accidental_gybes=0")
 }
 
 test "a gybe that's confirmed after a shift is made in every replay, whatever its damping" {
   var client =
     sailing("WIND,0,14 SHIFT,300,60,0,-35 SET,WIND_DAMPING,60 START,200 ANGLE,160 RUN,360")
   expect say(edit client, "GYBE") == "HELD,1,GYBE"
-  end = ending(edit client, "CONFIRM,1 RUN,600")
+  end = status(edit client, "CONFIRM,1 RUN,600")
   expect shows(end, "tack=PORT alarm=NONE") and number(end, "wind_angle").is_near(-160.0, 1.0)
 
   results = play(edit client, "SWEEP,LEAST,rudder_travel,WIND_DAMPING,8,60")
@@ -401,53 +378,51 @@ test "a gybe that's confirmed after a shift is made in every replay, whatever it
 test "a confirmed gybe to near dead downwind is no accident, whenever the wind is lost" {
   var client = sailing("DROPOUT,{each(1..10)},1000 SET,TURN_RATE,4 START,170 VANE")
   expect say(edit client, "ANGLE,178") == "HELD,1,GYBE"
-  expect shows(ending(edit client, "CONFIRM,1 RUN,40"), "gybes=1 accidental_gybes=0")
+  expect shows(report(edit client, "CONFIRM,1 RUN,40"), "gybes=1 accidental_gybes=0")
 }
 
 test "by compass, a confirmed gybe outlasts a gust that passes before she's on her heading" {
   var client = sailing("WAVE,0.5,7,20 GUST,15,10,6,-20 {each("", "DROPOUT,15,3")}")
   _ = play(edit client, "START,270 AUTO RUN,14")
   expect say(edit client, "HEADING,169") == "HELD,1,GYBE"
-  expect shows(ending(edit client, "CONFIRM,1 RUN,120"), "tack=PORT gybes=1 accidental_gybes=0")
+  expect shows(status(edit client, "CONFIRM,1 RUN,120"), "tack=PORT")
+  expect shows(report(edit client), "gybes=1 accidental_gybes=0")
 }
 
 test "by compass, a confirmed gybe is made though the damped wind would leave her short" {
   var client = sailing("SET,WIND_DAMPING,600 SHIFT,600,20,0,-35 START,200 AUTO RUN,620")
   expect say(edit client, "GYBE") == "HELD,1,GYBE"
-  expect shows(ending(edit client, "CONFIRM,1 RUN,60"), "tack=PORT gybes=1 accidental_gybes=0")
+  expect shows(status(edit client, "CONFIRM,1 RUN,60"), "tack=PORT")
+  expect shows(report(edit client), "gybes=1 accidental_gybes=0")
 }
 
 test "by compass, a confirmation ends once she's on her heading" {
   var client = sailing("GUST,0,120,0,-60 SET,TURN_RATE,2 START,240 AUTO")
   expect say(edit client, "HEADING,165") == "HELD,1,GYBE"
-  expect shows(ending(edit client, "CONFIRM,1 RUN,200"), "tack=STARBOARD alarm=GYBE_RISK gybes=0")
+  expect shows(status(edit client, "CONFIRM,1 RUN,200"), "tack=STARBOARD alarm=GYBE_RISK")
+  expect shows(report(edit client), "gybes=0")
 }
 
 test "a turn that was confirmed for want of the wind doesn't cover a gybe once the wind is back" {
   var client = sailing("DROPOUT,0,5 SHIFT,60,60,0,-20 START,140 AUTO")
   expect say(edit client, "HEADING,175") == "HELD,1,NO_WIND"
-  expect shows(ending(edit client, "CONFIRM,1 RUN,200"), "tack=PORT alarm=GYBE_RISK gybes=0")
+  expect shows(status(edit client, "CONFIRM,1 RUN,200"), "tack=PORT alarm=GYBE_RISK")
+  expect shows(report(edit client), "gybes=0")
 }
 
 // The wind is lost from 22 seconds until 50, and veers by 20 degrees in that time.
 const lost_shift = "DROPOUT,20,30 SHIFT,25,10,0,20"
 const reach = "{lost_shift} SET,WIND_RESUME,ON START,270 ANGLE,90 RUN,30"
 
-// Plays the script, and returns the state that it ends in.
-fn after(edit client: Session, script: Str) -> Text {
-  _ = play(edit client, script)
-  status(edit client)
-}
-
 test "the pilot goes back to its wind angle in the step in which the wind returns" {
   var client = sailing(reach)
   expect shows(status(edit client), "mode=COMPASS target=270.0 alarm=NO_WIND")
-  expect shows(after(edit client, "RUN,19.9"), "mode=COMPASS alarm=NO_WIND")
+  expect shows(status(edit client, "RUN,19.9"), "mode=COMPASS alarm=NO_WIND")
 
   replies = play(edit client, "RUN,0.1")
   expect replies.size == 2 and replies[0] == "ALARM,time=50.0,alarm=NONE"
   expect shows(replies[1], "mode=WIND target=90.0")
-  expect number(after(edit client, "RUN,120"), "heading").is_near(290.0, 1.0)
+  expect number(status(edit client, "RUN,120"), "heading").is_near(290.0, 1.0)
 }
 
 test "an order that's obeyed in the meantime cancels going back, and so does standby" {
@@ -457,26 +432,26 @@ test "an order that's obeyed in the meantime cancels going back, and so does sta
     ("STANDBY AUTO", "mode=COMPASS target=270.3"),
   )
   var client = sailing(reach)
-  expect shows(after(edit client, "{script} RUN,140"), expected)
+  expect shows(status(edit client, "{script} RUN,140"), expected)
 }
 
 test "an order that's confirmed in the meantime cancels going back" {
   var client = sailing(reach)
   expect say(edit client, "TURN,10") == "HELD,1,NO_WIND"
-  expect shows(after(edit client, "CONFIRM,1 RUN,140"), "mode=COMPASS target=280.0")
+  expect shows(status(edit client, "CONFIRM,1 RUN,140"), "mode=COMPASS target=280.0")
 }
 
 test "an order that's refused, or held and never confirmed, doesn't cancel going back" {
   var client = sailing(reach)
   expect say(edit client, "TACK") == "ERROR,NO_WIND"
   expect say(edit client, "TURN,10") == "HELD,1,NO_WIND"
-  expect shows(after(edit client, "RUN,20"), "mode=WIND target=90.0")
+  expect shows(status(edit client, "RUN,20"), "mode=WIND target=90.0")
   expect say(edit client, "CONFIRM,1") == "ERROR,NOTHING_TO_CONFIRM"
 }
 
 test "a pilot that was on the compass when the wind was lost stays on it" {
   var client = sailing("{lost_shift} SET,WIND_RESUME,ON START,270 AUTO RUN,30")
-  expect shows(after(edit client, "RUN,140"), "mode=COMPASS target=270.0")
+  expect shows(status(edit client, "RUN,140"), "mode=COMPASS target=270.0")
 }
 
 test "going back depends on the setting in the step in which the wind returns" {
@@ -486,28 +461,28 @@ test "going back depends on the setting in the step in which the wind returns" {
     ("SET,WIND_RESUME,ON RUN,19.9 SET,WIND_RESUME,OFF RUN,0.1", "mode=COMPASS target=270.0"),
   )
   var client = sailing("{lost_shift} DROPOUT,200,5 START,270 ANGLE,90 RUN,30")
-  expect shows(after(edit client, script), expected)
+  expect shows(status(edit client, script), expected)
 }
 
 test "the pilot goes back every time, after a calm as after a dropout" {
   var client = sailing("SHIFT,20,5,-12,0 SHIFT,60,5,12,0 DROPOUT,150,5 SET,WIND_RESUME,ON")
-  expect shows(after(edit client, "START,270 ANGLE,90 RUN,40"), "mode=COMPASS alarm=NO_WIND")
+  expect shows(status(edit client, "START,270 ANGLE,90 RUN,40"), "mode=COMPASS alarm=NO_WIND")
   expect alarms(edit client, "RUN,30") == ["61.5 NONE"]
   expect shows(status(edit client), "mode=WIND target=90.0")
-  expect shows(after(edit client, "RUN,83"), "mode=COMPASS")
-  expect shows(after(edit client, "RUN,2"), "mode=WIND target=90.0")
+  expect shows(status(edit client, "RUN,83"), "mode=COMPASS")
+  expect shows(status(edit client, "RUN,2"), "mode=WIND target=90.0")
 }
 
 test "the pilot goes back however long the wind was gone" {
   var client = sailing("DROPOUT,20,7000 SET,WIND_RESUME,ON START,270 ANGLE,90")
-  expect shows(after(edit client, "RUN,3600 RUN,3600"), "mode=WIND target=90.0")
+  expect shows(status(edit client, "RUN,3600 RUN,3600"), "mode=WIND target=90.0")
 }
 
 test "if the wind is lost in a tack, the pilot goes back to the new side's angle" {
   var client = sailing("DROPOUT,31,10 SET,WIND_RESUME,ON START,315 ANGLE,45 RUN,30 TACK")
-  expect shows(after(edit client, "RUN,10"), "mode=COMPASS target=45.0")
-  expect shows(after(edit client, "RUN,110"), "mode=WIND target=-45.0 tack=PORT")
-  expect shows(play(edit client, "REPORT")[0], "tacks=1")
+  expect shows(status(edit client, "RUN,10"), "mode=COMPASS target=45.0")
+  expect shows(status(edit client, "RUN,110"), "mode=WIND target=-45.0 tack=PORT")
+  expect shows(report(edit client), "tacks=1")
 }
 
 test "going back doesn't clear the alarm for a missed tack" {
@@ -526,15 +501,17 @@ test "going back doesn't undo a gybe that a shift brought in the dropout" {
 test "going back finishes a tack from a broad reach" {
   var client = sailing("SET,WIND_RESUME,ON DROPOUT,30,3 START,240 ANGLE,120 RUN,30")
   expect alarms(edit client, "TACK RUN,600") == ["32.0 NO_WIND", "33.0 NONE"]
-  end = ending(edit client, "")
-  expect shows(end, "mode=WIND tack=PORT tacks=1 gybes=0")
+  end = status(edit client)
+  expect shows(end, "mode=WIND tack=PORT")
   expect number(end, "wind_angle").is_near(-120.0, 1.0)
+  expect shows(report(edit client), "tacks=1 gybes=0")
 }
 
 test "with no turn left, the pilot goes back by the shorter way, and stops short of a gybe" {
   var client = sailing("SET,WIND_RESUME,ON DROPOUT,20,200 SHIFT,40,60,0,35 START,210 ANGLE,150")
-  end = ending(edit client, "RUN,300")
-  expect shows(end, "tack=PORT target=150.0 alarm=GYBE_RISK gybes=1 accidental_gybes=1")
+  end = status(edit client, "RUN,300")
+  expect shows(end, "tack=PORT target=150.0 alarm=GYBE_RISK")
+  expect shows(report(edit client), "gybes=1 accidental_gybes=1")
 }
 
 test "a confirmed gybe is finished if the pilot goes back to its angle in the middle of it" {
@@ -544,7 +521,7 @@ test "a confirmed gybe is finished if the pilot goes back to its angle in the mi
   _ = play(edit client, "CONFIRM,1")
   expect outcome(edit client) == expected
   expect shows(status(edit client), "mode=WIND alarm=NONE")
-  expect shows(play(edit client, "REPORT")[0], "gybes=1 accidental_gybes=0")
+  expect shows(report(edit client), "gybes=1 accidental_gybes=0")
 }
 
 // For a moment she's past that angle, and has to go on for the boom to swing.
@@ -554,18 +531,16 @@ test "a confirmed gybe to near dead downwind is no accident, whenever the wind r
   var client = sailing("DROPOUT,0.1,{steps / 10}.{steps % 10} SET,WIND_RESUME,ON")
   _ = play(edit client, "START,{180 - 30 * side} VANE")
   expect say(edit client, "ANGLE,{178 * side}") == "HELD,1,GYBE"
-  expect shows(
-    play(edit client, "CONFIRM,1 RUN,40 REPORT").last() else "",
-    "gybes=1 accidental_gybes=0",
-  )
+  expect shows(report(edit client, "CONFIRM,1 RUN,40"), "gybes=1 accidental_gybes=0")
 }
 
 test "going back finishes a confirmed gybe, even if a tack would be shorter" {
   var client = sailing("SET,WIND_RESUME,ON DROPOUT,30,3 START,315 ANGLE,45 RUN,30")
   expect say(edit client, "GYBE") == "HELD,1,GYBE"
-  end = ending(edit client, "CONFIRM,1 RUN,600")
-  expect shows(end, "mode=WIND tack=PORT tacks=0 gybes=1 accidental_gybes=0")
+  end = status(edit client, "CONFIRM,1 RUN,600")
+  expect shows(end, "mode=WIND tack=PORT")
   expect number(end, "wind_angle").is_near(-45.0, 1.0)
+  expect shows(report(edit client), "tacks=0 gybes=1 accidental_gybes=0")
 }
 
 // The shift gybes her so early in the turn that the pilot takes it for a tack.
@@ -593,7 +568,8 @@ test "a held order is dropped when the boom swings" {
   expect say(edit client, "GYBE") == "HELD,1,GYBE"
   _ = play(edit client, "RUN,8")
   expect say(edit client, "CONFIRM,1") == "ERROR,NOTHING_TO_CONFIRM"
-  expect shows(ending(edit client, "RUN,60"), "target=-45.0 tacks=1 gybes=0")
+  expect shows(status(edit client, "RUN,60"), "target=-45.0")
+  expect shows(report(edit client), "tacks=1 gybes=0")
 }
 
 test "a held order is dropped when the wind is found" {
@@ -607,15 +583,16 @@ test "a held order is dropped when the wind is found" {
 test "a target of exactly 180 is a gybe, and is sailed at 170 on the new side" {
   var client = sailing("START,210 ANGLE,150 RUN,30")
   expect say(edit client, "ANGLE,180") == "HELD,1,GYBE"
-  end = ending(edit client, "CONFIRM,1 RUN,120")
+  end = status(edit client, "CONFIRM,1 RUN,120")
   expect shows(end, "tack=PORT target=-180.0 wind_angle=-169.9 alarm=GYBE_RISK")
-  expect shows(end, "gybes=1 accidental_gybes=0")
+  expect shows(report(edit client), "gybes=1 accidental_gybes=0")
 }
 
 test "a target of 179 is no gybe, and is sailed at 170 on her own side" {
   var client = sailing("START,210 ANGLE,150 RUN,30")
-  end = ending(edit client, "ANGLE,179 RUN,120")
-  expect shows(end, "tack=STARBOARD wind_angle=170.1 alarm=GYBE_RISK gybes=0")
+  end = status(edit client, "ANGLE,179 RUN,120")
+  expect shows(end, "tack=STARBOARD wind_angle=170.1 alarm=GYBE_RISK")
+  expect shows(report(edit client), "gybes=0")
 }
 
 test "while the course is cut short, GYBE changes the wind angle for good, and ANGLE doesn't" {
@@ -623,26 +600,28 @@ test "while the course is cut short, GYBE changes the wind angle for good, and A
   var client = sailing("WIND,0,14 GUST,100,30,0,25 START,195 ANGLE,165 RUN,112")
   expect shows(status(edit client), "alarm=GYBE_RISK")
   expect say(edit client, order) == "HELD,1,GYBE"
-  expect shows(after(edit client, "CONFIRM,1 RUN,600"), "tack=PORT target={target}")
+  expect shows(status(edit client, "CONFIRM,1 RUN,600"), "tack=PORT target={target}")
 }
 
 test "an accidental gybe just after a tack leaves her at 170 degrees until the next order" {
   var client = sailing("WIND,0,14 START,210 ANGLE,150 RUN,60")
   expect say(edit client, "ANGLE,-110") == "HELD,1,GYBE"
-  end = ending(edit client, "CONFIRM,1 RUN,5 TACK RUN,600")
-  expect shows(end, "target=-110.0 wind_angle=-170.0 alarm=GYBE_RISK accidental_gybes=1")
-  expect shows(after(edit client, "ANGLE,-110 RUN,120"), "wind_angle=-110.0 alarm=NONE")
+  end = status(edit client, "CONFIRM,1 RUN,5 TACK RUN,600")
+  expect shows(end, "target=-110.0 wind_angle=-170.0 alarm=GYBE_RISK")
+  expect shows(report(edit client), "accidental_gybes=1")
+  expect shows(status(edit client, "ANGLE,-110 RUN,120"), "wind_angle=-110.0 alarm=NONE")
 }
 
 test "by compass, a tack keeps the error of the damped wind" {
   var client = sailing("WIND,0,14 SHIFT,300,30,0,25 SET,WIND_DAMPING,120 START,318 AUTO RUN,330")
   expect shows(status(edit client), "wind_angle=67.7")
-  expect shows(after(edit client, "TACK RUN,600"), "target=47.8 wind_angle=-22.8 alarm=NONE")
+  expect shows(status(edit client, "TACK RUN,600"), "target=47.8 wind_angle=-22.8 alarm=NONE")
 }
 
 test "waves that keep swinging the boom keep restarting a stalled tack's minute" {
   var client = sailing("")
   script = "WIND,0,3 WAVE,1.76,3,231 START,120 ANGLE,-120 RUN,119.3 TACK RUN,600"
   expect alarms(edit client, script).is_empty()
-  expect shows(ending(edit client, ""), "wind_angle=-4.0 tacks=0 missed_tacks=0")
+  expect shows(status(edit client), "wind_angle=-4.0")
+  expect shows(report(edit client), "tacks=0 missed_tacks=0")
 }

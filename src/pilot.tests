@@ -1,5 +1,5 @@
 // These tests sail the whole simulation, and look at what a client would see.
-import ./analyst { field, number, play, sailing, say, send, status }
+import ./analyst { field, hold_in, number, play, report, sailing, say, send, status }
 import ./session { Session }
 import ./voyage { Act, Bearing, Deeds, Events, Percent, Sea, carry_on, on_or_off, watch, waves }
 
@@ -34,7 +34,7 @@ test "standby frees the rudder whatever the pilot was doing, and weather doesn't
   var client = sailing("{waves(swells)} START,{start} AUTO")
   for event in events + [:act(each(:tack, :gybe))] {
     for reply in watch(edit client, event) {
-      if reply.split(',').list() is ["HELD", held, _] { _ = say(edit client, "CONFIRM,{held}") }
+      if hold_in(reply) is some(hold) { _ = say(edit client, "CONFIRM,{hold.number}") }
     }
   }
 
@@ -227,7 +227,7 @@ test "settings that make the boat weave don't overshoot into a gybe in a dropout
   var client = sailing("{script} RUN,90")
   expect field(status(edit client), "alarm") == "NO_WIND"
     and field(status(edit client), "tack") == tack
-  expect field(play(edit client, "REPORT")[0], "gybes") == "0"
+  expect field(report(edit client), "gybes") == "0"
 }
 
 test "the wind that was lost doesn't keep the pilot from a heading that's confirmed" {
@@ -241,12 +241,12 @@ test "the wind that was lost doesn't keep the pilot from a heading that's confir
 test "a trim that's wound up doesn't push a slow boat into a gybe as the wind shifts" {
   var client = sailing("WIND,0,3 WAVE,1.5,7,0 WAVE,0.6,5,15 SHIFT,19,101,0,-50")
   _ = play(edit client, "SET,GAIN,0.1 SET,TRIM_TIME,2 SET,WIND_DAMPING,600 START,6 ANGLE,-178")
-  expect field(play(edit client, "RUN,150 REPORT").last() else "", "gybes") == "0"
+  expect field(report(edit client, "RUN,150"), "gybes") == "0"
 }
 
 test "a turn that's confirmed in a dropout doesn't overshoot into a gybe either" {
   var client = sailing("WIND,0,16 SET,GAIN,10 SET,COUNTER_RUDDER,0 SET,RUDDER_LIMIT,29")
   _ = play(edit client, "DROPOUT,2,99 START,38 AUTO RUN,8")
   expect say(edit client, "TURN,120") == "HELD,1,NO_WIND"
-  expect field(play(edit client, "CONFIRM,1 RUN,60 REPORT").last() else "", "gybes") == "0"
+  expect field(report(edit client, "CONFIRM,1 RUN,60"), "gybes") == "0"
 }

@@ -1,12 +1,10 @@
 // These tests compare each result of a sweep with a replay that's sailed by hand, in sentences.
-import ./analyst { field, number, play, sailing, say }
+import ./analyst { field, hold_in, number, play, report, sailing, say }
 import ./helm { Held, Order, Outcome }
 import ./polar { Point, Row }
 import ./session { Session }
 import ./voyage { Bearing, Deed, Deeds, carry_on }
 import ./weather { Wind }
-
-fn report(edit client: Session) -> Text { play(edit client, "REPORT")[0] }
 
 fn accidents_so_far(edit client: Session) -> F64 {
   totals = report(edit client)
@@ -29,10 +27,10 @@ fn by_hand(edit client: Session, exchanges: [(Text, Text)], swept: [Str]) -> Tex
         _ = play(edit client, fields)
       }
       ["CONFIRM", mine] => {
-        edit order = orders.first_where(order => order.mine.starts_with("HELD,{mine},"))
+        edit order = orders.first_where(order => hold_in(order.mine)?.number == mine)
           else panic("I confirmed an order that was held")
-        if order.by_hand.split(',').list() is ["HELD", held, why] and order.mine.ends_with(why) {
-          order.by_hand = say(edit client, "CONFIRM,{held}")
+        if hold_in(order.by_hand) is some(hold) and hold_in(order.mine)?.reason == hold.reason {
+          order.by_hand = say(edit client, "CONFIRM,{hold.number}")
         }
 
         order.mine = "OK"

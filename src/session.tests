@@ -1,4 +1,6 @@
-import ./analyst { field, framed, number, play, sailing, say, send, send_line, status }
+import ./analyst {
+  field, framed, hold_in, number, play, report, sailing, say, send, send_line, status,
+}
 import ./tuning { Setting }
 import ./angles
 import ./replay { Replay }
@@ -101,7 +103,7 @@ test "no orders or settings gybe the boat without a confirmation" (
     _ = play(edit client, "RUN,2")
   }
 
-  expect field(play(edit client, "RUN,30 REPORT").last() else "", "gybes") == "0"
+  expect field(report(edit client, "RUN,30"), "gybes") == "0"
 }
 
 const changeable = "WAVE,1.5,7,0 GUST,5,30,5,10 SHIFT,20,20,0,-15 DROPOUT,12,4"
@@ -347,7 +349,7 @@ test "no settings gybe the boat after a missed tack" (
   _ = play(edit client, "SHIFT,60,20,{wind / 4 - 9},0")
   if has_waves { _ = play(edit client, "WAVE,1.5,7,0") }
   for (setting, share) in settings { _ = play(edit client, Act.set(setting, share).fields()) }
-  expect field(play(edit client, "RUN,200 REPORT").last() else "", "gybes") == "0"
+  expect field(report(edit client, "RUN,200"), "gybes") == "0"
 }
 
 // Returns how far a `STATE` shows the boat to be from her target, or none in standby.
@@ -379,16 +381,16 @@ test "the course error is what an analyst would work out from every step's state
   for event in events + [:act(:run(10))] {
     for reply in watch(edit client, event) {
       if reply.starts_with("STATE") and shown_gap(reply) is some(gap) { gaps.push(gap) }
-      if reply.split(',').list() is ["HELD", held, _] { _ = say(edit client, "CONFIRM,{held}") }
+      if hold_in(reply) is some(hold) { _ = say(edit client, "CONFIRM,{hold.number}") }
     }
   }
 
-  report = play(edit client, "REPORT")[0]
+  totals = report(edit client)
   if gaps.is_empty() {
-    expect field(report, "course_error") == ""
+    expect field(totals, "course_error") == ""
   } else {
     // The report rounds to hundredths.
     expected = (gaps.sum(gap => gap * gap) / F64(gaps.size)).sqrt()
-    expect number(report, "course_error").is_near(expected, 0.00501)
+    expect number(totals, "course_error").is_near(expected, 0.00501)
   }
 }

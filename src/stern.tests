@@ -1,4 +1,4 @@
-import ./analyst { field, number, play, sailing, say, status }
+import ./analyst { field, hold_in, number, play, report, sailing, say, shows, status }
 import ./session { Session }
 import ./tuning { Setting }
 import ./voyage { Act, Bearing, Percent, on_or_off }
@@ -76,7 +76,7 @@ fn Lookout.sail(edit self, edit client: Session, seconds: Int) {
 
 fn Lookout.order(edit self, edit client: Session, fields: Str) {
   answer = say(edit client, fields)
-  if answer.split(',').list() is ["HELD", held, _] { @held = held }
+  if hold_in(answer) is some(hold) { @held = hold.number }
   if answer != "OK" { return }
 
   // An order may come too late to stop a gybe that she was free to make.
@@ -141,10 +141,6 @@ test "each gybe has its own confirmation, through dropouts, shifts and standby" 
   lookout.sail(edit client, 40)
 }
 
-fn gybes_in(edit client: Session, seconds: F64) -> F64 {
-  number(play(edit client, "MARK RUN,{seconds} REPORT").last() else "", "gybes")
-}
-
 // The pilot can't allow for a shift that comes in the dropout, and she may be swinging into a gybe
 // as the wind returns. That's excused only if a pilot that stays on the compass can't stop it.
 test "going back to a wind angle never gybes her, wherever the wind returns from" (
@@ -161,8 +157,10 @@ test "going back to a wind angle never gybes her, wherever the wind returns from
 
   var by_compass = copy client
   _ = play(edit client, "SET,WIND_RESUME,ON")
-  expect gybes_in(edit client, time_to_stop) <= gybes_in(edit by_compass, time_to_stop)
-  expect gybes_in(edit client, 90.0) == 0.0
+  at_first = "MARK RUN,{time_to_stop}"
+  expect number(report(edit client, at_first), "gybes")
+    <= number(report(edit by_compass, at_first), "gybes")
+  expect shows(report(edit client, "MARK RUN,90"), "gybes=0")
   expect field(status(edit client), "mode") == "WIND"
 }
 
@@ -189,7 +187,7 @@ test "a turn that's called off in a dropout gybes her once at most" (
     _ = play(edit client, "RUN,0.1")
   }
 
-  expect number(play(edit client, "AUTO RUN,60 REPORT").last() else "", "gybes") <= 1.0
+  expect number(report(edit client, "AUTO RUN,60"), "gybes") <= 1.0
 }
 
 type Turns = List<Bearing> where it.size <= 4
@@ -211,8 +209,8 @@ test "turns are sailed in full once they're confirmed, and no gybe in them is an
     next = end + turn - 180
     if gybes_between(start, next) > 1 or (next.floor_mod(360) - 180).abs() < 15 { break }
     end = next
-    if say(edit client, "TURN,{turn - 180}").split(',').list() is ["HELD", held, _] {
-      _ = play(edit client, "CONFIRM,{held}")
+    if hold_in(say(edit client, "TURN,{turn - 180}")) is some(hold) {
+      _ = play(edit client, "CONFIRM,{hold.number}")
     }
   }
 
@@ -225,6 +223,6 @@ test "turns are sailed in full once they're confirmed, and no gybe in them is an
   }
 
   expect heading.is_near(F64(end), 2.0)
-  report = play(edit client, "REPORT")[0]
-  expect report.ends_with("gybes={gybes_between(start, end)},accidental_gybes=0,missed_tacks=0")
+  gybes = gybes_between(start, end)
+  expect shows(report(edit client), "gybes={gybes} accidental_gybes=0 missed_tacks=0")
 }

@@ -1,4 +1,4 @@
-import ./analyst { field, number, play, sailing, say, send, status }
+import ./analyst { field, number, play, report, sailing, say, send, status }
 
 // Returns that field of each result.
 fn column(replies: [Text], name: Str) -> List<Text> {
@@ -28,7 +28,7 @@ test "going back to the wind angle can be swept, and isn't a mishap" {
   _ = play(edit client, "START,318 ANGLE,42 RUN,900")
   state = status(edit client)
   expect field(state, "mode") == "COMPASS" and field(state, "target") == "318.0"
-  expect field(play(edit client, "REPORT")[0], "vmg") == "3.086"
+  expect field(report(edit client), "vmg") == "3.086"
 
   replies = play(edit client, "SWEEP,MOST,vmg,WIND_RESUME,OFF,ON")
   expect column(replies, "wind_resume") == ["OFF", "ON"]
@@ -79,7 +79,7 @@ test "a replay repeats my settings apart from the swept ones, and sends no alarm
   expect column(replies, "mishaps") == ["0", "0"]
   expect column(replies, "battery_wh") == ["0.519", "0.873"]
   expect not replies.any(reply => reply.starts_with("ALARM") or reply.starts_with("STATE"))
-  expect field(play(edit client, "REPORT")[0], "battery_wh") == "0.858"
+  expect field(report(edit client), "battery_wh") == "0.858"
 }
 
 test "values are shown as I wrote them, and my held order is still there afterward" {

@@ -1,15 +1,10 @@
-import ./analyst { field, number, play, sailing, say }
+import ./analyst { alarms, field, number, play, report, report_on, sailing, say, shows, status }
 import ./voyage { Events, Percent, Sea, watch, waves }
-
-fn report(script: Str) -> Text {
-  var client = sailing(script)
-  play(edit client, "REPORT")[0]
-}
 
 test "progress is positive toward the wind, and negative away from it" {
   // The table gives 7.6 knots at 60 degrees and 8.3 at 120, and the rudder takes a little of that.
   (heading, vmg) = each((300, 3.8), (120, -4.15))
-  totals = report("START,{heading} AUTO RUN,60 MARK RUN,100")
+  totals = report_on("START,{heading} AUTO RUN,60 MARK RUN,100")
   expect field(totals, "seconds") == "100.0"
   expect number(totals, "vmg").is_near(vmg, 0.04)
   expect number(totals, "to_windward").is_near(vmg * 1852.0 / 36.0, 2.0)
@@ -18,15 +13,15 @@ test "progress is positive toward the wind, and negative away from it" {
 }
 
 test "in standby only the electronics use the battery" {
-  totals = report("START,315 AUTO RUN,30 STANDBY MARK RUN,90")
+  totals = report_on("START,315 AUTO RUN,30 STANDBY MARK RUN,90")
   expect field(totals, "battery_wh") == "0.050"
   expect field(totals, "rudder_travel") == "0.0"
   expect field(totals, "rudder_rms") == ""
 }
 
 test "a tack costs rudder movement and battery" {
-  straight = report("START,315 VANE RUN,60")
-  tacked = report("START,315 VANE TACK RUN,60")
+  straight = report_on("START,315 VANE RUN,60")
+  tacked = report_on("START,315 VANE TACK RUN,60")
   expect field(straight, "tacks") == "0" and field(tacked, "tacks") == "1"
   expect number(tacked, "rudder_travel") > number(straight, "rudder_travel") + 30.0
   expect number(tacked, "battery_wh") > number(straight, "battery_wh") + 0.03
@@ -35,25 +30,25 @@ test "a tack costs rudder movement and battery" {
 test "a gybe is counted as an accident unless it was confirmed" {
   var client = sailing("START,140 VANE")
   expect say(edit client, "GYBE") == "HELD,1,GYBE"
-  expect play(edit client, "CONFIRM,1 RUN,60 REPORT")[1]
-    .ends_with("gybes=1,accidental_gybes=0,missed_tacks=0")
+  expect alarms(edit client, "CONFIRM,1 RUN,60").is_empty()
+  expect shows(report(edit client), "gybes=1 accidental_gybes=0 missed_tacks=0")
 
-  unseen_shift = report("DROPOUT,0,100 SHIFT,0,10,0,-60 START,140 AUTO RUN,60")
-  expect unseen_shift.ends_with("gybes=1,accidental_gybes=1,missed_tacks=0")
+  unseen_shift = report_on("DROPOUT,0,100 SHIFT,0,10,0,-60 START,140 AUTO RUN,60")
+  expect shows(unseen_shift, "gybes=1 accidental_gybes=1 missed_tacks=0")
 }
 
 test "a confirmed gybe isn't counted as an accident if the sensor fails during it" {
   var client = sailing("DROPOUT,1,1000 START,170 AUTO")
   expect say(edit client, "GYBE") == "HELD,1,GYBE"
-  totals = play(edit client, "CONFIRM,1 RUN,60 REPORT").last() else ""
-  expect totals.ends_with("gybes=1,accidental_gybes=0,missed_tacks=0")
+  totals = report(edit client, "CONFIRM,1 RUN,60")
+  expect shows(totals, "gybes=1 accidental_gybes=0 missed_tacks=0")
 }
 
 test "a turn that was confirmed in a dropout doesn't cover a gybe once it's over" {
   var client = sailing("DROPOUT,1,1000 SHIFT,60,10,0,-60 START,140 AUTO RUN,10")
   expect say(edit client, "TURN,{each(5, 20)}") == "HELD,1,NO_WIND"
-  totals = play(edit client, "CONFIRM,1 RUN,120 REPORT").last() else ""
-  expect totals.ends_with("gybes=1,accidental_gybes=1,missed_tacks=0")
+  totals = report(edit client, "CONFIRM,1 RUN,120")
+  expect shows(totals, "gybes=1 accidental_gybes=1 missed_tacks=0")
 }
 
 // In the first, a shift gybes her back before the turn is over. In the second, a wave gybes her as
@@ -65,8 +60,8 @@ test "a gybe uses up its confirmation even if the pilot never had the wind" {
   )
   var client = sailing("DROPOUT,0,1000 {script}")
   expect say(edit client, order) == "HELD,1,NO_WIND"
-  totals = play(edit client, "CONFIRM,1 RUN,25 REPORT").last() else ""
-  expect totals.ends_with("tacks=0,gybes=2,accidental_gybes=1,missed_tacks=0")
+  totals = report(edit client, "CONFIRM,1 RUN,25")
+  expect shows(totals, "tacks=0 gybes=2 accidental_gybes=1 missed_tacks=0")
 }
 
 test "a tack on the way doesn't use up the confirmation of a pilot that never had the wind" {
@@ -75,8 +70,8 @@ test "a tack on the way doesn't use up the confirmation of a pilot that never ha
   expect say(edit client, "TURN,{90 * side}") == "HELD,1,NO_WIND"
   _ = play(edit client, "CONFIRM,1")
   expect say(edit client, "TURN,{180 * side}") == "HELD,2,NO_WIND"
-  totals = play(edit client, "CONFIRM,2 RUN,120 REPORT").last() else ""
-  expect totals.ends_with("tacks=1,gybes=1,accidental_gybes=0,missed_tacks=0")
+  totals = report(edit client, "CONFIRM,2 RUN,120")
+  expect shows(totals, "tacks=1 gybes=1 accidental_gybes=0 missed_tacks=0")
 }
 
 test "missed tacks are counted since the start or the mark" {
@@ -89,21 +84,22 @@ test "missed tacks are counted since the start or the mark" {
     ("RUN,59.9 MARK RUN,100", "1"),
     ("RUN,200 START,318", "0"),
   )
-  totals = report("SET,TURN_RATE,2 START,318 ANGLE,42 RUN,100 TACK {script}")
-  expect totals.ends_with(",missed_tacks={count}")
+  totals = report_on("SET,TURN_RATE,2 START,318 ANGLE,42 RUN,100 TACK {script}")
+  expect shows(totals, "missed_tacks={count}")
 }
 
 test "a tack that's missed under the alarm for the last one is counted too" {
   var client =
     sailing("WIND,0,3 SET,TURN_RATE,1 SHIFT,200,100,0,-70 START,318 AUTO RUN,100 TACK RUN,100")
   expect play(edit client, "RUN,300").all(reply => not reply.starts_with("ALARM"))
-  expect field(play(edit client, "REPORT")[0], "missed_tacks") == "2"
+  expect field(report(edit client), "missed_tacks") == "2"
 }
 
-expect field(report("START,90"), "vmg") == ""
+expect field(report_on("START,90"), "vmg") == ""
 
 test "the course error shows how far a damped pilot is from its wind angle" {
-  totals = report("SET,WIND_DAMPING,600 SHIFT,600,10,0,20 START,300 ANGLE,60 RUN,610 MARK RUN,60")
+  totals =
+    report_on("SET,WIND_DAMPING,600 SHIFT,600,10,0,20 START,300 ANGLE,60 RUN,610 MARK RUN,60")
   expect number(totals, "course_error").is_near(19.07, 0.1)
   expect field(totals, "distance") == "244.9"
   expect field(totals, "vmg") == "1.508"
@@ -111,7 +107,7 @@ test "the course error shows how far a damped pilot is from its wind angle" {
 }
 
 test "the course error counts what the pilot gives up to avoid a gybe" {
-  totals = report("START,200 HEADING,185 RUN,100 MARK RUN,60")
+  totals = report_on("START,200 HEADING,185 RUN,100 MARK RUN,60")
   expect number(totals, "course_error").is_near(5.06, 0.1)
 }
 
@@ -126,28 +122,30 @@ test "no confirmed gybe is an accident, however small the turn and whenever the 
   var client =
     sailing("DROPOUT,{fails_at / 5},1000 START,{180 - (2 + short / 2) * side} AUTO RUN,5")
   expect say(edit client, "HEADING,{180 + (7 + past / 5) * side}").starts_with("HELD,1,")
-  totals = play(edit client, "CONFIRM,1 RUN,60 REPORT").last() else ""
-  expect totals.ends_with("gybes=1,accidental_gybes=0,missed_tacks=0")
+  totals = report(edit client, "CONFIRM,1 RUN,60")
+  expect shows(totals, "gybes=1 accidental_gybes=0 missed_tacks=0")
 }
 
 test "a tack counts once, though a wave puts her back across the wind in it" {
-  totals = report("WIND,0,8 WAVE,1,4,30 START,320 ANGLE,40 RUN,109.8 TACK RUN,120")
+  totals = report_on("WIND,0,8 WAVE,1,4,30 START,320 ANGLE,40 RUN,109.8 TACK RUN,120")
   expect field(totals, "tacks") == "1" and field(totals, "vmg") == "3.444"
 }
 
 test "a tack that she falls back from doesn't count" {
-  totals = report("WIND,0,10 WAVE,1.8,6.2,38 SET,TURN_RATE,2 START,318 AUTO RUN,100 TACK RUN,600")
+  totals =
+    report_on("WIND,0,10 WAVE,1.8,6.2,38 SET,TURN_RATE,2 START,318 AUTO RUN,100 TACK RUN,600")
   expect field(totals, "tacks") == "0" and field(totals, "missed_tacks") == "1"
 }
 
 test "a tack counts when she's over 20 degrees onto the new side, even after a mark" {
   var client = sailing("START,315 ANGLE,45 RUN,30 TACK")
-  early = play(edit client, "RUN,7.5 REPORT")
-  expect field(early[0], "tack") == "PORT" and field(early[0], "wind_angle") == "-3.8"
-  expect field(early[1], "tacks") == "0"
+  expect alarms(edit client, "RUN,7.5").is_empty()
+  expect shows(status(edit client), "tack=PORT wind_angle=-3.8")
+  expect shows(report(edit client), "tacks=0")
 
-  later = play(edit client, "{each("", "MARK")} RUN,2.5 REPORT")
-  expect field(later[0], "wind_angle") == "-22.5" and field(later[1], "tacks") == "1"
+  expect alarms(edit client, "{each("", "MARK")} RUN,2.5").is_empty()
+  expect shows(status(edit client), "wind_angle=-22.5")
+  expect shows(report(edit client), "tacks=1")
 }
 
 // Counts the times that she gets over `limit` off the wind on a new side, other than by a gybe.
@@ -179,6 +177,6 @@ test "the tacks are those that an analyst would count from every step's state" (
   for event in events { replies.append(watch(edit client, event)) }
 
   states = replies.filter(reply => reply.starts_with("STATE"))
-  tacks = number(play(edit client, "REPORT")[0], "tacks")
+  tacks = number(report(edit client), "tacks")
   expect shown_tacks(states, 20.01) <= tacks <= shown_tacks(states, 19.99)
 }

@@ -1,4 +1,4 @@
-import ./analyst { field, number, play, sailing, status }
+import ./analyst { field, number, play, report, sailing, status }
 import ./voyage { Bearing, Percent, Sea, waves }
 
 fn level_readings(heading: F64, speed: F64, masthead: Vec2<F64>?) -> Readings {
@@ -62,7 +62,7 @@ test "the first second of waves is enough to stop them bending the wind" {
 test "a sensor that keeps cutting out doesn't hide a shift toward the stern" {
   dropouts = List.filled_by(60, at => "DROPOUT,{(10.0 + 2.1 * F64(at)).to_fixed(1)},2").join(" ")
   var client = sailing("{dropouts} SHIFT,30,40,0,-40 START,160 AUTO RUN,120")
-  expect field(play(edit client, "REPORT")[0], "gybes") == "0"
+  expect field(report(edit client), "gybes") == "0"
   expect number(status(edit client), "pilot_wind_from").is_near(320.0, 0.5)
 }
 
@@ -104,8 +104,7 @@ test "a dropout that raises the alarm throws away the damping" {
   var client = sailing("WIND,0,14 GUST,700,30,0,20 DROPOUT,710,3 SET,WIND_RESUME,ON")
   _ = play(edit client, "SET,WIND_DAMPING,600 START,318 ANGLE,42 RUN,709")
   expect field(status(edit client), "pilot_wind_from") == "0.1"
-  _ = play(edit client, "RUN,5")
-  expect field(status(edit client), "pilot_wind_from") == "19.7"
+  expect field(status(edit client, "RUN,5"), "pilot_wind_from") == "19.7"
 }
 
 test "a damping that's longer than the trial so far isn't applied in full" {

@@ -1,11 +1,6 @@
-import ./analyst { field, number, play, sailing, say, status }
+import ./analyst { field, number, play, report_on, sailing, say, status }
 
 const rough = "GUST,20,20,6,10 SHIFT,50,20,0,-10 WAVE,1.5,6,0"
-
-fn measure(name: Str, script: Str) -> F64 {
-  var client = sailing(script)
-  number(play(edit client, "REPORT")[0], name)
-}
 
 test "a setting is checked against its range" {
   setting = each(Setting.all)
@@ -44,22 +39,22 @@ test "a setting changes the rudder's work the way that a sailor would expect" {
     ("RUDDER_LIMIT,30", "RUDDER_LIMIT,5"),
   )
   trial = "{rough} START,315 VANE RUN,120"
-  expect measure("rudder_travel", "SET,{busy} {trial}")
-    > measure("rudder_travel", "SET,{calm} {trial}")
+  expect number(report_on("SET,{busy} {trial}"), "rudder_travel")
+    > number(report_on("SET,{calm} {trial}"), "rudder_travel")
 }
 
 test "a shorter trim time takes out weather helm sooner" {
   trial = "START,315 AUTO RUN,30 MARK RUN,30"
-  expect measure("course_error", "SET,TRIM_TIME,10 {trial}") < 0.5
-  expect measure("course_error", "SET,TRIM_TIME,600 {trial}") > 2.0
+  expect number(report_on("SET,TRIM_TIME,10 {trial}"), "course_error") < 0.5
+  expect number(report_on("SET,TRIM_TIME,600 {trial}"), "course_error") > 2.0
 }
 
 // This is in flat water, since a pilot that lags a shift sails slower, and so uses more rudder in
 // waves.
 test "more wind damping chases a gust less" {
   trial = "GUST,20,20,6,10 START,315 VANE RUN,120"
-  chasing = measure("rudder_travel", "SET,WIND_DAMPING,0 {trial}")
-  expect measure("rudder_travel", "SET,WIND_DAMPING,60 {trial}") < chasing / 1.5
+  chasing = number(report_on("SET,WIND_DAMPING,0 {trial}"), "rudder_travel")
+  expect number(report_on("SET,WIND_DAMPING,60 {trial}"), "rudder_travel") < chasing / 1.5
 }
 
 test "a turn goes at about the chosen rate" {

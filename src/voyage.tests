@@ -1,5 +1,5 @@
 // What the drawn tests make their voyages from.
-import ./analyst { field, say, send, status }
+import ./analyst { field, hold_in, say, send, status }
 import ./session { Session }
 import ./tuning { Setting }
 
@@ -92,7 +92,7 @@ pub fn carry_on(edit client: Session, deeds: [Deed]) -> List<(Text, Text)> {
     }
 
     answer = say(edit client, fields)
-    if answer.split(',').list() is ["HELD", number, _] { held = number }
+    if hold_in(answer) is some(hold) { held = hold.number }
     exchanges.push((fields, answer))
   }
 

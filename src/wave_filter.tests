@@ -1,15 +1,9 @@
-import ./analyst { field, number, play, sailing, status }
+import ./analyst { field, number, play, report, report_on, sailing, status }
 import ./voyage { Bearing, Percent, Sea, Swell, waves }
 import ./angles
 
 const regular_sea = "WAVE,1.5,6,0"
 const confused_sea = "WAVE,1.5,7,0 WAVE,0.8,5,15 WAVE,0.4,3.5,340"
-
-// Returns the report on five minutes of sailing, after two in which to learn.
-fn report(sea: Str, filter: Str, heading: Int) -> Text {
-  var client = sailing("{sea} SET,WAVE_FILTER,{filter} START,{heading} VANE RUN,120 MARK RUN,300")
-  play(edit client, "REPORT")[0]
-}
 
 test "the pilot learns how often the boat meets the waves" {
   // Waves of 6 s travel at 18.2 knots. The boat makes 4.8 toward them, or 6.15 away from them.
@@ -26,8 +20,11 @@ test "a flat sea has no period" {
 test "ignoring the waves saves rudder and battery, and holds the course about as well" {
   (sea, saving) = each((regular_sea, 8.0), (confused_sea, 2.0))
   heading = each(315, 290, 235, 210)
-  on = report(sea, "ON", heading)
-  off = report(sea, "OFF", heading)
+
+  // She has two minutes in which to learn, and then sails for five.
+  trial = "{sea} START,{heading} VANE RUN,120 MARK RUN,300"
+  on = report_on("SET,WAVE_FILTER,ON {trial}")
+  off = report_on("SET,WAVE_FILTER,OFF {trial}")
   expect number(on, "rudder_travel") < number(off, "rudder_travel") / saving
   expect number(on, "battery_wh") < number(off, "battery_wh")
   expect number(on, "course_error") < number(off, "course_error") + 0.6
@@ -47,13 +44,13 @@ test "a boat that keeps pace with the waves doesn't start to weave" {
     ("WIND,0,27 WAVE,0.4,3.5,48 START,234", 126),
   )
   var client = sailing("{weather} ANGLE,{angle} RUN,180 MARK RUN,300")
-  expect number(play(edit client, "REPORT")[0], "course_error") < 2.5
+  expect number(report(edit client), "course_error") < 2.5
 }
 
 test "a faster boat doesn't weave in a following sea" {
   var client = sailing("POLAR,20,38,10.7,60,12.5,90,14.4,120,16.8,150,15.6,180,12.9")
   _ = play(edit client, "WIND,0,30 WAVE,2.15,8.3,27 START,236 VANE RUN,120 MARK RUN,300")
-  expect number(play(edit client, "REPORT")[0], "course_error") < 2.5
+  expect number(report(edit client), "course_error") < 2.5
 }
 
 // Any wind of 6 to 26 knots, and any course from close-hauled to a broad reach.
@@ -97,9 +94,8 @@ test "a shift is followed on any course and in any sea, and the waves aren't tak
 
 test "the rudder doesn't chase any one train of waves, on any course" (leg: Leg, swell: Swell) {
   trial = "{leg.script([swell])} RUN,120 MARK RUN,60"
-  var on = sailing(trial), off = sailing("SET,WAVE_FILTER,OFF {trial}")
-  calm = play(edit on, "REPORT")[0]
-  busy = play(edit off, "REPORT")[0]
+  calm = report_on(trial)
+  busy = report_on("SET,WAVE_FILTER,OFF {trial}")
 
   // A sea on the beam doesn't pitch her, so it has no rhythm to learn, but it hardly turns her
   // either.
@@ -117,7 +113,6 @@ test "the filter doesn't weave a boat off her course, whatever her speed" (
     ((angle, speed)) => "{angle},{(speed * (1.0 + F64(pace) / 100.0)).to_fixed(1)}"
   )
   trial = "POLAR,20,{row.join(",")} {leg.script([swell])} RUN,120 MARK RUN,180"
-  var on = sailing(trial), off = sailing("SET,WAVE_FILTER,OFF {trial}")
-  expect number(play(edit on, "REPORT")[0], "course_error")
-    < number(play(edit off, "REPORT")[0], "course_error") + 5.0
+  expect number(report_on(trial), "course_error")
+    < number(report_on("SET,WAVE_FILTER,OFF {trial}"), "course_error") + 5.0
 }

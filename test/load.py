@@ -180,7 +180,8 @@ with running_server() as server:
     abandoned_sweep(server)
     with ThreadPoolExecutor(100) as pool:
         [replies] = set(pool.map(ordinary_trial, range(100)))
-    assert replies[-1].endswith("tacks=1,gybes=0,accidental_gybes=0,missed_tacks=0"), replies[-1]
+    counts = {"tacks=1", "gybes=0", "accidental_gybes=0", "missed_tacks=0"}
+    assert counts <= set(replies[-1].split(",")), replies[-1]
 
 # Another process, with nobody else connected, gives the very same answers.
 with running_server():
