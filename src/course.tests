@@ -7,13 +7,20 @@ import ./voyage { Percent }
 type Upset = short_sea | gust | shift
 
 // She's from 40 to 165 degrees off the wind, and gets an order at between 95 and 115 seconds.
-data Leg { upset: Upset, size: Percent, wind: Percent, depth: Percent, is_port: Bool, at: Percent }
+data Approach {
+  upset: Upset,
+  size: Percent,
+  wind: Percent,
+  depth: Percent,
+  is_port: Bool,
+  at: Percent,
+}
 
-fn Leg.angle(self) -> Int {
+fn Approach.angle(self) -> Int {
   (40 + @depth * 5 / 4) * if @is_port { -1 } else { 1 }
 }
 
-fn Leg.sail(self, order: Str) -> Session {
+fn Approach.sail(self, order: Str) -> Session {
   weather = match @upset {
     :short_sea => "WAVE,1,3,{(345 + @size * 3 / 10) % 360} SET,WAVE_FILTER,OFF SET,WIND_DAMPING,0"
     :gust => "GUST,95,40,0,{@size * 3 / 5 - 30} SET,WIND_DAMPING,{each(8, 600)}"
@@ -35,8 +42,10 @@ fn first_turn(edit client: Session) -> Text {
   totals
 }
 
-test "whatever the weather and the damping, a tack is made by the bow or else missed" (leg: Leg) {
-  var client = leg.sail(each("ANGLE,{leg.angle()}", "AUTO"))
+test "whatever the weather and the damping, a tack is made by the bow or else missed" (
+  approach: Approach,
+) {
+  var client = approach.sail(each("ANGLE,{approach.angle()}", "AUTO"))
   expect say(edit client, "TACK") == "OK"
   totals = first_turn(edit client)
   expect number(totals, "tacks") + number(totals, "missed_tacks") == 1.0
@@ -44,9 +53,9 @@ test "whatever the weather and the damping, a tack is made by the bow or else mi
 }
 
 test "whatever the weather and the damping, a confirmed gybe is made, and is no accident" (
-  leg: Leg,
+  approach: Approach,
 ) {
-  var client = leg.sail("ANGLE,{leg.angle()}")
+  var client = approach.sail("ANGLE,{approach.angle()}")
   expect say(edit client, "GYBE") == "HELD,1,GYBE"
   _ = play(edit client, "CONFIRM,1")
   expect shows(first_turn(edit client), "tacks=0 gybes=1 accidental_gybes=0 missed_tacks=0")

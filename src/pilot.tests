@@ -1,7 +1,9 @@
 // These tests sail the whole simulation, and look at what a client would see.
 import ./analyst { field, hold_in, number, play, report, sailing, say, send, status }
 import ./session { Session }
-import ./voyage { Act, Bearing, Deeds, Events, Percent, Sea, carry_on, on_or_off, watch, waves }
+import ./voyage {
+  Act, Bearing, Event, Events, Percent, Sea, carry_on, on_or_off, repeatable, rough, watch, waves,
+}
 
 fn is_heading(state: Str, heading: F64, tolerance: F64) -> Bool {
   angles.signed(number(state, "heading") - heading).abs() <= tolerance
@@ -32,7 +34,7 @@ test "standby frees the rudder whatever the pilot was doing, and weather doesn't
   events: Events,
 ) {
   var client = sailing("{waves(swells)} START,{start} AUTO")
-  for event in events + [:act(each(:tack, :gybe))] {
+  for event in rough(events) + [:act(each(:tack, :gybe))] {
     for reply in watch(edit client, event) {
       if hold_in(reply) is some(hold) { _ = say(edit client, "CONFIRM,{hold.number}") }
     }
@@ -40,7 +42,7 @@ test "standby frees the rudder whatever the pilot was doing, and weather doesn't
 
   var rudder = number(play(edit client, "RUN,1").last() else "", "rudder")
   _ = play(edit client, "STANDBY")
-  for event in [voyage.Event.dropout, :shift(start), :act(:run(15))] {
+  for event in [Event.dropout(10), :sudden_shift(start), :act(:run(15))] {
     for reply in watch(edit client, event) {
       if not reply.starts_with("STATE") { continue }
       expect field(reply, "mode") == "STANDBY"
@@ -160,7 +162,7 @@ test "the pilot goes back to its wind angle just when it should, whatever is sen
   start: Bearing,
   is_on: Bool,
   confirms: Bool,
-  deeds: Deeds,
+  events: Events,
 ) {
   weather = each(
     List.filled_by(8, at => "DROPOUT,{1 + at * 15},9").join(" "),
@@ -170,17 +172,17 @@ test "the pilot goes back to its wind angle just when it should, whatever is sen
   var client = sailing("{weather} SET,WIND_RESUME,{on_or_off(is_on)} START,{start}")
   var watcher = Watcher { state: status(edit client), is_on }
   _ = say(edit client, "VANE")
-  for deed in deeds {
+  for event in repeatable(events) {
     watcher.sail(edit client, 4)
-    match deed {
+    match event {
       :act(:run(seconds)) => watcher.sail(edit client, 1 + seconds / 10)
-      :act(:set(_, _)) | :mark | :wave_filter(_) => _ = carry_on(edit client, [deed])
+      :act(:set(_, _)) | :mark | :wave_filter(_) => _ = carry_on(edit client, [event])
       :wind_resume(value) => {
-        _ = carry_on(edit client, [deed])
+        _ = carry_on(edit client, [event])
         watcher.is_on = value
       }
       else => {
-        exchanges = carry_on(edit client, if confirms { [deed, :confirm] } else { [deed] })
+        exchanges = carry_on(edit client, if confirms { [event, :confirm] } else { [event] })
         if exchanges.any(((_, answer)) => answer == "OK") { watcher.angle = none }
       }
     }

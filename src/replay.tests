@@ -3,7 +3,7 @@ import ./analyst { field, hold_in, number, play, report, sailing, say }
 import ./helm { Held, Order, Outcome }
 import ./polar { Point, Row }
 import ./session { Session }
-import ./voyage { Bearing, Deed, Deeds, carry_on }
+import ./voyage { Bearing, Event, Events, carry_on, repeatable }
 import ./weather { Wind }
 
 fn accidents_so_far(edit client: Session) -> F64 {
@@ -44,23 +44,24 @@ fn by_hand(edit client: Session, exchanges: [(Text, Text)], swept: [Str]) -> Tex
   "mishaps={mishaps},{report(edit client).trim_prefix("REPORT,")}"
 }
 
-// Drawn deeds are seldom confirmations that find something held, so half of the voyages add them.
-fn with_confirmations(deeds: [Deed]) -> List<Deed> {
-  var confirmed = List<Deed>()
-  for deed in deeds { confirmed.extend([deed, :confirm, :act(:run(14))]) }
+// Drawn events are seldom confirmations that find something held, so half of the voyages add them.
+fn with_confirmations(events: [Event]) -> List<Event> {
+  var confirmed = List<Event>()
+  for event in events { confirmed.extend([event, :confirm, :act(:run(14))]) }
   confirmed
 }
 
 // In about a knot of wind, some replays have it while others don't.
 test "each result is what I'd get by sailing that replay by hand, and the sweep changes nothing" (
   start: Bearing,
-  deeds: Deeds,
+  events: Events,
 ) {
   weather = each("WAVE,1.5,7,0 SHIFT,20,20,0,-25 DROPOUT,30,9", "WIND,0,1.05 WAVE,0.5,5,20")
   setup = "{weather} SET,GAIN,2 SET,TURN_RATE,5"
   var client = sailing("{setup} START,{start}")
+  drawn = repeatable(events)
   exchanges =
-    carry_on(edit client, if each(false, true) { with_confirmations(deeds) } else { deeds })
+    carry_on(edit client, if each(false, true) { with_confirmations(drawn) } else { drawn })
 
   before = copy client
   results = play(edit client, "SWEEP,MOST,vmg,TURN_RATE,1,20,WIND_DAMPING,0")
@@ -74,11 +75,11 @@ test "each result is what I'd get by sailing that replay by hand, and the sweep 
 
 test "a replay keeps its swept value for going back to the wind, whatever I set" (
   start: Bearing,
-  deeds: Deeds,
+  events: Events,
 ) {
   weather = "WAVE,1.5,7,0 SHIFT,20,20,0,-25 DROPOUT,1,5 DROPOUT,15,9 DROPOUT,40,20"
   var client = sailing("{weather} START,{start}")
-  exchanges = carry_on(edit client, [Deed.act(:vane)] + with_confirmations(deeds))
+  exchanges = carry_on(edit client, [Event.act(:vane)] + with_confirmations(repeatable(events)))
   results = play(edit client, "SWEEP,MOST,vmg,WIND_RESUME,OFF,ON")
   for at, value in ["OFF", "ON"] {
     var other = sailing("{weather} SET,WIND_RESUME,{value} START,{start}")

@@ -4,7 +4,7 @@ import ./analyst {
 import ./tuning { Setting }
 import ./angles
 import ./replay { Replay }
-import ./voyage { Act, Bearing, Deeds, Events, Percent, Sea, carry_on, watch, waves }
+import ./voyage { Act, Bearing, Events, Percent, Sea, carry_on, repeatable, rough, watch, waves }
 
 test "a row of boat speeds is checked as it comes in" {
   var client = Session.new()
@@ -148,13 +148,13 @@ test "any orders and settings meet the same wind" (start: Bearing, acts: List<Ac
 
 test "a replay with nothing swept ends just as the trial did" (
   start: Bearing,
-  earlier: Deeds,
-  deeds: Deeds,
+  earlier: Events,
+  events: Events,
 ) {
   var client = sailing("{changeable} START,0")
-  _ = carry_on(edit client, earlier)
+  _ = carry_on(edit client, repeatable(earlier))
   _ = play(edit client, "START,{start}")
-  _ = carry_on(edit client, each([], [:act(:gybe), :confirm]) + deeds)
+  _ = carry_on(edit client, each([], [:act(:gybe), :confirm]) + repeatable(events))
   outing = client.trial else panic("the trial has started")
 
   original = client.original()
@@ -313,7 +313,7 @@ test "whatever stalls a tack, it's given up after a minute, and not before" (
   _ = play(edit client, "START,{(310 + start) % 360} {each("AUTO", "VANE")} TACK")
 
   var silent_steps = 0, announced = "NONE", is_given_up = false, states = List<Text>()
-  for event in events + [:act(:run(70))] {
+  for event in rough(events) + [:act(:run(70))] {
     for reply in watch(edit client, event) {
       if reply.starts_with("ALARM") { announced = field(reply, "alarm") }
       if not reply.starts_with("STATE") { continue }
@@ -378,7 +378,7 @@ test "the course error is what an analyst would work out from every step's state
   _ = play(edit client, "START,{start} {each("AUTO", "VANE")}")
 
   var gaps = List<F64>()
-  for event in events + [:act(:run(10))] {
+  for event in rough(events) + [:act(:run(10))] {
     for reply in watch(edit client, event) {
       if reply.starts_with("STATE") and shown_gap(reply) is some(gap) { gaps.push(gap) }
       if hold_in(reply) is some(hold) { _ = say(edit client, "CONFIRM,{hold.number}") }

@@ -1,7 +1,7 @@
 import ./analyst { field, hold_in, number, play, report, sailing, say, shows, status }
 import ./session { Session }
 import ./tuning { Setting }
-import ./voyage { Act, Bearing, Percent, on_or_off }
+import ./voyage { Act, Bearing, Event, Events, Percent, gentle, gradual_shift_seconds, on_or_off }
 
 expect sail_angle(-177, :starboard) == 183
 expect sail_angle(-177, :port) == -177
@@ -29,10 +29,6 @@ test "the rudder is overruled only near a gybe" {
   expect safe_rudder(-178, :port, -20, 5) == -9
   expect safe_rudder(-178, :port, 0, -25) == -25
 }
-
-// A shift is of up to 50 degrees, which build at half a degree a second on average.
-type Move = act(Act) | bear_away | confirm | standby | shift(Percent) | dropout(seconds: Percent)
-type Moves = List<Move> where it.size <= 12
 
 // A boat that's already swinging toward a gybe may take this many seconds to stop.
 const time_to_stop = 8.0
@@ -91,35 +87,29 @@ fn Lookout.order(edit self, edit client: Session, fields: Str) {
     and angles.signed(number(state, "target") - @seen_wind_from).abs() > 172.0
 }
 
-fn Lookout.make(edit self, edit client: Session, move: Move) {
-  now = field(@state, "time")
-  match move {
+fn Lookout.make(edit self, edit client: Session, event: Event) {
+  fields = event.fields(@state, @held)
+  match event {
     :act(:run(seconds)) => @sail(edit client, 1 + seconds / 2)
-    :act(:set(setting, share)) => _ = play(edit client, Act.set(setting, share).fields())
-    :act(act) => @order(edit client, act.fields())
-    :bear_away =>
-      @order(edit client, "ANGLE,{if field(@state, "tack") == "PORT" { -178 } else { 178 }}")
-    :confirm => @order(edit client, "CONFIRM,{@held}")
-    :standby => @order(edit client, "STANDBY")
-    :dropout(seconds) => _ = play(edit client, "DROPOUT,{now},{seconds + 1}")
-    :shift(size) => if number(@state, "time") >= @shifting_until {
-      seconds = 2 * (size - 50).abs() + 1
-      _ = play(edit client, "SHIFT,{now},{seconds},0,{size - 50}")
-      @shifting_until = number(@state, "time") + F64(seconds)
+    :act(:set(_, _)) | :dropout(_) => _ = play(edit client, fields)
+    :gradual_shift(size) => if number(@state, "time") >= @shifting_until {
+      _ = play(edit client, fields)
+      @shifting_until = number(@state, "time") + F64(gradual_shift_seconds(size))
     }
+    else => @order(edit client, fields)
   }
 
   @sail(edit client, 2)
 }
 
-// Drawn moves seldom bring her near a gybe by themselves, so most voyages open with some that do.
+// Drawn events seldom bring her near a gybe by themselves, so most voyages open with some that do.
 test "each gybe has its own confirmation, through dropouts, shifts and standby" (
   start: Bearing,
   wind: Percent,
   has_waves: Bool,
   wind_resume: Bool,
   settings: List<(Setting, Percent)>,
-  moves: Moves,
+  events: Events,
 ) {
   var client = sailing("WIND,0,{3 + wind / 3} SET,WIND_RESUME,{on_or_off(wind_resume)}")
   if has_waves { _ = play(edit client, "WAVE,1.5,7,0 WAVE,0.6,5,15") }
@@ -128,16 +118,16 @@ test "each gybe has its own confirmation, through dropouts, shifts and standby" 
   _ = play(edit client, "START,{start}")
 
   var lookout = Lookout { state: status(edit client) }
-  opening: List<Move> = each(
+  opening: List<Event> = each(
     [],
-    [:bear_away, :dropout(60)],
-    [:bear_away, :act(:run(40)), :shift(each(0, 100))],
+    [:bear_away, :dropout(61)],
+    [:bear_away, :act(:run(40)), :gradual_shift(each(0, 100))],
     [:act(:gybe), :confirm],
-    [:act(:gybe), :confirm, :bear_away, :shift(each(0, 100))],
-    [:dropout(60), :act(:run(2)), :act(:turn(each(60, 300)))],
+    [:act(:gybe), :confirm, :bear_away, :gradual_shift(each(0, 100))],
+    [:dropout(61), :act(:run(2)), :act(:turn(each(60, 300)))],
   )
   lookout.make(edit client, :act(:auto))
-  for move in opening + moves { lookout.make(edit client, move) }
+  for event in opening + gentle(events) { lookout.make(edit client, event) }
   lookout.sail(edit client, 40)
 }
 

@@ -1,5 +1,5 @@
 import ./analyst { alarms, field, number, play, report, report_on, sailing, say, shows, status }
-import ./voyage { Events, Percent, Sea, watch, waves }
+import ./voyage { Events, Percent, Sea, rough, watch, waves }
 
 test "progress is positive toward the wind, and negative away from it" {
   // The table gives 7.6 knots at 60 degrees and 8.3 at 120, and the rudder takes a little of that.
@@ -174,7 +174,7 @@ test "the tacks are those that an analyst would count from every step's state" (
   sea = each(waves(swells), "WAVE,1,4,30", "WAVE,1.8,6.2,38")
   var client = sailing("WIND,0,{6 + wind / 10} {sea} SET,TURN_RATE,{each(2, 4, 8)}")
   var replies = play(edit client, "START,320 STATUS VANE TACK RUN,40,0.1")
-  for event in events { replies.append(watch(edit client, event)) }
+  for event in rough(events) { replies.append(watch(edit client, event)) }
 
   states = replies.filter(reply => reply.starts_with("STATE"))
   tacks = number(report(edit client), "tacks")

@@ -1,12 +1,12 @@
 // What the drawn tests make their voyages from.
-import ./analyst { field, hold_in, say, send, status }
+import ./analyst { field, hold_in, say, send, shows, status }
 import ./session { Session }
 import ./tuning { Setting }
 
 pub type Bearing = Int where 0 <= it < 360
 pub type Percent = Int where 0 <= it <= 100
 
-// Something that an analyst might send in the middle of a trial.
+// An order, a run or a setting. None of them can give permission to gybe, or change the weather.
 pub type Act =
   | heading(Bearing)
   | angle(Bearing)
@@ -35,22 +35,90 @@ pub fn Act.fields(self) -> Text {
   }
 }
 
-// A shift or a dropout begins at that moment, and takes 10 seconds.
-pub type Event = act(Act) | standby | shift(veer: Bearing) | dropout
-pub type Events = List<Event> where it.size <= 6
+pub type DropoutSeconds = Int where 1 <= it <= 101
+
+// Anything that can happen in a drawn voyage. A change in the weather begins at that moment.
+pub type Event =
+  | act(Act)
+  | bear_away  // to 178 degrees, on the side that she's on
+  | confirm    // the order that was held last
+  | standby
+  | mark
+  | wave_filter(Bool)
+  | wind_resume(Bool)
+  | sudden_shift(Bearing)   // of up to 180 degrees either way, in 10 seconds
+  | gradual_shift(Percent)  // of up to 50, at half a degree a second on average
+  | dropout(DropoutSeconds)
+
+// A test keeps those that it can judge, by one of the next three functions. A `where` on the events
+// would do that too, but then hardly any long lists would be drawn.
+pub type Events = List<Event> where it.size <= 24
+
+// For a test that watches every step, and so can judge whatever the wind does.
+pub fn rough(events: Events) -> List<Event> {
+  copy events
+    .filter(event => event is :act(_) | :standby | :sudden_shift(_) | :dropout(_))
+    .first_items(6)
+}
+
+// For a test that expects the pilot to keep up with the wind.
+pub fn gentle(events: Events) -> List<Event> {
+  copy events
+    .filter(event => event is not :mark | :wave_filter(_) | :wind_resume(_) | :sudden_shift(_))
+    .first_items(12)
+}
+
+// For a test that needs the weather left alone, as a replay does.
+pub fn repeatable(events: Events) -> List<Event> {
+  copy events
+    .filter(event => event is not :bear_away | :sudden_shift(_) | :gradual_shift(_) | :dropout(_))
+    .first_items(12)
+}
+
+pub fn on_or_off(is_on: Bool) -> Str {
+  if is_on { "ON" } else { "OFF" }
+}
+
+pub fn gradual_shift_seconds(size: Percent) -> Int { 2 * (size - 50).abs() + 1 }
+
+// `state` is the latest `STATE`, and `held` is the number of the order that was held last.
+pub fn Event.fields(self, state: Str, held: Str = "1") -> Text {
+  now = field(state, "time")
+  match self {
+    :act(act) => act.fields()
+    :bear_away => if shows(state, "tack=PORT") { "ANGLE,-178" } else { "ANGLE,178" }
+    :confirm => "CONFIRM,{held}"
+    :standby => "STANDBY"
+    :mark => "MARK"
+    :wave_filter(is_on) => "SET,WAVE_FILTER,{on_or_off(is_on)}"
+    :wind_resume(is_on) => "SET,WIND_RESUME,{on_or_off(is_on)}"
+    :sudden_shift(veer) => "SHIFT,{now},10,0,{veer - 180}"
+    :gradual_shift(size) => "SHIFT,{now},{gradual_shift_seconds(size)},0,{size - 50}"
+    :dropout(seconds) => "DROPOUT,{now},{seconds}"
+  }
+}
 
 // Plays the event and lets a step pass, and returns the replies with a `STATE` for every step.
 pub fn watch(edit client: Session, event: Event) -> List<Text> {
-  now = field(status(edit client), "time")
   fields = match event {
     :act(:run(length)) => "RUN,{length}.1,0.1"
-    :act(act) => act.fields()
-    :standby => "STANDBY"
-    :shift(veer) => "SHIFT,{now},10,0,{veer - 180}"
-    :dropout => "DROPOUT,{now},10"
+    else => event.fields(status(edit client))
   }
 
   send(edit client, fields) + send(edit client, "RUN,0.1")
+}
+
+// Sends each event, and returns its fields with the sentence that ended its answer.
+pub fn carry_on(edit client: Session, events: [Event]) -> List<(Text, Text)> {
+  var exchanges = List<(Text, Text)>(), held = "1"
+  for event in events {
+    fields = event.fields(status(edit client), held)
+    answer = say(edit client, fields)
+    if hold_in(answer) is some(hold) { held = hold.number }
+    exchanges.push((fields, answer))
+  }
+
+  exchanges
 }
 
 // A train of waves from within 60 degrees of the wind.
@@ -68,33 +136,4 @@ pub fn waves(swells: Sea, wind_from: Int = 0) -> Text {
       "WAVE,{height.to_fixed(2)},{period.to_fixed(2)},{from}"
     })
     .join(" ")
-}
-
-// Something that a replay has to repeat. `confirm` is for the order that was held last.
-pub type Deed = act(Act) | confirm | standby | mark | wave_filter(Bool) | wind_resume(Bool)
-pub type Deeds = List<Deed> where it.size <= 12
-
-pub fn on_or_off(is_on: Bool) -> Str {
-  if is_on { "ON" } else { "OFF" }
-}
-
-// Sends each deed, and returns its fields with the sentence that ended its answer.
-pub fn carry_on(edit client: Session, deeds: [Deed]) -> List<(Text, Text)> {
-  var exchanges = List<(Text, Text)>(), held = "1"
-  for deed in deeds {
-    fields = match deed {
-      :act(act) => act.fields()
-      :confirm => "CONFIRM,{held}"
-      :standby => "STANDBY"
-      :mark => "MARK"
-      :wave_filter(is_on) => "SET,WAVE_FILTER,{on_or_off(is_on)}"
-      :wind_resume(is_on) => "SET,WIND_RESUME,{on_or_off(is_on)}"
-    }
-
-    answer = say(edit client, fields)
-    if hold_in(answer) is some(hold) { held = hold.number }
-    exchanges.push((fields, answer))
-  }
-
-  exchanges
 }
