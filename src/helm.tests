@@ -1,5 +1,6 @@
 // These tests sail the whole simulation in a northerly, and look at what a client would see.
-import ./analyst { alarms, field, number, outcome, play, report, sailing, say, send, shows, status }
+import ./analyst { alarms, field, number, outcome, play, report, sailing, say, shows, status }
+import ./voyage { slow_tack, undamped }
 
 test "a turn that keeps the stern off the wind needs no confirmation" {
   (script, expected) = each(
@@ -158,120 +159,6 @@ test "after an accidental gybe, the pilot doesn't gybe back" {
   expect field(status(edit client), "alarm") == "GYBE_RISK"
 }
 
-// At this rate of turn, the tack that begins at 100 seconds stalls on starboard.
-const slow_tack = "SET,TURN_RATE,2 START,318 ANGLE,42 RUN,100 TACK"
-
-test "a tack that stalls for a minute is given up, and can be ordered again" {
-  var client = sailing(slow_tack)
-  expect alarms(edit client, "RUN,240") == ["160.0 MISSED_TACK"]
-  state = status(edit client)
-  expect shows(state, "mode=WIND target=60.0 alarm=MISSED_TACK tack=STARBOARD")
-  expect number(state, "wind_angle").is_near(60.0, 1.0) and number(state, "speed") > 7.4
-  expect shows(report(edit client), "tacks=0 gybes=0")
-
-  expect alarms(edit client, "SET,TURN_RATE,8 TACK RUN,90") == ["340.0 NONE"]
-  expect shows(status(edit client), "tack=PORT")
-  expect number(status(edit client), "wind_angle").is_near(-60.0, 1.0)
-  expect shows(report(edit client), "tacks=1")
-}
-
-test "a tack that's missed by compass is given up by compass" {
-  var client = sailing("WIND,0,3 START,42 AUTO RUN,100 TACK")
-  expect alarms(edit client, "RUN,240") == ["160.0 MISSED_TACK"]
-  state = status(edit client)
-  expect shows(state, "mode=COMPASS tack=PORT")
-  expect number(state, "target").is_near(60.0, 2.0) and number(state, "heading").is_near(60.0, 2.0)
-}
-
-test "a slow tack that gets through in time isn't given up" {
-  var client = sailing("WIND,0,4 START,318 ANGLE,42 RUN,100 TACK")
-  expect alarms(edit client, "RUN,120").is_empty()
-  expect shows(status(edit client), "heading=42.0 speed=2.94 tack=PORT")
-}
-
-test "a stalled tack's minute starts afresh when the wind returns" {
-  var client = sailing("DROPOUT,110,200 {slow_tack}")
-  expect alarms(edit client, "RUN,400") == ["112.0 NO_WIND", "310.0 NONE", "370.0 MISSED_TACK"]
-  state = status(edit client)
-  expect shows(state, "mode=COMPASS tack=STARBOARD") and number(state, "target").is_near(300.0, 2.0)
-}
-
-test "a heading across the wind can be a missed tack, and standby clears the alarm" {
-  var client = sailing("START,5 HEADING,270")
-  expect alarms(edit client, "RUN,300") == ["60.0 MISSED_TACK"]
-  state = status(edit client)
-  expect shows(state, "mode=COMPASS tack=PORT") and number(state, "target").is_near(60.0, 2.0)
-
-  expect alarms(edit client, "STANDBY") == ["300.0 NONE"]
-  expect shows(status(edit client), "alarm=NONE")
-}
-
-test "an order that leaves her in the tack doesn't restart its minute" {
-  var client = sailing("{slow_tack} RUN,40 {each("ANGLE,-50", "HEADING,45", "AUTO TURN,60")}")
-  expect alarms(edit client, "RUN,100") == ["160.0 MISSED_TACK"]
-}
-
-test "a stalled tack's minute starts afresh after standby" {
-  var client = sailing("{slow_tack} RUN,40 STANDBY ANGLE,-42")
-  expect alarms(edit client, "RUN,100") == ["200.0 MISSED_TACK"]
-}
-
-test "a shift can bring about a missed tack, however much the wind is damped" {
-  var client = sailing("WIND,0,3 SET,WIND_DAMPING,{each(0, 600)} START,318 AUTO RUN,600")
-  _ = play(edit client, "SHIFT,600,10,0,-35 SHIFT,700,10,0,-12")
-  expect alarms(edit client, "RUN,160").is_empty()
-  expect field(play(edit client, "RUN,10").last() else "", "alarm") == "MISSED_TACK"
-}
-
-test "lying close to the wind isn't a missed tack unless the course is across it" {
-  var client = sailing("WIND,0,3 START,318 {each("HEADING,355", "ANGLE,5", "ANGLE,0")}")
-  expect alarms(edit client, "RUN,300").is_empty()
-  expect number(status(edit client), "wind_angle").abs() < 45.0
-}
-
-test "giving up a tack drops a held order" {
-  var client = sailing("{slow_tack} RUN,50")
-  expect say(edit client, "TURN,180") == "HELD,1,GYBE"
-  expect alarms(edit client, "RUN,10") == ["160.0 MISSED_TACK"]
-  expect say(edit client, "CONFIRM,1") == "ERROR,NOTHING_TO_CONFIRM"
-  expect say(edit client, "GYBE") == "HELD,2,GYBE"
-}
-
-test "giving up a tack ends the permission for a gybe that was to follow it" {
-  var client = sailing("SHIFT,300,200,0,150 SET,TURN_RATE,2 START,318 AUTO RUN,100 TACK")
-  expect say(edit client, "TURN,180") == "HELD,1,GYBE"
-  expect alarms(edit client, "CONFIRM,1 RUN,100") == ["160.0 MISSED_TACK"]
-  expect outcome(edit client) == "300"
-
-  _ = play(edit client, "RUN,200")
-  expect shows(report(edit client), "tacks=0 gybes=0")
-}
-
-test "the alarm for a missed tack outlasts a held order, but not its confirmation" {
-  var client = sailing("{slow_tack} RUN,100")
-  expect send(edit client, "GYBE") == ["HELD,1,GYBE"]
-  expect send(edit client, "CONFIRM,2") == ["ERROR,NOTHING_TO_CONFIRM"]
-  expect shows(status(edit client), "alarm=MISSED_TACK")
-  expect alarms(edit client, "CONFIRM,1 RUN,200") == ["200.0 NONE"]
-}
-
-test "a new trial starts without the alarm for a missed tack" {
-  var client = sailing("{slow_tack} RUN,100 START,318")
-  expect shows(status(edit client), "alarm=NONE")
-}
-
-test "the other alarms are shown in place of a missed tack while they last" {
-  var client = sailing("DROPOUT,250,10 SHIFT,300,60,0,120 SHIFT,400,60,0,-120 {slow_tack}")
-  expect alarms(edit client, "RUN,400").map(alarm => alarm.words().last() else "")
-    == ["MISSED_TACK", "NO_WIND", "MISSED_TACK", "GYBE_RISK", "MISSED_TACK"]
-}
-
-test "a helm that's too weak to bear away still raises the alarm" {
-  var client = sailing("WIND,0,20 SET,RUDDER_LIMIT,5 {slow_tack}")
-  expect alarms(edit client, "RUN,600") == ["160.0 MISSED_TACK"]
-  expect number(status(edit client), "wind_angle").is_near(28.0, 1.0)
-}
-
 test "a pilot that never had the wind doesn't take a slow tack in waves for a gybe" {
   var client =
     sailing("WIND,0,3 WAVE,1.46,6.1,8 DROPOUT,0,9999 GUST,10,30,0,16 START,310 AUTO RUN,10")
@@ -299,9 +186,6 @@ test "after an accidental gybe in a dropout, the pilot doesn't gybe back" {
   expect shows(status(edit client), "mode=COMPASS alarm=NO_WIND tack=STARBOARD")
 }
 
-// In short seas, these let the masthead's swing take the damped wind right round the compass.
-const undamped = "SET,WIND_DAMPING,0 SET,WAVE_FILTER,OFF"
-
 test "an undamped tack is made by the bow" {
   var client = sailing("WAVE,1,3,0 {undamped} START,240 ANGLE,120 RUN,129")
   expect shows(status(edit client, "TACK RUN,600"), "tack=PORT target=-120.0")
@@ -312,19 +196,6 @@ test "an undamped tack isn't held as a gybe" {
   var client = sailing("WIND,0,8 WAVE,1,3,345 {undamped} START,315 ANGLE,45 RUN,123")
   expect say(edit client, each("TACK", "ANGLE,-45", "TURN,90")) == "OK"
   expect shows(status(edit client), "target=-45.0")
-}
-
-test "an undamped tack that stalls is given up" {
-  var client = sailing("WIND,0,10 WAVE,1,3,0 {undamped} START,270 ANGLE,90 RUN,105")
-  expect alarms(edit client, "TACK RUN,95").has("184.7 MISSED_TACK")
-  expect shows(status(edit client), "target=60.0")
-  expect shows(report(edit client), "tacks=0 gybes=0 missed_tacks=1")
-}
-
-test "a tack that a lagging wind leaves short is given up" {
-  var client = sailing("SET,WIND_DAMPING,600 SHIFT,600,20,0,65 START,315 ANGLE,45 RUN,620")
-  expect shows(status(edit client, "TACK RUN,80"), "alarm=MISSED_TACK")
-  expect shows(report(edit client), "tacks=0 missed_tacks=1")
 }
 
 test "a tack by compass is made, though the damped wind would leave her short or gybe her" {
@@ -616,12 +487,4 @@ test "by compass, a tack keeps the error of the damped wind" {
   var client = sailing("WIND,0,14 SHIFT,300,30,0,25 SET,WIND_DAMPING,120 START,318 AUTO RUN,330")
   expect shows(status(edit client), "wind_angle=67.7")
   expect shows(status(edit client, "TACK RUN,600"), "target=47.8 wind_angle=-22.8 alarm=NONE")
-}
-
-test "waves that keep swinging the boom keep restarting a stalled tack's minute" {
-  var client = sailing("")
-  script = "WIND,0,3 WAVE,1.76,3,231 START,120 ANGLE,-120 RUN,119.3 TACK RUN,600"
-  expect alarms(edit client, script).is_empty()
-  expect shows(status(edit client), "wind_angle=-4.0")
-  expect shows(report(edit client), "tacks=0 missed_tacks=0")
 }

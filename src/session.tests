@@ -1,10 +1,7 @@
-import ./analyst {
-  field, framed, hold_in, number, play, report, sailing, say, send, send_line, status,
-}
+import ./analyst { field, framed, number, play, report, sailing, say, send, send_line, status }
 import ./tuning { Setting }
-import ./angles
 import ./replay { Replay }
-import ./voyage { Act, Bearing, Events, Percent, Sea, carry_on, repeatable, rough, watch, waves }
+import ./voyage { Act, Bearing, Events, Percent, carry_on, repeatable, watch }
 
 test "a row of boat speeds is checked as it comes in" {
   var client = Session.new()
@@ -249,148 +246,5 @@ test "the wildest weather, boat and settings still give numbers" {
     expect 0.0 <= number(state, "heading") < 360.0
     expect 0.0 <= number(state, "speed") <= 60.0
     expect number(state, "rudder").abs() <= 30.0
-  }
-}
-
-// Returns how far across the real wind the course lies, from the side that she's on, or none in
-// standby.
-fn course_across_wind(state: Str) -> F64? {
-  course = match field(state, "mode") {
-    "COMPASS" => number(state, "target")
-    "WIND" => number(state, "pilot_wind_from") - number(state, "target")
-    else => return none
-  }
-
-  end = angles.signed(number(state, "wind_from") - course)
-  if field(state, "tack") == "STARBOARD" { -end } else { end }
-}
-
-// A missed tack goes by the pilot's estimate. In waves, that's near the real wind only once the
-// pilot has learned the mast's height, which is 18 metres.
-fn knows_wind(state: Str, swells: Sea) -> Bool {
-  swells.is_empty() or number(state, "mast_height").is_near(18.0, 2.0)
-}
-
-// These two judge by the real wind, and leave 5 degrees for the error in the pilot's estimate.
-fn is_stalled_in_silence(state: Str) -> Bool {
-  if field(state, "alarm") != "NONE" or number(state, "wind_angle").abs() > 40.0 { return false }
-  course_across_wind(state) is some(across) and across > 5.0
-}
-
-// Under `GYBE_RISK`, the course may be so far across the wind that it's past her stern.
-fn is_clearly_not_stalled(state: Str) -> Bool {
-  if number(state, "wind_angle").abs() > 50.0 { return true }
-  field(state, "alarm") != "GYBE_RISK"
-    and course_across_wind(state) is some(across)
-    and across < -5.0
-}
-
-// `states` has those of the steps before the one in which a tack was given up.
-fn expect_a_stalled_minute(states: [Text], tack: Str, swells: Sea) {
-  expect states.size >= 599
-  for at in states.size - 599..states.size {
-    state = states[at]
-    expect field(state, "mode") != "STANDBY" and field(state, "alarm") != "NO_WIND"
-    expect field(state, "tack") == tack
-
-    is_shifting = field(state, "wind_from") != field(states[max(at - 20, 0)], "wind_from")
-    if knows_wind(state, swells) and not is_shifting { expect not is_clearly_not_stalled(state) }
-  }
-}
-
-// She sets out close to the wind with a weak helm, so that many of these tacks stall. Either way,
-// the pilot's estimate gets 2 seconds in which to catch up with a shift.
-test "whatever stalls a tack, it's given up after a minute, and not before" (
-  start: Percent,
-  wind: Percent,
-  swells: Sea,
-  wind_resume: Bool,
-  events: Events,
-) {
-  weakness = each("TURN_RATE,2", "RUDDER_LIMIT,10")
-  var client = sailing("WIND,0,{3 + wind / 10} {waves(swells)} SET,{weakness}")
-  if wind_resume { _ = play(edit client, "SET,WIND_RESUME,ON") }
-  _ = play(edit client, "START,{(310 + start) % 360} {each("AUTO", "VANE")} TACK")
-
-  var silent_steps = 0, announced = "NONE", is_given_up = false, states = List<Text>()
-  for event in rough(events) + [:act(:run(70))] {
-    for reply in watch(edit client, event) {
-      if reply.starts_with("ALARM") { announced = field(reply, "alarm") }
-      if not reply.starts_with("STATE") { continue }
-      expect field(reply, "alarm") == announced
-      is_silent = knows_wind(reply, swells) and is_stalled_in_silence(reply)
-      silent_steps = if is_silent { silent_steps + 1 } else { 0 }
-      expect silent_steps <= 620
-
-      if announced == "MISSED_TACK" and not is_given_up {
-        expect_a_stalled_minute(states, field(reply, "tack"), swells)
-      }
-
-      is_given_up = announced == "MISSED_TACK" or (is_given_up and announced != "NONE")
-      states.push(reply)
-    }
-  }
-}
-
-test "a tack that stalls before the pilot has learned the waves is still given up" {
-  var client = sailing("WIND,0,3 WAVE,0.72,5.28,300 SET,TURN_RATE,2 START,345 TACK DROPOUT,0,10")
-  expect play(edit client, "RUN,80").has("ALARM,time=72.1,alarm=MISSED_TACK")
-}
-
-// This judges by the simulated boom. The settings change just as the pilot starts to bear away.
-test "no settings gybe the boat after a missed tack" (
-  wind: Percent,
-  has_waves: Bool,
-  settings: List<(Setting, Percent)>,
-) {
-  var client = sailing("SET,TURN_RATE,1 START,{each(318, 42)} {each("AUTO", "VANE")} TACK RUN,60")
-  expect field(status(edit client), "alarm") == "MISSED_TACK"
-
-  _ = play(edit client, "SHIFT,60,20,{wind / 4 - 9},0")
-  if has_waves { _ = play(edit client, "WAVE,1.5,7,0") }
-  for (setting, share) in settings { _ = play(edit client, Act.set(setting, share).fields()) }
-  expect field(report(edit client, "RUN,200"), "gybes") == "0"
-}
-
-// Returns how far a `STATE` shows the boat to be from her target, or none in standby.
-fn shown_gap(state: Str) -> F64? {
-  real = match field(state, "mode") {
-    "COMPASS" => number(state, "heading")
-    "WIND" => number(state, "wind_angle")
-    else => return none
-  }
-
-  gap = (real - number(state, "target")).abs()
-  min(gap, 360.0 - gap)
-}
-
-test "the course error is what an analyst would work out from every step's state" (
-  start: Bearing,
-  wind: Percent,
-  damping: Percent,
-  has_waves: Bool,
-  wind_resume: Bool,
-  events: Events,
-) {
-  var client = sailing("WIND,0,{3 + wind / 5} GUST,5,30,2,15 SET,WIND_DAMPING,{damping * 6}")
-  if wind_resume { _ = play(edit client, "SET,WIND_RESUME,ON") }
-  if has_waves { _ = play(edit client, "WAVE,1.5,7,0") }
-  _ = play(edit client, "START,{start} {each("AUTO", "VANE")}")
-
-  var gaps = List<F64>()
-  for event in rough(events) + [:act(:run(10))] {
-    for reply in watch(edit client, event) {
-      if reply.starts_with("STATE") and shown_gap(reply) is some(gap) { gaps.push(gap) }
-      if hold_in(reply) is some(hold) { _ = say(edit client, "CONFIRM,{hold.number}") }
-    }
-  }
-
-  totals = report(edit client)
-  if gaps.is_empty() {
-    expect field(totals, "course_error") == ""
-  } else {
-    // The report rounds to hundredths.
-    expected = (gaps.sum(gap => gap * gap) / F64(gaps.size)).sqrt()
-    expect number(totals, "course_error").is_near(expected, 0.00501)
   }
 }

@@ -1,7 +1,9 @@
 import ./analyst { field, hold_in, number, play, report, sailing, say, shows, status }
 import ./session { Session }
 import ./tuning { Setting }
-import ./voyage { Act, Bearing, Event, Events, Percent, gentle, gradual_shift_seconds, on_or_off }
+import ./voyage {
+  Act, Bearing, Event, Events, Percent, gentle, gradual_shift_seconds, on_or_off, time_to_stop,
+}
 
 expect sail_angle(-177, :starboard) == 183
 expect sail_angle(-177, :port) == -177
@@ -29,9 +31,6 @@ test "the rudder is overruled only near a gybe" {
   expect safe_rudder(-178, :port, -20, 5) == -9
   expect safe_rudder(-178, :port, 0, -25) == -25
 }
-
-// A boat that's already swinging toward a gybe may take this many seconds to stop.
-const time_to_stop = 8.0
 
 // Judges each gybe by the simulated boom and by what the client has sent and seen.
 type Lookout {

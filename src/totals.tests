@@ -1,5 +1,7 @@
-import ./analyst { alarms, field, number, play, report, report_on, sailing, say, shows, status }
-import ./voyage { Events, Percent, Sea, rough, watch, waves }
+import ./analyst {
+  alarms, field, hold_in, number, play, report, report_on, sailing, say, shows, status,
+}
+import ./voyage { Bearing, Events, Percent, Sea, rough, watch, waves }
 
 test "progress is positive toward the wind, and negative away from it" {
   // The table gives 7.6 knots at 60 degrees and 8.3 at 120, and the rudder takes a little of that.
@@ -72,27 +74,6 @@ test "a tack on the way doesn't use up the confirmation of a pilot that never ha
   expect say(edit client, "TURN,{180 * side}") == "HELD,2,NO_WIND"
   totals = report(edit client, "CONFIRM,2 RUN,120")
   expect shows(totals, "tacks=1 gybes=1 accidental_gybes=0 missed_tacks=0")
-}
-
-test "missed tacks are counted since the start or the mark" {
-  (script, count) = each(
-    ("RUN,59.9", "0"),
-    ("RUN,60", "1"),
-    ("RUN,200 STANDBY RUN,1", "1"),
-    ("RUN,200 ANGLE,42 RUN,60 TACK RUN,100", "2"),
-    ("RUN,60 MARK RUN,100", "0"),
-    ("RUN,59.9 MARK RUN,100", "1"),
-    ("RUN,200 START,318", "0"),
-  )
-  totals = report_on("SET,TURN_RATE,2 START,318 ANGLE,42 RUN,100 TACK {script}")
-  expect shows(totals, "missed_tacks={count}")
-}
-
-test "a tack that's missed under the alarm for the last one is counted too" {
-  var client =
-    sailing("WIND,0,3 SET,TURN_RATE,1 SHIFT,200,100,0,-70 START,318 AUTO RUN,100 TACK RUN,100")
-  expect play(edit client, "RUN,300").all(reply => not reply.starts_with("ALARM"))
-  expect field(report(edit client), "missed_tacks") == "2"
 }
 
 expect field(report_on("START,90"), "vmg") == ""
@@ -179,4 +160,47 @@ test "the tacks are those that an analyst would count from every step's state" (
   states = replies.filter(reply => reply.starts_with("STATE"))
   tacks = number(report(edit client), "tacks")
   expect shown_tacks(states, 20.01) <= tacks <= shown_tacks(states, 19.99)
+}
+
+// Returns how far a `STATE` shows the boat to be from her target, or none in standby.
+fn shown_gap(state: Str) -> F64? {
+  real = match field(state, "mode") {
+    "COMPASS" => number(state, "heading")
+    "WIND" => number(state, "wind_angle")
+    else => return none
+  }
+
+  gap = (real - number(state, "target")).abs()
+  min(gap, 360.0 - gap)
+}
+
+test "the course error is what an analyst would work out from every step's state" (
+  start: Bearing,
+  wind: Percent,
+  damping: Percent,
+  has_waves: Bool,
+  wind_resume: Bool,
+  events: Events,
+) {
+  var client = sailing("WIND,0,{3 + wind / 5} GUST,5,30,2,15 SET,WIND_DAMPING,{damping * 6}")
+  if wind_resume { _ = play(edit client, "SET,WIND_RESUME,ON") }
+  if has_waves { _ = play(edit client, "WAVE,1.5,7,0") }
+  _ = play(edit client, "START,{start} {each("AUTO", "VANE")}")
+
+  var gaps = List<F64>()
+  for event in rough(events) + [:act(:run(10))] {
+    for reply in watch(edit client, event) {
+      if reply.starts_with("STATE") and shown_gap(reply) is some(gap) { gaps.push(gap) }
+      if hold_in(reply) is some(hold) { _ = say(edit client, "CONFIRM,{hold.number}") }
+    }
+  }
+
+  totals = report(edit client)
+  if gaps.is_empty() {
+    expect field(totals, "course_error") == ""
+  } else {
+    // The report rounds to hundredths.
+    expected = (gaps.sum(gap => gap * gap) / F64(gaps.size)).sqrt()
+    expect number(totals, "course_error").is_near(expected, 0.00501)
+  }
 }

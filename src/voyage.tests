@@ -1,4 +1,4 @@
-// What the drawn tests make their voyages from.
+// What the tests make their voyages from.
 import ./analyst { field, hold_in, say, send, shows, status }
 import ./session { Session }
 import ./tuning { Setting }
@@ -137,3 +137,12 @@ pub fn waves(swells: Sea, wind_from: Int = 0) -> Text {
     })
     .join(" ")
 }
+
+// At this rate of turn, the tack that begins at 100 seconds stalls on starboard.
+pub const slow_tack = "SET,TURN_RATE,2 START,318 ANGLE,42 RUN,100 TACK"
+
+// In short seas, these let the masthead's swing take the damped wind right round the compass.
+pub const undamped = "SET,WIND_DAMPING,0 SET,WAVE_FILTER,OFF"
+
+// A boat that's already swinging toward a gybe may take this many seconds to stop.
+pub const time_to_stop = 8.0
