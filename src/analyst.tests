@@ -1,4 +1,5 @@
 // Helpers for tests that talk to a session as an analyst would.
+import ./angles
 import ./sentence
 import ./session { Session }
 
@@ -102,4 +103,8 @@ pub data Hold { number: Text, reason: Text }
 pub fn hold_in(answer: Str) -> Hold? {
   ["HELD", held, reason] = answer.split(',').list() else return none
   Hold { number: held, reason }
+}
+
+pub fn is_heading(state: Str, heading: F64, tolerance: F64) -> Bool {
+  angles.signed(number(state, "heading") - heading).abs() <= tolerance
 }

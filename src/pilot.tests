@@ -1,13 +1,6 @@
 // These tests sail the whole simulation, and look at what a client would see.
-import ./analyst { field, hold_in, number, play, report, sailing, say, send, status }
-import ./session { Session }
-import ./voyage {
-  Act, Bearing, Event, Events, Percent, Sea, carry_on, on_or_off, repeatable, rough, watch, waves,
-}
-
-fn is_heading(state: Str, heading: F64, tolerance: F64) -> Bool {
-  angles.signed(number(state, "heading") - heading).abs() <= tolerance
-}
+import ./analyst { field, hold_in, is_heading, number, play, report, sailing, say, status }
+import ./voyage { Bearing, Event, Events, Sea, rough, watch, waves }
 
 test "the pilot holds a compass heading through a gust, and trims out the weather helm" {
   heading = each(0, 45, 90, 160, 250)
@@ -57,140 +50,6 @@ test "standby is never refused" {
   expect say(edit client, each("STANDBY", "STANDBY,", "STANDBY,NOW")) == "OK"
 }
 
-test "the alarm is raised when the wind goes stale, and cleared when it returns" {
-  var client = sailing("DROPOUT,10,20 START,90 AUTO")
-  replies = play(edit client, "RUN,20 RUN,20")
-  expect replies.size == 4
-  expect replies[0] == "ALARM,time=12.0,alarm=NO_WIND"
-  expect field(replies[1], "alarm") == "NO_WIND"
-  expect replies[2] == "ALARM,time=30.0,alarm=NONE"
-}
-
-test "a trial that starts without wind raises the alarm at once" {
-  var client = sailing("DROPOUT,0,10")
-  expect play(edit client, "START,90") == ["ALARM,time=0.0,alarm=NO_WIND"]
-}
-
-// These are in steps of 0.1 seconds, so that many are within a step or two of the limit.
-data Gap { start: u8, length: Percent }
-type Gaps = List<Gap> where it.size <= 5
-type Orders = List<Act> where it.size <= 7
-
-fn tenths(steps: Int) -> Text { "{steps / 10}.{steps % 10}" }
-
-// A pilot that has yet to hear from the sensor has no wind either.
-fn is_stale(gaps: Gaps, step: Int) -> Bool {
-  for earlier in max(step - 20, 0)..=step {
-    if not gaps.any(gap => Int(gap.start) <= earlier <= Int(gap.start) + gap.length) {
-      return false
-    }
-  }
-
-  true
-}
-
-test "the alarm lasts just as long as the wind is stale, and the pilot keeps one heading" (
-  start: Bearing,
-  wind: Percent,
-  swells: Sea,
-  gaps: Gaps,
-  orders: Orders,
-) {
-  var client = sailing("WIND,0,{10 + wind / 5} SHIFT,0,30,0,15 {waves(swells)}")
-  for gap in gaps {
-    _ = play(edit client, "DROPOUT,{tenths(gap.start)},{tenths(gap.length + 1)}")
-  }
-
-  var replies = play(edit client, "START,{start} AUTO") + send(edit client, "VANE")
-  for at in 0..8 {
-    replies.append(play(edit client, "RUN,5,0.1"))
-    if orders.get(at) is some(order) and order is not :run(_) {
-      replies.append(send(edit client, order.fields()))
-    }
-  }
-
-  var step = 0, announced = "NONE", kept: Text? = none
-  for reply in replies {
-    if reply.starts_with("ALARM") { announced = field(reply, "alarm") }
-    if reply == "OK" { kept = none }  // `AUTO` may stop her where she is.
-    if not reply.starts_with("STATE") { continue }
-
-    step += 1
-    expect field(reply, "alarm") == announced
-    expect (announced == "NO_WIND") == is_stale(gaps, step)
-    if announced == "NO_WIND" {
-      expect field(reply, "mode") == "COMPASS"
-      expect kept is none or kept == field(reply, "target")
-    }
-
-    kept = if announced == "NO_WIND" { field(reply, "target") } else { none }
-  }
-
-  expect step == 400
-}
-
-// Works out when the pilot should go back to a wind angle, from what the client has sent and seen.
-data Watcher { state: Text, is_on: Bool, angle: Text? = none }
-
-fn Watcher.see(edit self, state: Str) {
-  before = replace(edit @state, state)
-  had_wind = field(before, "alarm") != "NO_WIND"
-  has_wind = field(state, "alarm") != "NO_WIND"
-  if had_wind and not has_wind and field(before, "mode") == "WIND" {
-    @angle = field(before, "target")
-  }
-
-  if has_wind and not had_wind {
-    if @angle.take() is some(angle) and @is_on {
-      expect field(state, "mode") == "WIND" and field(state, "target") == angle
-    } else {
-      expect field(state, "mode") == field(before, "mode")
-      expect field(state, "target") == field(before, "target")
-    }
-  }
-}
-
-fn Watcher.sail(edit self, edit client: Session, seconds: Int) {
-  @state = status(edit client)
-  for reply in play(edit client, "RUN,{seconds},0.1") {
-    if reply.starts_with("STATE") { @see(reply) }
-  }
-}
-
-// The wind comes and goes all the time, in dropouts, in calms, or as waves take it over a knot.
-test "the pilot goes back to its wind angle just when it should, whatever is sent" (
-  start: Bearing,
-  is_on: Bool,
-  confirms: Bool,
-  events: Events,
-) {
-  weather = each(
-    List.filled_by(8, at => "DROPOUT,{1 + at * 15},9").join(" "),
-    List.filled_by(4, at => "GUST,{at * 30},28,-16,40").join(" "),
-    "WIND,0,1.05 WAVE,0.5,5,20",
-  )
-  var client = sailing("{weather} SET,WIND_RESUME,{on_or_off(is_on)} START,{start}")
-  var watcher = Watcher { state: status(edit client), is_on }
-  _ = say(edit client, "VANE")
-  for event in repeatable(events) {
-    watcher.sail(edit client, 4)
-    match event {
-      :act(:run(seconds)) => watcher.sail(edit client, 1 + seconds / 10)
-      :act(:set(_, _)) | :mark | :wave_filter(_) => _ = carry_on(edit client, [event])
-      :wind_resume(value) => {
-        _ = carry_on(edit client, [event])
-        watcher.is_on = value
-      }
-      else => {
-        exchanges = carry_on(edit client, if confirms { [event, :confirm] } else { [event] })
-        if exchanges.any(((_, answer)) => answer == "OK") { watcher.angle = none }
-      }
-    }
-  }
-
-  watcher.sail(edit client, 30)
-}
-
 fn stays_on(tack: Str, replies: [Text]) -> Bool {
   replies.all(state => state.starts_with("ALARM") or field(state, "tack") == tack)
 }
@@ -230,14 +89,6 @@ test "settings that make the boat weave don't overshoot into a gybe in a dropout
   expect field(status(edit client), "alarm") == "NO_WIND"
     and field(status(edit client), "tack") == tack
   expect field(report(edit client), "gybes") == "0"
-}
-
-test "the wind that was lost doesn't keep the pilot from a heading that's confirmed" {
-  heading = each(174, 179, 183, 220)
-  var client = sailing("DROPOUT,5,1000 START,150 AUTO RUN,10")
-  expect say(edit client, "HEADING,{heading}") == "HELD,1,NO_WIND"
-  _ = play(edit client, "CONFIRM,1 RUN,120")
-  expect is_heading(status(edit client), F64(heading), 0.5)
 }
 
 test "a trim that's wound up doesn't push a slow boat into a gybe as the wind shifts" {

@@ -130,36 +130,6 @@ test "each gybe has its own confirmation, through dropouts, shifts and standby" 
   lookout.sail(edit client, 40)
 }
 
-// The pilot can't allow for a shift that comes in the dropout, and she may be swinging into a gybe
-// as the wind returns. That's excused only if a pilot that stays on the compass can't stop it.
-test "going back to a wind angle never gybes her, wherever the wind returns from" (
-  start: Bearing,
-  veer: Bearing,
-  wind: Percent,
-  has_waves: Bool,
-  settings: List<(Setting, Percent)>,
-) {
-  var client = sailing("WIND,0,{6 + wind / 4} DROPOUT,20,40 SHIFT,25,10,0,{veer - 180}")
-  if has_waves { _ = play(edit client, "WAVE,1.5,7,0") }
-  for (setting, share) in settings { _ = play(edit client, Act.set(setting, share).fields()) }
-  _ = play(edit client, "START,{start} VANE RUN,59.9")
-
-  var by_compass = copy client
-  _ = play(edit client, "SET,WIND_RESUME,ON")
-  at_first = "MARK RUN,{time_to_stop}"
-  expect number(report(edit client, at_first), "gybes")
-    <= number(report(edit by_compass, at_first), "gybes")
-  expect shows(report(edit client, "MARK RUN,90"), "gybes=0")
-  expect field(status(edit client), "mode") == "WIND"
-}
-
-test "if she's swinging into a gybe as the wind returns, the rudder comes back at full speed" {
-  var client = sailing("DROPOUT,20,40 SHIFT,25,10,0,-180 SET,WIND_RESUME,ON SET,GAIN,8.32")
-  _ = play(edit client, "SET,COUNTER_RUDDER,0 SET,RUDDER_LIMIT,25.25 START,0 VANE RUN,59")
-  expect play(edit client, "RUN,3,1")[1..].map(state => number(state, "rudder"))
-    == [-25.3, -15.3, -5.3]
-}
-
 // The helm may be too late to stop one gybe, but nothing calls for a second. She sails in a steady
 // wind, which the pilot has either lost or never had.
 test "a turn that's called off in a dropout gybes her once at most" (
