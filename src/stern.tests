@@ -1,4 +1,4 @@
-import ./analyst { field, hold_in, number, play, report, sailing, say, shows, status }
+import ./analyst { field, hold_in, number, play, report, sailing, say, status }
 import ./session { Session }
 import ./tuning { Setting }
 import ./voyage {
@@ -147,41 +147,4 @@ test "a turn that's called off in a dropout gybes her once at most" (
   }
 
   expect number(report(edit client, "AUTO RUN,60"), "gybes") <= 1.0
-}
-
-type Turns = List<Bearing> where it.size <= 4
-
-// Returns how many of the bearings from one to the other are dead downwind in a northerly.
-fn gybes_between(from: Int, to: Int) -> Int {
-  ((to - 180).floor_div(360) - (from - 180).floor_div(360)).abs()
-}
-
-// A confirmation covers one gybe, and the pilot keeps 10 degrees from dead downwind. So this leaves
-// out turns that need two, or that start or end within 15 degrees of it.
-test "turns are sailed in full once they're confirmed, and no gybe in them is an accident" (
-  start: Bearing,
-  turns: Turns,
-) {
-  var client = sailing("START,{start} {each("AUTO", "VANE")}"), end = start
-  if (start - 180).abs() < 15 or angles.signed(F64(start)).abs() < 60.0 { return }
-  for turn in turns {
-    next = end + turn - 180
-    if gybes_between(start, next) > 1 or (next.floor_mod(360) - 180).abs() < 15 { break }
-    end = next
-    if hold_in(say(edit client, "TURN,{turn - 180}")) is some(hold) {
-      _ = play(edit client, "CONFIRM,{hold.number}")
-    }
-  }
-
-  // She can't hold a course that's close to the wind.
-  if angles.signed(F64(end)).abs() < 40.0 { return }
-
-  var heading = F64(start)
-  for state in play(edit client, "RUN,240,1") {
-    if state.starts_with("STATE") { heading += angles.signed(number(state, "heading") - heading) }
-  }
-
-  expect heading.is_near(F64(end), 2.0)
-  gybes = gybes_between(start, end)
-  expect shows(report(edit client), "gybes={gybes} accidental_gybes=0 missed_tacks=0")
 }

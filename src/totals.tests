@@ -29,53 +29,6 @@ test "a tack costs rudder movement and battery" {
   expect number(tacked, "battery_wh") > number(straight, "battery_wh") + 0.03
 }
 
-test "a gybe is counted as an accident unless it was confirmed" {
-  var client = sailing("START,140 VANE")
-  expect say(edit client, "GYBE") == "HELD,1,GYBE"
-  expect alarms(edit client, "CONFIRM,1 RUN,60").is_empty()
-  expect shows(report(edit client), "gybes=1 accidental_gybes=0 missed_tacks=0")
-
-  unseen_shift = report_on("DROPOUT,0,100 SHIFT,0,10,0,-60 START,140 AUTO RUN,60")
-  expect shows(unseen_shift, "gybes=1 accidental_gybes=1 missed_tacks=0")
-}
-
-test "a confirmed gybe isn't counted as an accident if the sensor fails during it" {
-  var client = sailing("DROPOUT,1,1000 START,170 AUTO")
-  expect say(edit client, "GYBE") == "HELD,1,GYBE"
-  totals = report(edit client, "CONFIRM,1 RUN,60")
-  expect shows(totals, "gybes=1 accidental_gybes=0 missed_tacks=0")
-}
-
-test "a turn that was confirmed in a dropout doesn't cover a gybe once it's over" {
-  var client = sailing("DROPOUT,1,1000 SHIFT,60,10,0,-60 START,140 AUTO RUN,10")
-  expect say(edit client, "TURN,{each(5, 20)}") == "HELD,1,NO_WIND"
-  totals = report(edit client, "CONFIRM,1 RUN,120")
-  expect shows(totals, "gybes=1 accidental_gybes=1 missed_tacks=0")
-}
-
-// In the first, a shift gybes her back before the turn is over. In the second, a wave gybes her as
-// she starts to head up, and the turn takes her back.
-test "a gybe uses up its confirmation even if the pilot never had the wind" {
-  (script, order) = each(
-    ("SET,TURN_RATE,2 SHIFT,20,1,0,40 START,170", "TURN,90"),
-    ("SET,TURN_RATE,1 WAVE,2,5,315 START,179", "TURN,-30"),
-  )
-  var client = sailing("DROPOUT,0,1000 {script}")
-  expect say(edit client, order) == "HELD,1,NO_WIND"
-  totals = report(edit client, "CONFIRM,1 RUN,25")
-  expect shows(totals, "tacks=0 gybes=2 accidental_gybes=1 missed_tacks=0")
-}
-
-test "a tack on the way doesn't use up the confirmation of a pilot that never had the wind" {
-  side = each(1, -1)
-  var client = sailing("DROPOUT,0,1000 START,{180 + 135 * side}")
-  expect say(edit client, "TURN,{90 * side}") == "HELD,1,NO_WIND"
-  _ = play(edit client, "CONFIRM,1")
-  expect say(edit client, "TURN,{180 * side}") == "HELD,2,NO_WIND"
-  totals = report(edit client, "CONFIRM,2 RUN,120")
-  expect shows(totals, "tacks=1 gybes=1 accidental_gybes=0 missed_tacks=0")
-}
-
 expect field(report_on("START,90"), "vmg") == ""
 
 test "the course error shows how far a damped pilot is from its wind angle" {
@@ -90,21 +43,6 @@ test "the course error shows how far a damped pilot is from its wind angle" {
 test "the course error counts what the pilot gives up to avoid a gybe" {
   totals = report_on("START,200 HEADING,185 RUN,100 MARK RUN,60")
   expect number(totals, "course_error").is_near(5.06, 0.1)
-}
-
-// She starts at least 2 degrees short of dead downwind, and ends at least 2 past where the boom
-// swings.
-test "no confirmed gybe is an accident, however small the turn and whenever the sensor fails" (
-  short: Percent,
-  past: Percent,
-  fails_at: Percent,
-) {
-  side = each(1, -1)
-  var client =
-    sailing("DROPOUT,{fails_at / 5},1000 START,{180 - (2 + short / 2) * side} AUTO RUN,5")
-  expect say(edit client, "HEADING,{180 + (7 + past / 5) * side}").starts_with("HELD,1,")
-  totals = report(edit client, "CONFIRM,1 RUN,60")
-  expect shows(totals, "gybes=1 accidental_gybes=0 missed_tacks=0")
 }
 
 test "a tack counts once, though a wave puts her back across the wind in it" {

@@ -1,7 +1,44 @@
-// These tests order tacks and gybes while the pilot's two winds disagree, and judge by the report.
-import ./analyst { field, number, play, report, sailing, say, shows, status }
-import ./session { Session }
-import ./voyage { Percent }
+// A tack goes by the bow and a gybe by the stern, even while the pilot's two winds disagree.
+import ../analyst { field, number, outcome, play, report, sailing, say, shows, status }
+import ../session { Session }
+import ../voyage { Percent, undamped }
+
+test "a tack from a dead run goes all the way round" {
+  var client = sailing("WAVE,1.5,6,40 START,179 RUN,0.5 TACK RUN,120")
+  expect shows(report(edit client), "tacks=1 gybes=0")
+  expect shows(status(edit client), "tack=STARBOARD")
+}
+
+test "a gybe from close-hauled goes the long way round" {
+  var client = sailing("START,315 VANE")
+  expect say(edit client, "GYBE") == "HELD,1,GYBE"
+  _ = play(edit client, "CONFIRM,1")
+  expect outcome(edit client) == "gybe 45"
+  expect field(status(edit client), "target") == "-45.0"
+}
+
+test "an undamped tack is made by the bow" {
+  var client = sailing("WAVE,1,3,0 {undamped} START,240 ANGLE,120 RUN,129")
+  expect shows(status(edit client, "TACK RUN,600"), "tack=PORT target=-120.0")
+  expect shows(report(edit client), "tacks=1 gybes=0")
+}
+
+test "an undamped tack isn't held as a gybe" {
+  var client = sailing("WIND,0,8 WAVE,1,3,345 {undamped} START,315 ANGLE,45 RUN,123")
+  expect say(edit client, each("TACK", "ANGLE,-45", "TURN,90")) == "OK"
+  expect shows(status(edit client), "target=-45.0")
+}
+
+test "a tack by compass is made, though the damped wind would leave her short or gybe her" {
+  script = each(
+    "WAVE,1,3,0 {undamped} START,300 AUTO RUN,100.5",
+    "SET,WIND_DAMPING,600 SHIFT,600,20,0,70 START,300 AUTO RUN,620",
+    "SET,WIND_DAMPING,600 SHIFT,600,20,0,-30 START,190 AUTO RUN,620",
+  )
+  var client = sailing(script)
+  expect shows(status(edit client, "TACK RUN,90"), "tack=PORT alarm=NONE")
+  expect shows(report(edit client), "tacks=1 gybes=0")
+}
 
 // What sets the damped wind apart from the real one, at around 100 seconds.
 type Upset = short_sea | gust | shift
