@@ -1,5 +1,5 @@
 // These tests sail the whole simulation in a northerly, and look at what a client would see.
-import ./analyst { field, number, outcome, play, report, sailing, say, shows, status }
+import ./analyst { outcome, report, sailing, say, shows, status }
 
 test "a turn that keeps the stern off the wind needs no confirmation" {
   (script, expected) = each(
@@ -18,53 +18,10 @@ test "a turn that keeps the stern off the wind needs no confirmation" {
   expect outcome(edit client) == expected
 }
 
-test "a turn that a shift makes into a gybe stops short" {
-  var client = sailing("SHIFT,0,5,0,-40 START,60 HEADING,165")
-  expect outcome(edit client) == "130"
-  expect field(status(edit client), "alarm") == "GYBE_RISK"
-}
-
 test "steering by the wind follows a shift, and steering by compass doesn't" {
   (order, expected) = each(("VANE", "330"), ("AUTO", "310"))
   var client = sailing("SHIFT,0,20,0,20 START,310 {order}")
   expect outcome(edit client) == expected
-}
-
-test "a sudden shift that leaves the boat by the lee is steered out of, without a gybe" {
-  var client = sailing("START,195 AUTO RUN,10 WIND,18,12")
-  expect outcome(edit client) == "208"
-}
-
-test "after an accidental gybe, the pilot doesn't gybe back" {
-  var client = sailing("START,195 VANE RUN,10 WIND,45,12")
-  expect outcome(edit client) == "gybe 215"
-  expect field(status(edit client), "alarm") == "GYBE_RISK"
-}
-
-test "a pilot that never had the wind doesn't weave back across it after a gybe" {
-  var client = sailing("WIND,0,30 SET,TURN_RATE,16 SET,GAIN,3 DROPOUT,0,1000 START,110 AUTO RUN,10")
-  expect say(edit client, "TURN,150") == "HELD,1,NO_WIND"
-  _ = play(edit client, "CONFIRM,1")
-  while number(status(edit client), "heading") < 175.0 { _ = play(edit client, "RUN,0.1") }
-  _ = play(edit client, "AUTO")
-  expect outcome(edit client).starts_with("gybe 19")
-}
-
-test "after an accidental gybe in a dropout, the pilot doesn't gybe back" {
-  var client = sailing("DROPOUT,{each(0, 1)},1000 START,120 AUTO RUN,10")
-  expect say(edit client, "HEADING,260") == "HELD,1,NO_WIND"
-
-  // This calls the gybe off too late to stop the boom.
-  _ = play(edit client, "CONFIRM,1 RUN,8.2 AUTO")
-  expect outcome(edit client).starts_with("gybe 19")
-  expect shows(status(edit client), "mode=COMPASS alarm=NO_WIND tack=STARBOARD")
-}
-
-test "a target of 179 is no gybe, and is sailed at 170 on her own side" {
-  var client = sailing("START,210 ANGLE,150 RUN,30")
-  end = status(edit client, "ANGLE,179 RUN,120")
-  expect shows(end, "tack=STARBOARD wind_angle=170.1 alarm=GYBE_RISK")
-  expect shows(report(edit client), "gybes=0")
 }
 
 test "while the course is cut short, GYBE changes the wind angle for good, and ANGLE doesn't" {

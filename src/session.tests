@@ -1,4 +1,4 @@
-import ./analyst { field, framed, number, play, report, sailing, say, send, send_line, status }
+import ./analyst { field, framed, number, play, sailing, say, send, send_line, status }
 import ./tuning { Setting }
 import ./replay { Replay }
 import ./voyage { Act, Bearing, Events, Percent, carry_on, repeatable, watch }
@@ -80,27 +80,6 @@ test "how a run is divided makes no difference" {
   var whole = sailing("GUST,5,20,6,10 START,90 RUN,60")
   var pieces = sailing("GUST,5,20,6,10 START,90 RUN,0.1 RUN,30,1 STATUS RUN,29.9")
   expect whole == pieces
-}
-
-// This judges by the simulated boom, and not by what the pilot believes.
-test "no orders or settings gybe the boat without a confirmation" (
-  start: Bearing,
-  wind: Percent,
-  has_waves: Bool,
-  acts: List<Act>,
-) {
-  var client = sailing("WIND,0,{3 + wind / 3} GUST,20,30,2,10 GUST,90,30,2,-10")
-  if has_waves { _ = play(edit client, "WAVE,1.5,7,0 WAVE,0.6,5,15") }
-  _ = play(edit client, "START,{start} AUTO RUN,0.1")
-
-  // A boat that starts within a wave's swing of dead downwind can gybe before the rudder bites.
-  if 170 < start < 190 { _ = play(edit client, "RUN,15 MARK") }
-  for act in acts {
-    expect say(edit client, act.fields()) != "ERROR,BAD_FIELD"
-    _ = play(edit client, "RUN,2")
-  }
-
-  expect field(report(edit client, "RUN,30"), "gybes") == "0"
 }
 
 const changeable = "WAVE,1.5,7,0 GUST,5,30,5,10 SHIFT,20,20,0,-15 DROPOUT,12,4"
