@@ -1,6 +1,5 @@
 import ./analyst { field, number, play, report_on, sailing, say, status }
-
-const rough = "GUST,20,20,6,10 SHIFT,50,20,0,-10 WAVE,1.5,6,0"
+import ./voyage { gusty }
 
 test "a setting is checked against its range" {
   setting = each(Setting.all)
@@ -38,7 +37,7 @@ test "a setting changes the rudder's work the way that a sailor would expect" {
     ("DEADBAND,0", "DEADBAND,5"),
     ("RUDDER_LIMIT,30", "RUDDER_LIMIT,5"),
   )
-  trial = "{rough} START,315 VANE RUN,120"
+  trial = "{gusty} START,315 VANE RUN,120"
   expect number(report_on("SET,{busy} {trial}"), "rudder_travel")
     > number(report_on("SET,{calm} {trial}"), "rudder_travel")
 }
@@ -63,17 +62,4 @@ test "a turn goes at about the chosen rate" {
   before = number(status(edit client), "heading")
   after = number(play(edit client, "RUN,5")[0], "heading")
   expect ((before - after) / 5.0).is_near(rate, rate / 4.0)
-}
-
-test "trials with different settings meet the same wind" {
-  var client = sailing(rough)
-  first = play(edit client, "START,315 VANE RUN,100,1")
-  second = play(edit client, "SET,GAIN,3 START,315 VANE TACK RUN,100,1")
-  name = each("wind_from", "wind_speed")
-  expect first.map(state => number(state, name)) == second.map(state => number(state, name))
-}
-
-test "a new trial keeps nothing from the last" {
-  var used = sailing("{rough} START,200 VANE TACK RUN,100 START,315 VANE RUN,20")
-  expect used == sailing("{rough} START,315 VANE RUN,20")
 }

@@ -146,3 +146,7 @@ pub const undamped = "SET,WIND_DAMPING,0 SET,WAVE_FILTER,OFF"
 
 // A boat that's already swinging toward a gybe may take this many seconds to stop.
 pub const time_to_stop = 8.0
+
+pub const changeable = "WAVE,1.5,7,0 GUST,5,30,5,10 SHIFT,20,20,0,-15 DROPOUT,12,4"
+
+pub const gusty = "GUST,20,20,6,10 SHIFT,50,20,0,-10 WAVE,1.5,6,0"

@@ -1,13 +1,6 @@
-// These tests sail the whole simulation, and look at what a client would see.
-import ./analyst { field, hold_in, is_heading, number, play, sailing, say, status }
-import ./voyage { Bearing, Event, Events, Sea, rough, watch, waves }
-
-test "the pilot holds a compass heading through a gust, and trims out the weather helm" {
-  heading = each(0, 45, 90, 160, 250)
-  var client = sailing("WIND,300,12 GUST,60,20,8,0 START,{heading} AUTO")
-  for state in play(edit client, "RUN,180,1") { expect is_heading(state, F64(heading), 4.0) }
-  expect is_heading(status(edit client), F64(heading), 0.5)
-}
+// Standby always releases the rudder at once.
+import ../analyst { field, hold_in, number, play, sailing, say, status }
+import ../voyage { Bearing, Event, Events, Sea, rough, watch, waves }
 
 test "standby releases the rudder in the very next step" {
   var client = sailing("START,315 AUTO RUN,60")

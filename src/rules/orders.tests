@@ -1,5 +1,18 @@
-// These tests sail the whole simulation in a northerly, and look at what a client would see.
-import ./analyst { outcome, report, sailing, say, shows, status }
+// Each steering order sets the course that README.md says, within the limits that it gives.
+import ../analyst { is_heading, outcome, play, report, sailing, say, shows, status }
+
+test "the pilot holds a compass heading through a gust, and trims out the weather helm" {
+  heading = each(0, 45, 90, 160, 250)
+  var client = sailing("WIND,300,12 GUST,60,20,8,0 START,{heading} AUTO")
+  for state in play(edit client, "RUN,180,1") { expect is_heading(state, F64(heading), 4.0) }
+  expect is_heading(status(edit client), F64(heading), 0.5)
+}
+
+test "steering by the wind follows a shift, and steering by compass doesn't" {
+  (order, expected) = each(("VANE", "330"), ("AUTO", "310"))
+  var client = sailing("SHIFT,0,20,0,20 START,310 {order}")
+  expect outcome(edit client) == expected
+}
 
 test "a turn that keeps the stern off the wind needs no confirmation" {
   (script, expected) = each(
@@ -15,12 +28,6 @@ test "a turn that keeps the stern off the wind needs no confirmation" {
     ("START,140 VANE TACK", "tack 220"),
   )
   var client = sailing(script)
-  expect outcome(edit client) == expected
-}
-
-test "steering by the wind follows a shift, and steering by compass doesn't" {
-  (order, expected) = each(("VANE", "330"), ("AUTO", "310"))
-  var client = sailing("SHIFT,0,20,0,20 START,310 {order}")
   expect outcome(edit client) == expected
 }
 
