@@ -1,19 +1,51 @@
 # Racing yacht autopilot
 
-A TCP server that simulates a yacht and her autopilot, for comparing steering settings under identical weather. The pilot steers by compass or by the true wind, learns to ignore the waves, and won't gybe without a separate confirmation.
+This program lets you compare a yacht autopilot's steering settings under identical weather. It's a TCP server that simulates a boat and her pilot. You give it the boat's speeds, the wind and the waves, and sail a trial. It then sails that trial again with other settings, and tells you which did best.
 
 Each connection has its own boat, which lasts until it closes. Time passes only when you send `RUN`, so the same sentences always get the same answers. There's no sign-in, and nothing is saved.
 
-## Running it
+## Comparing settings
+
+Build the server, and start it:
 
     stet build
     tmp/main --listen 127.0.0.1:10110
 
-Then, in another terminal, compare the wave filter on and off, sweep the settings, and see a gybe confirmed:
+This example asks how quickly the pilot should follow the wind. It sails for ten minutes at 42 degrees to a northerly, in waves and through a shift of 10 degrees. Then it replays that trial with the wind smoothed over 120 seconds, and over 8. Run it in another terminal:
 
-    demo/send.py 127.0.0.1:10110 < demo/compare.txt
+    demo/send.py 127.0.0.1:10110 <<END
+    POLAR,12,40,6.6,60,7.6,90,8.2,120,8.3,150,7.1,180,6.0
+    WIND,0,12
+    SHIFT,240,60,0,-10
+    WAVE,1.5,6,0
+    START,318
+    ANGLE,42
+    RUN,600
+    SWEEP,MOST,vmg,WIND_DAMPING,120,8
+    END
 
-demo/send.py adds the checksums for you, and you can also type commands at it.
+It prints the state that the trial ended in, a result for each replay, and their ranking:
+
+    STATE,time=600.0,mode=WIND,target=42.0,alarm=NONE,heading=307.5,speed=6.56,rudder=-3.6,tack=STARBOARD,wind_angle=42.5,wind_from=350.0,wind_speed=12.0,pilot_wind_from=350.0,pilot_wind_speed=12.0,mast_height=18.0,wave_period=5.0
+    RESULT,number=1,wind_damping=120,mishaps=0,seconds=600.0,distance=1912.7,to_windward=1458.8,vmg=4.726,course_error=3.83,rudder_travel=18.7,rudder_rms=3.59,battery_wh=1.359,tacks=0,gybes=0,accidental_gybes=0,missed_tacks=0
+    RESULT,number=2,wind_damping=8,mishaps=0,seconds=600.0,distance=2022.1,to_windward=1507.2,vmg=4.883,course_error=2.47,rudder_travel=16.0,rudder_rms=3.66,battery_wh=1.356,tacks=0,gybes=0,accidental_gybes=0,missed_tacks=0
+    RANKING,2,1
+
+The second replay wins, since its `vmg`, or mean speed toward the wind, is 4.883 knots against 4.726.
+
+demo/send.py adds the checksums and hides each `OK`, and you can also type commands at it. For a longer tour, which includes a gybe and a sensor that fails, give it demo/compare.txt.
+
+## How the pilot steers
+
+The pilot is in one of three modes. In `STANDBY` it leaves the rudder free. In `COMPASS` its target is a heading, and in `WIND` its target is an angle to the true wind. It learns the rhythm of the waves, so that it needn't steer against each one.
+
+It works out the true wind from its instruments, and keeps two estimates of it:
+- The **damped wind** is the one that it steers by, and that `STATE` shows. It lags the real wind by `WIND_DAMPING` seconds, which smooths out the gusts.
+- The **quick wind** lags by under a second, whatever the settings. The pilot uses it to notice a gybe or a stalled tack. The two differ while the wind is changing.
+
+There are two ways to bring the wind onto the boat's other side, which swings the boom across. A **tack** turns her bow through the wind, and a **gybe** turns her stern through it. So a target on the other side lies either past the bow or past the stern, which the pilot judges by the quick wind and the boom.
+
+A gybe is the dangerous one, so the pilot holds an order that would make one until you send `CONFIRM`. That gives it **permission to gybe**, once, on the way to that course. Without permission, it aims no more than 170 degrees off the wind, even if that cuts its course short. A gybe that happens without permission is counted as an accident.
 
 ## The protocol
 
@@ -54,13 +86,13 @@ Speeds are in knots, distances in metres, and times in seconds, to a tenth, from
 | `DEADBAND` | 0.2 | 0 to 10 | Degrees that the rudder may be out before it's moved |
 | `RUDDER_LIMIT` | 25 | 5 to 30 | Degrees |
 | `TURN_RATE` | 8 | 1 to 20 | Degrees a second, roughly |
-| `WIND_DAMPING` | 8 | 0 to 600 | Seconds by which the wind that's steered by lags the real one |
+| `WIND_DAMPING` | 8 | 0 to 600 | Seconds by which the damped wind lags the real one |
 | `WAVE_FILTER` | `ON` | `ON`, `OFF` | Whether the pilot steers with what it has learned of the waves |
 | `WIND_RESUME` | `OFF` | `ON`, `OFF` | Whether the pilot goes back to its wind angle when the wind returns |
 
 Every answer ends with one of these:
 - `OK`.
-- `HELD,number,GYBE` or `HELD,number,NO_WIND`. The order would turn the stern through the wind, or the pilot has no wind to tell by. With the wind, `GYBE` is always held, and so is an `ANGLE`, or a `TURN` in `WIND` mode, whose target lies past the stern from the side that she's on. `TACK` is never held. The pilot carries on as before, unless you send `CONFIRM` within 30 simulated seconds.
+- `HELD,number,GYBE` or `HELD,number,NO_WIND`. The order would turn the stern through the wind, or the pilot has no wind to tell by. With the wind, `GYBE` is always held, and so is an `ANGLE`, or a `TURN` in `WIND` mode, whose target lies past the stern from the side that she's on. `TACK` is never held. The pilot carries on as before, unless you send `CONFIRM` before 30 simulated seconds have passed.
 - `ERROR,reason`, and nothing has changed. The reason is `BAD_CHECKSUM`, `TOO_LONG`, `UNKNOWN_COMMAND`, `BAD_FIELD`, `TABLE_FULL`, `NO_POLAR`, `NOT_STARTED`, `NO_WIND`, `NOTHING_TO_CONFIRM`, `CANNOT_REPLAY` or `SERVER_FULL`.
 
 Before that may come these, whose fields are `name=value`. A value that isn't known is empty.
@@ -70,14 +102,7 @@ Before that may come these, whose fields are `name=value`. A value that isn't kn
 
 ## Sweeps
 
-`SWEEP,way,figure,name,value,…` replays the present trial, from its `START` until now, for each combination of values. `way` is `MOST` or `LEAST`, and `figure` is any field of `REPORT`. Then come one or more settings, each with one or more values, as `SET` takes them. Combinations are numbered from 1, with the last setting changing fastest. The demo has this one, which is shortened here:
-
-    SWEEP,MOST,vmg,WIND_DAMPING,120,8,0,WAVE_FILTER,ON,OFF
-    RESULT,number=1,wind_damping=120,wave_filter=ON,mishaps=0,seconds=600.0,…
-    …
-    RESULT,number=6,wind_damping=0,wave_filter=OFF,mishaps=0,seconds=600.0,…
-    RANKING,5,3,4,6,1,2
-    OK
+`SWEEP,way,figure,name,value,…` replays the present trial, from its `START` until now, for each combination of values. `way` is `MOST` or `LEAST`, and `figure` is any field of `REPORT`. Then come one or more settings, each with one or more values, as `SET` takes them. Combinations are numbered from 1, with the last setting changing fastest. So `SWEEP,MOST,vmg,WIND_DAMPING,120,8,0,WAVE_FILTER,ON,OFF` has six, and the second is a damping of 120 with the filter off.
 
 A replay begins with the settings that your `START` had, apart from the swept ones, which keep their swept values throughout. It repeats each steering order, `CONFIRM`, `STANDBY`, `MARK` and `SET` that didn't get an `ERROR`, in order and at its simulated time. The pilot judges each order afresh, so it may obey, hold or refuse it differently. Your `CONFIRM` acts only if the replay is then holding the order that you confirmed, for the same reason, whatever its number.
 
@@ -92,15 +117,15 @@ A sweep changes nothing, sends no `STATE` or `ALARM`, doesn't keep other clients
 
 ## Tacks and gybes
 
-In `WIND` mode, a tack or a confirmed gybe goes the way round that you ordered, whatever the settings. A confirmation lasts while the target is still past the stern, however the wind moves, and its gybe is no accident. It covers one gybe, and an obeyed order, `STANDBY` or a missed tack ends it.
+In `WIND` mode, a tack or a confirmed gybe goes the way round that you ordered, whatever the settings. The permission lasts while the target is still past the stern, however the wind moves. One gybe uses it up, and an obeyed order, `STANDBY` or a missed tack ends it.
 
-By compass, which includes a dropout, a confirmation also ends once she's on her heading, unless the pilot can see that the heading is still past the stern.
+By compass, which includes a dropout, the permission also ends once she's on her heading, unless the pilot can see that the heading is still past the stern.
 
 ## Missed tacks
 
 A tack is missed once all of this has been true for 60 seconds on end, whichever order or shift brought it about:
 - The pilot is engaged, and has the wind.
-- By its estimate, the boat is within 45 degrees of the wind.
+- By the quick wind, the boat is within 45 degrees of the wind.
 - Reaching its course would take the bow through the wind, from the side that she's on. In `WIND` mode, a target that's past the bow always counts, wherever the damped wind puts it.
 
 The minute runs on through any order that leaves the course across the wind. It starts afresh after `STANDBY`, when the wind returns, and whenever the boom swings.

@@ -1,4 +1,5 @@
-import ./analyst { field, number, play, report, sailing, say, send, status }
+import ./analyst { field, number, play, report, sailing, say, send, shows, status }
+import ./session { Session }
 
 // Returns that field of each result.
 fn column(replies: [Text], name: Str) -> List<Text> {
@@ -21,6 +22,15 @@ test "each combination gets a result, with the last setting changing fastest" {
     + "missed_tacks=0"
   expect replies[2] == "RESULT,number=3,wind_damping=8,wave_filter=ON,mishaps=0,{figures}"
   expect play(edit client, "REPORT") == ["REPORT,{figures}"]
+}
+
+test "the example in README.md gets the answers that it shows" {
+  var client = Session.new()
+  _ = play(edit client, "POLAR,12,40,6.6,60,7.6,90,8.2,120,8.3,150,7.1,180,6.0 WIND,0,12")
+  _ = play(edit client, "SHIFT,240,60,0,-10 WAVE,1.5,6,0 START,318 ANGLE,42")
+  replies = play(edit client, "RUN,600 SWEEP,MOST,vmg,WIND_DAMPING,120,8")
+  expect shows(replies[0], "heading=307.5 speed=6.56 wind_angle=42.5 mast_height=18.0")
+  expect column(replies, "vmg") == ["4.726", "4.883"] and replies[3..] == ["RANKING,2,1"]
 }
 
 test "going back to the wind angle can be swept, and isn't a mishap" {
