@@ -171,44 +171,68 @@ A pilot that loses the wind, in a dropout or a calm, holds a compass heading. Wh
 ### The boat
 - She's a plausible 12-metre keelboat, and hasn't been checked against a real one.
 
-## What's proved, and what's tested
+## What's proved
 
-The proofs about steering cover what the pilot decides, and not what the boat then does. They go by the pilot's own reckoning of the turn that's left, and of the wind. It keeps two estimates of that: the damped wind, which it steers by and `STATE` shows, and a quick one, by which it judges gybes and stalled tacks. Working those out is only tested, and they differ while the wind is changing. Whether a target lies past the bow or the stern is reckoned by the quick wind and the boom.
+Each promise below is proved for every input, and any exceptions follow it. The proofs about steering cover what the pilot decides, and not what the boat then does. They go by the pilot's own two winds, and its own reckoning of the turn that's left.
 
-Proved, for every input:
-- **Checksums.** A line whose framing or checksum is wrong changes nothing in the session. Splitting what arrives into lines is only tested.
-- **Standby.** An intact `STANDBY`, with or without fields, always disengages the pilot. A disengaged pilot doesn't drive the rudder in any step, and only a steering order or a confirmation engages it again. That a free rudder trails is only tested.
-- **Gybes, with the wind.**
-  - `GYBE` is always held. So is an `ANGLE`, or a `TURN` in `WIND` mode, whose target is past the stern, as it always is for an `ANGLE` from over 105 degrees on one side to over 105 on the other.
-  - Apart from a tack, no order is obeyed by itself if its turn would gybe her, by the quick wind at that moment.
-  - A `HEADING` that wouldn't gybe her is always obeyed. A `TURN` that's obeyed is added in full to the turn that's under way, or, if it's a tack in `WIND` mode, to the target. The second is proved only for a target that was within 140 degrees of the wind.
-  - Only an intact `CONFIRM` with the held order's number gives permission to gybe. Going back to a wind angle never gives it, and ends it unless the way back is a gybe the same way round.
-  - A confirmed `GYBE` always sets a course that's past the stern, with permission. In `WIND` mode, that lasts for as long as the target is past the stern, and meanwhile the pilot always aims through the gybe, that way round. By compass, it lasts at least until the boom swings, she reaches her heading, or a tack is missed. An obeyed order or standby ends it sooner.
-  - A gybe uses up the permission, and a tack on the way doesn't.
-  - Without permission, the pilot never aims more than 170 degrees off the wind. Beyond 175 it always calls for rudder that turns her away, and the boat is given that very rudder order.
-- **Tacks.** With the wind, `TACK` is always obeyed, and sets a course that's by the bow. That a target keeps its way round from step to step, whatever the damped wind does, is proved of the function that updates it, and only tested over a whole turn.
-- **Gybes, without the wind.**
-  - The pilot calls for such rudder beyond 175 degrees off the wind that it lost, or that a gybe has since shown it, unless the heading that it's steering for lies beyond that too.
-  - If it never had the wind, a swing of the boom ends the permission, unless she was turning as in a tack and wasn't ordered the other way. A shift that gybes her as she heads up passes for such a tack.
-- **Stale wind.** Once dropouts have silenced the sensor for over 2 seconds, the alarm is `NO_WIND` and an engaged pilot is on a compass heading, whatever is sent, for as long as the silence lasts. A shorter silence leaves the pilot's estimate as it was.
-- **Lost wind.** Once the pilot has no wind, for whatever reason, the alarm is raised and it doesn't steer by a wind angle. It keeps to the heading that it was steering for, and no order makes it turn to another unless it's confirmed, though `AUTO` can stop it where it is. It changes that heading by itself only as the boom swings, and never while the wind that it lost is forward of the beam. If the wind that it lost is then abaft the beam, it's never left aiming to gybe again.
-- **Going back.** While the pilot has no wind, it remembers the wind angle that it was steering by, until an order is obeyed or confirmed, or standby. With `WIND_RESUME` on, the step that brings the wind back makes that angle its target, by a turn that's within 180 degrees of the one that she has left, so it isn't left on the compass. It still stops short if that turn is a gybe without permission. With the setting off, that step keeps the compass course and forgets the angle. That `SET` and `SWEEP` change the setting is only tested.
-- **Missed tacks.** The pilot gives up a tack in the step that completes 60 seconds on end in it, and in no other. No steering order or confirmation restarts that count by itself. Losing the wind does, so dropouts that come less than a minute apart can hide a stalled tack. So can waves that keep swinging the boom across as she lies head to wind. The new course is 60 degrees off the damped wind, in the same mode and on the same side, with no held order and no permission to gybe. `MISSED_TACK` is raised in that step, and the count of missed tacks goes up by one.
-- **Alarms.** If a `RUN` leaves a different alarm than it found, its answer has an `ALARM` that names the new one. That each change is sent in order and with its time, those that orders cause too, is only tested.
-- **Fair trials.** The code that works out the answers can't reach the clock, random numbers or another client. Only `WIND`, `GUST`, `SHIFT`, `WAVE`, `DROPOUT` and `CLEAR` change the weather, and a new trial depends only on its heading, the tables, the weather and the settings. `STATUS` and `REPORT` change nothing.
-- **Sweeps.** A sweep changes nothing in the session. It's refused if the tables or the weather have changed since `START`. A confirmation is kept for replays only when you give it for the order that's held. A replay carries out a held order only on such a confirmation, and only if it's holding the order at that place among your steering orders, for the same reason. If it has the wind, it then always does. The sort that ranks the results keeps each once, in the order given above. Keeping the orders themselves, working out the mishaps and figures that are ranked, and writing the answer are only tested.
+A proof about a command begins after it has been parsed, except for those about `STANDBY` and `CONFIRM`, which begin with the line. No proof rules out a panic, which would end that client's connection.
 
-Where these name a command other than `STANDBY` and `CONFIRM`, the proof begins after it has been parsed. Reading the number in a `CONFIRM` is only tested too. None of them rules out a panic, which would end that client's connection.
+### Checksums and standby
+- **A line with a bad checksum changes nothing,** and nor does one that's badly framed. Splitting what arrives into lines is only tested.
+- **An intact `STANDBY` always disengages the pilot,** with or without fields. The pilot then doesn't drive the rudder until a steering order or a confirmation engages it again. That a free rudder trails is only tested.
 
-Only tested:
-- That the boat really goes where the pilot aims, and doesn't gybe unconfirmed, on generated voyages with orders, settings, confirmations, standby, dropouts and gradual shifts. [Limits](#limits) says when she still can.
-- That a tack is really made or missed, in either mode, and that a confirmed gybe in `WIND` mode is made and isn't counted as an accident. Those are tested in 8 to 18 knots: in short seas with no damping, in gusts, and after shifts with the longest damping. The count of tacks is tested against every step's `STATE`.
-- That a confirmed gybe is made in a steady wind with any tack before it. Also that a pilot which never had the wind doesn't gybe back.
-- That going back to a wind angle doesn't really gybe her, wherever the wind returns from, and that it finishes a tack or a confirmed gybe that's under way.
-- That the pilot follows a shift of up to 40 degrees, and doesn't take the waves for one, in generated seas of up to 3 metres, winds of 6 to 26 knots and courses from 45 to 150 degrees. That the rudder doesn't chase the waves is tested on generated single trains, and on one mixed sea. That the filter doesn't weave her off course is tested at up to 22 knots.
-- That a tack which is stalled by the real wind is given up after a minute and not before, in flat water, and in waves once the pilot has learned its mast. Also that she then gets sailing again without gybing.
-- That the pilot's wind keeps up with a shift through any run of dropouts that are too short to raise the alarm.
-- That `NO_WIND` clears when the sensor returns and is raised in a calm, working out the true wind, and learning the waves.
-- That each result of a sweep is what sailing that replay by hand gives, on generated voyages, and that a replay with your own settings ends as your trial did. Also a sweep's limits, that others aren't kept waiting, and that it stops when you hang up.
-- That the server sends the session's answers unchanged, whatever the date, the pauses and the other clients, and after a restart.
-- The physics, what `STATE` shows, the report's figures, the parsing of other commands, and the connections.
+### Orders, while the pilot has the wind
+- **`GYBE` is always held.** So is an `ANGLE`, or a `TURN` in `WIND` mode, whose target is past the stern. That includes any `ANGLE` from over 105 degrees on one side to over 105 on the other.
+- **No order is obeyed by itself if its turn would gybe her,** by the quick wind at that moment. The exception is a tack, where the pilot stops short of any gybe that lies beyond.
+- **`TACK` is always obeyed, and sets a course by the bow.** One step's update of the course is proved to keep its way round, whatever the damped wind does. That it keeps it over a whole turn is only tested.
+- **A `HEADING` that wouldn't gybe her is always obeyed.**
+- **An obeyed `TURN` is added in full to the turn that's under way.** If it's a tack in `WIND` mode, it's added to the target instead, and that's proved only for a target that was within 140 degrees of the wind.
+
+### The permission to gybe
+- **Only an intact `CONFIRM` for the held order gives permission.** Reading the number in it is only tested.
+- **A held order doesn't outlast its circumstances.** It's dropped when its time is up, the boom swings, the wind is lost or found, or a tack is missed. That its time is 30 seconds is only tested.
+- **Without permission, a pilot that has the wind never aims more than 170 degrees off it.** Beyond 175 it always calls for rudder that turns her away, and the boat is given that very rudder order.
+- **With the wind, a confirmed `GYBE` always sets a course past the stern, with permission.** In `WIND` mode, the pilot then always aims through the gybe, that way round, while the permission lasts and the target is past the stern.
+- **The permission lasts until the gybe is made,** and with the wind, a tack on the way doesn't use it up. In `WIND` mode that holds while the target is past the stern, and by compass until the boom swings or she reaches her heading. An obeyed order, standby or a missed tack ends it sooner. So does going back to a wind angle, unless the way back is a gybe the same way round.
+- **A gybe uses up the permission.** A pilot that never had the wind has to guess, so it takes any swing of the boom for a gybe, unless she was turning as in a tack and wasn't ordered the other way. A shift that gybes her as she heads up passes for such a tack.
+
+### Without the wind
+- **A stale sensor raises `NO_WIND`, and puts an engaged pilot on the compass.** That holds once dropouts have silenced it for over 2 seconds, and for as long as the silence lasts, whatever is sent. A shorter silence leaves the pilot's winds as they were.
+- **A pilot that has no wind, for any reason, raises the alarm and keeps to the heading that it was steering for.** An order can stop the turn where it is, as `AUTO` does, but any other turn has to be confirmed. The pilot changes that heading by itself only as the boom swings, and never while the wind that it lost is forward of the beam.
+- **After a gybe, it isn't left aiming to gybe again.** That's proved when the boom swings with the wind that it lost abaft the beam.
+- **It still calls for rudder that turns her away from a gybe,** beyond 175 degrees off the wind that it lost, or that a gybe has since shown it. The exception is when the heading that it's steering for lies beyond that too.
+- **It remembers the wind angle that it was steering by.** An order that's obeyed or confirmed makes it forget, and so does standby.
+- **With `WIND_RESUME` on, the step that brings the wind back makes that angle its target.** The turn to it is within 180 degrees of the one that she has left, and still stops short of a gybe without permission. With the setting off, that step keeps the compass course and forgets the angle. That `SET` and `SWEEP` change the setting is only tested.
+
+### Missed tacks and alarms
+- **The pilot gives up a tack in the step that completes 60 seconds on end in it, and in no other.** No steering order or confirmation restarts that count by itself. Losing the wind does, and so does a swing of the boom.
+- **It then bears away to 60 degrees off the damped wind,** in the same mode and on the same side, with no held order and no permission to gybe. `MISSED_TACK` is raised in that step, and the count of missed tacks goes up by one.
+- **If a `RUN` leaves a different alarm than it found, its answer has an `ALARM` that names the new one.** That each change is sent in order and with its time, those that orders cause too, is only tested.
+
+### Trials and sweeps
+- **No answer can depend on the clock, random numbers or another client,** since the code that works out the answers can't reach them.
+- **A new trial depends only on its heading, the tables, the weather and the settings.** Only `WIND`, `GUST`, `SHIFT`, `WAVE`, `DROPOUT` and `CLEAR` change the weather.
+- **`STATUS`, `REPORT` and `SWEEP` change nothing.**
+- **A sweep is refused if the tables or the weather have changed since `START`.**
+- **A replay carries out a held order only if you confirmed that order.** It has to be holding the order at that place among your steering orders, and for the same reason. If it has the wind, it then always does carry it out. Keeping the orders themselves is only tested.
+- **The ranking has each result once, in the order that [Sweeps](#sweeps) gives.** That's proved of the sort. Working out the mishaps and the figures, and writing the answer, are only tested.
+
+## What's only tested
+
+All that the boat really does is only tested, mostly on generated voyages:
+- She goes where the pilot aims, and doesn't gybe unconfirmed, through orders, settings, confirmations, standby, dropouts and gradual shifts. [Limits](#limits) says when she still can.
+- A tack is made or missed, in either mode. A confirmed gybe in `WIND` mode is made, and isn't counted as an accident. Those are tested in 8 to 18 knots: in short seas with no damping, in gusts, and after shifts with the longest damping.
+- A confirmed gybe is made in an unchanging wind with any tack before it, and a pilot that never had the wind doesn't gybe back.
+- Going back to a wind angle doesn't gybe her, wherever the wind returns from, and it finishes a tack or a confirmed gybe that's under way.
+- A tack that's stalled by the real wind is given up after a minute and not before, in flat water, and in waves once the pilot has learned its mast. She then gets sailing again without gybing.
+- The pilot follows a shift of up to 40 degrees, and doesn't take the waves for one. That's tested in seas of up to 3 metres, winds of 6 to 26 knots and courses from 45 to 150 degrees.
+- The rudder doesn't chase the waves, in generated single trains and in one mixed sea. The filter doesn't weave her off course at up to 22 knots.
+
+So are these:
+- The pilot works out its two winds and learns the waves. Its wind keeps up with a shift through any run of dropouts that are too short to raise the alarm.
+- `NO_WIND` clears when the sensor returns, and is raised in a calm.
+- The report's `tacks` and `course_error` are what you'd work out from every step's `STATE`.
+- Each result of a sweep is what sailing that replay by hand gives, and a replay with your own settings ends as your trial did. A sweep keeps to its limits, doesn't keep others waiting, and stops when you hang up.
+- The server sends the session's answers unchanged, whatever the date, the pauses and the other clients, and after a restart.
+
+The physics, what `STATE` shows, the report's other figures, the parsing of other commands and the connections are only tested too.
