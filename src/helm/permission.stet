@@ -1,6 +1,6 @@
 // The permission to gybe. Only `confirm` gives it, and it belongs to the course that was confirmed.
 // So it ends when another order, standby or a missed tack replaces that course, and otherwise only
-// as `Helm.ends` says.
+// as `Helm.ends_permission` says.
 part of helm
 
 // Lets the pilot gybe once, on its way to the course that was confirmed.
@@ -9,13 +9,15 @@ data Permission { held_for: Danger }
 pub fn Helm.may_gybe(self) -> Bool { @permission is not none }
 
 fn Helm.review_permission(edit self, step: Step) {
-  if @permission is some(given) and @course is some(current) and @ends(given, current, step) {
+  if @permission is some(given)
+      and @course is some(current)
+      and @ends_permission(given, current, step) {
     @permission = none
   }
 }
 
 // Returns whether the step ends a permission to gybe on the way to the current course.
-fn Helm.ends(self, given: Permission, current: Course, step: Step) -> Bool {
+fn Helm.ends_permission(self, given: Permission, current: Course, step: Step) -> Bool {
   // It covers one gybe.
   if @has_gybed(step) { return true }
 
