@@ -193,8 +193,8 @@ A proof about a command begins after it has been parsed, except for those about 
 - **A held order doesn't outlast its circumstances.** It's dropped when its time is up, the boom swings, the wind is lost or found, or a tack is missed. That its time is 30 seconds is only tested.
 - **Without permission, a pilot that has the wind never aims more than 170 degrees off it.** Beyond 175 it always calls for rudder that turns her away, and the boat is given that very rudder order.
 - **With the wind, a confirmed `GYBE` always sets a course past the stern, with permission.** In `WIND` mode, the pilot then always aims through the gybe, that way round, while the permission lasts and the target is past the stern.
-- **The permission lasts until the gybe is made,** and with the wind, a tack on the way doesn't use it up. In `WIND` mode that holds while the target is past the stern, and by compass until the boom swings or she reaches her heading. An obeyed order, standby or a missed tack ends it sooner. So does going back to a wind angle, unless the way back is a gybe the same way round.
-- **A gybe uses up the permission.** A pilot that never had the wind has to guess, so it takes any swing of the boom for a gybe, unless she was turning as in a tack and wasn't ordered the other way. A shift that gybes her as she heads up passes for such a tack.
+- **The permission lasts until the gybe is made,** and with the wind, a tack on the way doesn't use it up. In `WIND` mode that holds while the target is past the stern, and by compass until the boom swings or she reaches her heading, if the order was held as a `GYBE`. An obeyed order, standby or a missed tack ends it sooner. So does going back to a wind angle, unless the way back is a gybe the same way round.
+- **A gybe uses up the permission.** Without the wind, the pilot tells a gybe by the wind that it lost. One that never had the wind has to guess, so it takes any swing of the boom for a gybe, unless she was turning as in a tack and wasn't ordered the other way. A shift that gybes her as she heads up passes for such a tack.
 
 ### Without the wind
 - **A stale sensor raises `NO_WIND`, and puts an engaged pilot on the compass.** That holds once dropouts have silenced it for over 2 seconds, and for as long as the silence lasts, whatever is sent. A shorter silence leaves the pilot's winds as they were.
